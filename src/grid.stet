@@ -1,0 +1,100 @@
+// Cuts the rectangle around a wall into equal patches, which are numbered along each row in turn.
+import ./face { Spot }
+
+const patch_size = 0.1  // In metres. Patches are larger only on a wall that's over 100 m across.
+const max_patches_across = 1000
+
+// Keeps a length that's a whole number of patches from being rounded the wrong way.
+const slack = 1e-6
+
+type Count = Int where 1 <= it <= max_patches_across
+
+pub type Grid {
+  pub readonly columns: Count,
+  pub readonly rows: Count,
+  pub readonly patch_width: F64,
+  pub readonly patch_height: F64,
+}
+
+pub data Nearest { patch: Int, distance: F64 }
+
+fn patches_across(length: F64) -> Count {
+  (length / patch_size - slack).ceil().to_int_clamped(1, max_patches_across)
+}
+
+pub fn Grid.new(width: F64, height: F64) -> Grid {
+  columns = patches_across(width)
+  rows = patches_across(height)
+  Grid { columns, rows, patch_width: width / F64(columns), patch_height: height / F64(rows) }
+}
+
+pub fn Grid.size(self) -> Size { @columns * @rows }
+
+// A spot on the line between two patches is in the later one, and one on the rim is in the last.
+pub fn Grid.patch_at(self, spot: Spot) -> Int {
+  column = (spot.u / @patch_width + slack).to_int_clamped(0, @columns - 1)
+  row = (spot.v / @patch_height + slack).to_int_clamped(0, @rows - 1)
+  row * @columns + column
+}
+
+pub fn Grid.middle_of(self, patch: Int) -> Spot {
+  Spot {
+    u: (F64(patch % @columns) + 0.5) * @patch_width,
+    v: (F64(patch / @columns) + 0.5) * @patch_height,
+  }
+}
+
+// Returns the nearest marked patch to each patch, or none if no patch is marked. Ties go to the
+// later column or row, which makes up for `patch_at` having moved a spot that way.
+pub fn Grid.nearest_marked(self, is_marked: [Bool]) -> List<Nearest>? {
+  require is_marked.size == @size()
+
+  // The nearest marked patch overall is also the nearest within its own column.
+  marked_rows = @nearest_rows(is_marked)
+  var found = List<Nearest>()
+  for row in 0..@rows {
+    for column in 0..@columns {
+      var best: Int? = none, best_square = F64.infinity()
+      for step in 0..@columns {
+        across = F64(step) * @patch_width
+        if across * across > best_square { break }
+        for other in [column + step, column - step] {
+          if not (0 <= other < @columns) { continue }
+          marked_row = marked_rows[row * @columns + other] else continue
+          up = F64(marked_row - row) * @patch_height
+          square = across * across + up * up
+          if square < best_square {
+            best = marked_row * @columns + other
+            best_square = square
+          }
+        }
+      }
+
+      found.push(Nearest { patch: try best, distance: best_square.sqrt() })
+    }
+  }
+
+  found
+}
+
+// Returns, for each patch, the row of the nearest marked patch in the same column.
+fn Grid.nearest_rows(self, is_marked: [Bool]) -> List<Int?> {
+  var nearest = List<Int?>.filled(@size(), none)
+  for column in 0..@columns {
+    var below: Int? = none, above: Int? = none
+    for row in 0..@rows {
+      if is_marked[row * @columns + column] { below = row }
+      nearest[row * @columns + column] = below
+    }
+
+    for row in reverse 0..@rows {
+      patch = row * @columns + column
+      if is_marked[patch] { above = row }
+      upper = above else continue
+      if nearest[patch] is some(lower) and row - lower < upper - row { continue }
+      nearest[patch] = upper
+    }
+  }
+
+  nearest
+}

@@ -1,0 +1,34 @@
+type Centimetres = Int where 1 <= it <= 120
+
+fn Grid.distance(self, a: Int, b: Int) -> F64 {
+  (from, to) = (@middle_of(a), @middle_of(b))
+  ((from.u - to.u).powi(2) + (from.v - to.v).powi(2)).sqrt()
+}
+
+test "patches are at most 0.1 m across, until a wall would need more than 1,000" {
+  expect Grid.new(20.000000001, 0.25).columns == 200
+  expect Grid.new(20.0, 0.25).rows == 3
+  expect Grid.new(1e8, 1e-9).size() == 1000
+}
+
+test "a spot on a line or on the rim has a patch" {
+  grid = Grid.new(1.0, 1.0)
+  expect grid.patch_at(Spot { u: 0.3, v: 0.7 }) == 73
+  expect grid.patch_at(Spot { u: -0.001, v: 1.001 }) == 90
+}
+
+test "the nearest marked patch is as near as any that a full search finds" (
+  width: Centimetres,
+  height: Centimetres,
+  picks: List<u8>,
+) {
+  grid = Grid.new(F64(width) / 100.0, F64(height) / 100.0)
+  marks = picks.map(pick => Int(pick) % grid.size())
+  found = grid.nearest_marked(List.filled_by(grid.size(), patch => marks.has(patch)))
+  expect (found is none) == marks.is_empty()
+  for patch, nearest in found else [] {
+    expect marks.has(nearest.patch)
+    expect (nearest.distance - grid.distance(patch, nearest.patch)).abs() < 1e-9
+    expect marks.all(mark => grid.distance(patch, mark) > nearest.distance - 1e-9)
+  }
+}
