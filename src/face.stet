@@ -81,9 +81,14 @@ pub fn Face.spot_of(self, point: Vec3) -> Spot {
   Spot { u: (point - @origin).dot(@u_axis), v: (point - @origin).dot(@v_axis) }
 }
 
+// Says whether the spot is inside the wall's outline. One that's right on it may go either way.
+pub fn Face.encloses(self, spot: Spot) -> Bool {
+  @edges.count(edge => edge.passes_right_of(spot)) % 2 == 1
+}
+
 // Returns how far outside the wall's outline the spot is, or none if it's inside or on it.
 pub fn Face.gap_to(self, spot: Spot) -> F64? {
-  if @edges.count(edge => edge.passes_right_of(spot)) % 2 == 1 { return none }
+  if @encloses(spot) { return none }
   var gap = F64.infinity()
   for edge in @edges { gap = min(gap, edge.distance_to(spot)) }
   if gap > tolerance { gap } else { none }

@@ -1,0 +1,84 @@
+// Builds up the as-mined surface of one wall from scanned points, and measures it.
+//
+// Each patch of the wall counts once, however many points fell on it, because a scanner puts far
+// more points on the rock that's close to it. Only the patches are kept, and not the points.
+import ./face { Face, Spot }
+import ./grid { Grid }
+import ./overbreak { Depth, Depths, Metres }
+
+// A patch counts as scanned if there's a point within this many metres of it.
+const scanned_radius = 1.0
+
+// What the points on a patch have shown so far, in millimetres.
+type Patch = unseen | short(outermost: Depth) | beyond(total: i128, count: Int)
+
+pub data Measurement {
+  overbreak: Metres,
+  underbreak: Metres,
+  deepest: Metres,  // The greatest overbreak of any patch.
+  scanned_percent: Int,
+}
+
+pub type Surface {
+  grid: Grid,
+  patches: List<Patch>,
+  wall_patches: List<Int>,  // Those whose middle is inside the wall's outline.
+}
+
+fn Patch.with_point(self, depth: Depth) -> Patch {
+  // Where a patch has lost rock, no point short of the design changes it, before or afterward.
+  claim if self is :beyond(_, _) and depth <= 0 { result == self }
+  claim if self is not :beyond(_, _) and depth > 0 { result == :beyond(depth, 1) }
+
+  match self {
+    :beyond(total, count) => if depth > 0 { :beyond(total + depth, count + 1) } else { self }
+    _ if depth > 0 => :beyond(depth, 1)
+    :short(outermost) => :short(max(outermost, depth))
+    :unseen => :short(depth)
+  }
+}
+
+fn Patch.depth(self) -> Depth? {
+  match self {
+    :unseen => none
+    :short(outermost) => outermost
+    :beyond(total, count) => Int((total + count / 2) / count)
+  }
+}
+
+// Returns none if the wall is such a sliver that no patch lies inside it.
+pub fn Surface.new(face: Face) -> Surface? {
+  cut = Grid.new(face.width, face.height)
+  var wall_patches = List<Int>()
+  for patch in 0..cut.size() {
+    if face.encloses(cut.middle_of(patch)) { wall_patches.push(patch) }
+  }
+
+  if wall_patches.is_empty() { return none }
+  Surface { grid: cut, patches: List.filled(cut.size(), Patch.unseen), wall_patches }
+}
+
+// Adds a point that lies `metres` beyond the design, at a spot within the wall's outline.
+pub fn Surface.add(edit self, spot: Spot, metres: F64) {
+  depth = (metres * 1000.0).round().to_int() else panic("coordinates are checked as they're read")
+  patch = @grid.patch_at(spot)
+  @patches[patch] = @patches[patch].with_point(depth)
+}
+
+// Returns none if no point fell on the wall. A patch with no point of its own takes the depth of
+// the nearest patch that has one, so that a shadow in the scan doesn't pass for a clean wall.
+pub fn Surface.measure(self) -> Measurement? {
+  seen = @patches.map(patch => patch.depth())
+  nearest = try @grid.nearest_marked(seen.map(depth => depth is not none))
+  depths: Depths = @wall_patches.map(patch => {
+    seen[nearest[patch].patch] else panic("only patches with a depth are marked")
+  })
+
+  scanned = @wall_patches.count(patch => nearest[patch].distance <= scanned_radius)
+  Measurement {
+    overbreak: overbreak.elos(depths),
+    underbreak: overbreak.underbreak(depths),
+    deepest: Metres.units(max(depths.max() else panic("a wall has patches"), 0)),
+    scanned_percent: scanned * 100 / depths.size,
+  }
+}
