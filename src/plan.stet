@@ -1,0 +1,87 @@
+// Reads a stope's plan: its walls, the blast designs that they were fired under, and the bosses.
+import json { Json }
+import smtp
+import ./face { Face }
+import ./overbreak { Limit }
+import ./vector { Coordinate }
+
+// Names go into mail headers and tables, so they're kept to one line.
+pub type Name = Text
+  where not it.is_blank() and not it.chars.any(c => c.is_unsafe_to_print()),
+    "must be one line of text"
+
+pub data Design is Json { name: Name, limit: Limit }
+pub data Boss { name: Name, address: smtp.Address }
+pub data Wall { name: Name, design: Design, boss: Name?, face: Face }
+pub data Plan { stope: Name, sender: smtp.Address, bosses: List<Boss>, walls: List<Wall> }
+
+pub data Invalid { message: Text }
+
+// The plan as it's written in its file.
+data PlanFile is Json {
+  stope: Name,
+  sender: Text,
+  designs: List<Design>,
+  bosses: List<BossEntry>,
+  walls: List<WallEntry>,
+}
+
+data BossEntry is Json { name: Name, email: Text }
+
+data WallEntry is Json {
+  name: Name,
+  design: Name,
+  boss: Name?,
+  outward: [Coordinate; 3],
+  corners: List<[Coordinate; 3]>,
+}
+
+pub fn parse(text: Str) -> Plan {
+  file = json.decode_strict<PlanFile>(text) catch e { fail Invalid { message: "{e}" } }
+  if file.walls.is_empty() { fail Invalid { message: "it has no walls" } }
+  refuse_repeats("wall", file.walls.map(wall => wall.name))
+  refuse_repeats("blast design", file.designs.map(design => design.name))
+  refuse_repeats("boss", file.bosses.map(boss => boss.name))
+
+  // Two bosses with one mailbox would each receive the other's walls.
+  refuse_repeats("email address", file.bosses.map(boss => boss.email.lower_ascii()))
+
+  Plan {
+    stope: file.stope,
+    sender: parse_address(file.sender),
+    bosses: file.bosses.map(boss => Boss { name: boss.name, address: parse_address(boss.email) }),
+    walls: file.walls.map(entry => resolve_wall(entry, file.designs)),
+  }
+}
+
+fn resolve_wall(entry: WallEntry, designs: [Design]) -> Wall {
+  // A wall gets the limit of the design that it names, and never another's or a default.
+  claim if succeeds {
+    designs.has(result.design) and result.design.name == entry.design
+  }
+
+  claim if succeeds { result.name == entry.name and result.boss == entry.boss }
+
+  design = designs.first_where(each => each.name == entry.design) else fail Invalid {
+    message: "wall \"{entry.name}\": no blast design is named \"{entry.design}\"",
+  }
+
+  shape = Face.new(entry.corners.map(vector.of), vector.of(entry.outward)) catch problem {
+    fail Invalid { message: "wall \"{entry.name}\": {problem.message}" }
+  }
+
+  Wall { name: entry.name, design, boss: entry.boss, face: shape }
+}
+
+fn parse_address(text: Str) -> smtp.Address {
+  smtp.Address.parse(text) else fail Invalid { message: "\"{text}\" isn't an email address" }
+}
+
+fn refuse_repeats(kind: Str, names: [Text]) {
+  var seen = Set<Text>()
+  for name in names {
+    if not seen.add(name) {
+      fail Invalid { message: "the {kind} \"{name}\" is listed twice" }
+    }
+  }
+}

@@ -1,0 +1,41 @@
+const example: Str = embed "../example/plan.json"
+
+// Returns why the example is refused after one change to its text.
+fn refusal(from: Str, to: Str) -> Text {
+  _ = parse(example.replace(from, to)) catch e { return e.message }
+  "accepted"
+}
+
+test "each wall has its own design's limit, and its boss if it has one" {
+  plan = parse(example)
+  expect plan.walls.map(wall => wall.design.limit) == [0.6, 0.3, 0.6, 0.6, 0.3]
+  expect plan.walls[2].boss == "Tom Okafor"
+  expect plan.walls[4].boss is none
+  expect plan.bosses[1].address.as_str() == "tom@mine.example"
+}
+
+test "a plan that leaves a wall's limit in doubt is refused" {
+  expect refusal(`"name": "Smooth wall B"`, `"name": "Smooth wall C"`)
+    == `wall "Hanging wall": no blast design is named "Smooth wall B"`
+  expect refusal(`"name": "Smooth wall B"`, `"name": "Production 89"`)
+    == `the blast design "Production 89" is listed twice`
+  expect refusal("0.3", each("-0.3", "0.3004", `0.3, "limit": 9`)).contains("limit")
+}
+
+test "a plan that could send a wall to the wrong person is refused" {
+  expect refusal("Tom Okafor", "Ana Reyes") == `the boss "Ana Reyes" is listed twice`
+  expect refusal("tom@", "ANA@") == `the email address "ana@mine.example" is listed twice`
+  expect refusal("tom@", "x@y.example, tom@")
+    == `"x@y.example, tom@mine.example" isn't an email address`
+  expect refusal("North end", "South end") == `the wall "South end" is listed twice`
+}
+
+test "a mistake says where it is" {
+  expect refusal("[0, 0, 1]", "[1, 0, 0]").starts_with(`wall "Back": "outward" must point`)
+  expect refusal(`"boss"`, `"bos"`).ends_with("line 14: bos isn't allowed here. Did you mean boss?")
+  expect refusal("[0, 0, 1]", each("[0, 1]", "[0, 0, 1e9]")).contains("walls[4].outward")
+  expect refusal("1240-7", each(" ", `a\nBcc: x`)) == `"stope": must be one line of text`
+  expect parse(
+    `{"stope": "a", "sender": "a@b.example", "designs": [], "bosses": [], "walls": []}`
+  ) fails Invalid { message: "it has no walls" }
+}
