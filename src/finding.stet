@@ -1,0 +1,33 @@
+// What the survey found on one wall, and the verdict on it.
+import ./overbreak
+import ./plan { Design, Name }
+import ./surface { Measurement }
+
+// With less of a wall scanned than this, a low overbreak is mostly a guess.
+const min_scanned_percent = 50
+
+pub data Finding {
+  wall: Name,
+  boss: Name?,
+  design: Design,
+  area: F64,
+  measurement: Measurement?,  // It's none if the scan missed the wall.
+}
+
+pub table Verdict | label: Str {
+  over_limit      | "OVER LIMIT"
+  not_scanned     | "not scanned"
+  needs_rescan    | "needs rescan"
+  within_limit    | "within limit"
+}
+
+pub fn Finding.verdict(self) -> Verdict {
+  claim (result == :over_limit) == (@measurement is some(m) and m.overbreak > @design.limit)
+  claim if result == :within_limit { @measurement is some(m) and m.scanned_percent >= 50 }
+
+  measured = @measurement else return :not_scanned
+  if overbreak.exceeds(measured.overbreak, @design.limit) { return :over_limit }
+  if measured.scanned_percent < min_scanned_percent { :needs_rescan } else { :within_limit }
+}
+
+pub fn Finding.is_flagged(self) -> Bool { @verdict() == :over_limit }
