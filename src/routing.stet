@@ -1,0 +1,63 @@
+// Decides who is told about each wall, and in what order.
+import ./finding { Finding }
+import ./plan { Boss }
+
+// One boss's walls. Only this module can make one, so a mail can't hold anyone else's.
+pub type Share { pub readonly boss: Boss, pub readonly findings: List<Finding> }
+  claim every found in @findings { found.boss == @boss.name }
+  claim has_flagged_first(@findings)
+
+pub data Routing { shares: List<Share>, unassigned: List<Finding> }
+
+spec fn has_flagged_first(findings: [Finding]) -> Bool {
+  every i in 0..findings.size {
+    every j in 0..i {
+      if findings[i].is_flagged() { findings[j].is_flagged() }
+    }
+  }
+}
+
+spec fn lists(findings: [Finding], found: Finding) -> Bool {
+  any each in findings { identical(each, found) }
+}
+
+// A wall is unassigned if it names no boss, or one who isn't in `bosses`. A boss with no walls gets
+// no share.
+pub fn route(findings: [Finding], bosses: [Boss]) -> Routing {
+  claim every share in result.shares { bosses.has(share.boss) }
+
+  // No wall is lost.
+  claim every found in findings {
+    lists(result.unassigned, found) or any share in result.shares { lists(share.findings, found) }
+  }
+
+  // A wall isn't set aside while it has a boss to go to.
+  claim every found in result.unassigned {
+    every boss in bosses { found.boss != boss.name }
+  }
+
+  Routing {
+    shares: bosses.map(boss => share_of(boss, findings)).filter(share => share.findings.size > 0),
+    unassigned: flagged_first(
+      findings.filter(found => bosses.all(boss => found.boss != boss.name))
+    ),
+  }
+}
+
+fn share_of(boss: Boss, findings: [Finding]) -> Share {
+  claim result.boss == boss
+  claim every found in findings {
+    if found.boss == boss.name { lists(result.findings, found) }
+  }
+
+  Share { boss, findings: flagged_first(findings.filter(found => found.boss == boss.name)) }
+}
+
+// Otherwise the walls stay in the plan's order.
+fn flagged_first(findings: [Finding]) -> List<Finding> {
+  claim has_flagged_first(result)
+  claim every found in findings { lists(result, found) }
+  claim every found in result { lists(findings, found) }
+
+  findings.filter(found => found.is_flagged()) + findings.filter(found => not found.is_flagged())
+}
