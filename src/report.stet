@@ -1,0 +1,41 @@
+// Writes the report for the engineer who runs the command, which has every wall in it.
+import unicode
+import ./finding { Finding }
+import ./routing { Routing }
+import ./survey { Survey }
+
+pub fn text(stope: Str, survey: Survey, routed: Routing) -> Text {
+  used = survey.points_used.with_noun("point", "points")
+  left_out = survey.points_left_out.with_commas()
+  var report = "Stope {stope}: {used} on its walls, {left_out} outside their outlines\n"
+  for share in routed.shares {
+    report.add("\n{share.boss.name} <{share.boss.address.as_str()}>\n{wall_table(share.findings)}")
+  }
+
+  if routed.unassigned.is_empty() { return report }
+  report.add("\nUnassigned, and mailed to nobody\n{wall_table(routed.unassigned)}")
+  for found in routed.unassigned {
+    if found.boss is some(name) {
+      report.add("{found.wall} names \"{name}\", who isn't among the plan's bosses.\n")
+    }
+  }
+
+  report
+}
+
+fn wall_table(findings: [Finding]) -> Text {
+  heading: List<Text> = ["Wall", "Verdict", "ELOS m", "Limit m", "Scanned", "Blast design"]
+  rows = [heading] + findings.map(wall_row)
+  unicode.format_table(rows, [:left, :left, :right, :right, :right, :left])
+}
+
+fn wall_row(found: Finding) -> List<Text> {
+  [
+    found.wall,
+    found.verdict().label,
+    found.measurement.map(measured => "{measured.overbreak}") else "-",
+    "{found.design.limit}",
+    found.measurement.map(measured => "{measured.scanned_percent}%") else "-",
+    found.design.name,
+  ]
+}
