@@ -2,6 +2,7 @@
 //
 // Each patch of the wall counts once, however many points fell on it, because a scanner puts far
 // more points on the rock that's close to it. Only the patches are kept, and not the points.
+import ./clutter
 import ./face { Face, Spot }
 import ./grid { Grid }
 import ./overbreak { Depth, Depths, Metres }
@@ -68,7 +69,7 @@ pub fn Surface.add(edit self, spot: Spot, metres: F64) {
 // Returns none if no point fell on the wall. A patch with no point of its own takes the depth of
 // the nearest patch that has one, so that a shadow in the scan doesn't pass for a clean wall.
 pub fn Surface.measure(self) -> Measurement? {
-  seen = @patches.map(patch => patch.depth())
+  seen = clutter.without_clutter(@grid, @patches.map(patch => patch.depth()))
   nearest = try @grid.nearest_marked(seen.map(depth => depth is not none))
   depths: Depths = @wall_patches.map(patch => {
     seen[nearest[patch].patch] else panic("only patches with a depth are marked")

@@ -69,3 +69,21 @@ test "only the patches inside the outline count" {
 test "a sliver that no patch lies in can't be measured" {
   expect Surface.new(level([(0.0, 0.0), (0.1, 0.0), (0.01, 0.01), (0.0, 0.08)])) is none
 }
+
+test "a far wall that the plan leaves out doesn't hide this wall's overbreak" {
+  var wall = blank_wall()
+  wall.scan(each(0.1, 0.25, 0.5), (_, _) => 0.6)
+  wall.scan(each(0.2, 0.4), (u, _) => -5.0 + u / 10.0)
+  expect wall.measure()
+    == Measurement { overbreak: 0.6, underbreak: 0, deepest: 0.6, scanned_percent: 100 }
+}
+
+test "a pillar of standing rock isn't taken for clutter" {
+  pillar = measured(0.2, (u, v) => if 8.0 < u < 12.0 and 2.0 < v < 7.0 { -2.0 } else { 1.0 })
+  expect pillar.overbreak == 0.9 and pillar.underbreak == 0.2
+}
+
+test "a rough wall's bumps aren't taken for clutter" {
+  rough = measured(0.5, (u, v) => if (u + v) % 1.0 < 0.25 { 0.5 } else { -0.5 })
+  expect rough.overbreak == 0.25 and rough.underbreak == 0.25
+}
