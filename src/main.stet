@@ -6,12 +6,14 @@ import ./plan { Plan }
 import ./report
 import ./routing
 import ./scan
+import ./summary
 import ./survey { Survey }
 
 // Compares a stope's scanned walls with their design.
 data Options {
   plan: cli.File,  // the stope's walls, blast designs and bosses, as JSON
   scans: Scans,    // the scanned points, one on each line
+  dry_run: Bool,   // print the mails, and send nothing
 }
 
 type Scans = List<cli.File> where it.size > 0
@@ -62,6 +64,12 @@ fn run(options: Options) {
   for file in options.scans { read_scan(file, edit survey) }
   routed = routing.route(survey.findings(), stope.bosses)
   print(report.text(stope.stope, survey, routed))
+  if options.dry_run {
+    for share in routed.shares {
+      message = summary.mail_for(share, stope.stope, stope.sender)
+      print("\nTo: {share.boss.address.as_str()}\nSubject: {message.subject}\n\n{message.text}")
+    }
+  }
 }
 
 fn main() -> u8 {

@@ -53,6 +53,48 @@ const cube_report = """
 
   """
 
+const explanation = """
+  Overbreak is the equivalent linear overbreak and slough (ELOS): the volume
+  beyond the design divided by the wall's area. Underbreak is the same for rock
+  left short of the design, and is never taken off the overbreak.
+
+  """
+
+const subject_for_ana = "Stope S1 overbreak: 1 of 2 walls over limit"
+const text_for_ana = """
+  Ana,
+
+  These are your walls in stope S1.
+
+  East: OVER LIMIT
+    Overbreak 0.400 m (1.6 m3 over 4.0 m2)
+    Limit 0.200 m, for blast design Tight
+    Deepest 0.400 m, underbreak 0.000 m, 78% scanned
+
+  West: within limit
+    Overbreak 0.400 m (1.6 m3 over 4.0 m2)
+    Limit 0.500 m, for blast design Loose
+    Deepest 0.400 m, underbreak 0.000 m, 78% scanned
+
+  """
+
+const subject_for_tom = "Stope S1 overbreak: 0 of 2 walls over limit, 1 to rescan"
+const text_for_tom = """
+  Tom,
+
+  These are your walls in stope S1.
+
+  South: within limit
+    Overbreak 0.300 m (1.2 m3 over 4.0 m2)
+    Limit 0.500 m, for blast design Loose
+    Deepest 0.600 m, underbreak 0.150 m, 94% scanned
+
+  North: not scanned
+    The scan has no points on this wall.
+    Limit 0.500 m, for blast design Loose
+
+  """
+
 fn with_cube(scene: fn()) {
   scenarios.run(main, autostart: false, files: [("plan", cube), ("scan", points)], scene)
 }
@@ -64,6 +106,15 @@ fn stopped(message: Str) -> CommandResult {
 test "every wall is in the report, under its boss or as unassigned" with scenarios {
   with_cube(() => {
     expect run_command("plan scan") == CommandResult { stdout: cube_report }
+  })
+}
+
+test "a dry run prints each boss's mail" with scenarios {
+  with_cube(() => {
+    ana = "To: ana@mine.example\nSubject: {subject_for_ana}\n\n{text_for_ana}\n{explanation}"
+    tom = "To: tom@mine.example\nSubject: {subject_for_tom}\n\n{text_for_tom}\n{explanation}"
+    expect run_command("--dry-run plan scan")
+      == CommandResult { stdout: "{cube_report}\n{ana}\n{tom}" }
   })
 }
 

@@ -1,0 +1,49 @@
+// Writes the mail for one shift boss. It's given only that boss's share of the walls.
+import smtp
+import ./finding { Finding }
+import ./routing { Share }
+
+const explanation = """
+  Overbreak is the equivalent linear overbreak and slough (ELOS): the volume
+  beyond the design divided by the wall's area. Underbreak is the same for rock
+  left short of the design, and is never taken off the overbreak.
+  """
+
+pub fn mail_for(share: Share, stope: Str, sender: smtp.Address) -> smtp.Mail {
+  claim result.to.size == 1 and result.to[0].address == share.boss.address
+  claim result.cc.is_empty() and result.bcc.is_empty()
+
+  // Mail programs seldom use a fixed-width font, so each wall has a paragraph and not a table's
+  // row.
+  walls = share.findings.map(paragraph).join("\n")
+  smtp.Mail {
+    sender: smtp.Mailbox { name: "", address: sender },
+    to: [smtp.Mailbox { name: share.boss.name, address: share.boss.address }],
+    subject: subject(stope, share.findings),
+    text: "{share.boss.name},\n\nThese are your walls in stope {stope}.\n\n{walls}\n{explanation}\n",
+  }
+}
+
+fn subject(stope: Str, findings: [Finding]) -> Text {
+  flagged = findings.count(found => found.is_flagged())
+  unclear = findings.count(found => found.verdict() is :not_scanned | :needs_rescan)
+  walls = findings.size.with_noun("wall", "walls")
+  caveat = if unclear > 0 { ", {unclear} to rescan" } else { "" }
+  "Stope {stope} overbreak: {flagged} of {walls} over limit{caveat}"
+}
+
+fn paragraph(found: Finding) -> Text {
+  heading = "{found.wall}: {found.verdict().label}"
+  limit = "Limit {found.design.limit} m, for blast design {found.design.name}"
+  measured =
+    found.measurement else return "{heading}\n  The scan has no points on this wall.\n  {limit}\n"
+
+  volume = (F64(measured.overbreak) * found.area).to_fixed(1)
+  """
+    {heading}
+      Overbreak {measured.overbreak} m ({volume} m3 over {found.area.to_fixed(1)} m2)
+      {limit}
+      Deepest {measured.deepest} m, underbreak {measured.underbreak} m, {measured.scanned_percent}% scanned
+
+    """
+}
