@@ -1,19 +1,23 @@
-// The command. It reads the plan and the scans, and prints the report.
+// The command. It reads the plan and the scans, prints the report, and mails the bosses.
 import cli
 import io
 import system
+import server/mail
+import ./delivery
 import ./plan { Plan }
 import ./report
-import ./routing
+import ./routing { Share }
 import ./scan
 import ./summary
 import ./survey { Survey }
 
-// Compares a stope's scanned walls with their design.
+// Compares a stope's scanned walls with their design, and mails each shift boss their overbreak.
+// Set SMTP to the relay's HOST:PORT, and SMTP_LOGIN to USER:PASSWORD@HOST if it needs a login.
 data Options {
   plan: cli.File,  // the stope's walls, blast designs and bosses, as JSON
   scans: Scans,    // the scanned points, one on each line
   dry_run: Bool,   // print the mails, and send nothing
+  no_tls: Bool,    // use a relay on this machine that has no TLS
 }
 
 type Scans = List<cli.File> where it.size > 0
@@ -58,25 +62,56 @@ fn print(text: Str) {
   io.write_stdout(text) catch e { fail Stop { message: "the output was lost: {e.unquoted()}" } }
 }
 
-fn run(options: Options) {
+fn tell(message: Str) { Log.line("overbreak: {system.unquoted_line(message)}") }
+
+// Measures the stope and prints the report, which holds the unassigned list, before any mail goes.
+fn measure(options: Options) -> (Plan, List<Share>) {
   (stope, blank) = read_plan(options.plan)
   var survey = blank
   for file in options.scans { read_scan(file, edit survey) }
   routed = routing.route(survey.findings(), stope.bosses)
   print(report.text(stope.stope, survey, routed))
-  if options.dry_run {
-    for share in routed.shares {
-      message = summary.mail_for(share, stope.stope, stope.sender)
-      print("\nTo: {share.boss.address.as_str()}\nSubject: {message.subject}\n\n{message.text}")
-    }
+  (stope, routed.shares)
+}
+
+fn print_mails(stope: Plan, shares: [Share]) {
+  for share in shares {
+    message = summary.mail_for(share, stope.stope, stope.sender)
+    print("\nTo: {share.boss.address.as_str()}\nSubject: {message.subject}\n\n{message.text}")
   }
+}
+
+// Returns whether the relay accepted every mail. One boss's failure doesn't hold up the others.
+fn send_mails(relay: mail.Relay, stope: Plan, shares: [Share]) -> Bool {
+  var all_sent = true
+  for share in shares {
+    outcome = delivery.send(relay, summary.mail_for(share, stope.stope, stope.sender))
+    tell(report.delivery_line(share, outcome))
+    if outcome is not :sent { all_sent = false }
+  }
+
+  all_sent
+}
+
+fn run(options: Options) -> u8 {
+  claim if options.dry_run { mail.send never called }
+
+  if options.dry_run {
+    (stope, shares) = measure(options)
+    print_mails(stope, shares)
+    return 0
+  }
+
+  // A bad setting is found before the time is spent on the scans.
+  relay = delivery.relay_from_env(options.no_tls) catch e { fail Stop { message: "{e}" } }
+  (stope, shares) = measure(options)
+  if send_mails(relay, stope, shares) { 0 } else { 1 }
 }
 
 fn main() -> u8 {
   options = cli.read<Options>("overbreak") catch e { return cli.report(e) }
   run(options) catch e {
-    return io.report(2, "overbreak: {system.unquoted_line(e.message)}")
+    tell(e.message)
+    2
   }
-
-  0
 }

@@ -1,5 +1,7 @@
 // These tests run the real main on a simulated machine.
-import server/scenarios { CommandResult, run_command, start_command, write_file }
+import server/scenarios {
+  CommandResult, checkpoint, mail_relay_address, run_command, set_peer, start_command, write_file,
+}
 
 // A cube of a stope, 2 m on each side, with four walls and a back.
 const cube = """
@@ -96,7 +98,14 @@ const text_for_tom = """
   """
 
 fn with_cube(scene: fn()) {
-  scenarios.run(main, autostart: false, files: [("plan", cube), ("scan", points)], scene)
+  settings: [Str] = ["SMTP={mail_relay_address("relay")}"]
+  scenarios.run(
+    main,
+    autostart: false,
+    settings: settings,
+    files: [("plan", cube), ("scan", points)],
+    scene,
+  )
 }
 
 fn stopped(message: Str) -> CommandResult {
@@ -105,16 +114,73 @@ fn stopped(message: Str) -> CommandResult {
 
 test "every wall is in the report, under its boss or as unassigned" with scenarios {
   with_cube(() => {
-    expect run_command("plan scan") == CommandResult { stdout: cube_report }
+    expect run_command("plan scan") == CommandResult {
+      stdout: cube_report,
+      stderr: "overbreak: mailed Ana about East, West\noverbreak: mailed Tom about South, North\n",
+    }
+  })
+}
+
+test "each boss with walls gets one mail, which has only their walls" with scenarios {
+  with_cube(() => {
+    since = checkpoint()
+    _ = run_command("plan scan")
+    expect since.outgoing_calls("").size == 2
+    for (address, subject, text) in [
+      ("ana@mine.example", subject_for_ana, text_for_ana),
+      ("tom@mine.example", subject_for_tom, text_for_tom),
+    ] {
+      mails = since.outgoing_calls("MAIL {address}")
+      expect mails.map(sent => sent.header("subject")) == [subject]
+      expect mails[0].body.lines() == "{text}\n{explanation}".lines()
+    }
+  })
+}
+
+test "when the relay is down, the walls that nobody was told of are named" with scenarios {
+  with_cube(() => {
+    set_peer("relay", :down)
+    ran = run_command("plan scan")
+    expect ran.exit_code == 1 and ran.stdout == cube_report
+    expect ran.stderr.contains("overbreak: COULD NOT MAIL Ana about East, West: ")
+    expect ran.stderr.contains("overbreak: COULD NOT MAIL Tom about South, North: ")
+  })
+}
+
+test "whatever the relay does, the engineer is told the truth about each mail" with scenarios {
+  with_cube(() => {
+    since = checkpoint()
+    set_peer("relay", each(:status(451), :status(550), :stall, :drop, :slow(30s), :slow(11m)))
+    ran = run_command("plan scan")
+    for name in ["Ana", "Tom"] {
+      copies = since.outgoing_calls("MAIL {name.lower_ascii()}@mine.example").size
+      if ran.stderr.contains("overbreak: mailed {name} ") {
+        expect copies == 1
+      } else {
+        expect copies <= 1 and ran.exit_code == 1
+        expect ran.stderr.contains("COULD NOT MAIL {name} ")
+          or ran.stderr.contains("MAY NOT HAVE MAILED {name} ")
+      }
+    }
+  })
+}
+
+test "a relay setting that can't be used stops the run" with scenarios {
+  with_cube(() => {
+    setting = each("SMTP=", "SMTP=log", "SMTP_LOGIN=ann", "SMTP=far.example:25 --no-tls")
+    ran = run_command("{setting} plan scan")
+    expect ran.exit_code == 2 and ran.stdout == "" and ran.stderr.contains("SMTP")
   })
 }
 
 test "a dry run prints each boss's mail" with scenarios {
   with_cube(() => {
+    since = checkpoint()
     ana = "To: ana@mine.example\nSubject: {subject_for_ana}\n\n{text_for_ana}\n{explanation}"
     tom = "To: tom@mine.example\nSubject: {subject_for_tom}\n\n{text_for_tom}\n{explanation}"
     expect run_command("--dry-run plan scan")
       == CommandResult { stdout: "{cube_report}\n{ana}\n{tom}" }
+    expect since.outgoing_calls("").is_empty()
   })
 }
 
@@ -128,6 +194,7 @@ test "several scans are read as one, each in its own format" with scenarios {
 
 test "input that can't be trusted stops the run" with scenarios {
   with_cube(() => {
+    since = checkpoint()
     write_file("cut", "1 1 3\n\n1 1")
     write_file("elsewhere", "5000 8000 1240")
     write_file("revised", cube.replace(`"name": "Tight"`, `"name": "Tight 2"`))
@@ -140,6 +207,7 @@ test "input that can't be trusted stops the run" with scenarios {
     expect run_command("revised scan")
       == stopped(`revised: wall "East": no blast design is named "Tight"`)
     expect run_command("plan").exit_code == 2
+    expect since.outgoing_calls("").is_empty()
   })
 }
 

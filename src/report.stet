@@ -1,7 +1,8 @@
 // Writes the report for the engineer who runs the command, which has every wall in it.
 import unicode
+import ./delivery { Outcome }
 import ./finding { Finding }
-import ./routing { Routing }
+import ./routing { Routing, Share }
 import ./survey { Survey }
 
 pub fn text(stope: Str, survey: Survey, routed: Routing) -> Text {
@@ -21,6 +22,16 @@ pub fn text(stope: Str, survey: Survey, routed: Routing) -> Text {
   }
 
   report
+}
+
+pub fn delivery_line(share: Share, outcome: Outcome) -> Text {
+  walls = share.findings.map(found => "{found.wall}").join(", ")
+  mail = "{share.boss.name} about {walls}"
+  match outcome {
+    :sent => "mailed {mail}"
+    :not_sent(reason) => "COULD NOT MAIL {mail}: {reason}"
+    :unknown(reason) => "MAY NOT HAVE MAILED {mail}: {reason}"
+  }
 }
 
 fn wall_table(findings: [Finding]) -> Text {

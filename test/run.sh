@@ -4,7 +4,7 @@ set -e
 example=$(dirname "$0")/../example
 
 python3 "$example/make_scan.py" 0.025 > scan.csv
-"$PROGRAM" "$example/plan.json" scan.csv > report
+"$PROGRAM" --dry-run "$example/plan.json" scan.csv > report
 cat report
 
 # The dome holds pi * 4.5^2 * 2 / 2 cubic metres, which is 0.3415 m over the wall's 186.3 m2.

@@ -1,0 +1,45 @@
+// Hands mail to the relay that the environment names, and says how each one fared.
+import error
+import settings
+import smtp
+import server/mail
+
+const relay_options = mail.Options { command_timeout: 60s }
+
+// `unknown` means that the relay got the whole mail but didn't confirm it. Each failure holds why.
+pub type Outcome = sent | not_sent(Text) | unknown(Text)
+
+pub fn relay_from_env(no_tls: Bool) -> mail.Relay {
+  // The library also takes SMTP=log, which would report mail as sent when it was only printed.
+  address = settings.peer("SMTP") catch _ { none }
+  if address is none {
+    fail error.other("set SMTP to the mail relay's HOST:PORT, or use --dry-run to send nothing")
+  }
+
+  relay = if no_tls { local_relay() } else { mail.relay("SMTP") }
+  if settings.has("SMTP_LOGIN") { relay.with_login_from_env("SMTP_LOGIN") } else { relay }
+}
+
+fn local_relay() -> mail.Relay {
+  mail.relay_plain("SMTP") catch _ {
+    fail error.other("with --no-tls, SMTP must be the HOST:PORT of a relay on this machine")
+  }
+}
+
+// It tries once, since a second try after an unconfirmed one could deliver the mail twice.
+pub fn send(relay: mail.Relay, message: smtp.Mail) -> Outcome {
+  claim if result is :sent { mail.send returned :accepted(_) }
+
+  match mail.send(relay, message, relay_options) {
+    :accepted(_) => :sent
+    :rejected(receipt) | :retry(receipt) => :not_sent(reason(receipt))
+    :outcome_unknown(receipt) | :partly_accepted(receipt) => :unknown(reason(receipt))
+  }
+}
+
+fn reason(receipt: mail.Receipt) -> Text {
+  if receipt.connect_error is some(why) { return "{why}" }
+  if receipt.code != 0 { return "the relay answered {receipt.code} {receipt.message}" }
+  detail = if receipt.message.is_empty() { "" } else { ": {receipt.message}" }
+  "the session with the relay ended at the {receipt.stage.name} stage{detail}"
+}
