@@ -14,15 +14,16 @@ import ./survey { Survey }
 // Compares a stope's scanned walls with their design, and mails each shift boss their overbreak.
 // Set SMTP to the relay's HOST:PORT, and SMTP_LOGIN to USER:PASSWORD@HOST if it needs a login.
 data Options {
-  plan: cli.File,  // the stope's walls, blast designs and bosses, as JSON
-  scans: Scans,    // the scanned points, one on each line
-  dry_run: Bool,   // print the mails, and send nothing
-  no_tls: Bool,    // use a relay on this machine that has no TLS
+  plan: cli.File,    // the stope's walls, blast designs and bosses, as JSON
+  scans: Scans,      // the scanned points, one on each line
+  dry_run: Bool,     // print the mails, and send nothing
+  only: List<Text>,  // mail only this boss, as when their mail failed (can be repeated)
+  no_tls: Bool,      // use a relay on this machine that has no TLS
 }
 
 type Scans = List<cli.File> where it.size > 0
 
-Options is cli.Cli { plan as "PLAN", scans as "SCAN" }
+Options is cli.Cli { plan as "PLAN", scans as "SCAN", only as "--only BOSS" }
 
 // A reason to stop, in words for the user.
 data Stop { message: Text }
@@ -65,13 +66,19 @@ fn print(text: Str) {
 fn tell(message: Str) { Log.line("overbreak: {system.unquoted_line(message)}") }
 
 // Measures the stope and prints the report, which holds the unassigned list, before any mail goes.
+// Returns the shares that are to be mailed.
 fn measure(options: Options) -> (Plan, List<Share>) {
   (stope, blank) = read_plan(options.plan)
+  if options.only.first_where(name => stope.bosses.all(boss => boss.name != name)) is some(name) {
+    fail Stop { message: "--only: the plan has no boss named \"{name}\"" }
+  }
+
   var survey = blank
   for file in options.scans { read_scan(file, edit survey) }
   routed = routing.route(survey.findings(), stope.bosses)
   print(report.text(stope.stope, survey, routed))
-  (stope, routed.shares)
+  is_for_all = options.only.is_empty()
+  (stope, routed.shares.filter(share => is_for_all or options.only.has(share.boss.name)))
 }
 
 fn print_mails(stope: Plan, shares: [Share]) {

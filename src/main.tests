@@ -165,6 +165,18 @@ test "whatever the relay does, the engineer is told the truth about each mail" w
   })
 }
 
+test "one boss can be mailed again without the others getting a second copy" with scenarios {
+  with_cube(() => {
+    since = checkpoint()
+    expect run_command("--only Tim plan scan")
+      == stopped(`--only: the plan has no boss named "Tim"`)
+    expect run_command("--only Tom plan scan")
+      == CommandResult { stdout: cube_report, stderr: "overbreak: mailed Tom about South, North\n" }
+    expect since.outgoing_calls("").size == 1
+    expect since.outgoing_calls("MAIL tom@mine.example").size == 1
+  })
+}
+
 test "a relay setting that can't be used stops the run" with scenarios {
   with_cube(() => {
     setting = each("SMTP=", "SMTP=log", "SMTP_LOGIN=ann", "SMTP=far.example:25 --no-tls")
