@@ -39,7 +39,11 @@ pub fn send(relay: mail.Relay, message: smtp.Mail) -> Outcome {
 
 fn reason(receipt: mail.Receipt) -> Text {
   if receipt.connect_error is some(why) { return "{why}" }
-  if receipt.code != 0 { return "the relay answered {receipt.code} {receipt.message}" }
-  detail = if receipt.message.is_empty() { "" } else { ": {receipt.message}" }
-  "the session with the relay ended at the {receipt.stage.name} stage{detail}"
+  if receipt.code >= 400 { return "the relay answered {receipt.code} {receipt.message}" }
+  match receipt.stage {
+    :invalid => receipt.message
+    :hello | :tls => "the relay didn't start a session, perhaps because it has no TLS"
+    :end_of_data => "the relay got the mail but didn't confirm it"
+    else => "the session with the relay broke off at the {receipt.stage.name} stage"
+  }
 }
