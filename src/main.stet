@@ -11,6 +11,9 @@ import ./scan
 import ./summary
 import ./survey { Survey }
 
+// With the claim in `run`, this means that a dry run can't reach the network at all.
+claim never uses network except [mail.send]
+
 // Compares a stope's scanned walls with their design, and mails each shift boss their overbreak.
 // Set SMTP to the relay's HOST:PORT, and SMTP_LOGIN to USER:PASSWORD@HOST if it needs a login.
 data Options {
