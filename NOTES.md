@@ -17,3 +17,26 @@
 4. A shift boss receives only the walls assigned to them, with those over their limit first.
 5. Every surveyed wall reaches its boss or the unassigned list. If its mail didn't go, I'm told.
 6. A wall that the scan missed is never reported as being within its limit.
+
+## Other rules
+- A point's depth is rounded to a millimetre, and a limit can't be finer than that. A wall that's
+  exactly on its limit isn't flagged.
+- A point that lies outside the outline of its nearest wall, as in a corner, is left out, and the
+  report counts those. No point is left out for being far beyond the design, so clean a scan of
+  stray returns first.
+- A patch with points beyond the design takes their mean, whatever else is on it. Otherwise it takes
+  its outermost point. On a wall that's over 100 m across, patches grow so that 1,000 span it.
+- A point short of the design is ignored as clutter, such as a cable bolt, if within about 1 m on
+  every side the wall shows more than 1 m behind it. So are the short points near it at its depth.
+- A patch counts as scanned if a patch with a point is within 1 m. A wall that's under half scanned
+  is still flagged if it's over its limit, and is otherwise listed as "needs rescan".
+- A wall with no points is listed to its boss as "not scanned".
+- Apart from flagged walls coming first, walls keep the plan's order.
+- Names must match exactly. A plan is refused if it has no walls, an unknown field or blast design,
+  a repeated name, two bosses with one address, or a wall too thin to hold a patch.
+- `outward` must be within 60 degrees of square to its wall.
+- A scan is refused if any line is damaged, or if none of its points is on a wall. Blank lines, and
+  those that begin with `#`, are skipped.
+- A coordinate over 100,000,000 m is refused, since no grid has one.
+- Each mail is tried once, and one that fails doesn't hold up the rest. The report is printed before
+  any is sent, and nothing is sent if it can't be printed.
