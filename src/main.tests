@@ -2,6 +2,8 @@
 import server/scenarios {
   CommandResult, checkpoint, mail_relay_address, run_command, set_peer, start_command, write_file,
 }
+import ./vector { Vec3 }
+import ./veins { Vein }
 
 // A cube of a stope, 2 m on each side, with four walls and a back.
 const cube = """
@@ -229,4 +231,207 @@ test "a report that can't be written stops the run" with scenarios {
     process.close_output()
     expect process.wait_for_exit(1m) == 2
   })
+}
+
+// Expects a dry run to print `expected`, and then the explanation that ends a mail.
+fn expect_dry_run(plan_text: Str, scans: [List<Vec3>], expected: Str) {
+  scenarios.run(main, autostart: false, files: [("plan", plan_text)], () => {
+    var command = "--dry-run plan"
+    for i, scanned in scans {
+      write_file("scan{i}", veins.scan_text(scanned))
+      command.add(" scan{i}")
+    }
+
+    expect run_command(command) == CommandResult { stdout: "{expected}\n\n{explanation}" }
+  })
+}
+
+test "rock left on the footwall doesn't hide the hanging wall's overbreak" with scenarios {
+  vein = Vein { width: 1.5 }
+  scans = [vein.points(0.5, 0.15, (_, _) => 1.8) + vein.points(0.5, 0.35, (_, _) => 0.8)]
+  expected = """
+    Stope 880-3: 96 points on its walls, 0 outside their outlines
+
+    Ana Reyes <ana@mine.example>
+    Wall          Verdict      ELOS m  Limit m  Scanned  Blast design
+    Hanging wall  OVER LIMIT    0.300    0.250     100%  Vein 64
+    Footwall      not scanned       -    0.250        -  Vein 64
+
+    To: ana@mine.example
+    Subject: Stope 880-3 overbreak: 1 of 2 walls over limit, 1 to rescan
+
+    Ana Reyes,
+
+    These are your walls in stope 880-3.
+
+    Hanging wall: OVER LIMIT
+      Overbreak 0.300 m (3.6 m3 over 12.0 m2)
+      Limit 0.250 m, for blast design Vein 64
+      Deepest 0.300 m, underbreak 0.000 m, 100% scanned
+
+    Footwall: not scanned
+      The scan has no points on this wall.
+      Limit 0.250 m, for blast design Vein 64
+    """
+
+  expect_dry_run(vein.plan(0.25), scans, expected)
+}
+
+test "rock left on the footwall doesn't hide overbreak in a sparse scan" with scenarios {
+  vein = Vein { width: 2.0, length: 10.0, height: 7.5 }
+  scans = [vein.points(1.25, 0.562, (_, _) => 2.6) + vein.points(1.25, 1.188, (_, _) => 1.1)]
+  expected = """
+    Stope 880-3: 96 points on its walls, 0 outside their outlines
+
+    Ana Reyes <ana@mine.example>
+    Wall          Verdict      ELOS m  Limit m  Scanned  Blast design
+    Hanging wall  OVER LIMIT    0.600    0.500     100%  Vein 64
+    Footwall      not scanned       -    0.500        -  Vein 64
+
+    To: ana@mine.example
+    Subject: Stope 880-3 overbreak: 1 of 2 walls over limit, 1 to rescan
+
+    Ana Reyes,
+
+    These are your walls in stope 880-3.
+
+    Hanging wall: OVER LIMIT
+      Overbreak 0.600 m (45.0 m3 over 75.0 m2)
+      Limit 0.500 m, for blast design Vein 64
+      Deepest 0.600 m, underbreak 0.000 m, 100% scanned
+
+    Footwall: not scanned
+      The scan has no points on this wall.
+      Limit 0.500 m, for blast design Vein 64
+    """
+
+  expect_dry_run(vein.plan(0.5), scans, expected)
+}
+
+test "rock left on the hanging wall doesn't hide the footwall's overbreak" with scenarios {
+  vein = Vein { width: 1.2 }
+  scans = [vein.points(0.5, 0.35, (_, _) => 0.5), vein.points(0.5, 0.15, (_, _) => -0.45)]
+  expected = """
+    Stope 880-3: 96 points on its walls, 0 outside their outlines
+
+    Ana Reyes <ana@mine.example>
+    Wall          Verdict      ELOS m  Limit m  Scanned  Blast design
+    Footwall      OVER LIMIT    0.450    0.300     100%  Vein 64
+    Hanging wall  not scanned       -    0.300        -  Vein 64
+
+    To: ana@mine.example
+    Subject: Stope 880-3 overbreak: 1 of 2 walls over limit, 1 to rescan
+
+    Ana Reyes,
+
+    These are your walls in stope 880-3.
+
+    Footwall: OVER LIMIT
+      Overbreak 0.450 m (5.4 m3 over 12.0 m2)
+      Limit 0.300 m, for blast design Vein 64
+      Deepest 0.450 m, underbreak 0.000 m, 100% scanned
+
+    Hanging wall: not scanned
+      The scan has no points on this wall.
+      Limit 0.300 m, for blast design Vein 64
+    """
+
+  expect_dry_run(vein.plan(0.3), scans, expected)
+}
+
+test "rock left on the footwall doesn't hide overbreak in a dipping vein" with scenarios {
+  vein = Vein { width: 1.5, is_dipping: true }
+  scans = [vein.points(0.5, 0.15, (_, _) => 1.8) + vein.points(0.5, 0.35, (_, _) => 0.8)]
+  expected = """
+    Stope 880-3: 96 points on its walls, 0 outside their outlines
+
+    Ana Reyes <ana@mine.example>
+    Wall          Verdict       ELOS m  Limit m  Scanned  Blast design
+    Footwall      not scanned        -    0.300        -  Vein 64
+    Hanging wall  within limit   0.300    0.300     100%  Vein 64
+
+    To: ana@mine.example
+    Subject: Stope 880-3 overbreak: 0 of 2 walls over limit, 1 to rescan
+
+    Ana Reyes,
+
+    These are your walls in stope 880-3.
+
+    Footwall: not scanned
+      The scan has no points on this wall.
+      Limit 0.300 m, for blast design Vein 64
+
+    Hanging wall: within limit
+      Overbreak 0.300 m (3.6 m3 over 12.0 m2)
+      Limit 0.300 m, for blast design Vein 64
+      Deepest 0.300 m, underbreak 0.000 m, 100% scanned
+    """
+
+  expect_dry_run(vein.plan(0.3), scans, expected)
+}
+
+test "a narrow vein's wall keeps its own standing rock" with scenarios {
+  vein = Vein { width: 1.5 }
+  scans = [
+    vein.points(0.5, 0.25, (_, up) => if up < 1.5 { 0.9 } else { 1.9 })
+      + vein.points(0.5, 0.35, (_, _) => -0.1),
+  ]
+  expected = """
+    Stope 880-3: 96 points on its walls, 0 outside their outlines
+
+    Ana Reyes <ana@mine.example>
+    Wall          Verdict       ELOS m  Limit m  Scanned  Blast design
+    Footwall      within limit   0.100    0.250     100%  Vein 64
+    Hanging wall  within limit   0.200    0.250     100%  Vein 64
+
+    To: ana@mine.example
+    Subject: Stope 880-3 overbreak: 0 of 2 walls over limit
+
+    Ana Reyes,
+
+    These are your walls in stope 880-3.
+
+    Footwall: within limit
+      Overbreak 0.100 m (1.2 m3 over 12.0 m2)
+      Limit 0.250 m, for blast design Vein 64
+      Deepest 0.100 m, underbreak 0.000 m, 100% scanned
+
+    Hanging wall: within limit
+      Overbreak 0.200 m (2.4 m3 over 12.0 m2)
+      Limit 0.250 m, for blast design Vein 64
+      Deepest 0.400 m, underbreak 0.300 m, 100% scanned
+    """
+
+  expect_dry_run(vein.plan(0.25), scans, expected)
+}
+
+test "a narrow vein's wall keeps its own roughness" with scenarios {
+  vein = Vein { width: 1.5 }
+  scans = [vein.points(0.5, 0.25, (along, up) => if (along + up) % 1.0 == 0.5 { 1.4 } else { 1.6 })]
+  expected = """
+    Stope 880-3: 48 points on its walls, 0 outside their outlines
+
+    Ana Reyes <ana@mine.example>
+    Wall          Verdict       ELOS m  Limit m  Scanned  Blast design
+    Footwall      not scanned        -    0.080        -  Vein 64
+    Hanging wall  within limit   0.050    0.080     100%  Vein 64
+
+    To: ana@mine.example
+    Subject: Stope 880-3 overbreak: 0 of 2 walls over limit, 1 to rescan
+
+    Ana Reyes,
+
+    These are your walls in stope 880-3.
+
+    Footwall: not scanned
+      The scan has no points on this wall.
+      Limit 0.080 m, for blast design Vein 64
+
+    Hanging wall: within limit
+      Overbreak 0.050 m (0.6 m3 over 12.0 m2)
+      Limit 0.080 m, for blast design Vein 64
+      Deepest 0.100 m, underbreak 0.050 m, 100% scanned
+    """
+
+  expect_dry_run(vein.plan(0.08), scans, expected)
 }

@@ -1,4 +1,5 @@
 import ./overbreak { Metres }
+import ./veins { Vein }
 
 // The example's walls are the footwall, the hanging wall, the two ends and the back.
 const example: Str = embed "../example/plan.json"
@@ -62,4 +63,22 @@ test "a point past the edge of its wall isn't given to the wall across the stope
   survey.add(point)
   expect survey.points_left_out == 1
   expect overbreaks(survey).all(each => each is none)
+}
+
+// Returns what's found on the footwall and the hanging wall.
+fn survey_vein(vein: Vein, limit: F64, points: [Vec3]) -> List<Finding> {
+  var survey = Survey.new(plan.parse(vein.plan(limit)).walls)
+  for point in points { survey.add(point) }
+  survey.findings()
+}
+
+test "rock left on part of the footwall doesn't hide the hanging wall's overbreak" {
+  vein = Vein { width: 1.2, length: 15.0, height: 18.0 }
+  (first, staggered) = each((0.15, 0.35), (0.125, 0.375), (0.375, 0.125))
+  hanging = vein.points(0.5, first, (_, up) => 1.9 - 0.6 * up / 18.0)
+  foot = vein.points(0.5, staggered, (_, up) => 1.1 - 1.2 * up / 18.0)
+  found = survey_vein(vein, 0.35, hanging + foot)[1]
+  expect found.is_flagged()
+  expect found.measurement is some(measured) and 0.395 <= measured.overbreak <= 0.405
+  expect found.measurement?.underbreak == 0
 }

@@ -1,0 +1,57 @@
+// Makes plans and scans of a vein, for the tests of other modules.
+import ./vector { Vec3 }
+
+pub data Vein { width: F64, length: F64 = 4.0, height: F64 = 3.0, is_dipping: Bool = false }
+
+// Returns the point that's `across` metres from the designed footwall, toward the hanging wall.
+pub fn Vein.point(self, across: F64, along: F64, up: F64) -> Vec3 {
+  if not @is_dipping { return Vec3 { x: across, y: along, z: up } }
+  Vec3 {
+    x: 5000.0 + 0.8 * across + 0.6 * up,
+    y: 8000.0 + along,
+    z: 1240.0 - 0.6 * across + 0.8 * up,
+  }
+}
+
+// Returns a square grid of points that starts `first` metres along the vein and as far up it.
+// `across` is given the distances along and up, and says where the rock is there.
+pub fn Vein.points(self, spacing: F64, first: F64, across: fn(F64, F64) -> F64) -> List<Vec3> {
+  var points = List<Vec3>()
+  for i in 0..((@length - first) / spacing).ceil().to_int_clamped(0, 1000) {
+    for j in 0..((@height - first) / spacing).ceil().to_int_clamped(0, 1000) {
+      (along, up) = (first + F64(i) * spacing, first + F64(j) * spacing)
+      points.push(@point(across(along, up), along, up))
+    }
+  }
+
+  points
+}
+
+// The walls are the footwall and then the hanging wall.
+pub fn Vein.plan(self, limit: F64) -> Text {
+  walls = [@side("Footwall", 0.0, -1), @side("Hanging wall", @width, 1)]
+  """
+    \{"stope": "880-3", "sender": "survey@mine.example",
+     "designs": [\{"name": "Vein 64", "limit": {limit}}],
+     "bosses": [\{"name": "Ana Reyes", "email": "ana@mine.example"}],
+     "walls": [{walls.join(", ")}]}
+    """
+}
+
+fn Vein.side(self, name: Str, across: F64, outward_x: Int) -> Text {
+  spots = [(0.0, 0.0), (@length, 0.0), (@length, @height), (0.0, @height)]
+  wall(name, "{outward_x}, 0, 0", spots.map(((along, up)) => @point(across, along, up)))
+}
+
+fn wall(name: Str, outward: Str, corners: [Vec3]) -> Text {
+  """
+    \{"name": "{name}", "design": "Vein 64", "boss": "Ana Reyes", "outward": [{outward}],
+     "corners": [{corners.map(corner => "[{coordinates(corner)}]").join(", ")}]}
+    """
+}
+
+fn coordinates(point: Vec3) -> Text {
+  "{point.x.to_fixed(3)},{point.y.to_fixed(3)},{point.z.to_fixed(3)}"
+}
+
+pub fn scan_text(points: [Vec3]) -> Text { points.map(coordinates).join("\n") }
