@@ -82,3 +82,145 @@ test "rock left on part of the footwall doesn't hide the hanging wall's overbrea
   expect found.measurement is some(measured) and 0.395 <= measured.overbreak <= 0.405
   expect found.measurement?.underbreak == 0
 }
+
+type Percent = Int where 0 <= it <= 100
+type WidthCm = Int where 60 <= it <= 600
+type SpacingCm = Int where 30 <= it <= 140
+type LostCm = Int where 1 <= it <= 100
+
+// Where a wall's rock stands.
+type Shape = all_over | ledge | taper | knob | rough
+
+// A vein, and a scan of it that's staggered between the walls. One wall is "near" and one "far".
+data Scene {
+  width: WidthCm,
+  is_dipping: Bool,
+  is_near_hanging: Bool,
+  spacing: SpacingCm,
+  near_start: Percent,
+  far_start: Percent,
+  shape: Shape,
+  extent: Percent,
+}
+
+fn share(percent: Percent) -> F64 { F64(percent) / 100.0 }
+fn metres(centimetres: Int) -> F64 { F64(centimetres) / 100.0 }
+
+fn Scene.vein(self) -> Vein {
+  Vein { width: metres(@width), length: 6.0, height: 5.0, is_dipping: @is_dipping }
+}
+
+// Returns how much of the wall's greatest standing depth there is at a spot, from 0 to 1.
+fn Scene.standing(self, along: F64, up: F64) -> F64 {
+  square = (along / metres(@spacing)).floor() + (up / metres(@spacing)).floor()
+  is_standing = match @shape {
+    :all_over => true
+    :ledge => up < 5.0 * share(@extent)
+    :taper => return 1.0 - up / 5.0
+    :knob => (along - 3.0).hypot(up - 2.5) < 2.5 * share(@extent)
+    :rough => square % 2.0 == 0.0
+  }
+
+  if is_standing { 1.0 } else { 0.0 }
+}
+
+// Returns how far along and up a wall its first point is.
+fn Scene.first(self, is_near: Bool) -> F64 {
+  0.01 + (metres(@spacing) - 0.02) * share(if is_near { @near_start } else { @far_start })
+}
+
+// Says whether a wall has points on every side of the spot, at least a patch away.
+fn Scene.is_within_scan(self, is_near: Bool, along: F64, up: F64) -> Bool {
+  (first, spacing) = (@first(is_near), metres(@spacing))
+  [(along, 6.0), (up, 5.0)].all(((at, size)) => {
+    first + 0.1 < at < first + (((size - first) / spacing).ceil() - 1.0) * spacing - 0.1
+  })
+}
+
+// Scans one wall, whose depth beyond its design is given for each spot.
+fn Scene.scan(self, is_near: Bool, depth: fn(F64, F64) -> F64) -> List<Vec3> {
+  @vein().points(metres(@spacing), @first(is_near), (along, up) => {
+    if is_near == @is_near_hanging { metres(@width) + depth(along, up) } else { -depth(along, up) }
+  })
+}
+
+fn Scene.near_wall(self, points: [Vec3]) -> Finding {
+  survey_vein(@vein(), 0.25, points)[if @is_near_hanging { 1 } else { 0 }]
+}
+
+test "whatever stands on the far wall, a broken wall has its true overbreak" (
+  scene: Scene,
+  lost: LostCm,
+  room_left: Percent,
+) {
+  // The far wall stays short of the near one's design, and leaves a third of the width open.
+  width = metres(scene.width)
+  most = min(width, width * 2.0 / 3.0 + metres(lost)) - 0.01
+  standing = most * (1.0 - share(room_left) * 0.6)
+  near = scene.scan(true, (_, _) => metres(lost))
+  far = scene.scan(false, (along, up) => {
+    // Past the edge of the near wall's scan, README.md only answers for two thirds of the way.
+    deepest = if scene.is_within_scan(true, along, up) {
+      standing
+    } else {
+      width * 2.0 / 3.0 - 0.01
+    }
+
+    -min(standing * scene.standing(along, up), deepest)
+  })
+
+  measured = scene.near_wall(near + far).measurement else panic("it has points")
+  expect measured.overbreak == Metres.units(lost * 10) and measured.underbreak == 0
+}
+
+test "a wall keeps its own standing rock, whether or not the far wall's scan is there" (
+  scene: Scene,
+  room_left: Percent,
+) {
+  // Where the far wall wasn't scanned, README.md only answers for a third of the way across.
+  // The rule for clutter starts at 1 m.
+  has_far_scan = each(true, false)
+  near = scene.scan(true, (along, up) => {
+    is_far_seen = has_far_scan and scene.is_within_scan(false, along, up)
+    most = min(metres(scene.width) / if is_far_seen { 2.0 } else { 3.0 }, 1.0) - 0.03
+    0.01 - most * (1.0 - share(room_left)) * scene.standing(along, up)
+  })
+
+  far = if has_far_scan { scene.scan(false, (_, _) => 0.1) } else { [] }
+
+  // A wall that's alone in its plan has every point to itself.
+  wall = plan.parse(scene.vein().plan(0.25)).walls[if scene.is_near_hanging { 1 } else { 0 }]
+  var alone = Survey.new([wall])
+  for point in near { alone.add(point) }
+  expect scene.near_wall(near + far).measurement == alone.findings()[0].measurement
+}
+
+test "a wall that the scan missed isn't cleared by the far wall's rock" (
+  scene: Scene,
+  room_left: Percent,
+) {
+  // The far wall stands up to two thirds of the way across. Bumps that big on a wall that shows all
+  // around them are just what a sparse scan of both walls looks like, so they're kept smaller.
+  width = metres(scene.width)
+  standing = (width * 2.0 / 3.0 - 0.01) * (1.0 - share(room_left) * 0.4)
+  step = if scene.shape is :knob | :rough { width / 3.0 - 0.01 } else { standing }
+  far = scene.scan(false, (along, up) => step * (1.0 - scene.standing(along, up)) - standing)
+  expect scene.near_wall(far).verdict() is :not_scanned | :needs_rescan
+}
+
+test "the edge of a scan doesn't let the far wall's rock in" {
+  // It's so close to the near wall's design that only the rock behind it gives it away.
+  vein = Vein { width: 2.0, length: 10.0, height: 7.5 }
+  hanging = vein.points(1.25, 0.562, (_, _) => 2.6)
+  foot = vein.points(1.25, 1.188, (_, _) => 1.8)
+  measured = survey_vein(vein, 0.5, hanging + foot)[1].measurement else panic("it has points")
+  expect measured.overbreak == 0.6 and measured.underbreak == 0
+}
+
+test "a wall keeps its own ledge when it's scanned more densely than the far wall" {
+  vein = Vein { width: 1.5 }
+  hanging = vein.points(0.1, 0.05, (_, up) => if up < 1.5 { 0.9 } else { 1.9 })
+  foot = vein.points(0.5, 0.35, (_, _) => -0.1)
+  measured = survey_vein(vein, 0.25, hanging + foot)[1].measurement else panic("it has points")
+  expect measured.overbreak == 0.2 and measured.underbreak == 0.3
+}
