@@ -11,7 +11,8 @@
 
 ## Rules that must always hold
 1. A wall's overbreak is the volume beyond its design divided by its area, and is never negative.
-2. Rock left short of the design never cancels rock lost beyond it.
+2. Rock left short of the design never cancels rock lost beyond it, even from across the opening,
+   within the limit that README.md gives.
 3. A wall is flagged exactly when its overbreak exceeds the limit of the blast design that it was
    fired under.
 4. A shift boss receives only the walls assigned to them, with those over their limit first.
@@ -28,9 +29,13 @@
   its outermost point. On a wall that's over 100 m across, patches grow so that 1,000 span it.
 - A point short of the design is ignored as clutter, such as a cable bolt, if within about 1 m on
   every side the wall shows more than 1 m behind it. So are the short points near it at its depth.
+- The wall across from a point is the nearest that faces its own, to within 60 degrees.
+- A short point that neither wall surrounds, as on a scan's edge, goes with the nearest point that
+  one does, if that's within 3 m, level to within README.md's gap, and that wall shows near both.
+  Failing that, where both walls show, it's trusted only if the far wall is at most half as far off.
 - A patch counts as scanned if a patch with a point is within 1 m. A wall that's under half scanned
   is still flagged if it's over its limit, and is otherwise listed as "needs rescan".
-- A wall with no points is listed to its boss as "not scanned".
+- A wall with no points, or only doubtful ones, is listed to its boss as "not scanned".
 - Apart from flagged walls coming first, walls keep the plan's order.
 - Names must match exactly. A plan is refused if it has no walls, an unknown field or blast design,
   a repeated name, two bosses with one address, or a wall too thin to hold a patch.

@@ -51,6 +51,29 @@ The wall is cut into equal patches of about 0.1 m. Each takes its depth, square 
 the points on it, or else from the nearest patch that has some. ELOS is the mean of those depths,
 with rock that's short of the design counted as zero. [NOTES.md](NOTES.md) has the details.
 
+### Whose rock is it?
+
+Rock that stands more than halfway across a narrow vein is nearer the other wall's design. So a
+point that's short of its design is checked against the wall across from it. Call a third of the
+designed width there *the gap*, and look up to 1.5 m around the point.
+
+**The point is doubtful if its own wall shows more than the gap behind it, on every side, and at
+least as close as the far wall shows across from it.** It's trusted if the far wall is the closer and
+shows on every side. Where the scan shows too little to tell, it's doubtful if it stands more than
+the gap short. A doubtful point is used for neither wall, but the report still counts it.
+
+**The limit.** The far wall's rock takes nothing off a wall's overbreak as long as:
+- it leaves an opening that's wider than the gap, and stays short of this wall's design;
+- this wall was scanned around it, with points at most 1.4 m apart and about as dense as the far
+  wall's. Where it wasn't, the rock may stand at most two thirds of the way across.
+
+Past that, the rock can pass for this wall's own, even if the scan missed this wall. So can bumps on
+the far wall that are higher than the gap and under 3 m across, where this wall wasn't scanned.
+
+Doubt has a cost too. Where the far wall wasn't scanned, a wall's own rock may be left out if it
+stands more than the gap short, or is a bump higher than the gap, and that can overstate its
+overbreak. Scan both walls of a narrow vein.
+
 ## What's proved, and what's tested
 
 Proved, for all inputs:
@@ -59,6 +82,7 @@ Proved, for all inputs:
 - A measured wall is flagged exactly when its ELOS exceeds its design's limit, and rounding it up
   never changes that. A wall is only called within its limit if at least half of it was measured as
   scanned.
+- The check against the far wall never doubts a patch that has lost rock.
 - Looking up a wall's blast design gives the one that it names, and the survey's result for the wall
   keeps that design and its boss.
 - The list of walls that's made for a boss has only their walls, with flagged ones first, and the
@@ -68,6 +92,7 @@ Proved, for all inputs:
 - A dry run doesn't use the network.
 
 Only tested: reading the files, the geometry that turns points into depths and a scanned share
-(against shapes of known volume), that no wall is listed twice, the wording of the report and the
-mails, and sending them, including when the relay fails. TLS and the login were only tried by hand.
+(against shapes of known volume), whose rock a point is on (against generated veins), that no wall
+is listed twice, the wording of the report and the mails, and sending them, including when the relay
+fails. TLS and the login were only tried by hand.
 Nothing has been compared with a real scan or with mine survey software.

@@ -1,9 +1,10 @@
 // The designed shape of a wall: a flat polygon in the mine grid, and the side that the rock is on.
 import ./vector { Vec3 }
 
-const max_warp = 0.05           // How far a corner may be from the wall's plane, in metres.
-const min_outward_cosine = 0.5  // `outward` may be up to 60 degrees from square to the wall.
-const tolerance = 0.001         // A point this close to the outline, in metres, is on it.
+const max_warp = 0.05            // How far a corner may be from the wall's plane, in metres.
+const min_outward_cosine = 0.5   // `outward` may be up to 60 degrees from square to the wall.
+const min_opposing_cosine = 0.5  // Opposite walls may be up to 60 degrees from parallel.
+const tolerance = 0.001          // A point this close to the outline, in metres, is on it.
 
 pub table Problem | message: Str {
   no_area         | "its corners must enclose an area, and be listed in order around it"
@@ -80,6 +81,18 @@ pub fn Face.depth_of(self, point: Vec3) -> F64 { (point - @origin).dot(@normal) 
 pub fn Face.spot_of(self, point: Vec3) -> Spot {
   Spot { u: (point - @origin).dot(@u_axis), v: (point - @origin).dot(@v_axis) }
 }
+
+// Returns the point that lies `depth` metres beyond the spot.
+pub fn Face.point_at(self, spot: Spot, depth: F64) -> Vec3 {
+  @origin + @u_axis * spot.u + @v_axis * spot.v + @normal * depth
+}
+
+pub fn Face.distance_to(self, point: Vec3) -> F64 {
+  @depth_of(point).hypot(@gap_to(@spot_of(point)) else 0.0)
+}
+
+// Says whether the walls look opposite ways, as a footwall and its hanging wall do.
+pub fn Face.opposes(self, other: Face) -> Bool { @normal.dot(other.normal) < -min_opposing_cosine }
 
 // Says whether the spot is inside the wall's outline. One that's right on it may go either way.
 pub fn Face.encloses(self, spot: Spot) -> Bool {

@@ -44,6 +44,34 @@ pub fn Grid.middle_of(self, patch: Int) -> Spot {
   }
 }
 
+// The matches near a patch: how far off the nearest is, and whether they lie on every side.
+pub data Around { distance: F64, is_surrounded: Bool }
+
+// Looks up to `reach` metres across and up from a patch. Returns none if nothing there matches.
+pub fn Grid.look_around(self, patch: Int, reach: F64, matches: fn(Int) -> Bool) -> Around? {
+  if matches(patch) { return Around { distance: 0.0, is_surrounded: true } }
+  (row, column) = (patch / @columns, patch % @columns)
+  rows = (reach / @patch_height).round().to_int_clamped(0, @rows)
+  columns = (reach / @patch_width).round().to_int_clamped(0, @columns)
+  var least_square = F64.infinity(), has_match = [false; 4]
+  for up in max(-rows, -row)..min(rows + 1, @rows - row) {
+    for across in max(-columns, -column)..min(columns + 1, @columns - column) {
+      if not matches(patch + up * @columns + across) { continue }
+      square = (F64(across) * @patch_width).powi(2) + (F64(up) * @patch_height).powi(2)
+      least_square = min(least_square, square)
+      has_match[quarter_of(across, up)] = true
+    }
+  }
+
+  if not has_match.has(true) { return none }
+  Around { distance: least_square.sqrt(), is_surrounded: not has_match.has(false) }
+}
+
+// Each quarter has just one of the four axes, so matches along a single row can't surround a patch.
+fn quarter_of(across: Int, up: Int) -> Int {
+  if across > 0 and up >= 0 { 0 } else if up > 0 { 1 } else if across < 0 { 2 } else { 3 }
+}
+
 // Returns the nearest marked patch to each patch, or none if no patch is marked. Ties go to the
 // later column or row, which makes up for `patch_at` having moved a spot that way.
 pub fn Grid.nearest_marked(self, is_marked: [Bool]) -> List<Nearest>? {

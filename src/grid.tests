@@ -32,3 +32,27 @@ test "the nearest marked patch is as near as any that a full search finds" (
     expect marks.all(mark => grid.distance(patch, mark) > nearest.distance - 1e-9)
   }
 }
+
+test "looking around a patch finds what a full search does" (start: u8, picks: List<u8>) {
+  grid = Grid.new(1.2, 0.9)
+  patch = Int(start) % grid.size()
+  marks = picks.map(pick => Int(pick) % grid.size())
+  in_reach = marks
+    .map(mark => (mark % 12 - patch % 12, mark / 12 - patch / 12))
+    .filter(((across, up)) => across.abs() <= 5 and up.abs() <= 5)
+
+  found = grid.look_around(patch, 0.5, other => marks.has(other))
+  expect (found is none) == in_reach.is_empty()
+  around = found else return
+  least = in_reach.map(((across, up)) => across * across + up * up).min() else panic("it has one")
+  expect (around.distance - F64(least).sqrt() / 10.0).abs() < 1e-9
+
+  // Turning a step through four right angles takes the first quarter to each of the others.
+  is_in_every_quarter = [(1, 0), (0, 1), (-1, 0), (0, -1)].all(((cosine, sine)) => {
+    in_reach.any(
+      ((across, up)) => across * cosine + up * sine > 0 and up * cosine - across * sine >= 0
+    )
+  })
+
+  expect around.is_surrounded == (least == 0 or is_in_every_quarter)
+}

@@ -21,7 +21,7 @@ pub data Measurement {
 }
 
 pub type Surface {
-  grid: Grid,
+  pub readonly grid: Grid,
   patches: List<Patch>,
   wall_patches: List<Int>,  // Those whose middle is inside the wall's outline.
 }
@@ -66,10 +66,15 @@ pub fn Surface.add(edit self, spot: Spot, metres: F64) {
   @patches[patch] = @patches[patch].with_point(depth)
 }
 
-// Returns none if no point fell on the wall. A patch with no point of its own takes the depth of
-// the nearest patch that has one, so that a shadow in the scan doesn't pass for a clean wall.
-pub fn Surface.measure(self) -> Measurement? {
-  seen = clutter.without_clutter(@grid, @patches.map(patch => patch.depth()))
+// Returns the depth that each patch's points show, whoever's rock they're on.
+pub fn Surface.depths(self) -> List<Depth?> { @patches.map(patch => patch.depth()) }
+
+// Returns none if no point is left on the wall once clutter and the `doubtful` patches are ignored.
+// A patch with no point of its own takes the depth of the nearest patch that has one, so that a
+// shadow in the scan doesn't pass for a clean wall.
+pub fn Surface.measure(self, doubtful: [Int] = []) -> Measurement? {
+  var seen = clutter.without_clutter(@grid, @depths())
+  for patch in doubtful { seen[patch] = none }
   nearest = try @grid.nearest_marked(seen.map(depth => depth is not none))
   depths: Depths = @wall_patches.map(patch => {
     seen[nearest[patch].patch] else panic("only patches with a depth are marked")

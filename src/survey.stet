@@ -1,4 +1,5 @@
 // Gives each scanned point to the wall that it belongs to, and reports on every wall.
+import ./doubt { Sheet }
 import ./finding { Finding }
 import ./plan { Wall }
 import ./surface { Surface }
@@ -62,11 +63,15 @@ pub fn Survey.findings(self) -> List<Finding> {
     result[i].wall == wall.name and result[i].boss == wall.boss and result[i].design == wall.design
   }
 
+  sheets = List.filled_by(@walls.size, i => {
+    Sheet { face: @walls[i].face, grid: @surfaces[i].grid, depths: @surfaces[i].depths() }
+  })
+
   List.filled_by(@walls.size, i => Finding {
     wall: @walls[i].name,
     boss: @walls[i].boss,
     design: @walls[i].design,
     area: @walls[i].face.area,
-    measurement: @surfaces[i].measure(),
+    measurement: @surfaces[i].measure(doubt.doubtful_patches(sheets[i], sheets)),
   })
 }

@@ -1,0 +1,121 @@
+// Finds the points on a wall that may be rock left standing on the wall across the opening.
+//
+// Each point goes to the nearest designed wall, so rock that stands more than halfway across goes
+// to the wrong one. But an opening has two sides. If this wall shows behind such a point, the point
+// is on the far wall, and if the far wall shows across from it, it's on this one.
+import ./face { Face }
+import ./grid { Around, Grid }
+import ./overbreak { Depth }
+import ./vector { Vec3 }
+
+// How far along a wall to look, in metres. A scan that covers the wall has no wider spacing.
+const reach = 1.5
+
+// Rock is on another surface if it's more than this share of the designed width away.
+const min_gap_share = 1.0 / 3.0
+
+// A designed wall, with the depth of each patch that was given a point.
+pub data Sheet { face: Face, grid: Grid, depths: List<Depth?> }
+
+// What the scan shows around a patch that's short of its design. Lengths are in millimetres.
+data Sighting {
+  depth: F64,
+  min_gap: F64,
+  behind: Around?,  // This wall's rock, more than `min_gap` behind the patch.
+  across: Around?,  // The far wall's rock, more than `min_gap` across from it.
+}
+
+// Returns the patches of `sheet` that can't be trusted to be its own. `sheets` has every wall.
+pub fn doubtful_patches(sheet: Sheet, sheets: [Sheet]) -> List<Int> {
+  // Lost rock is never doubted.
+  claim every patch in result { sheet.depths.get(patch) is some(some(depth)) and depth <= 0 }
+
+  sightings = List.filled_by(sheet.depths.size, patch => sighting_at(sheet, patch, sheets))
+  nearest_sure = sheet.grid.nearest_marked(sightings.map(each => each?.is_sure() else false))
+  var doubtful = List<Int>()
+  for patch, each in sightings {
+    own = each else continue
+
+    // Nothing surrounds the outer row or two of a scan, so they go with the surface they're part
+    // of.
+    var deciding = own
+    if nearest_sure is some(nearest) and nearest[patch].distance <= 2.0 * reach {
+      sure = sightings[nearest[patch].patch] else panic("only sightings are marked")
+      if own.continues(sure) { deciding = sure }
+    }
+
+    if deciding.is_doubtful() { doubtful.push(patch) }
+  }
+
+  doubtful
+}
+
+// Returns none unless the patch is short of its design and has a wall across from it.
+fn sighting_at(sheet: Sheet, patch: Int, sheets: [Sheet]) -> Sighting? {
+  depth = try sheet.depths[patch]
+  if depth > 0 { return none }
+  point = sheet.face.point_at(sheet.grid.middle_of(patch), F64(depth) / 1000.0)
+  far = try far_wall(sheet.face, point, sheets)
+  min_gap = (far.face.distance_to(point) * 1000.0 - F64(depth)) * min_gap_share
+  across = far.look_around(point, gap => gap > min_gap)
+
+  // In a dense scan the far wall is right across from most patches, which saves a long search.
+  behind = if across?.distance == 0.0 {
+    none
+  } else {
+    sheet.look_around(point, gap => gap > min_gap)
+  }
+
+  Sighting { depth: F64(depth), min_gap, behind, across }
+}
+
+// Returns the nearest wall that looks back at `face` with the point in front of it.
+fn far_wall(face: Face, point: Vec3, sheets: [Sheet]) -> read Sheet? {
+  var found: Int? = none, least = F64.infinity()
+  for index, other in sheets {
+    if not other.face.opposes(face) or other.face.depth_of(point) > 0.0 { continue }
+    distance = other.face.distance_to(point)
+    if distance < least {
+      least = distance
+      found = index
+    }
+  }
+
+  sheets[try found]
+}
+
+// Looks for this wall's rock near the point. `matches` is told how many millimetres behind it is.
+fn Sheet.look_around(self, point: Vec3, matches: fn(F64) -> Bool) -> Around? {
+  from = @face.depth_of(point) * 1000.0
+  @grid.look_around(@grid.patch_at(@face.spot_of(point)), reach, patch => {
+    @depths[patch] is some(depth) and matches(F64(depth) - from)
+  })
+}
+
+fn Sighting.is_across_nearer(self) -> Bool {
+  (@across?.distance else F64.infinity()) < (@behind?.distance else F64.infinity())
+}
+
+// The edge of a ledge has its own wall behind it too, but never on every side.
+fn Sighting.is_sure(self) -> Bool {
+  nearer = if @is_across_nearer() { @across } else { @behind }
+  nearer?.is_surrounded else false
+}
+
+// Says whether this patch is level with a sure one, and has the same wall showing near it.
+fn Sighting.continues(self, sure: Sighting) -> Bool {
+  same_wall = if sure.is_across_nearer() { @across } else { @behind }
+  same_wall is not none and (@depth - sure.depth).abs() <= @min_gap
+}
+
+fn Sighting.is_doubtful(self) -> Bool {
+  if @is_sure() { return not @is_across_nearer() }
+
+  // At a scan's edge, either wall can be a little nearer just because its points reach further.
+  if @behind is some(behind) and @across is some(across) {
+    return across.distance > behind.distance / 2.0
+  }
+
+  // With too little in sight to decide, a patch is only trusted if it's close to its design.
+  -@depth > @min_gap
+}
