@@ -65,7 +65,7 @@ test "a point past the edge of its wall isn't given to the wall across the stope
   expect overbreaks(survey).all(each => each is none)
 }
 
-// Returns what's found on the footwall and the hanging wall.
+// Returns what's found on each of the vein's walls.
 fn survey_vein(vein: Vein, limit: F64, points: [Vec3]) -> List<Finding> {
   var survey = Survey.new(plan.parse(vein.plan(limit)).walls)
   for point in points { survey.add(point) }
@@ -223,4 +223,10 @@ test "a wall keeps its own ledge when it's scanned more densely than the far wal
   foot = vein.points(0.5, 0.35, (_, _) => -0.1)
   measured = survey_vein(vein, 0.25, hanging + foot)[1].measurement else panic("it has points")
   expect measured.overbreak == 0.2 and measured.underbreak == 0.3
+}
+
+test "rock left on the footwall doesn't clear an end that the scan missed" {
+  vein = Vein { width: 1.5, has_end: true }
+  points = vein.points(0.5, 0.15, (_, _) => 1.8) + vein.points(0.5, 0.35, (_, _) => 0.8)
+  expect survey_vein(vein, 0.25, points)[2].verdict() == :needs_rescan
 }

@@ -1,7 +1,13 @@
 // Makes plans and scans of a vein, for the tests of other modules.
 import ./vector { Vec3 }
 
-pub data Vein { width: F64, length: F64 = 4.0, height: F64 = 3.0, is_dipping: Bool = false }
+pub data Vein {
+  width: F64,
+  length: F64 = 4.0,
+  height: F64 = 3.0,
+  is_dipping: Bool = false,
+  has_end: Bool = false,
+}
 
 // Returns the point that's `across` metres from the designed footwall, toward the hanging wall.
 pub fn Vein.point(self, across: F64, along: F64, up: F64) -> Vec3 {
@@ -27,9 +33,10 @@ pub fn Vein.points(self, spacing: F64, first: F64, across: fn(F64, F64) -> F64) 
   points
 }
 
-// The walls are the footwall and then the hanging wall.
+// The walls are the footwall, the hanging wall, and then any end, which is where `along` is 0.
 pub fn Vein.plan(self, limit: F64) -> Text {
-  walls = [@side("Footwall", 0.0, -1), @side("Hanging wall", @width, 1)]
+  var walls: List<Text> = [@side("Footwall", 0.0, -1), @side("Hanging wall", @width, 1)]
+  if @has_end { walls.push(@end()) }
   """
     \{"stope": "880-3", "sender": "survey@mine.example",
      "designs": [\{"name": "Vein 64", "limit": {limit}}],
@@ -41,6 +48,11 @@ pub fn Vein.plan(self, limit: F64) -> Text {
 fn Vein.side(self, name: Str, across: F64, outward_x: Int) -> Text {
   spots = [(0.0, 0.0), (@length, 0.0), (@length, @height), (0.0, @height)]
   wall(name, "{outward_x}, 0, 0", spots.map(((along, up)) => @point(across, along, up)))
+}
+
+fn Vein.end(self) -> Text {
+  spots = [(0.0, 0.0), (@width, 0.0), (@width, @height), (0.0, @height)]
+  wall("End", "0, -1, 0", spots.map(((across, up)) => @point(across, 0.0, up)))
 }
 
 fn wall(name: Str, outward: Str, corners: [Vec3]) -> Text {
