@@ -230,3 +230,31 @@ test "rock left on the footwall doesn't clear an end that the scan missed" {
   points = vein.points(0.5, 0.15, (_, _) => 1.8) + vein.points(0.5, 0.35, (_, _) => 0.8)
   expect survey_vein(vein, 0.25, points)[2].verdict() == :needs_rescan
 }
+
+test "an end is cleared when it was scanned, and only then, whatever stands beside it" (
+  scene: Scene,
+  near_depth: Percent,
+  far_depth: Percent,
+  end_depth: Percent,
+) {
+  // The side walls stand up to 1.4 m short, and leave at least half of the width open.
+  vein = Vein { ..scene.vein(), has_end: true }
+  most = min(vein.width / 4.0, 1.4)
+  near = scene.scan(true, (along, up) => -most * share(near_depth) * scene.standing(along, up))
+  far = scene.scan(false, (_, _) => -most * share(far_depth))
+  expect survey_vein(vein, 0.25, near + far)[2].verdict() is :not_scanned | :needs_rescan
+
+  // The end itself is anywhere from 0.1 m beyond its design to 0.1 m short.
+  var end = List<Vec3>()
+  for i in 0..30 {
+    for j in 0..25 {
+      across = most + (vein.width - 2.0 * most) * F64(i) / 29.0
+      end.push(vein.point(across, 0.2 * share(end_depth) - 0.1, 0.1 + F64(j) * 0.2))
+    }
+  }
+
+  // In a tighter slot than README.md allows, all of the end may be level with one side or the
+  // other.
+  if vein.width - most * (share(near_depth) + share(far_depth)) < 0.4 { return }
+  expect survey_vein(vein, 0.25, near + far + end)[2].verdict() == :within_limit
+}
