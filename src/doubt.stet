@@ -1,4 +1,4 @@
-// Finds the points on a wall that may be rock left standing on the wall across the opening.
+// Finds the points on a wall that may be rock left standing on another wall.
 //
 // Each point goes to the nearest designed wall, so rock that stands more than halfway across goes
 // to the wrong one. But an opening has two sides. If this wall shows behind such a point, the point
@@ -13,6 +13,9 @@ const reach = 1.5
 
 // Rock is on another surface if it's more than this share of the designed width away.
 const min_gap_share = 1.0 / 3.0
+
+// A point in a corner is part of a surface if it's level with it to within this many millimetres.
+const level_mm = 100.0
 
 // A designed wall, with the depth of each patch that was given a point.
 pub data Sheet { face: Face, grid: Grid, depths: List<Depth?> }
@@ -36,8 +39,7 @@ pub fn doubtful_patches(sheet: Sheet, sheets: [Sheet]) -> List<Int> {
   for patch, each in sightings {
     own = each else continue
 
-    // Nothing surrounds the outer row or two of a scan, so they go with the surface they're part
-    // of.
+    // Nothing surrounds a scan's outer row or two, so they go with the surface that they're on.
     var deciding = own
     if nearest_sure is some(nearest) and nearest[patch].distance <= 2.0 * reach {
       sure = sightings[nearest[patch].patch] else panic("only sightings are marked")
@@ -50,20 +52,45 @@ pub fn doubtful_patches(sheet: Sheet, sheets: [Sheet]) -> List<Int> {
   doubtful
 }
 
+// Returns the short patches of `sheet` that are level with the rock of a wall around the corner.
+// That rock runs up to this wall, so its points land here whether or not this wall was scanned.
+pub fn corner_patches(sheet: Sheet, sheets: [Sheet]) -> List<Int> {
+  var in_corner = List<Int>()
+  for patch in 0..sheet.depths.size {
+    point = sheet.short_point(patch) else continue
+
+    // That wall only keeps its points from as far along as they stand short, so look twice as far.
+    is_level = sheets.any(other => {
+      other.face.is_angled_to(sheet.face)
+        and other.face.distance_to(point) <= reach
+        and other.look_around(point, 2.0 * reach, gap => gap.abs() <= level_mm) is not none
+    })
+
+    if is_level { in_corner.push(patch) }
+  }
+
+  in_corner
+}
+
+// Returns where the patch's rock is, if it's short of the design.
+fn Sheet.short_point(self, patch: Int) -> Vec3? {
+  depth = try @depths[patch]
+  if depth > 0 { none } else { @face.point_at(@grid.middle_of(patch), F64(depth) / 1000.0) }
+}
+
 // Returns none unless the patch is short of its design and has a wall across from it.
 fn sighting_at(sheet: Sheet, patch: Int, sheets: [Sheet]) -> Sighting? {
   depth = try sheet.depths[patch]
-  if depth > 0 { return none }
-  point = sheet.face.point_at(sheet.grid.middle_of(patch), F64(depth) / 1000.0)
+  point = try sheet.short_point(patch)
   far = try far_wall(sheet.face, point, sheets)
   min_gap = (far.face.distance_to(point) * 1000.0 - F64(depth)) * min_gap_share
-  across = far.look_around(point, gap => gap > min_gap)
+  across = far.look_around(point, reach, gap => gap > min_gap)
 
   // In a dense scan the far wall is right across from most patches, which saves a long search.
   behind = if across?.distance == 0.0 {
     none
   } else {
-    sheet.look_around(point, gap => gap > min_gap)
+    sheet.look_around(point, reach, gap => gap > min_gap)
   }
 
   Sighting { depth: F64(depth), min_gap, behind, across }
@@ -85,9 +112,9 @@ fn far_wall(face: Face, point: Vec3, sheets: [Sheet]) -> read Sheet? {
 }
 
 // Looks for this wall's rock near the point. `matches` is told how many millimetres behind it is.
-fn Sheet.look_around(self, point: Vec3, matches: fn(F64) -> Bool) -> Around? {
+fn Sheet.look_around(self, point: Vec3, metres: F64, matches: fn(F64) -> Bool) -> Around? {
   from = @face.depth_of(point) * 1000.0
-  @grid.look_around(@grid.patch_at(@face.spot_of(point)), reach, patch => {
+  @grid.look_around(@grid.patch_at(@face.spot_of(point)), metres, patch => {
     @depths[patch] is some(depth) and matches(F64(depth) - from)
   })
 }

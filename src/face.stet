@@ -1,10 +1,10 @@
 // The designed shape of a wall: a flat polygon in the mine grid, and the side that the rock is on.
 import ./vector { Vec3 }
 
-const max_warp = 0.05            // How far a corner may be from the wall's plane, in metres.
-const min_outward_cosine = 0.5   // `outward` may be up to 60 degrees from square to the wall.
-const min_opposing_cosine = 0.5  // Opposite walls may be up to 60 degrees from parallel.
-const tolerance = 0.001          // A point this close to the outline, in metres, is on it.
+const max_warp = 0.05              // How far a corner may be from the wall's plane, in metres.
+const min_outward_cosine = 0.5     // `outward` may be up to 60 degrees from square to the wall.
+const min_parallel_cosine = 0.866  // Walls within 30 degrees of each other count as parallel.
+const tolerance = 0.001            // A point this close to the outline, in metres, is on it.
 
 pub table Problem | message: Str {
   no_area         | "its corners must enclose an area, and be listed in order around it"
@@ -92,7 +92,12 @@ pub fn Face.distance_to(self, point: Vec3) -> F64 {
 }
 
 // Says whether the walls look opposite ways, as a footwall and its hanging wall do.
-pub fn Face.opposes(self, other: Face) -> Bool { @normal.dot(other.normal) < -min_opposing_cosine }
+pub fn Face.opposes(self, other: Face) -> Bool { @normal.dot(other.normal) < -min_parallel_cosine }
+
+// Says whether the walls are at an angle, as a footwall and an end are.
+pub fn Face.is_angled_to(self, other: Face) -> Bool {
+  @normal.dot(other.normal).abs() <= min_parallel_cosine
+}
 
 // Says whether the spot is inside the wall's outline. One that's right on it may go either way.
 pub fn Face.encloses(self, spot: Spot) -> Bool {

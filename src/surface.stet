@@ -4,7 +4,7 @@
 // more points on the rock that's close to it. Only the patches are kept, and not the points.
 import ./clutter
 import ./face { Face, Spot }
-import ./grid { Grid }
+import ./grid { Grid, Nearest }
 import ./overbreak { Depth, Depths, Metres }
 
 // A patch counts as scanned if there's a point within this many metres of it.
@@ -71,16 +71,28 @@ pub fn Surface.depths(self) -> List<Depth?> { @patches.map(patch => patch.depth(
 
 // Returns none if no point is left on the wall once clutter and the `doubtful` patches are ignored.
 // A patch with no point of its own takes the depth of the nearest patch that has one, so that a
-// shadow in the scan doesn't pass for a clean wall.
-pub fn Surface.measure(self, doubtful: [Int] = []) -> Measurement? {
+// shadow in the scan doesn't pass for a clean wall. A patch that's `in_corner` keeps its depth, but
+// doesn't show that the wall was scanned.
+pub fn Surface.measure(self, doubtful: [Int] = [], in_corner: [Int] = []) -> Measurement? {
   var seen = clutter.without_clutter(@grid, @depths())
   for patch in doubtful { seen[patch] = none }
-  nearest = try @grid.nearest_marked(seen.map(depth => depth is not none))
+  var is_marked = seen.map(depth => depth is not none)
+  nearest = try @grid.nearest_marked(is_marked)
   depths: Depths = @wall_patches.map(patch => {
     seen[nearest[patch].patch] else panic("only patches with a depth are marked")
   })
 
-  scanned = @wall_patches.count(patch => nearest[patch].distance <= scanned_radius)
+  for patch in in_corner { is_marked[patch] = false }
+  nearest_own: List<Nearest>? = if in_corner.is_empty() {
+    nearest
+  } else {
+    @grid.nearest_marked(is_marked)
+  }
+
+  scanned = @wall_patches.count(patch => {
+    nearest_own is some(own) and own[patch].distance <= scanned_radius
+  })
+
   Measurement {
     overbreak: overbreak.elos(depths),
     underbreak: overbreak.underbreak(depths),

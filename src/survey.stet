@@ -72,6 +72,9 @@ pub fn Survey.findings(self) -> List<Finding> {
     boss: @walls[i].boss,
     design: @walls[i].design,
     area: @walls[i].face.area,
-    measurement: @surfaces[i].measure(doubt.doubtful_patches(sheets[i], sheets)),
+    measurement: @surfaces[i].measure(
+      doubt.doubtful_patches(sheets[i], sheets),
+      doubt.corner_patches(sheets[i], sheets),
+    ),
   })
 }
