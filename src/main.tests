@@ -179,6 +179,14 @@ test "one boss can be mailed again without the others getting a second copy" wit
   })
 }
 
+test "the help says once that --only can be repeated" with scenarios {
+  with_cube(() => {
+    expect run_command("--help").stdout
+      .lines()
+      .has("  --only BOSS  mail only this boss, as when their mail failed (can be repeated)")
+  })
+}
+
 test "a relay setting that can't be used stops the run" with scenarios {
   with_cube(() => {
     setting = each("SMTP=", "SMTP=log", "SMTP_LOGIN=ann", "SMTP=far.example:25 --no-tls")
