@@ -20,7 +20,7 @@ data Options {
   plan: cli.File,    // the stope's walls, blast designs and bosses, as JSON
   scans: Scans,      // the scanned points, one on each line
   dry_run: Bool,     // print the mails, and send nothing
-  only: List<Text>,  // mail only this boss, as when their mail failed (can be repeated)
+  only: List<Text>,  // mail only this boss, as when their mail failed
   no_tls: Bool,      // use a relay on this machine that has no TLS
 }
 
