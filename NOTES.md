@@ -1,13 +1,10 @@
 # Notes
 
 ## Open questions
-- **Does a blast design's limit change over time?** The spec speaks of the limit that a wall "was
-  blasted under". Each stope's plan carries its own list of designs, and a design has one limit. So
-  a revised design needs a new name, and an old plan keeps the limits that it was fired under.
-- **Should the unassigned list be mailed to someone?** The spec names nobody, so it's printed for
-  the engineer who runs the command.
-- **Do the scanned points say which wall they're on?** A laser doesn't know, so they're taken to be
-  bare coordinates, and each goes to the nearest designed wall.
+- **Should a wall that's short everywhere be cleared when the wall across from it wasn't scanned?**
+  It looks just the same as a missed wall with the far wall's rock standing close to its design. It's
+  cleared if it stands no more than a third of the width short. So rule 6, like rule 2, only holds
+  within the limit that README.md gives.
 
 ## Rules that must always hold
 1. A wall's overbreak is the volume beyond its design divided by its area, and is never negative.
@@ -20,6 +17,10 @@
 6. A wall that the scan missed is never reported as being within its limit.
 
 ## Other rules
+- Each plan carries its own limits, so a revised blast design needs a new name, and an old plan keeps
+  the limits that it was fired under.
+- The unassigned list is printed, and not mailed.
+- Points carry no wall's name. Each goes to the nearest designed wall.
 - A point's depth is rounded to a millimetre, and a limit can't be finer than that. A wall that's
   exactly on its limit isn't flagged.
 - A point that lies outside the outline of its nearest wall, as in a corner, is left out, and the
