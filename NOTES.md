@@ -2,9 +2,9 @@
 
 ## Open questions
 - **Should a wall that's short everywhere be cleared when the wall across from it wasn't scanned?**
-  It looks just the same as a missed wall with the far wall's rock standing close to its design. It's
-  cleared if it stands no more than a third of the width short. So rule 6, like rule 2, only holds
-  within the limit that README.md gives.
+  It looks just the same as a missed wall with the far wall's rock standing close to its design.
+  It's cleared if it stands no more than a third of the width short. So rule 6, like rule 2, only
+  holds within the limit that README.md gives.
 
 ## Rules that must always hold
 1. A wall's overbreak is the volume beyond its design divided by its area, and is never negative.
@@ -17,8 +17,8 @@
 6. A wall that the scan missed is never reported as being within its limit.
 
 ## Other rules
-- Each plan carries its own limits, so a revised blast design needs a new name, and an old plan keeps
-  the limits that it was fired under.
+- Each plan carries its own limits, so a revised blast design needs a new name, and an old plan
+  keeps the limits that it was fired under.
 - The unassigned list is printed, and not mailed.
 - Points carry no wall's name. Each goes to the nearest designed wall.
 - A point's depth is rounded to a millimetre, and a limit can't be finer than that. A wall that's
@@ -30,9 +30,9 @@
   its outermost point. On a wall that's over 100 m across, patches grow so that 1,000 span it.
 - A point short of the design is ignored as clutter, such as a cable bolt, if within about 1 m on
   every side the wall shows more than 1 m behind it. So are the short points near it at its depth.
-- The wall across from a point is the nearest that faces its own, to within 30 degrees. One at
-  more of an angle is around a corner, if its design is within 1.5 m of the point. Its rock is looked
-  for up to 3 m away.
+- The wall across from a point is the nearest that faces its own, to within 30 degrees. One at more
+  of an angle is around a corner, if its design is within 1.5 m of the point. Its rock is looked for
+  up to 3 m away.
 - A short point that neither wall surrounds, as on a scan's edge, goes with the nearest point that
   one does, if that's within 3 m, level to within README.md's gap, and that wall shows near both.
   Failing that, where both walls show, it's trusted only if the far wall is at most half as far off.

@@ -58,9 +58,9 @@ point that's short of its design is checked against the wall across from it. Cal
 designed width there *the gap*, and look up to 1.5 m around the point.
 
 **The point is doubtful if its own wall shows more than the gap behind it, on every side, and at
-least as close as the far wall shows across from it.** It's trusted if the far wall is the closer and
-shows on every side. Where the scan shows too little to tell, it's doubtful if it stands more than
-the gap short. A doubtful point is used for neither wall, but the report still counts it.
+least as close as the far wall shows across from it.** It's trusted if the far wall is the closer
+and shows on every side. Where the scan shows too little to tell, it's doubtful if it stands more
+than the gap short. A doubtful point is used for neither wall, but the report still counts it.
 
 **The limit.** The far wall's rock takes nothing off a wall's overbreak as long as:
 - it leaves an opening that's wider than the gap, and stays short of this wall's design;
@@ -72,12 +72,13 @@ the far wall that are higher than the gap and under 3 m across, where this wall 
 
 Doubt has a cost too. Where the far wall wasn't scanned, a wall's own rock may be left out if it
 stands more than the gap short, or is a bump higher than the gap, and that can overstate its
-overbreak. Scan both walls of a narrow vein.
+overbreak. So scan both walls of a narrow vein. If both stand more than the gap short, neither is
+trusted there.
 
 **In a corner,** rock standing on one wall lands on the next, such as an end or the back. So a short
-point that's level, to within 0.1 m, with a wall around the corner keeps its depth, but doesn't count
-toward the scanned share. That covers rock standing up to 1.4 m short. An end that has lost no rock
-may be listed as "needs rescan" if the opening there is under 0.4 m wide.
+point that's level, to within 0.1 m, with a wall around the corner keeps its depth, but doesn't
+count toward the scanned share. That covers rock standing up to 1.4 m short. An end that has lost no
+rock may be listed as "needs rescan" if the opening there is under 0.4 m wide.
 
 ## What's proved, and what's tested
 
