@@ -31,8 +31,8 @@
 - A point short of the design is ignored as clutter, such as a cable bolt, if within about 1 m on
   every side the wall shows more than 1 m behind it. So are the short points near it at its depth.
 - The wall across from a point is the nearest that faces its own, to within 30 degrees. One at more
-  of an angle is around a corner, if its design is within 1.5 m of the point. Its rock is looked for
-  up to 3 m away.
+  of an angle is around a corner. Its rock is looked for within 3 m of where that rock, if it ran on
+  from the point, would be as far from both designs. That place must be within 1.5 m of its outline.
 - A short point that neither wall surrounds, as on a scan's edge, goes with the nearest point that
   one does, if that's within 3 m, level to within README.md's gap, and that wall shows near both.
   Failing that, where both walls show, it's trusted only if the far wall is at most half as far off.

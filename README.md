@@ -77,7 +77,7 @@ trusted there.
 
 **In a corner,** rock standing on one wall lands on the next, such as an end or the back. So a short
 point that's level, to within 0.1 m, with a wall around the corner keeps its depth, but doesn't
-count toward the scanned share. That covers rock standing up to 1.4 m short. An end that has lost no
+count toward the scanned share. That holds however far short the rock stands. An end that has lost no
 rock may be listed as "needs rescan" if the opening there is under 0.4 m wide.
 
 ## What's proved, and what's tested

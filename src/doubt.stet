@@ -56,20 +56,27 @@ pub fn doubtful_patches(sheet: Sheet, sheets: [Sheet]) -> List<Int> {
 // That rock runs up to this wall, so its points land here whether or not this wall was scanned.
 pub fn corner_patches(sheet: Sheet, sheets: [Sheet]) -> List<Int> {
   var in_corner = List<Int>()
-  for patch in 0..sheet.depths.size {
-    point = sheet.short_point(patch) else continue
+  for other in sheets {
+    if not other.face.is_angled_to(sheet.face) { continue }
+    innermost = other.depths.filter_map(depth => depth).min() else continue
+    for patch in 0..sheet.depths.size {
+      point = sheet.short_point(patch) else continue
 
-    // That wall only keeps its points from as far along as they stand short, so look twice as far.
-    is_level = sheets.any(other => {
-      other.face.is_angled_to(sheet.face)
-        and other.face.distance_to(point) <= reach
-        and other.look_around(point, 2.0 * reach, gap => gap.abs() <= level_mm) is not none
-    })
-
-    if is_level { in_corner.push(patch) }
+      // This saves a search for all but the patches along the corner.
+      if other.face.depth_of(point) * 1000.0 < F64(innermost) - level_mm { continue }
+      if other.runs_up_to(sheet.face, point) { in_corner.push(patch) }
+    }
   }
 
   in_corner
+}
+
+// Says whether this wall's rock is level with a point on `face`, which is around a corner.
+fn Sheet.runs_up_to(self, face: Face, point: Vec3) -> Bool {
+  // This wall only keeps its points from as far out of the corner as they stand short.
+  start = @face.slide_from(face, point)
+  if @face.gap_to(@face.spot_of(start)) is some(aside) and aside > reach { return false }
+  @look_around(start, 2.0 * reach, gap => gap.abs() <= level_mm) is not none
 }
 
 // Returns where the patch's rock is, if it's short of the design.

@@ -99,6 +99,13 @@ pub fn Face.is_angled_to(self, other: Face) -> Bool {
   @normal.dot(other.normal).abs() <= min_parallel_cosine
 }
 
+// Slides the point along this wall, straight away from one that's at an angle to it, until it's as
+// far from that wall's plane as from this one's.
+pub fn Face.slide_from(self, other: Face, point: Vec3) -> Vec3 {
+  away = @normal * @normal.dot(other.normal) - other.normal
+  point + away * ((@depth_of(point).abs() + other.depth_of(point)) / away.dot(away))
+}
+
 // Says whether the spot is inside the wall's outline. One that's right on it may go either way.
 pub fn Face.encloses(self, spot: Spot) -> Bool {
   @edges.count(edge => edge.passes_right_of(spot)) % 2 == 1

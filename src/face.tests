@@ -34,6 +34,15 @@ test "an outline may repeat its first corner, or have corners along a straight e
   expect face.gap_at(-1.0, 0.0) is some(gap) and is_near(gap, 1.0)
 }
 
+test "a point slides out of a corner until it's as far from both walls" {
+  wall = upright([(0.0, 0.0), (9.0, 0.0), (0.0, 9.0)])
+  lean = each(-1.0, 0.0, 1.5)
+  corners = [at(0.0, 0.0, 0.0), at(-4.0, 4.0 * lean, 0.0), at(0.0, 0.0, 9.0)]
+  end = Face.new(corners, at(-lean, -1.0, 0.0))
+  slid = wall.slide_from(end, at(-2.0, 2.0 * lean + 0.3, 1.0))
+  expect is_near(slid.x, -2.0) and is_near(slid.z, 1.0) and is_near(end.depth_of(slid), -2.0)
+}
+
 test "corners that don't make a wall are refused" {
   expect upright([]) fails :no_area
   expect upright([(0.0, 0.0), (1.0, 1.0), (2.0, 2.0)]) fails :no_area

@@ -258,3 +258,54 @@ test "an end is cleared when it was scanned, and only then, whatever stands besi
   if vein.width - most * (share(near_depth) + share(far_depth)) < 0.4 { return }
   expect survey_vein(vein, 0.25, near + far + end)[2].verdict() == :within_limit
 }
+
+// Says whether the survey cleared any of the vein's ends or its back.
+fn clears_past_the_sides(vein: Vein, points: [Vec3]) -> Bool {
+  survey_vein(vein, 0.25, points)[2..].any(found => found.verdict() == :within_limit)
+}
+
+test "a footwall that stands 1.6 m short doesn't clear the ends or the back" {
+  vein = Vein { width: 3.5, length: 15.0, height: 18.0, is_closed: true }
+  points = vein.points(0.2, 0.1, (_, _) => 1.6) + vein.points(0.2, 0.1, (_, _) => 3.8)
+  expect not clears_past_the_sides(vein, points)
+}
+
+test "side walls that both stand over 3 m short don't clear an end" {
+  vein = Vein { width: 8.3, length: 9.0, height: 8.0, has_end: true }
+  points = vein.points(0.5, 0.25, (_, _) => 3.15) + vein.points(0.5, 0.25, (_, _) => 5.15)
+  found = survey_vein(vein, 0.25, points)[2]
+  expect found.verdict() == :needs_rescan and found.measurement?.scanned_percent == 0
+}
+
+test "an end at a slant isn't scanned by rock that stands far short beside it" {
+  // The end is 35 degrees from the footwall, whose rock it takes for more than 6 m.
+  slanted = """
+    \{"stope": "S", "sender": "survey@mine.example", "bosses": [],
+     "designs": [\{"name": "A", "limit": 0.25}],
+     "walls": [
+      \{"name": "Footwall", "design": "A", "outward": [-1, 0, 0],
+       "corners": [[0, 0, 0], [0, 20, 0], [0, 20, 3], [0, 0, 3]]},
+      \{"name": "End", "design": "A", "outward": [1, -1, 0],
+       "corners": [[0, 0, 0], [7, 10, 0], [7, 10, 3], [0, 0, 3]]}]}
+    """
+
+  var survey = Survey.new(plan.parse(slanted).walls)
+  for point in Vein { width: 7.0, length: 20.0 }.points(0.2, 0.1, (_, _) => 2.5) {
+    if point.y > 2.5 * 10.0 / 7.0 { survey.add(point) }
+  }
+
+  expect survey.findings()[1].measurement?.scanned_percent == 0
+}
+
+test "a missed end isn't cleared, however far short the side walls stand" (
+  scene: Scene,
+  near_room: Percent,
+  far_room: Percent,
+) {
+  vein = Vein { ..scene.vein(), has_end: true }
+  most = vein.width / 2.0 - 0.01
+  near =
+    scene.scan(true, (along, up) => most * (share(near_room) - 1.0) * scene.standing(along, up))
+  far = scene.scan(false, (_, _) => (most + 0.3) * share(far_room) - most)
+  expect survey_vein(vein, 0.25, near + far)[2].verdict() is :not_scanned | :needs_rescan
+}

@@ -7,6 +7,7 @@ pub data Vein {
   height: F64 = 3.0,
   is_dipping: Bool = false,
   has_end: Bool = false,
+  is_closed: Bool = false,  // It has both ends and a back.
 }
 
 // Returns the point that's `across` metres from the designed footwall, toward the hanging wall.
@@ -34,9 +35,11 @@ pub fn Vein.points(self, spacing: F64, first: F64, across: fn(F64, F64) -> F64) 
 }
 
 // The walls are the footwall, the hanging wall, and then any end, which is where `along` is 0.
+// A closed vein's other end and its back come last.
 pub fn Vein.plan(self, limit: F64) -> Text {
   var walls: List<Text> = [@side("Footwall", 0.0, -1), @side("Hanging wall", @width, 1)]
-  if @has_end { walls.push(@end()) }
+  if @has_end or @is_closed { walls.push(@end("End", 0.0, -1)) }
+  if @is_closed { walls.append([@end("Far end", @length, 1), @back()]) }
   """
     \{"stope": "880-3", "sender": "survey@mine.example",
      "designs": [\{"name": "Vein 64", "limit": {limit}}],
@@ -50,9 +53,14 @@ fn Vein.side(self, name: Str, across: F64, outward_x: Int) -> Text {
   wall(name, "{outward_x}, 0, 0", spots.map(((along, up)) => @point(across, along, up)))
 }
 
-fn Vein.end(self) -> Text {
+fn Vein.end(self, name: Str, along: F64, outward_y: Int) -> Text {
   spots = [(0.0, 0.0), (@width, 0.0), (@width, @height), (0.0, @height)]
-  wall("End", "0, -1, 0", spots.map(((across, up)) => @point(across, 0.0, up)))
+  wall(name, "0, {outward_y}, 0", spots.map(((across, up)) => @point(across, along, up)))
+}
+
+fn Vein.back(self) -> Text {
+  spots = [(0.0, 0.0), (@width, 0.0), (@width, @length), (0.0, @length)]
+  wall("Back", "0, 0, 1", spots.map(((across, along)) => @point(across, along, @height)))
 }
 
 fn wall(name: Str, outward: Str, corners: [Vec3]) -> Text {
