@@ -17,8 +17,8 @@ const min_gap_share = 1.0 / 3.0
 // A point in a corner is part of a surface if it's level with it to within this many millimetres.
 const level_mm = 100.0
 
-// A designed wall, with the depth of each patch that was given a point.
-pub data Sheet { face: Face, grid: Grid, depths: List<Depth?> }
+// A designed wall, with the depth of each patch that was given a point, and of its innermost one.
+pub data Sheet { face: Face, grid: Grid, depths: List<Depth?>, innermost: List<Depth?> }
 
 // What the scan shows around a patch that's short of its design. Lengths are in millimetres.
 data Sighting {
@@ -58,12 +58,12 @@ pub fn corner_patches(sheet: Sheet, sheets: [Sheet]) -> List<Int> {
   var in_corner = List<Int>()
   for other in sheets {
     if not other.face.is_angled_to(sheet.face) { continue }
-    innermost = other.depths.filter_map(depth => depth).min() else continue
+    least_depth = other.innermost.filter_map(depth => depth).min() else continue
     for patch in 0..sheet.depths.size {
       point = sheet.short_point(patch) else continue
 
       // This saves a search for all but the patches along the corner.
-      if other.face.depth_of(point) * 1000.0 < F64(innermost) - level_mm { continue }
+      if other.face.depth_of(point) * 1000.0 < F64(least_depth) - level_mm { continue }
       if other.runs_up_to(sheet.face, point) { in_corner.push(patch) }
     }
   }
@@ -74,9 +74,18 @@ pub fn corner_patches(sheet: Sheet, sheets: [Sheet]) -> List<Int> {
 // Says whether this wall's rock is level with a point on `face`, which is around a corner.
 fn Sheet.runs_up_to(self, face: Face, point: Vec3) -> Bool {
   // This wall only keeps its points from as far out of the corner as they stand short.
-  start = @face.slide_from(face, point)
-  if @face.gap_to(@face.spot_of(start)) is some(aside) and aside > reach { return false }
-  @look_around(start, 2.0 * reach, gap => gap.abs() <= level_mm) is not none
+  spot = @face.spot_of(@face.slide_from(face, point))
+  if @face.gap_to(spot) is some(aside) and aside > reach { return false }
+
+  // The far wall's rock may have landed on the same patches as this wall's, and in front of it.
+  from = @face.depth_of(point) * 1000.0
+  found = @grid.look_around(@grid.patch_at(spot), 2.0 * reach, patch => {
+    [@depths[patch], @innermost[patch]].any(layer => {
+      layer is some(depth) and (F64(depth) - from).abs() <= level_mm
+    })
+  })
+
+  found is not none
 }
 
 // Returns where the patch's rock is, if it's short of the design.

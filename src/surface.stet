@@ -23,7 +23,8 @@ pub data Measurement {
 pub type Surface {
   pub readonly grid: Grid,
   patches: List<Patch>,
-  wall_patches: List<Int>,  // Those whose middle is inside the wall's outline.
+  pub readonly innermost: List<Depth?>,  // Each patch's point that's furthest into the opening.
+  wall_patches: List<Int>,               // Those whose middle is inside the wall's outline.
 }
 
 fn Patch.with_point(self, depth: Depth) -> Patch {
@@ -56,7 +57,12 @@ pub fn Surface.new(face: Face) -> Surface? {
   }
 
   if wall_patches.is_empty() { return none }
-  Surface { grid: cut, patches: List.filled(cut.size(), Patch.unseen), wall_patches }
+  Surface {
+    grid: cut,
+    patches: List.filled(cut.size(), Patch.unseen),
+    innermost: List<Depth?>.filled(cut.size(), none),
+    wall_patches,
+  }
 }
 
 // Adds a point that lies `metres` beyond the design, at a spot within the wall's outline.
@@ -64,6 +70,7 @@ pub fn Surface.add(edit self, spot: Spot, metres: F64) {
   depth = (metres * 1000.0).round().to_int() else panic("coordinates are checked as they're read")
   patch = @grid.patch_at(spot)
   @patches[patch] = @patches[patch].with_point(depth)
+  @innermost[patch] = min(@innermost[patch] else depth, depth)
 }
 
 // Returns the depth that each patch's points show, whoever's rock they're on.

@@ -64,7 +64,12 @@ pub fn Survey.findings(self) -> List<Finding> {
   }
 
   sheets = List.filled_by(@walls.size, i => {
-    Sheet { face: @walls[i].face, grid: @surfaces[i].grid, depths: @surfaces[i].depths() }
+    Sheet {
+      face: @walls[i].face,
+      grid: @surfaces[i].grid,
+      depths: @surfaces[i].depths(),
+      innermost: @surfaces[i].innermost,
+    }
   })
 
   List.filled_by(@walls.size, i => Finding {

@@ -300,12 +300,21 @@ test "an end at a slant isn't scanned by rock that stands far short beside it" {
 test "a missed end isn't cleared, however far short the side walls stand" (
   scene: Scene,
   near_room: Percent,
-  far_room: Percent,
+  far_depth: Percent,
 ) {
   vein = Vein { ..scene.vein(), has_end: true }
-  most = vein.width / 2.0 - 0.01
-  near =
-    scene.scan(true, (along, up) => most * (share(near_room) - 1.0) * scene.standing(along, up))
-  far = scene.scan(false, (_, _) => (most + 0.3) * share(far_room) - most)
+  most = vein.width - 0.01
+  standing = most * (1.0 - share(near_room))
+  near = scene.scan(true, (along, up) => -standing * scene.standing(along, up))
+  far = scene.scan(false, (_, _) => 0.3 - (most - standing + 0.3) * share(far_depth))
   expect survey_vein(vein, 0.25, near + far)[2].verdict() is :not_scanned | :needs_rescan
+}
+
+test "rock that stands past halfway doesn't clear an end from behind the far wall's points" {
+  // The footwall's rock goes to the hanging wall, where each patch has a point that's further out.
+  (width, standing) = each((1.5, 0.8), (3.5, 2.2))
+  hanging = width + each(0.3, -0.1)
+  vein = Vein { width, length: 6.0, height: 5.0, is_closed: true }
+  points = vein.points(0.2, 0.1, (_, _) => standing) + vein.points(0.2, 0.1, (_, _) => hanging)
+  expect not clears_past_the_sides(vein, points)
 }
