@@ -75,10 +75,10 @@ stands more than the gap short, or is a bump higher than the gap, and that can o
 overbreak. So scan both walls of a narrow vein. If both stand more than the gap short, neither is
 trusted there.
 
-**In a corner,** rock standing on one wall lands on the next, such as an end or the back. So a short
-point that's level, to within 0.1 m, with a wall around the corner keeps its depth, but doesn't
-count toward the scanned share. That holds however far short the rock stands. An end that has lost no
-rock may be listed as "needs rescan" if the opening there is under 0.4 m wide.
+**In a corner,** rock standing on one wall lands on the next, such as an end or the back, and may
+run on past that wall's design. So a point that's level, to within 0.1 m, with a wall around the
+corner keeps its depth, but doesn't count toward the scanned share. That holds however far short the
+rock stands. A scanned end may be listed as "needs rescan" if the opening there is under 0.4 m wide.
 
 ## What's proved, and what's tested
 

@@ -52,15 +52,16 @@ pub fn doubtful_patches(sheet: Sheet, sheets: [Sheet]) -> List<Int> {
   doubtful
 }
 
-// Returns the short patches of `sheet` that are level with the rock of a wall around the corner.
+// Returns the patches of `sheet` that are level with the rock of a wall around the corner.
 // That rock runs up to this wall, so its points land here whether or not this wall was scanned.
+// If this wall has broken, the rock runs on past its design, so even lost rock may be in a corner.
 pub fn corner_patches(sheet: Sheet, sheets: [Sheet]) -> List<Int> {
   var in_corner = List<Int>()
   for other in sheets {
     if not other.face.is_angled_to(sheet.face) { continue }
     least_depth = other.innermost.filter_map(depth => depth).min() else continue
     for patch in 0..sheet.depths.size {
-      point = sheet.short_point(patch) else continue
+      point = sheet.point(patch) else continue
 
       // This saves a search for all but the patches along the corner.
       if other.face.depth_of(point) * 1000.0 < F64(least_depth) - level_mm { continue }
@@ -88,16 +89,16 @@ fn Sheet.runs_up_to(self, face: Face, point: Vec3) -> Bool {
   found is not none
 }
 
-// Returns where the patch's rock is, if it's short of the design.
-fn Sheet.short_point(self, patch: Int) -> Vec3? {
-  depth = try @depths[patch]
-  if depth > 0 { none } else { @face.point_at(@grid.middle_of(patch), F64(depth) / 1000.0) }
+// Returns where the patch's rock is, if it has any.
+fn Sheet.point(self, patch: Int) -> Vec3? {
+  @face.point_at(@grid.middle_of(patch), F64(try @depths[patch]) / 1000.0)
 }
 
 // Returns none unless the patch is short of its design and has a wall across from it.
 fn sighting_at(sheet: Sheet, patch: Int, sheets: [Sheet]) -> Sighting? {
   depth = try sheet.depths[patch]
-  point = try sheet.short_point(patch)
+  if depth > 0 { return none }
+  point = try sheet.point(patch)
   far = try far_wall(sheet.face, point, sheets)
   min_gap = (far.face.distance_to(point) * 1000.0 - F64(depth)) * min_gap_share
   across = far.look_around(point, reach, gap => gap > min_gap)

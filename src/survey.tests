@@ -318,3 +318,18 @@ test "rock that stands past halfway doesn't clear an end from behind the far wal
   points = vein.points(0.2, 0.1, (_, _) => standing) + vein.points(0.2, 0.1, (_, _) => hanging)
   expect not clears_past_the_sides(vein, points)
 }
+
+test "a side wall's rock that runs on past a missed end's design doesn't clear it" {
+  // The end has broken, so the footwall goes on past it, and those points look like lost rock.
+  vein = Vein { width: 2.0, length: 6.0, height: 5.0, has_end: true }
+  (spacing, first) = each((0.2, -0.1), (0.05, -0.2), (1.0, -0.2))
+  standing = each(0.03, 0.3)
+  found = survey_vein(vein, 0.25, vein.points(spacing, first, (_, _) => standing))[2]
+  expect found.verdict() == :needs_rescan
+  expect found.measurement is some(measured) and measured.overbreak > 0
+}
+
+test "a side wall's rock that runs on past an end's limit still flags it" {
+  vein = Vein { width: 2.0, length: 6.0, height: 5.0, has_end: true }
+  expect survey_vein(vein, 0.25, vein.points(1.0, -0.4, (_, _) => 0.3))[2].is_flagged()
+}
