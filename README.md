@@ -77,8 +77,16 @@ trusted there.
 
 **In a corner,** rock standing on one wall lands on the next, such as an end or the back, and may
 run on past that wall's design. So a point that's level, to within 0.1 m, with a wall around the
-corner keeps its depth, but doesn't count toward the scanned share. That holds however far short the
-rock stands. A scanned end may be listed as "needs rescan" if the opening there is under 0.4 m wide.
+corner keeps its depth, but doesn't count toward the scanned share. Nor does a point on a surface
+that slopes in from that wall. That holds however far short the rock stands, as long as:
+- it slopes by at most 1 in 3 as it runs into the corner, and by under 0.05 m from one point to
+  the next;
+- its own wall, or the one across from it, was given some of it, as it may not be in a stope that's
+  shorter than it's wide.
+
+Past that, a line of its points can pass for a scan of a narrow end. The cost is that a scanned end
+may be listed as "needs rescan" if the opening there is under 0.4 m wide, if it's rough and little
+wider than the rock that stands beside it, or if that rock hides more than half of it.
 
 ## What's proved, and what's tested
 

@@ -17,6 +17,13 @@ const min_gap_share = 1.0 / 3.0
 // A point in a corner is part of a surface if it's level with it to within this many millimetres.
 const level_mm = 100.0
 
+// A patch is seen edge-on if there's rock right beside it that's more than this far in front. Over
+// a shorter run, rock that slopes at 1 in 3 still counts as level.
+const edge_on_mm = 75
+
+// Rock that's seen edge-on may drift from level by this share of its run into the corner.
+const max_drift = 0.5
+
 // A designed wall, with the depth of each patch that was given a point, and of its innermost one.
 pub data Sheet { face: Face, grid: Grid, depths: List<Depth?>, innermost: List<Depth?> }
 
@@ -63,26 +70,40 @@ pub fn corner_patches(sheet: Sheet, sheets: [Sheet]) -> List<Int> {
     for patch in 0..sheet.depths.size {
       point = sheet.point(patch) else continue
 
+      // The other wall only keeps its points from as far out of the corner as they stand short.
+      start = other.face.slide_from(sheet.face, point)
+      drift = if sheet.is_edge_on(patch) { (start - point).length() * max_drift } else { 0.0 }
+      margin = level_mm + drift * 1000.0
+
       // This saves a search for all but the patches along the corner.
-      if other.face.depth_of(point) * 1000.0 < F64(least_depth) - level_mm { continue }
-      if other.runs_up_to(sheet.face, point) { in_corner.push(patch) }
+      if other.face.depth_of(start) * 1000.0 < F64(least_depth) - margin { continue }
+      if other.is_level_with(start, margin) { in_corner.push(patch) }
     }
   }
 
   in_corner
 }
 
-// Says whether this wall's rock is level with a point on `face`, which is around a corner.
-fn Sheet.runs_up_to(self, face: Face, point: Vec3) -> Bool {
-  // This wall only keeps its points from as far out of the corner as they stand short.
-  spot = @face.spot_of(@face.slide_from(face, point))
+// Says whether the patch is on a surface that runs toward this wall, and not along it.
+fn Sheet.is_edge_on(self, patch: Int) -> Bool {
+  depth = @depths[patch] else return false
+  beside = @grid.look_around(patch, max(@grid.patch_width, @grid.patch_height), other => {
+    @innermost[other] is some(inner) and depth - inner > edge_on_mm
+  })
+
+  beside is not none
+}
+
+// Says whether this wall has rock near the point that's within `margin` millimetres of its depth.
+fn Sheet.is_level_with(self, point: Vec3, margin: F64) -> Bool {
+  spot = @face.spot_of(point)
   if @face.gap_to(spot) is some(aside) and aside > reach { return false }
 
   // The far wall's rock may have landed on the same patches as this wall's, and in front of it.
   from = @face.depth_of(point) * 1000.0
   found = @grid.look_around(@grid.patch_at(spot), 2.0 * reach, patch => {
     [@depths[patch], @innermost[patch]].any(layer => {
-      layer is some(depth) and (F64(depth) - from).abs() <= level_mm
+      layer is some(depth) and (F64(depth) - from).abs() <= margin
     })
   })
 

@@ -333,3 +333,49 @@ test "a side wall's rock that runs on past an end's limit still flags it" {
   vein = Vein { width: 2.0, length: 6.0, height: 5.0, has_end: true }
   expect survey_vein(vein, 0.25, vein.points(1.0, -0.4, (_, _) => 0.3))[2].is_flagged()
 }
+
+test "rock that thickens toward a missed end doesn't clear it" {
+  vein = Vein { width: 3.5, length: 15.0, height: 6.0, has_end: true }
+  spacing = each(0.1, 0.2, 0.5)
+  foot = vein.points(spacing, spacing / 2.0, (along, _) => 1.6 * (1.0 - along / 15.0))
+  expect not clears_past_the_sides(vein, foot)
+}
+
+test "a short run of sloping rock doesn't clear a missed end" {
+  vein = Vein { width: 0.6, length: 5.0, height: 1.0, has_end: true }
+  expect not clears_past_the_sides(
+    vein,
+    vein.points(0.13, 0.01, (along, _) => 0.182 + along * 0.323),
+  )
+}
+
+type FineSpacingCm = Int where 5 <= it <= 50
+
+test "an end beside sloping rock is cleared when it was scanned, and only then" (
+  width: WidthCm,
+  is_dipping: Bool,
+  spacing: FineSpacingCm,
+  start: Percent,
+  room_left: Percent,
+  gentleness: Percent,
+) {
+  vein = Vein { width: metres(width), length: 5.0, height: 1.0, is_dipping, has_end: true }
+  standing = (vein.width / 2.0 - 0.1) * (1.0 - share(room_left))
+
+  // README.md answers for a slope of 1 in 3, and a step of under 0.05 m between points.
+  steepest = each(-1.0, 1.0) * min(1.0 / 3.0, 0.049 / metres(spacing))
+  slope = steepest * (1.0 - share(gentleness))
+  foot = vein.points(metres(spacing), 0.01 + metres(spacing - 2) * share(start), (along, _) => {
+    standing + slope * along
+  })
+
+  expect not clears_past_the_sides(vein, foot)
+
+  end = List.filled_by(30 * 5, i => {
+    across = standing + (vein.width - standing) * (F64(i / 5) + 0.5) / 30.0
+    vein.point(across, -0.1, 0.1 + F64(i % 5) * 0.2)
+  })
+
+  // Rock that thickens away from the end hides more of it than it touches.
+  if slope <= 0.0 { expect clears_past_the_sides(vein, foot + end) }
+}
