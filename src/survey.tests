@@ -379,3 +379,48 @@ test "an end beside sloping rock is cleared when it was scanned, and only then" 
   // Rock that thickens away from the end hides more of it than it touches.
   if slope <= 0.0 { expect clears_past_the_sides(vein, foot + end) }
 }
+
+type RockCm = Int where -15 <= it <= 200
+type Relief = List<RockCm> where 1 <= it.size <= 35
+
+// Scans the near wall as if it were made of squares, each `side` decimetres across with a point in
+// its middle. They take the depths of `relief` in turn. Returns the points and the true overbreak.
+fn Scene.scan_squares(self, side: Int, relief: Relief) -> (List<Vec3>, Metres) {
+  (columns, rows) = (63 / side, 45 / side)
+  var points = List<Vec3>(), lost_mm = 0
+  for square in 0..columns * rows {
+    depth = relief[square % relief.size]
+    across = metres(if @is_near_hanging { @width + depth } else { -depth })
+    (along, up) = ((square / rows * 10 + 5) * side, (square % rows * 10 + 5) * side)
+    points.push(@vein().point(across, metres(along), metres(up)))
+    if depth > 0 { lost_mm += depth * 10 }
+  }
+
+  (points, Metres.units(lost_mm.ceil_div(columns * rows)))
+}
+
+test "a wall that broke unevenly has its true overbreak, whatever stands across from it" (
+  drawn: Scene,
+  relief: Relief,
+  room_left: Percent,
+) {
+  // README.md doesn't answer for bumps on a far wall that's scanned more densely than the near one.
+  side = each(1, 3, 9)
+  has_bumps = drawn.shape is :knob | :rough
+  scene = if has_bumps { Scene { ..drawn, spacing: max(drawn.spacing, side * 10) } } else { drawn }
+  vein = Vein { ..scene.vein(), length: 6.3, height: 4.5 }
+  (near, truth) = scene.scan_squares(side, relief)
+  (least, most) = (relief.sorted()[0], relief.sorted()[relief.size - 1])
+
+  // The far wall leaves a third of the width open in front of the near wall's innermost rock.
+  standing =
+    (metres(scene.width) * 2.0 / 3.0 + metres(min(least, 0)) - 0.01) * (1.0 - share(room_left))
+  far = scene.scan(false, (along, up) => -standing * scene.standing(along, up))
+  found = survey_vein(vein, 0.25, near + far)[if scene.is_near_hanging { 1 } else { 0 }]
+  measured = found.measurement else panic("it has points")
+  expect measured.deepest == Metres.units(max(most, 0) * 10)
+  expect measured.overbreak >= truth
+
+  // A wall's own standing rock may be left out if it's a bump higher than the gap, or than 1 m.
+  if least > 0 or most - least < min(scene.width / 3, 100) { expect measured.overbreak == truth }
+}
