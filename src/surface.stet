@@ -20,11 +20,56 @@ pub data Measurement {
   scanned_percent: Int,
 }
 
+// A point that was added to a wall. Only proofs keep these.
+pub data Hit { patch: Int, depth: Depth }
+
 pub type Surface {
   pub readonly grid: Grid,
   patches: List<Patch>,
-  pub readonly innermost: List<Depth?>,  // Each patch's point that's furthest into the opening.
-  wall_patches: List<Int>,               // Those whose middle is inside the wall's outline.
+
+  // Each patch's point that's furthest into the opening.
+  pub readonly innermost: List<Depth?>,
+  wall_patches: List<Int>,  // Those whose middle is inside the wall's outline.
+  pub readonly hits: ProofOnly<List<Hit>> = proof_only([]),
+}
+  // Each patch sums up the points that fell on it, in whatever order, and no others.
+  claim every hit in @hits { 0 <= hit.patch < @patches.size }
+  claim every patch, shown in @patches { sums_up(shown, @hits, patch) }
+
+spec fn lost_count(hits: [Hit], patch: Int) -> Int {
+  hits.count(hit => hit.patch == patch and hit.depth > 0)
+}
+
+spec fn lost_total(hits: [Hit], patch: Int) -> Int {
+  hits.sum(hit => if hit.patch == patch and hit.depth > 0 { hit.depth } else { 0 })
+}
+
+// The mean depth of the patch's points that are beyond the design, or 0 if it has none.
+pub spec fn lost_depth(hits: [Hit], patch: Int) -> Int {
+  count = lost_count(hits, patch)
+  if count == 0 { 0 } else { (lost_total(hits, patch) + count / 2) / count }
+}
+
+pub spec fn has_point(hits: [Hit], patch: Int) -> Bool {
+  any hit in hits { hit.patch == patch }
+}
+
+spec fn sums_up(shown: Patch, hits: [Hit], patch: Int) -> Bool {
+  match shown {
+    :unseen => not has_point(hits, patch)
+    :short(outermost) => has_point(hits, patch) and lost_count(hits, patch) == 0 and outermost <= 0
+    :beyond(total, count) =>
+      count == lost_count(hits, patch) and total == lost_total(hits, patch) and 0 < count <= total
+  }
+}
+
+// Says whether this is `before` with one more point, which is `metres` beyond the design at a spot.
+pub spec fn Surface.adds_to(self, before: Surface, spot: Spot, metres: F64) -> Bool {
+  hit = @hits.last() else return false
+  @hits == before.hits + [hit]
+    and identical(@grid, before.grid)
+    and hit.patch == @grid.patch_at(spot)
+    and (metres * 1000.0).round().to_int() == hit.depth
 }
 
 fn Patch.with_point(self, depth: Depth) -> Patch {
@@ -50,6 +95,8 @@ fn Patch.depth(self) -> Depth? {
 
 // Returns none if the wall is such a sliver that no patch lies inside it.
 pub fn Surface.new(face: Face) -> Surface? {
+  claim if result is some(blank) { blank.hits.is_empty() }
+
   cut = Grid.new(face.width, face.height)
   var wall_patches = List<Int>()
   for patch in 0..cut.size() {
@@ -67,14 +114,25 @@ pub fn Surface.new(face: Face) -> Surface? {
 
 // Adds a point that lies `metres` beyond the design, at a spot within the wall's outline.
 pub fn Surface.add(edit self, spot: Spot, metres: F64) {
+  claim @adds_to(old self, spot, metres)
+
   depth = (metres * 1000.0).round().to_int() else panic("coordinates are checked as they're read")
   patch = @grid.patch_at(spot)
   @patches[patch] = @patches[patch].with_point(depth)
   @innermost[patch] = min(@innermost[patch] else depth, depth)
+  @hits = proof_only(@hits + [Hit { patch, depth }])
 }
 
 // Returns the depth that each patch's points show, whoever's rock they're on.
-pub fn Surface.depths(self) -> List<Depth?> { @patches.map(patch => patch.depth()) }
+pub fn Surface.depths(self) -> List<Depth?> {
+  claim every hit in @hits { 0 <= hit.patch < result.size }
+  claim every patch, shown in result {
+    (shown is not none) == has_point(@hits, patch)
+      and max(shown else 0, 0) == lost_depth(@hits, patch)
+  }
+
+  @patches.map(patch => patch.depth())
+}
 
 // Returns none if no point is left on the wall once clutter and the `doubtful` patches are ignored.
 // A patch with no point of its own takes the depth of the nearest patch that has one, so that a
