@@ -76,17 +76,26 @@ fn quarter_of(across: Int, up: Int) -> Int {
 // later column or row, which makes up for `patch_at` having moved a spot that way.
 pub fn Grid.nearest_marked(self, is_marked: [Bool]) -> List<Nearest>? {
   require is_marked.size == @size()
+  claim if not is_marked.has(true) { result is none }
 
   // The nearest marked patch overall is also the nearest within its own column.
   marked_rows = @nearest_rows(is_marked)
   var found = List<Nearest>()
   for row in 0..@rows {
+    invariant row == 0 or is_marked.has(true)
+
     for column in 0..@columns {
+      invariant column == 0 or is_marked.has(true)
+
       var best: Int? = none, best_square = F64.infinity()
       for step in 0..@columns {
+        invariant best is none or is_marked.has(true)
+
         across = F64(step) * @patch_width
         if across * across > best_square { break }
         for other in [column + step, column - step] {
+          invariant best is none or is_marked.has(true)
+
           if not (0 <= other < @columns) { continue }
           marked_row = marked_rows[row * @columns + other] else continue
           up = F64(marked_row - row) * @patch_height
@@ -107,15 +116,23 @@ pub fn Grid.nearest_marked(self, is_marked: [Bool]) -> List<Nearest>? {
 
 // Returns, for each patch, the row of the nearest marked patch in the same column.
 fn Grid.nearest_rows(self, is_marked: [Bool]) -> List<Int?> {
+  claim is_marked.has(true) or every row in result { row is none }
+
   var nearest = List<Int?>.filled(@size(), none)
   for column in 0..@columns {
+    invariant is_marked.has(true) or every found in nearest { found is none }
+
     var below: Int? = none, above: Int? = none
     for row in 0..@rows {
+      invariant is_marked.has(true) or (below is none and every found in nearest { found is none })
+
       if is_marked[row * @columns + column] { below = row }
       nearest[row * @columns + column] = below
     }
 
     for row in reverse 0..@rows {
+      invariant is_marked.has(true) or (above is none and every found in nearest { found is none })
+
       patch = row * @columns + column
       if is_marked[patch] { above = row }
       upper = above else continue

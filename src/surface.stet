@@ -46,6 +46,8 @@ spec fn lost_total(hits: [Hit], patch: Int) -> Int {
 
 // The mean depth of the patch's points that are beyond the design, or 0 if it has none.
 pub spec fn lost_depth(hits: [Hit], patch: Int) -> Int {
+  claim (result > 0) == any hit in hits { hit.patch == patch and hit.depth > 0 }
+
   count = lost_count(hits, patch)
   if count == 0 { 0 } else { (lost_total(hits, patch) + count / 2) / count }
 }
@@ -70,6 +72,32 @@ pub spec fn Surface.adds_to(self, before: Surface, spot: Spot, metres: F64) -> B
     and identical(@grid, before.grid)
     and hit.patch == @grid.patch_at(spot)
     and (metres * 1000.0).round().to_int() == hit.depth
+}
+
+// The volume beyond the design on the patches that have points, in millimetres times a patch's
+// area.
+spec fn Surface.volume_seen(self) -> Int { @wall_patches.sum(patch => lost_depth(@hits, patch)) }
+
+// Says whether `depths` has one for each patch of the wall, and takes them all from its points. A
+// patch with lost rock has its own, and any other has lost as much as some patch with a point has.
+spec fn Surface.shows(self, depths: [Depth]) -> Bool {
+  depths.size == @wall_patches.size and every i, patch in @wall_patches {
+    if lost_depth(@hits, patch) > 0 {
+      depths[i] == lost_depth(@hits, patch)
+    } else {
+      any hit in @hits { max(depths[i], 0) == lost_depth(@hits, hit.patch) }
+    }
+  }
+}
+
+// All that's promised of a wall's measurement, whatever was taken for clutter or doubted.
+pub spec fn Surface.bears_out(self, measurement: Measurement?) -> Bool {
+  measured = measurement else return every hit in @hits { hit.depth <= 0 }
+  not @hits.is_empty()
+    and measured.overbreak.units * @wall_patches.size >= @volume_seen()
+    and any depths: Depths {
+      @shows(depths) and measured.overbreak == overbreak.elos(depths)
+    }
 }
 
 fn Patch.with_point(self, depth: Depth) -> Patch {
@@ -134,20 +162,70 @@ pub fn Surface.depths(self) -> List<Depth?> {
   @patches.map(patch => patch.depth())
 }
 
+// Says whether `seen` has the depth of each patch with lost rock, and none that the points don't
+// show.
+spec fn Surface.spares_lost_rock(self, seen: [Depth?]) -> Bool {
+  (every hit in @hits { 0 <= hit.patch < seen.size }) and every patch, depth in seen {
+    max(depth else 0, 0) == lost_depth(@hits, patch) and (depth is none or has_point(@hits, patch))
+  }
+}
+
+fn Surface.trusted_depths(self, doubtful: [Int]) -> List<Depth?> {
+  proved require every patch in doubtful { lost_depth(@hits, patch) == 0 }
+  claim @spares_lost_rock(result)
+
+  var seen = clutter.without_clutter(@grid, @depths())
+  for patch in doubtful {
+    invariant @spares_lost_rock(seen)
+
+    seen[patch] = none
+  }
+
+  seen
+}
+
+// Returns a depth for each patch of the wall.
+fn Surface.fill_shadows(self, seen: [Depth?], nearest: [Nearest]) -> Depths {
+  proved require @spares_lost_rock(seen)
+  claim @shows(result)
+
+  @wall_patches.map(patch => {
+    seen[patch] else seen[nearest[patch].patch] else panic("only patches with a depth are marked")
+  })
+}
+
 // Returns none if no point is left on the wall once clutter and the `doubtful` patches are ignored.
 // A patch with no point of its own takes the depth of the nearest patch that has one, so that a
 // shadow in the scan doesn't pass for a clean wall. A patch that's `in_corner` keeps its depth, but
 // doesn't show that the wall was scanned.
 pub fn Surface.measure(self, doubtful: [Int] = [], in_corner: [Int] = []) -> Measurement? {
-  var seen = clutter.without_clutter(@grid, @depths())
-  for patch in doubtful { seen[patch] = none }
-  var is_marked = seen.map(depth => depth is not none)
-  nearest = try @grid.nearest_marked(is_marked)
-  depths: Depths = @wall_patches.map(patch => {
-    seen[nearest[patch].patch] else panic("only patches with a depth are marked")
-  })
+  proved require every patch in doubtful { lost_depth(@hits, patch) == 0 }
+  claim @bears_out(result)
 
-  for patch in in_corner { is_marked[patch] = false }
+  // A wall that only has points in its corners wasn't scanned at all.
+  claim if result is some(measured) and every hit in @hits { in_corner.has(hit.patch) } {
+    measured.scanned_percent == 0
+  }
+
+  seen = @trusted_depths(doubtful)
+  var is_marked = seen.map(depth => depth is not none)
+  prove every hit in @hits {
+    if hit.depth > 0 { lost_depth(@hits, hit.patch) > 0 and is_marked[hit.patch] }
+  }
+
+  if not is_marked.has(true) { return none }
+  nearest = @grid.nearest_marked(is_marked) else panic("a patch is marked")
+  depths = @fill_shadows(seen, nearest)
+  prove overbreak.volume_beyond(depths) >= @volume_seen()
+
+  for at, patch in in_corner {
+    invariant every other, is_own in is_marked {
+      if is_own { has_point(@hits, other) and not in_corner[..at].has(other) }
+    }
+
+    is_marked[patch] = false
+  }
+
   nearest_own: List<Nearest>? = if in_corner.is_empty() {
     nearest
   } else {

@@ -114,6 +114,9 @@ pub fn Survey.findings(self) -> List<Finding> {
     result[i].wall == wall.name and result[i].boss == wall.boss and result[i].design == wall.design
   }
 
+  // Each is measured from its own points, and no other wall's points take any lost rock off it.
+  claim every i, own in @surfaces { own.bears_out(result[i].measurement) }
+
   sheets = List.filled_by(@walls.size, i => {
     Sheet {
       face: @walls[i].face,
