@@ -30,4 +30,8 @@ pub fn Finding.verdict(self) -> Verdict {
   if measured.scanned_percent < min_scanned_percent { :needs_rescan } else { :within_limit }
 }
 
-pub fn Finding.is_flagged(self) -> Bool { @verdict() == :over_limit }
+pub fn Finding.is_flagged(self) -> Bool {
+  claim result == (@measurement is some(m) and m.overbreak > @design.limit)
+
+  @verdict() == :over_limit
+}

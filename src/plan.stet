@@ -13,7 +13,26 @@ pub type Name = Text
 pub data Design is Json { name: Name, limit: Limit }
 pub data Boss { name: Name, address: smtp.Address }
 pub data Wall { name: Name, design: Design, boss: Name?, face: Face }
-pub data Plan { stope: Name, sender: smtp.Address, bosses: List<Boss>, walls: List<Wall> }
+
+pub type Plan {
+  pub readonly stope: Name,
+  pub readonly sender: smtp.Address,
+  pub readonly bosses: List<Boss>,
+  pub readonly walls: List<Wall>,
+}
+  claim every i in 0..@walls.size {
+    every j in 0..i { @walls[i].name != @walls[j].name }
+  }
+  claim are_different_people(@bosses)
+
+// No two have one name or one address.
+pub spec fn are_different_people(bosses: [Boss]) -> Bool {
+  every i in 0..bosses.size {
+    every j in 0..i {
+      bosses[i].name != bosses[j].name and bosses[i].address.as_str() != bosses[j].address.as_str()
+    }
+  }
+}
 
 pub data Invalid { message: Text }
 
@@ -37,7 +56,29 @@ data WallEntry is Json {
 }
 
 pub fn parse(text: Str) -> Plan {
-  file = json.decode_strict<PlanFile>(text) catch e { fail Invalid { message: "{e}" } }
+  resolve(json.decode_strict<PlanFile>(text) catch e { fail Invalid { message: "{e}" } })
+}
+
+fn resolve(file: PlanFile) -> Plan {
+  // Every wall in the file is in the plan, with its boss and the only design of the name it gives.
+  claim if succeeds {
+    result.walls.size == file.walls.size and every i, entry in file.walls {
+      result.walls[i].name == entry.name
+        and result.walls[i].boss == entry.boss
+        and result.walls[i].design.name == entry.design
+        and every design in file.designs {
+          if design.name == entry.design { result.walls[i].design.limit == design.limit }
+        }
+    }
+  }
+
+  // Every boss is too, with their own address.
+  claim if succeeds {
+    result.bosses.size == file.bosses.size and every i, entry in file.bosses {
+      result.bosses[i].name == entry.name and result.bosses[i].address.as_str() == entry.email
+    }
+  }
+
   if file.walls.is_empty() { fail Invalid { message: "it has no walls" } }
   refuse_repeats("wall", file.walls.map(wall => wall.name))
   refuse_repeats("blast design", file.designs.map(design => design.name))
@@ -78,8 +119,17 @@ fn parse_address(text: Str) -> smtp.Address {
 }
 
 fn refuse_repeats(kind: Str, names: [Text]) {
+  claim succeeds == every i in 0..names.size {
+    every j in 0..i { names[i] != names[j] }
+  }
+
   var seen = Set<Text>()
-  for name in names {
+  for at, name in names {
+    invariant every other: Text { seen.has(other) == names[..at].has(other) }
+    invariant every i in 0..at {
+      every j in 0..i { names[i] != names[j] }
+    }
+
     if not seen.add(name) {
       fail Invalid { message: "the {kind} \"{name}\" is listed twice" }
     }

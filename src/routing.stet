@@ -21,15 +21,48 @@ spec fn lists(findings: [Finding], found: Finding) -> Bool {
   any each in findings { identical(each, found) }
 }
 
+pub spec fn has_no_repeats(findings: [Finding]) -> Bool {
+  every i in 0..findings.size {
+    every j in 0..i { findings[i].wall != findings[j].wall }
+  }
+}
+
+spec fn is_drawn_from(some_walls: [Finding], findings: [Finding]) -> Bool {
+  has_no_repeats(some_walls) and every found in some_walls { lists(findings, found) }
+}
+
+spec fn have_none_in_common(findings: [Finding], others: [Finding]) -> Bool {
+  every found in findings {
+    every other in others { found.wall != other.wall }
+  }
+}
+
 // A wall is unassigned if it names no boss, or one who isn't in `bosses`. A boss with no walls gets
 // no share.
 pub fn route(findings: [Finding], bosses: [Boss]) -> Routing {
+  proved require plan.are_different_people(bosses)
+  proved require has_no_repeats(findings)
   claim every share in result.shares { bosses.has(share.boss) }
+
+  // No boss has two shares, no wall is in a list twice, and no list has a wall that wasn't given.
+  claim plan.are_different_people(result.shares.map(share => share.boss))
+  claim is_drawn_from(result.unassigned, findings)
+  claim every share in result.shares { is_drawn_from(share.findings, findings) }
+
+  // Nor is a wall in two lists.
+  claim every i, share in result.shares {
+    have_none_in_common(share.findings, result.unassigned) and every j in 0..i {
+      have_none_in_common(share.findings, result.shares[j].findings)
+    }
+  }
 
   // No wall is lost.
   claim every found in findings {
     lists(result.unassigned, found) or any share in result.shares { lists(share.findings, found) }
   }
+
+  // The unassigned list puts its flagged walls first too.
+  claim has_flagged_first(result.unassigned)
 
   // A wall isn't set aside while it has a boss to go to.
   claim every found in result.unassigned {
@@ -46,6 +79,7 @@ pub fn route(findings: [Finding], bosses: [Boss]) -> Routing {
 
 fn share_of(boss: Boss, findings: [Finding]) -> Share {
   claim result.boss == boss
+  claim if has_no_repeats(findings) { is_drawn_from(result.findings, findings) }
   claim every found in findings {
     if found.boss == boss.name { lists(result.findings, found) }
   }
@@ -56,6 +90,7 @@ fn share_of(boss: Boss, findings: [Finding]) -> Share {
 // Otherwise the walls stay in the plan's order.
 fn flagged_first(findings: [Finding]) -> List<Finding> {
   claim has_flagged_first(result)
+  claim if has_no_repeats(findings) { has_no_repeats(result) }
   claim every found in findings { lists(result, found) }
   claim every found in result { lists(findings, found) }
 
