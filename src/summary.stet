@@ -13,15 +13,28 @@ pub fn mail_for(share: Share, stope: Str, sender: smtp.Address) -> smtp.Mail {
   claim result.to.size == 1 and result.to[0].address == share.boss.address
   claim result.cc.is_empty() and result.bcc.is_empty()
 
+  // Between its opening and the explanation, it has each of the boss's walls in order, and no
+  // other.
+  claim result.text.bytes
+    == opening(share.boss.name, stope).bytes
+      + share.findings.flat_map(found => paragraph(found).bytes)
+      + "{explanation}\n".bytes
+  claim result.html is none and result.attachments.is_empty() and result.headers.is_empty()
+
   // Mail programs seldom use a fixed-width font, so each wall has a paragraph and not a table's
   // row.
-  walls = share.findings.map(paragraph).join("\n")
+  var text = opening(share.boss.name, stope)
+  for found in share.findings { text.add(paragraph(found)) }
   smtp.Mail {
     sender: smtp.Mailbox { name: "", address: sender },
     to: [smtp.Mailbox { name: share.boss.name, address: share.boss.address }],
     subject: subject(stope, share.findings),
-    text: "{share.boss.name},\n\nThese are your walls in stope {stope}.\n\n{walls}\n{explanation}\n",
+    text: "{text}{explanation}\n",
   }
+}
+
+fn opening(boss: Str, stope: Str) -> Text {
+  "{boss},\n\nThese are your walls in stope {stope}.\n\n"
 }
 
 fn subject(stope: Str, findings: [Finding]) -> Text {
@@ -33,10 +46,15 @@ fn subject(stope: Str, findings: [Finding]) -> Text {
 }
 
 fn paragraph(found: Finding) -> Text {
+  // It's headed by the wall's name and verdict, and gives that wall's own overbreak and limit.
+  claim result.starts_with("{found.wall}: {found.verdict().label}\n")
+  claim if found.measurement is some(m) { result.contains("Overbreak {m.overbreak} m") }
+  claim result.contains("Limit {found.design.limit} m")
+
   heading = "{found.wall}: {found.verdict().label}"
   limit = "Limit {found.design.limit} m, for blast design {found.design.name}"
   measured =
-    found.measurement else return "{heading}\n  The scan has no points on this wall.\n  {limit}\n"
+    found.measurement else return "{heading}\n  The scan has no points on this wall.\n  {limit}\n\n"
 
   volume = (F64(measured.overbreak) * found.area).to_fixed(1)
   """
@@ -44,6 +62,7 @@ fn paragraph(found: Finding) -> Text {
       Overbreak {measured.overbreak} m ({volume} m3 over {found.area.to_fixed(1)} m2)
       {limit}
       Deepest {measured.deepest} m, underbreak {measured.underbreak} m, {measured.scanned_percent}% scanned
+
 
     """
 }
