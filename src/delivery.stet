@@ -28,7 +28,13 @@ fn local_relay() -> mail.Relay {
 
 // It tries once, since a second try after an unconfirmed one could deliver the mail twice.
 pub fn send(relay: mail.Relay, message: smtp.Mail) -> Outcome {
-  claim if result is :sent { mail.send returned :accepted(_) }
+  claim mail.send.calls.size == 1
+  claim before mail.send(_, sending, _) { identical(sending, message) }
+  claim (result is :sent) == mail.send returned :accepted(_)
+  claim every mail.send(_, _, _) returned sent { (sent is :accepted(_)) == (result is :sent) }
+
+  // A mail that the relay may have taken is never called unsent, which would invite a second copy.
+  claim if mail.send returned :outcome_unknown(_) { result is :unknown(_) }
 
   match mail.send(relay, message, relay_options) {
     :accepted(_) => :sent

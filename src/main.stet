@@ -14,6 +14,15 @@ import ./survey { Survey }
 // With the claim in `run`, this means that a dry run can't reach the network at all.
 claim never uses network except [mail.send]
 
+// Whatever is sent was written from one boss's share, and the report was printed before it.
+claim before mail.send(_, message, _) {
+  any summary.mail_for(_, _, _) returned written { identical(written, message) }
+}
+
+claim before mail.send(_, _, _) {
+  any report.text(_, _, _) returned text { print(text) returned _ }
+}
+
 // Compares a stope's scanned walls with their design, and mails each shift boss their overbreak.
 // Set SMTP to the relay's HOST:PORT, and SMTP_LOGIN to USER:PASSWORD@HOST if it needs a login.
 data Options {
@@ -63,6 +72,8 @@ fn read_scan(file: cli.File, edit survey: Survey) {
 }
 
 fn print(text: Str) {
+  claim if succeeds { io.write_stdout(text) returned _ }
+
   io.write_stdout(text) catch e { fail Stop { message: "the output was lost: {e.unquoted()}" } }
 }
 
@@ -71,6 +82,22 @@ fn tell(message: Str) { Log.line("overbreak: {system.unquoted_line(message)}") }
 // Measures the stope and prints the report, which holds the unassigned list, before any mail goes.
 // Returns the shares that are to be mailed.
 fn measure(options: Options) -> (Plan, List<Share>) {
+  // They're the shares of all the plan's bosses, or with --only, of those that it names.
+  claim if succeeds {
+    any Survey.findings(survey) returned findings {
+      identical(survey.walls, result.0.walls) and any routing.route(given, bosses) returned routed {
+        identical(given, findings)
+          and identical(bosses, result.0.bosses)
+          and identical(
+            result.1,
+            routed.shares.filter(
+              share => options.only.is_empty() or options.only.has(share.boss.name)
+            ),
+          )
+      }
+    }
+  }
+
   (stope, blank) = read_plan(options.plan)
   if options.only.first_where(name => stope.bosses.all(boss => boss.name != name)) is some(name) {
     fail Stop { message: "--only: the plan has no boss named \"{name}\"" }
@@ -91,10 +118,41 @@ fn print_mails(stope: Plan, shares: [Share]) {
   }
 }
 
+// Says whether the relay has accepted the mail for this share.
+spec fn was_accepted(share: Share, stope: Plan) -> Bool {
+  any mail.send(_, message, _) returned sent {
+    sent is :accepted(_) and identical(message, summary.mail_for(share, stope.stope, stope.sender))
+  }
+}
+
+spec fn was_any_unaccepted() -> Bool {
+  any mail.send(_, _, _) returned sent { sent is not :accepted(_) }
+}
+
 // Returns whether the relay accepted every mail. One boss's failure doesn't hold up the others.
 fn send_mails(relay: mail.Relay, stope: Plan, shares: [Share]) -> Bool {
+  claim mail.send.calls.size == shares.size
+  claim result == not was_any_unaccepted()
+  claim if result {
+    every share in shares { was_accepted(share, stope) }
+  }
+
+  // The engineer is told how each mail fared.
+  claim after delivery.send(_, message) returned outcome {
+    any report.delivery_line(share, told) returned line {
+      told == outcome
+        and tell(line) called
+        and message.to.any(to => to.address == share.boss.address)
+    }
+  }
+
   var all_sent = true
-  for share in shares {
+  for at, share in shares {
+    invariant mail.send.calls.size == at and all_sent == not was_any_unaccepted()
+    invariant if all_sent {
+      every done in shares[..at] { was_accepted(done, stope) }
+    }
+
     outcome = delivery.send(relay, summary.mail_for(share, stope.stope, stope.sender))
     tell(report.delivery_line(share, outcome))
     if outcome is not :sent { all_sent = false }
@@ -105,6 +163,15 @@ fn send_mails(relay: mail.Relay, stope: Plan, shares: [Share]) -> Bool {
 
 fn run(options: Options) -> u8 {
   claim if options.dry_run { mail.send never called }
+
+  // Otherwise 0 means that one mail was sent for each share, and that the relay accepted them all.
+  claim if succeeds and result == 0 and not options.dry_run {
+    any measure(asked) returned (stope, shares) {
+      identical(asked, options)
+        and mail.send.calls.size == shares.size
+        and every share in shares { was_accepted(share, stope) }
+    }
+  }
 
   if options.dry_run {
     (stope, shares) = measure(options)
@@ -119,6 +186,13 @@ fn run(options: Options) -> u8 {
 }
 
 fn main() -> u8 {
+  // Apart from --help, exit 0 only comes from `run`, whose claims say what it means.
+  claim if result == 0 { cli.read<Options> failed _ or run returned 0 }
+
+  // Exit 1 means that the relay didn't accept some mail, and exit 2 that nothing was sent.
+  claim if run called { (result == 1) == was_any_unaccepted() }
+  claim if result == 2 { mail.send never called }
+
   options = cli.read<Options>("overbreak") catch e { return cli.report(e) }
   run(options) catch e {
     tell(e.message)

@@ -25,6 +25,9 @@ pub fn text(stope: Str, survey: Survey, routed: Routing) -> Text {
 }
 
 pub fn delivery_line(share: Share, outcome: Outcome) -> Text {
+  claim result.starts_with("mailed ") == (outcome is :sent)
+  claim result.contains(share.boss.name)
+
   walls = share.findings.map(found => "{found.wall}").join(", ")
   mail = "{share.boss.name} about {walls}"
   match outcome {
