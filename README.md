@@ -15,6 +15,7 @@ That prints a report of every wall, including the unassigned ones, and then each
     SMTP=relay.mine.example:587 tmp/main example/plan.json tmp/scan.csv
 
 - The relay must offer TLS. For one on this machine that doesn't, add `--no-tls`.
+- If the mine issued its certificate, set `SSL_CERT_FILE` to a file with the issuer's.
 - If it needs a login, set `SMTP_LOGIN=user:password@relay.mine.example`.
 - Every run mails every boss who has a wall. After a failure, `--only "Ana Reyes"` mails just her.
 
