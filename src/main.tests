@@ -139,6 +139,111 @@ test "each boss with walls gets one mail, which has only their walls" with scena
   })
 }
 
+type Owner = ana | tom | stranger | nobody
+type Millimetres = Int where 198 <= it <= 202
+
+// One of the cube's walls. It has a point in its middle if `lost` says how deep.
+data Drawn { owner: Owner, is_tight: Bool, lost: Millimetres? }
+
+// Each of the cube's walls, with the way to it from the cube's centre.
+const cube_walls = [
+  ("West", vector.of([-1.0, 0.0, 0.0])),
+  ("East", vector.of([1.0, 0.0, 0.0])),
+  ("South", vector.of([0.0, -1.0, 0.0])),
+  ("North", vector.of([0.0, 1.0, 0.0])),
+  ("Back", vector.of([0.0, 0.0, 1.0])),
+]
+
+// Returns the cube's plan with each wall's design and boss replaced.
+fn drawn_plan(walls: [Drawn; 5]) -> Text {
+  var lines = List<Text>()
+  for line in cube.lines() {
+    at = cube_walls.find_where(wall => line.contains("\"{wall.0}\"")) else {
+      lines.push(line)
+      continue
+    }
+
+    design = if walls[at].is_tight { "Tight" } else { "Loose" }
+    boss = match walls[at].owner {
+      :ana => `"boss": "Ana", `
+      :tom => `"boss": "Tom", `
+      :stranger => `"boss": "ana", `
+      :nobody => ""
+    }
+
+    outward = line.cut_text(`"outward"`).1 else panic("it's on the line with the name")
+    lines.push(
+      "\{\"name\": \"{cube_walls[at].0}\", \"design\": \"{design}\", {boss}\"outward\"{outward}"
+    )
+  }
+
+  lines.join("\n")
+}
+
+// Returns what those who own `owners` should read, as each wall's name and verdict.
+fn expected_list(walls: [Drawn; 5], owners: [Owner]) -> List<Text> {
+  var over = List<Text>(), rest = List<Text>()
+  for at, wall in walls {
+    if not owners.has(wall.owner) { continue }
+    name = cube_walls[at].0
+    match wall.lost {
+      none => rest.push("{name} not scanned")
+      some(lost) if wall.is_tight and lost > 200 => over.push("{name} OVER LIMIT")
+      some(_) => rest.push("{name} within limit")
+    }
+  }
+
+  over + rest
+}
+
+// Returns the first three words of each line of a mail or a table that begins with a wall's name.
+fn walls_in(text: Str) -> List<Text> {
+  var found = List<Text>()
+  for line in text.replace(":", "").lines() {
+    [name, first, second, ..] = line.words().list() else continue
+    if cube_walls.any(wall => wall.0 == name) and first != "names" {
+      found.push("{name} {first} {second}")
+    }
+  }
+
+  found
+}
+
+test "whoever has which wall, each reaches just its own reader with its own verdict" (
+  walls: [Drawn; 5],
+) with scenarios {
+  var scanned = List<Vec3>()
+  for at, (_, outward) in cube_walls {
+    lost = walls[at].lost else continue
+    scanned.push(vector.of([1.0, 1.0, 1.0]) + outward * (1.0 + F64(lost) / 1000.0))
+  }
+
+  with_cube(() => {
+    write_file("plan", drawn_plan(walls))
+    write_file("scan", veins.scan_text(scanned))
+    since = checkpoint()
+    ran = run_command("plan scan")
+    if scanned.is_empty() {
+      expect ran.exit_code == 2 and since.outgoing_calls("").is_empty()
+      return
+    }
+
+    expect ran.exit_code == 0
+    (assigned, unassigned) = ran.stdout.cut_text("Unassigned")
+    expect walls_in(unassigned else "") == expected_list(walls, [:stranger, :nobody])
+    expect walls_in(assigned) == expected_list(walls, [:ana]) + expected_list(walls, [:tom])
+    var due = 0
+    for boss in [Owner.ana, :tom] {
+      expected = expected_list(walls, [boss])
+      mails = since.outgoing_calls("MAIL {boss.name}@mine.example").map(sent => walls_in(sent.body))
+      expect mails == if expected.is_empty() { [] } else { [expected] }
+      due += mails.size
+    }
+
+    expect since.outgoing_calls("").size == due
+  })
+}
+
 test "when the relay is down, the walls that nobody was told of are named" with scenarios {
   with_cube(() => {
     set_peer("relay", :down)

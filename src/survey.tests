@@ -424,3 +424,20 @@ test "a wall that broke unevenly has its true overbreak, whatever stands across 
   // A wall's own standing rock may be left out if it's a bump higher than the gap, or than 1 m.
   if least > 0 or most - least < min(scene.width / 3, 100) { expect measured.overbreak == truth }
 }
+
+test "a wall that's far from any corner of this one takes nothing off its scanned share" {
+  // The shelf's rock is level with the end's, but 5 m away from it.
+  apart = """
+    \{"stope": "S", "sender": "survey@mine.example", "bosses": [],
+     "designs": [\{"name": "A", "limit": 0.25}],
+     "walls": [
+      \{"name": "End", "design": "A", "outward": [0, -1, 0],
+       "corners": [[0, 0, 0], [1, 0, 0], [1, 0, 1], [0, 0, 1]]},
+      \{"name": "Shelf", "design": "A", "outward": [0, 0, 1],
+       "corners": [[0, 5, 1], [1, 5, 1], [1, 6, 1], [0, 6, 1]]}]}
+    """
+
+  var survey = Survey.new(plan.parse(apart).walls)
+  for y in [-0.1, 5.5] { survey.add(Vec3 { x: 0.55, y, z: 0.55 }) }
+  expect survey.findings()[0].measurement?.scanned_percent == 100
+}
