@@ -33,8 +33,9 @@
 - The wall across from a point is the nearest that faces its own, to within 30 degrees. One at more
   of an angle is around a corner. Its rock is looked for within 3 m of where that rock, if it ran on
   from the point, would be as far from both designs. That place must be within 1.5 m of its outline.
-  A patch there shows rock both at its depth and at its innermost point. If a point beside the one
-  in question is over 0.075 m in front of it, "level" allows a further half of the distance run.
+  If a point beside the one in question is over 0.075 m in front of it, "level" allows a further
+  half of the distance run. Rock over 0.1 m in front of that wall's own only counts from 0.3 m past that
+  place and for 3 m on.
 - A short point that neither wall surrounds, as on a scan's edge, goes with the nearest point that
   one does, if that's within 3 m, level to within README.md's gap, and that wall shows near both.
   Failing that, where both walls show, it's trusted only if the far wall is at most half as far off.

@@ -24,6 +24,9 @@ const edge_on_mm = 75
 // Rock that's seen edge-on may drift from level by this share of its run into the corner.
 const max_drift = 0.5
 
+// This many metres out from the line that divides a corner, no point is on the wrong side of it.
+const corner_clearance = 0.3
+
 // A designed wall, with the depth of each patch that was given a point, and of its innermost one.
 pub data Sheet { face: Face, grid: Grid, depths: List<Depth?>, innermost: List<Depth?> }
 
@@ -77,7 +80,14 @@ pub fn corner_patches(sheet: Sheet, sheets: [Sheet]) -> List<Int> {
 
       // This saves a search for all but the patches along the corner.
       if other.face.depth_of(start) * 1000.0 < F64(least_depth) - margin { continue }
-      if other.is_level_with(start, margin) { in_corner.push(patch) }
+
+      // Rock that stands past halfway may only show in front of the far wall's own points. But so
+      // does every other wall's along the corner itself, so it's only looked for further out.
+      further = other.face.slide_from(sheet.face, point, further: corner_clearance + reach)
+      is_level = other.is_level_with(start, 2.0 * reach, margin, level_mm)
+        or other.is_level_with(further, reach, margin, F64.infinity())
+
+      if is_level { in_corner.push(patch) }
     }
   }
 
@@ -94,17 +104,16 @@ fn Sheet.is_edge_on(self, patch: Int) -> Bool {
   beside is not none
 }
 
-// Says whether this wall has rock near the point that's within `margin` millimetres of its depth.
-fn Sheet.is_level_with(self, point: Vec3, margin: F64) -> Bool {
+// Says whether there's rock within `metres` of the point, and within `margin` of its depth. A
+// patch's innermost point counts if it's at most `spread` in front. Those two are in millimetres.
+fn Sheet.is_level_with(self, point: Vec3, metres: F64, margin: F64, spread: F64) -> Bool {
   spot = @face.spot_of(point)
   if @face.gap_to(spot) is some(aside) and aside > reach { return false }
-
-  // The far wall's rock may have landed on the same patches as this wall's, and in front of it.
   from = @face.depth_of(point) * 1000.0
-  found = @grid.look_around(@grid.patch_at(spot), 2.0 * reach, patch => {
-    [@depths[patch], @innermost[patch]].any(layer => {
-      layer is some(depth) and (F64(depth) - from).abs() <= margin
-    })
+  found = @grid.look_around(@grid.patch_at(spot), metres, patch => {
+    (some(depth), some(inner)) = (@depths[patch], @innermost[patch]) else return false
+    (F64(depth) - from).abs() <= margin
+      or (F64(depth - inner) <= spread and (F64(inner) - from).abs() <= margin)
   })
 
   found is not none

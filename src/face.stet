@@ -100,10 +100,11 @@ pub fn Face.is_angled_to(self, other: Face) -> Bool {
 }
 
 // Slides the point along this wall, straight away from one that's at an angle to it, until it's as
-// far from that wall's plane as from this one's.
-pub fn Face.slide_from(self, other: Face, point: Vec3) -> Vec3 {
+// far from that wall's plane as from this one's, and then `further` metres more.
+pub fn Face.slide_from(self, other: Face, point: Vec3, further: F64 = 0.0) -> Vec3 {
   away = @normal * @normal.dot(other.normal) - other.normal
-  point + away * ((@depth_of(point).abs() + other.depth_of(point)) / away.dot(away))
+  metres = (@depth_of(point).abs() + other.depth_of(point)) / away.length() + further
+  point + away * (metres / away.length())
 }
 
 // Says whether the spot is inside the wall's outline. One that's right on it may go either way.

@@ -41,6 +41,7 @@ test "a point slides out of a corner until it's as far from both walls" {
   end = Face.new(corners, at(-lean, -1.0, 0.0))
   slid = wall.slide_from(end, at(-2.0, 2.0 * lean + 0.3, 1.0))
   expect is_near(slid.x, -2.0) and is_near(slid.z, 1.0) and is_near(end.depth_of(slid), -2.0)
+  expect is_near(wall.slide_from(end, slid, further: 1.5).y, slid.y + 1.5)
 }
 
 test "corners that don't make a wall are refused" {

@@ -342,11 +342,11 @@ test "rock that thickens toward a missed end doesn't clear it" {
 }
 
 test "a short run of sloping rock doesn't clear a missed end" {
-  vein = Vein { width: 0.6, length: 5.0, height: 1.0, has_end: true }
-  expect not clears_past_the_sides(
-    vein,
-    vein.points(0.13, 0.01, (along, _) => 0.182 + along * 0.323),
-  )
+  (width, spacing, first, standing, slope) =
+    each((0.6, 0.13, 0.01, 0.182, 0.323), (0.61, 0.07, 0.06, 0.205, -0.3333))
+  vein = Vein { width, length: 5.0, height: 1.0, has_end: true }
+  foot = vein.points(spacing, first, (along, _) => standing + along * slope)
+  expect not clears_past_the_sides(vein, foot)
 }
 
 type FineSpacingCm = Int where 5 <= it <= 50
@@ -440,4 +440,20 @@ test "a wall that's far from any corner of this one takes nothing off its scanne
   var survey = Survey.new(plan.parse(apart).walls)
   for y in [-0.1, 5.5] { survey.add(Vec3 { x: 0.55, y, z: 0.55 }) }
   expect survey.findings()[0].measurement?.scanned_percent == 100
+}
+
+test "a scanned end is cleared although the back stands short" {
+  // The back's rock lands on the side walls, at every depth up to the middle of the vein.
+  vein = Vein { width: 1.0, length: 6.0, height: 3.7, is_closed: true }
+  opening = Vein { ..vein, height: 2.9 }
+  var points =
+    opening.points(0.07, 0.03, (_, _) => -0.2) + opening.points(0.07, 0.03, (_, _) => 1.2)
+  for across in 0..14 {
+    x = 0.03 + F64(across) * 0.07
+    for along in 0..85 { points.push(vein.point(x, 0.03 + F64(along) * 0.07, 2.9)) }
+    for up in 0..41 { points.push(vein.point(x, -0.2, 0.03 + F64(up) * 0.07)) }
+  }
+
+  found = survey_vein(vein, 0.25, points)
+  expect found[2].verdict() == :within_limit and found[3].verdict() == :needs_rescan
 }
