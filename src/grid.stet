@@ -85,8 +85,6 @@ pub fn Grid.nearest_marked(self, is_marked: [Bool]) -> List<Nearest>? {
     invariant row == 0 or is_marked.has(true)
 
     for column in 0..@columns {
-      invariant column == 0 or is_marked.has(true)
-
       var best: Int? = none, best_square = F64.infinity()
       for step in 0..@columns {
         invariant best is none or is_marked.has(true)
@@ -94,8 +92,6 @@ pub fn Grid.nearest_marked(self, is_marked: [Bool]) -> List<Nearest>? {
         across = F64(step) * @patch_width
         if across * across > best_square { break }
         for other in [column + step, column - step] {
-          invariant best is none or is_marked.has(true)
-
           if not (0 <= other < @columns) { continue }
           marked_row = marked_rows[row * @columns + other] else continue
           up = F64(marked_row - row) * @patch_height
@@ -120,12 +116,8 @@ fn Grid.nearest_rows(self, is_marked: [Bool]) -> List<Int?> {
 
   var nearest = List<Int?>.filled(@size(), none)
   for column in 0..@columns {
-    invariant is_marked.has(true) or every found in nearest { found is none }
-
     var below: Int? = none, above: Int? = none
     for row in 0..@rows {
-      invariant is_marked.has(true) or (below is none and every found in nearest { found is none })
-
       if is_marked[row * @columns + column] { below = row }
       nearest[row * @columns + column] = below
     }

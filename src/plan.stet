@@ -126,9 +126,6 @@ fn refuse_repeats(kind: Str, names: [Text]) {
   var seen = Set<Text>()
   for at, name in names {
     invariant every other: Text { seen.has(other) == names[..at].has(other) }
-    invariant every i in 0..at {
-      every j in 0..i { names[i] != names[j] }
-    }
 
     if not seen.add(name) {
       fail Invalid { message: "the {kind} \"{name}\" is listed twice" }

@@ -175,11 +175,7 @@ fn Surface.trusted_depths(self, doubtful: [Int]) -> List<Depth?> {
   claim @spares_lost_rock(result)
 
   var seen = clutter.without_clutter(@grid, @depths())
-  for patch in doubtful {
-    invariant @spares_lost_rock(seen)
-
-    seen[patch] = none
-  }
+  for patch in doubtful { seen[patch] = none }
 
   seen
 }

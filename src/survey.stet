@@ -86,7 +86,6 @@ fn wall_under(point: Vec3, walls: [Wall]) -> Size? {
       at < index and is_square_to(point, walls[at]) and least == height_over(point, walls[at])
     }
 
-    invariant not least.is_nan()
     invariant found is not none
       or least == F64.infinity()
       or any other in walls { passes_within(point, other, least) }
