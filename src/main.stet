@@ -154,6 +154,10 @@ fn send_mails(relay: mail.Relay, stope: Plan, shares: [Share]) -> Bool {
     }
 
     outcome = delivery.send(relay, summary.mail_for(share, stope.stope, stope.sender))
+
+    // Stating this makes the proof much quicker.
+    prove if outcome is :sent { was_accepted(share, stope) }
+
     tell(report.delivery_line(share, outcome))
     if outcome is not :sent { all_sent = false }
   }
@@ -190,7 +194,7 @@ fn main() -> u8 {
   claim if result == 0 { cli.read<Options> failed _ or run returned 0 }
 
   // Exit 1 means that the relay didn't accept some mail, and exit 2 that nothing was sent.
-  claim if run called { (result == 1) == was_any_unaccepted() }
+  claim (result == 1) == was_any_unaccepted()
   claim if result == 2 { mail.send never called }
 
   options = cli.read<Options>("overbreak") catch e { return cli.report(e) }
