@@ -5,6 +5,10 @@
   It looks just the same as a missed wall with the far wall's rock standing close to its design.
   It's cleared if it stands no more than a third of the width short. So rule 6, like rule 2, only
   holds within the limit that README.md gives.
+- **Should a wall be cleared on a single line of points?** Each point counts as scanning 1 m around
+  it, so one line can clear a wall up to 4 m across. Lines that are another wall's rock are left
+  out, but only within README.md's limit for corners. Asking for points that spread both ways would
+  close that, and would send a narrow end with a sparse scan for a rescan. Today one line is enough.
 
 ## Rules that must always hold
 1. A wall's overbreak is the volume beyond its design divided by its area, and is never negative.
@@ -34,8 +38,8 @@
   of an angle is around a corner. Its rock is looked for within 3 m of where that rock, if it ran on
   from the point, would be as far from both designs. That place must be within 1.5 m of its outline.
   If a point beside the one in question is over 0.075 m in front of it, "level" allows a further
-  half of the distance run. Rock over 0.1 m in front of that wall's own only counts from 0.3 m past that
-  place and for 3 m on.
+  half of the distance run. Rock over 0.1 m in front of that wall's own only counts from 0.3 m past
+  that place, and for 3 m on.
 - A short point that neither wall surrounds, as on a scan's edge, goes with the nearest point that
   one does, if that's within 3 m, level to within README.md's gap, and that wall shows near both.
   Failing that, where both walls show, it's trusted only if the far wall is at most half as far off.

@@ -71,10 +71,10 @@ than the gap short. A doubtful point is used for neither wall, but the report st
 Past that, the rock can pass for this wall's own, even if the scan missed this wall. So can bumps on
 the far wall that are higher than the gap and under 3 m across, where this wall wasn't scanned.
 
-Doubt has a cost too. Where the far wall wasn't scanned, a wall's own rock may be left out if it
-stands more than the gap short, or is a bump higher than the gap, and that can overstate its
-overbreak. So scan both walls of a narrow vein. If both stand more than the gap short, neither is
-trusted there.
+Doubt has a cost too. Where the far wall wasn't scanned, or was scanned more sparsely, a wall's own
+rock may be left out if it stands more than the gap short, or is a bump higher than the gap, and
+that can overstate its overbreak. So scan both walls of a narrow vein. If both stand more than the
+gap short, neither is trusted there.
 
 **In a corner,** rock standing on one wall lands on the next, such as an end or the back, and may
 run on past that wall's design. So a point that's level, to within 0.1 m, with a wall around the
@@ -82,32 +82,60 @@ corner keeps its depth, but doesn't count toward the scanned share. Nor does a p
 that slopes in from that wall. That holds however far short the rock stands, as long as:
 - it slopes by at most 1 in 3 as it runs into the corner, and by under 0.05 m from one point to
   the next;
-- its own wall, or the one across from it, was given some of it, as it may not be in a stope that's
-  shorter than it's wide.
+- some of it is nearer its own wall, or the one across from that, than any other. None is if an end
+  or the back stands further short than half of the vein's width.
 
-Past that, a line of its points can pass for a scan of a narrow end. The cost is that a scanned end
-may be listed as "needs rescan" if the opening there is under 0.4 m wide, if it's rough and little
-wider than the rock that stands beside it, or if that rock hides more than half of it.
+Past that, a line of its points can pass for a scan of a wall that's only a few metres across. The
+cost is that a scanned wall may be listed as "needs rescan": where the opening is under 0.4 m wide,
+where standing rock hides about half of the wall, or where the wall is narrow, has rock standing
+beside it, and is rough or was scanned at 0.5 m or more.
 
 ## What's proved, and what's tested
 
-Proved, for all inputs:
-- Given the patches' depths, ELOS is the volume beyond the design over the area, rounded up to a
-  millimetre. It's never negative, and a patch that stands short counts the same as a clean one.
-- A measured wall is flagged exactly when its ELOS exceeds its design's limit, and rounding it up
-  never changes that. A wall is only called within its limit if at least half of it was measured as
-  scanned.
-- The check against the far wall never doubts a patch that has lost rock.
-- Looking up a wall's blast design gives the one that it names, and the survey's result for the wall
-  keeps that design and its boss.
-- The list of walls that's made for a boss has only their walls, with flagged ones first, and the
-  mail that's written from it is addressed to that boss alone.
-- Every wall's result is in a boss's list or the unassigned list, and is only unassigned if the plan
-  doesn't have its boss.
+These are proved for all inputs, in any run that doesn't crash.
+
+**The measurement**
+- A point is added to at most one wall, which is the nearest that it's square to. It's only left out
+  if it's square to none, or another wall's edge is as near.
+- A wall's ELOS is the mean of one depth for each of its patches, with short ones as zero, rounded
+  up to a millimetre. It's never negative. Every one of those depths comes from that wall's points.
+- A patch with points beyond the design counts at their mean depth, whatever else fell on it and
+  whatever was taken for clutter or doubted. So ELOS is never less than the volume on those patches
+  over the wall's area.
+- A wall with a point beyond its design always has an ELOS, and a wall with no points never does.
+
+That stops at the geometry, which is only tested: where a point lies on a wall and how far from it,
+which patches make up the wall, and which neighbour lends its depth to a patch that has no point.
+In a sparse scan, most patches have none. So it's also only tested, on generated veins, that another
+wall's rock doesn't take those patches over.
+
+**The verdict**
+- A measured wall is flagged exactly when its ELOS exceeds its limit, and rounding it up never
+  changes that. The limit is that of the blast design that the plan names for it.
+- A wall is only called within its limit if at least half of it was measured as scanned. That share
+  is 0% if all of its points were found to be in corners. Finding them, and the share otherwise, is
+  only tested, so "a missed wall is never cleared" isn't proved.
+
+**Who is told**
+- Every wall of the plan is listed exactly once: in its boss's list, or as unassigned if the plan
+  doesn't have its boss. Each list has its flagged walls first. No two bosses have one address.
+- Every mail that's sent is written from one boss's list, and addressed to that boss alone. Its text
+  has a paragraph for each wall of that list and for no other, with the wall's name, verdict, ELOS
+  and limit.
+- Exit 0, apart from `--help` and a dry run, means that one mail went to each boss who has a wall,
+  or each of those that `--only` names, and that the relay accepted them all. Exit 1 means that it
+  didn't accept one, and exit 2 that none was sent.
+- The report is printed before any mail is sent. Each mail is followed by a line about that boss,
+  which begins with "mailed" only if the relay accepted it.
 - A dry run doesn't use the network.
 
-Only tested: reading the files, the geometry that turns points into depths and a scanned share
-(against shapes of known volume), whose rock a point is on (against generated veins), that no wall
-is listed twice, the wording of the report and the mails, and sending them, including when the relay
-fails. TLS and the login were only tried by hand.
+That stops at the mail library, whose word is taken for what the relay accepted.
+
+**Only tested,** besides the above:
+- reading the plan's JSON and the scans, and passing each point on;
+- the report's tables, including the printed unassigned list, and the rest of the wording;
+- sending, against a simulated relay and a real socket, including when the relay fails;
+- STARTTLS and the login, including a relay with a bad certificate or none. That test needs
+  `openssl`. TLS on port 465, which starts differently, isn't tested.
+
 Nothing has been compared with a real scan or with mine survey software.

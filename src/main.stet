@@ -77,7 +77,11 @@ fn print(text: Str) {
   io.write_stdout(text) catch e { fail Stop { message: "the output was lost: {e.unquoted()}" } }
 }
 
-fn tell(message: Str) { Log.line("overbreak: {system.unquoted_line(message)}") }
+fn tell(message: Str) {
+  claim Log.line called
+
+  Log.line("overbreak: {system.unquoted_line(message)}")
+}
 
 // Measures the stope and prints the report, which holds the unassigned list, before any mail goes.
 // Returns the shares that are to be mailed.

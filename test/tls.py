@@ -22,9 +22,9 @@ if not shutil.which("openssl"):
 
 def make_certificate(name, *options):
     subprocess.run(
-        ["openssl", "req", "-x509", "-newkey", "ec", "-pkeyopt", "ec_paramgen_curve:P-256", "-noenc",
-         "-days", "2", "-subj", f"/CN={name}", "-keyout", f"{name}.key", "-out", f"{name}.pem",
-         *options],
+        ["openssl", "req", "-x509", "-newkey", "ec", "-pkeyopt", "ec_paramgen_curve:P-256",
+         "-noenc", "-days", "2", "-subj", f"/CN={name}", "-keyout", f"{name}.key",
+         "-out", f"{name}.pem", *options],
         check=True, capture_output=True,
     )
 
