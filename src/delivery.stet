@@ -30,7 +30,10 @@ fn local_relay() -> mail.Relay {
 pub fn send(relay: mail.Relay, message: smtp.Mail) -> Outcome {
   claim mail.send.calls.size == 1
   claim before mail.send(_, sending, _) { identical(sending, message) }
-  claim (result is :sent) == mail.send returned :accepted(_)
+  claim (result is :sent) == any mail.send(_, sending, _) returned sent {
+    sent is :accepted(_) and identical(sending, message)
+  }
+
   claim every mail.send(_, _, _) returned sent { (sent is :accepted(_)) == (result is :sent) }
 
   // A mail that the relay may have taken is never called unsent, which would invite a second copy.

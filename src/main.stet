@@ -158,10 +158,6 @@ fn send_mails(relay: mail.Relay, stope: Plan, shares: [Share]) -> Bool {
     }
 
     outcome = delivery.send(relay, summary.mail_for(share, stope.stope, stope.sender))
-
-    // Stating this makes the proof much quicker.
-    prove if outcome is :sent { was_accepted(share, stope) }
-
     tell(report.delivery_line(share, outcome))
     if outcome is not :sent { all_sent = false }
   }
