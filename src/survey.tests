@@ -457,3 +457,25 @@ test "a scanned end is cleared although the back stands short" {
   found = survey_vein(vein, 0.25, points)
   expect found[2].verdict() == :within_limit and found[3].verdict() == :needs_rescan
 }
+
+test "rock left on the side walls doesn't hide an end's overbreak" {
+  // They stand 0.1 m short, and the 1.8 m of the end that's between them broke 0.5 m.
+  vein = Vein { width: 2.0, length: 6.0, height: 6.0, has_end: true }
+  var points = vein.points(0.6, 0.05, (_, _) => 0.1) + vein.points(0.6, 0.05, (_, _) => 1.9)
+  for i in 0..20 {
+    points.push(vein.point(0.7 + F64(i / 10) * 0.6, -0.5, 0.3 + F64(i % 10) * 0.6))
+  }
+
+  expect survey_vein(vein, 0.35, points)[2].is_flagged()
+}
+
+test "rock left on the footwall doesn't fill a shadow on the end" {
+  // Only the half of the end that's by the hanging wall was seen.
+  vein = Vein { width: 6.0, length: 6.0, height: 4.0, has_end: true }
+  end = List.filled_by(15 * 20, i => {
+    vein.point(3.05 + F64(i / 20) * 0.2, -0.5, 0.1 + F64(i % 20) * 0.2)
+  })
+
+  expect survey_vein(vein, 0.4, end)[2].is_flagged()
+  expect survey_vein(vein, 0.4, end + vein.points(0.2, 0.1, (_, _) => 0.3))[2].is_flagged()
+}
