@@ -479,3 +479,53 @@ test "rock left on the footwall doesn't fill a shadow on the end" {
   expect survey_vein(vein, 0.4, end)[2].is_flagged()
   expect survey_vein(vein, 0.4, end + vein.points(0.2, 0.1, (_, _) => 0.3))[2].is_flagged()
 }
+
+type EndSpacingCm = Int where 10 <= it <= 100
+
+test "a broken end has the overbreak of its open part, whatever stands beside it" (
+  scene: Scene,
+  end_spacing: EndSpacingCm,
+  lost: LostCm,
+  foot_depth: Percent,
+  hanging_depth: Percent,
+  shadow: Percent,
+) {
+  // The side walls stand evenly, and their scans may or may not follow them past the end's design.
+  vein = Vein { ..scene.vein(), has_end: true }
+  runs_on = each(false, true)
+  (from, to) =
+    (vein.width * share(foot_depth) / 3.0, vein.width * (1.0 - share(hanging_depth) / 3.0))
+  var points = List<Vec3>()
+  for (across, is_near) in [(from, true), (to, false)] {
+    first = scene.first(is_near) - if runs_on { metres(scene.spacing) } else { 0.0 }
+    points.append(vein.points(metres(scene.spacing), first, (_, _) => across))
+  }
+
+  points.retain(point => (point - vein.point(0.0, 0.0, 0.0)).y > -metres(lost))
+
+  // Up to half of the opening is in shadow, and the end's own points keep clear of its corners.
+  spacing = metres(end_spacing)
+  seen_from = from + (to - from) * share(shadow) / 2.0
+  columns = ((to - seen_from) / spacing).ceil().to_int_clamped(1, 100)
+  for column in 0..columns {
+    across = seen_from + (to - seen_from) * (F64(column) + 0.5) / F64(columns)
+    for row in 0..450 / end_spacing {
+      points.push(vein.point(across, -metres(lost), 0.25 + F64(row) * spacing))
+    }
+  }
+
+  // A patch is the finest that's measured, so each side wall may take the one that it crosses.
+  measured = survey_vein(vein, 0.25, points)[2].measurement else panic("it has points")
+  lost_width = F64(measured.overbreak) / metres(lost) * vein.width
+  expect to - from - 0.2 <= lost_width and measured.deepest == Metres.units(lost * 10)
+}
+
+test "an end isn't charged for the part that a side wall's rock hides" {
+  vein = Vein { width: 4.0, length: 6.0, height: 2.0, has_end: true }
+  end = List.filled_by(10 * 10, i => {
+    vein.point(2.15 + F64(i / 10) * 0.2, -0.4, 0.1 + F64(i % 10) * 0.2)
+  })
+
+  found = survey_vein(vein, 0.25, end + vein.points(0.1, 0.05, (_, _) => 1.95))[2]
+  expect found.measurement?.overbreak == 0.2
+}
