@@ -86,9 +86,15 @@ that slopes in from that wall. That holds however far short the rock stands, as 
   or the back stands further short than half of the vein's width.
 
 Past that, a line of its points can pass for a scan of a wall that's only a few metres across. The
-cost is that a scanned wall may be listed as "needs rescan": where the opening is under 0.4 m wide,
-where standing rock hides about half of the wall, or where the wall is narrow, has rock standing
-beside it, and is rough or was scanned at 0.5 m or more.
+cost is that a scanned wall may be listed as "needs rescan": where all of its points are within
+0.2 m of such rock, where that rock hides about half of the wall, or where the wall is narrow, has
+rock standing beside it, and is rough or was scanned at 0.5 m or more.
+
+Within the same limit, that rock only takes overbreak off the patches that it crosses or hides. On
+the side of it where the wall shows, a patch with no point is at least as deep as the wall's nearest
+point. What it hides is a guess, which can be as deep as the rest of the wall. So **a wall that's
+partly hidden by standing rock can be overstated,** up to the overbreak of its open part, and one
+that broke behind a muck pile can be understated.
 
 ## What's proved, and what's tested
 

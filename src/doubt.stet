@@ -6,6 +6,7 @@
 import ./face { Face }
 import ./grid { Around, Grid }
 import ./overbreak { Depth }
+import ./surface { Corner }
 import ./vector { Vec3 }
 
 // How far along a wall to look, in metres. A scan that covers the wall has no wider spacing.
@@ -65,8 +66,8 @@ pub fn doubtful_patches(sheet: Sheet, sheets: [Sheet]) -> List<Int> {
 // Returns the patches of `sheet` that are level with the rock of a wall around the corner.
 // That rock runs up to this wall, so its points land here whether or not this wall was scanned.
 // If this wall has broken, the rock runs on past its design, so even lost rock may be in a corner.
-pub fn corner_patches(sheet: Sheet, sheets: [Sheet]) -> List<Int> {
-  var in_corner = List<Int>()
+pub fn corner_patches(sheet: Sheet, sheets: [Sheet]) -> List<Corner> {
+  var corners = List<Corner>()
   for other in sheets {
     if not other.face.is_angled_to(sheet.face) { continue }
     least_depth = other.innermost.filter_map(depth => depth).min() else continue
@@ -87,11 +88,13 @@ pub fn corner_patches(sheet: Sheet, sheets: [Sheet]) -> List<Int> {
       is_level = other.is_level_with(start, 2.0 * reach, margin, level_mm)
         or other.is_level_with(further, reach, margin, F64.infinity())
 
-      if is_level { in_corner.push(patch) }
+      if is_level {
+        corners.push(Corner { patch, across: sheet.face.way_into(other.face) })
+      }
     }
   }
 
-  in_corner
+  corners
 }
 
 // Says whether the patch is on a surface that runs toward this wall, and not along it.

@@ -15,7 +15,7 @@ pub table Problem | message: Str {
 
 // A position in a wall's plane, in metres from a corner of the rectangle that encloses the wall.
 pub data Spot { u: F64, v: F64 }
-Spot is vector
+pub Spot is vector
 
 data Edge { from: Spot, to: Spot }
 
@@ -107,6 +107,11 @@ pub fn Face.slide_from(self, other: Face, point: Vec3, further: F64 = 0.0) -> Ve
   point + away * (metres / away.length())
 }
 
+// Returns the direction along this wall that leads into the rock of one that's at an angle to it.
+pub fn Face.way_into(self, other: Face) -> Spot {
+  Spot { u: other.normal.dot(@u_axis), v: other.normal.dot(@v_axis) }
+}
+
 // Says whether the spot is inside the wall's outline. One that's right on it may go either way.
 pub fn Face.encloses(self, spot: Spot) -> Bool {
   @edges.count(edge => edge.passes_right_of(spot)) % 2 == 1
@@ -131,7 +136,7 @@ fn bounds(spots: [Spot]) -> (Spot, Spot) {
   (low, high)
 }
 
-fn Spot.dot(self, other: Spot) -> F64 { @u * other.u + @v * other.v }
+pub fn Spot.dot(self, other: Spot) -> F64 { @u * other.u + @v * other.v }
 fn Spot.cross(self, other: Spot) -> F64 { @u * other.v - @v * other.u }
 
 fn Edge.passes_right_of(self, spot: Spot) -> Bool {

@@ -2,6 +2,7 @@
 //
 // Each patch of the wall counts once, however many points fell on it, because a scanner puts far
 // more points on the rock that's close to it. Only the patches are kept, and not the points.
+import arrays
 import ./clutter
 import ./face { Face, Spot }
 import ./grid { Grid, Nearest }
@@ -9,6 +10,9 @@ import ./overbreak { Depth, Depths, Metres }
 
 // A patch counts as scanned if there's a point within this many metres of it.
 const scanned_radius = 1.0
+
+// A patch within this many metres of a corner's line is on neither side of it.
+const line_margin = 0.001
 
 // What the points on a patch have shown so far, in millimetres.
 type Patch = unseen | short(outermost: Depth) | beyond(total: i128, count: Int)
@@ -19,6 +23,10 @@ pub data Measurement {
   deepest: Metres,  // The greatest overbreak of any patch.
   scanned_percent: Int,
 }
+
+// A patch whose rock may be that of a wall around the corner. That rock meets this wall in a line,
+// and `across` is square to the line.
+pub data Corner { patch: Int, across: Spot }
 
 // A point that was added to a wall. Only proofs keep these.
 pub data Hit { patch: Int, depth: Depth }
@@ -54,6 +62,10 @@ pub spec fn lost_depth(hits: [Hit], patch: Int) -> Int {
 
 pub spec fn has_point(hits: [Hit], patch: Int) -> Bool {
   any hit in hits { hit.patch == patch }
+}
+
+spec fn lists(corners: [Corner], patch: Int) -> Bool {
+  any corner in corners { corner.patch == patch }
 }
 
 spec fn sums_up(shown: Patch, hits: [Hit], patch: Int) -> Bool {
@@ -180,26 +192,48 @@ fn Surface.trusted_depths(self, doubtful: [Int]) -> List<Depth?> {
   seen
 }
 
-// Returns a depth for each patch of the wall.
-fn Surface.fill_shadows(self, seen: [Depth?], nearest: [Nearest]) -> Depths {
+// Says whether the corner's line runs between two patches.
+fn Corner.separates(self, grid: Grid, one: Int, other: Int) -> Bool {
+  [a, b] = arrays.map([one, other], patch => {
+    (grid.middle_of(patch) - grid.middle_of(@patch)).dot(@across)
+  })
+
+  min(a, b) < -line_margin and max(a, b) > line_margin
+}
+
+// Returns a depth for each patch of the wall. One with no point takes that of the `nearest`, so
+// that a shadow in the scan doesn't pass for a clean wall. But rock in a corner only speaks for
+// what it hides. On the side of it where the wall shows, a patch is at least as deep as that wall.
+fn Surface.fill_shadows(
+  self,
+  seen: [Depth?],
+  nearest: [Nearest],
+  nearest_own: [Nearest],
+  corners: [Corner],
+) -> Depths {
   proved require @spares_lost_rock(seen)
   claim @shows(result)
 
+  corners_at = corners.group_by(corner => corner.patch)
   @wall_patches.map(patch => {
-    seen[patch] else seen[nearest[patch].patch] else panic("only patches with a depth are marked")
+    if seen[patch] is some(depth) { return depth }
+    (lender, own) = (nearest[patch].patch, nearest_own[patch].patch)
+    (some(lent), some(own_depth)) =
+      (seen[lender], seen[own]) else panic("only patches with a depth are marked")
+    is_hidden = corners_at.get(lender) is some(found)
+      and found.any(corner => corner.separates(@grid, patch, own))
+    if is_hidden { lent } else { max(lent, own_depth) }
   })
 }
 
 // Returns none if no point is left on the wall once clutter and the `doubtful` patches are ignored.
-// A patch with no point of its own takes the depth of the nearest patch that has one, so that a
-// shadow in the scan doesn't pass for a clean wall. A patch that's `in_corner` keeps its depth, but
-// doesn't show that the wall was scanned.
-pub fn Surface.measure(self, doubtful: [Int] = [], in_corner: [Int] = []) -> Measurement? {
+// A patch in `corners` keeps its depth, but doesn't show that the wall was scanned.
+pub fn Surface.measure(self, doubtful: [Int] = [], corners: [Corner] = []) -> Measurement? {
   proved require every patch in doubtful { lost_depth(@hits, patch) == 0 }
   claim @bears_out(result)
 
   // A wall that only has points in its corners wasn't scanned at all.
-  claim if result is some(measured) and every hit in @hits { in_corner.has(hit.patch) } {
+  claim if result is some(measured) and every hit in @hits { lists(corners, hit.patch) } {
     measured.scanned_percent == 0
   }
 
@@ -211,22 +245,22 @@ pub fn Surface.measure(self, doubtful: [Int] = [], in_corner: [Int] = []) -> Mea
 
   if not is_marked.has(true) { return none }
   nearest = @grid.nearest_marked(is_marked) else panic("a patch is marked")
-  depths = @fill_shadows(seen, nearest)
-  prove overbreak.volume_beyond(depths) >= @volume_seen()
-
-  for at, patch in in_corner {
+  for at, corner in corners {
     invariant every other, is_own in is_marked {
-      if is_own { has_point(@hits, other) and not in_corner[..at].has(other) }
+      if is_own { has_point(@hits, other) and not lists(corners[..at], other) }
     }
 
-    is_marked[patch] = false
+    is_marked[corner.patch] = false
   }
 
-  nearest_own: List<Nearest>? = if in_corner.is_empty() {
-    nearest
+  nearest_own: List<Nearest>? = if corners.is_empty() {
+    copy nearest
   } else {
     @grid.nearest_marked(is_marked)
   }
+
+  depths = @fill_shadows(seen, nearest, nearest_own else nearest, corners)
+  prove overbreak.volume_beyond(depths) >= @volume_seen()
 
   scanned = @wall_patches.count(patch => {
     nearest_own is some(own) and own[patch].distance <= scanned_radius

@@ -493,8 +493,8 @@ test "a broken end has the overbreak of its open part, whatever stands beside it
   // The side walls stand evenly, and their scans may or may not follow them past the end's design.
   vein = Vein { ..scene.vein(), has_end: true }
   runs_on = each(false, true)
-  (from, to) =
-    (vein.width * share(foot_depth) / 3.0, vein.width * (1.0 - share(hanging_depth) / 3.0))
+  from = vein.width * share(foot_depth) * 0.6
+  to = vein.width - (vein.width - from) * share(hanging_depth) / 2.0
   var points = List<Vec3>()
   for (across, is_near) in [(from, true), (to, false)] {
     first = scene.first(is_near) - if runs_on { metres(scene.spacing) } else { 0.0 }
@@ -503,19 +503,25 @@ test "a broken end has the overbreak of its open part, whatever stands beside it
 
   points.retain(point => (point - vein.point(0.0, 0.0, 0.0)).y > -metres(lost))
 
-  // Up to half of the opening is in shadow, and the end's own points keep clear of its corners.
+  // Up to half of the opening is in shadow.
   spacing = metres(end_spacing)
   seen_from = from + (to - from) * share(shadow) / 2.0
   columns = ((to - seen_from) / spacing).ceil().to_int_clamped(1, 100)
-  for column in 0..columns {
-    across = seen_from + (to - seen_from) * (F64(column) + 0.5) / F64(columns)
+  lines = List.filled_by(columns, i => seen_from + (to - seen_from) * (F64(i) + 0.5) / F64(columns))
+  for across in lines {
     for row in 0..450 / end_spacing {
       points.push(vein.point(across, -metres(lost), 0.25 + F64(row) * spacing))
     }
   }
 
-  // A patch is the finest that's measured, so each side wall may take the one that it crosses.
+  // As README.md says, points within 0.2 m of a side wall's rock may pass for that wall's.
   measured = survey_vein(vein, 0.25, points)[2].measurement else panic("it has points")
+  if measured.scanned_percent == 0 {
+    expect lines.all(across => min(across - from, to - across) <= 0.2)
+    return
+  }
+
+  // A patch is the finest that's measured, so each side wall may take the one that it crosses.
   lost_width = F64(measured.overbreak) / metres(lost) * vein.width
   expect to - from - 0.2 <= lost_width and measured.deepest == Metres.units(lost * 10)
 }
