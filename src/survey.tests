@@ -1,3 +1,4 @@
+import ./face { Face }
 import ./overbreak { Metres }
 import ./veins { Vein }
 
@@ -534,4 +535,38 @@ test "an end isn't charged for the part that a side wall's rock hides" {
 
   found = survey_vein(vein, 0.25, end + vein.points(0.1, 0.05, (_, _) => 1.95))[2]
   expect found.measurement?.overbreak == 0.2
+}
+
+// Makes an upright wall that's 2 m high, between two places given as (x, y).
+fn upright(name: Text, from: (F64, F64), to: (F64, F64), outward: (F64, F64)) -> Wall {
+  corners = [(from, 0.0), (to, 0.0), (to, 2.0), (from, 2.0)].map((((x, y), z)) => Vec3 { x, y, z })
+  Wall {
+    name,
+    design: plan.Design { name: "A", limit: 0.3 },
+    boss: none,
+    face: Face.new(corners, Vec3 { x: outward.0, y: outward.1, z: 0.0 }),
+  }
+}
+
+// A hanging wall in two panels, of which the second is set `step` metres further into the rock.
+// The face between them comes last.
+fn stepped_walls(step: F64) -> List<Wall> {
+  [
+    upright("Panel", (0.0, 0.0), (0.0, 6.0), (1.0, 0.0)),
+    upright("Next panel", (step, 6.0), (step, 12.0), (1.0, 0.0)),
+    upright("Step", (0.0, 6.0), (step, 6.0), (0.0, -1.0)),
+  ]
+}
+
+// Scans the first panel, whose depth is given for each distance from the step.
+fn survey_panel(walls: [Wall], depth: fn(F64) -> F64) -> Survey {
+  var survey = Survey.new(walls)
+  points = Vein { width: 1.0, length: 6.0, height: 2.0 }.points(0.1, 0.05, (y, _) => depth(6.0 - y))
+  for point in points { survey.add(point) }
+  survey
+}
+
+test "a slough beside a step in the design is counted" {
+  survey = survey_panel(stepped_walls(1.0), aside => if aside < 2.0 { 3.0 } else { 0.1 })
+  expect overbreaks(survey)[0] == 1.067 and survey.findings()[0].is_flagged()
 }
