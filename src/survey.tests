@@ -570,3 +570,30 @@ test "a slough beside a step in the design is counted" {
   survey = survey_panel(stepped_walls(1.0), aside => if aside < 2.0 { 3.0 } else { 0.1 })
   expect overbreaks(survey)[0] == 1.067 and survey.findings()[0].is_flagged()
 }
+
+type StepCm = Int where 1 <= it <= 250
+type SloughCm = Int where 1 <= it <= 600
+
+test "a slough that's wider than the step beside it is counted in full" (
+  step: StepCm,
+  slough: SloughCm,
+  elsewhere: LostCm,
+  extent: Percent,
+) {
+  // The slough covers whole columns of patches, of which the panel has 60.
+  fewest = step / 10 + 2
+  columns = fewest + (60 - fewest) * extent / 100
+  survey = survey_panel(stepped_walls(metres(step))[..each(2, 3)], aside => {
+    metres(if aside < F64(columns) / 10.0 { slough } else { elsewhere })
+  })
+
+  lost_mm = (slough * columns + elsewhere * (60 - columns)) * 10
+  expect overbreaks(survey)[0] == Metres.units(lost_mm.ceil_div(60))
+}
+
+test "a broken corner at the far end of a long step isn't the panel's overbreak" {
+  // It's square to the panel, and 9.3 m beyond it, as at the end of the other leg of an L.
+  var survey = Survey.new(stepped_walls(9.0))
+  survey.add(Vec3 { x: 9.3, y: 5.7, z: 1.0 })
+  expect survey.points_left_out == 1
+}
