@@ -28,8 +28,10 @@
 - A point's depth is rounded to a millimetre, and a limit can't be finer than that. A wall that's
   exactly on its limit isn't flagged.
 - A point that lies outside the outline of its nearest wall, as in a corner, is left out, and the
-  report counts those. No point is left out for being far beyond the design, so clean a scan of
-  stray returns first.
+  report counts those. But a point beyond the nearest wall that it's square to counts for that wall,
+  unless the outline is at most half as far. So a slough beside a step in the design is counted, if
+  it's wider than the step is high.
+- No point is left out for being far beyond the design, so clean a scan of stray returns first.
 - A patch with points beyond the design takes their mean, whatever else is on it. Otherwise it takes
   its outermost point. On a wall that's over 100 m across, patches grow so that 1,000 span it.
 - A point short of the design is ignored as clutter, such as a cable bolt, if within about 1 m on

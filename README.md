@@ -102,7 +102,8 @@ These are proved for all inputs, in any run that doesn't crash.
 
 **The measurement**
 - A point is added to at most one wall, which is the nearest that it's square to. It's only left out
-  if it's square to none, or another wall's edge is as near.
+  if it's square to none, or another wall's edge is as near. If it's beyond the design, that edge
+  must be at most half as far.
 - A wall's ELOS is the mean of one depth for each of its patches, with short ones as zero, rounded
   up to a millimetre. It's never negative. Every one of those depths comes from that wall's points.
 - A patch with points beyond the design counts at their mean depth, whatever else fell on it and

@@ -9,6 +9,11 @@ import ./vector { Vec3 }
 // this many metres to the distance of a wall that it isn't square to settles that tie.
 const corner_margin = 0.001
 
+// Beside a step in the design, a slough is nearer the next wall's edge than its own wall. So lost
+// rock is only left out for an edge within this share of its depth. Then it's taken for a broken
+// corner that happens to be square to a distant wall.
+const lost_rock_share = 0.5
+
 pub type Survey {
   pub readonly walls: List<Wall>,
   surfaces: List<Surface>,
@@ -56,51 +61,74 @@ spec fn is_square_to(point: Vec3, wall: Wall) -> Bool {
 
 spec fn height_over(point: Vec3, wall: Wall) -> F64 { wall.face.depth_of(point).abs() }
 
-// Says whether the point is outside the wall's outline, and at most `metres` from the wall.
-spec fn passes_within(point: Vec3, wall: Wall, metres: F64) -> Bool {
-  wall.face.gap_to(wall.face.spot_of(point)) is some(aside)
-    and height_over(point, wall).hypot(aside) + corner_margin <= metres
+// Says whether the point is outside the outline of `other`, but too near it to be on `wall`.
+spec fn keeps_from(point: Vec3, other: Wall, wall: Wall) -> Bool {
+  share = if wall.face.depth_of(point) > 0.0 { 0.5 } else { 1.0 }
+  distance_past(point, other) is some(metres) and metres <= height_over(point, wall) * share
 }
 
-// Returns the index of the nearest wall, or none if the point lies outside that wall's outline, as
-// one in a corner or down a drive does. Such a point isn't passed on to a wall that's farther away.
+// How far the point is from a wall whose outline it's outside.
+spec fn distance_past(point: Vec3, wall: Wall) -> F64? {
+  height_over(point, wall).hypot(try wall.face.gap_to(wall.face.spot_of(point))) + corner_margin
+}
+
+spec fn is_nearest_square(point: Vec3, wall: Wall, walls: [Wall]) -> Bool {
+  is_square_to(point, wall) and every other in walls {
+    not (is_square_to(point, other) and height_over(point, other) < height_over(point, wall))
+  }
+}
+
+// Returns the index of the nearest wall that the point is square to, or none if it's too near the
+// edge of another, as one in a corner or down a drive is.
 fn wall_under(point: Vec3, walls: [Wall]) -> Size? {
-  // The point is square to the wall that it's given, and to none that's nearer.
   claim if result is some(index) {
-    index < walls.size and is_square_to(point, walls[index]) and every other in walls {
-      not (is_square_to(point, other)
-        and height_over(point, other) < height_over(point, walls[index]))
+    index < walls.size and is_nearest_square(point, walls[index], walls)
+  }
+
+  // It's only left out for a wall whose outline it's outside, and that's at least as near. For lost
+  // rock, that wall must be at most half as far.
+  claim if result is none and any wall in walls {
+    is_square_to(point, wall) and height_over(point, wall) < F64.infinity()
+  } {
+    any wall in walls {
+      is_nearest_square(point, wall, walls)
+        and any other in walls { keeps_from(point, other, wall) }
     }
   }
 
-  // It's only left out for a wall whose outline it's outside, and that's at least as near.
-  claim every wall in walls {
-    if result is none and is_square_to(point, wall) and height_over(point, wall) < F64.infinity() {
-      any other in walls { passes_within(point, other, height_over(point, wall)) }
-    }
-  }
-
-  var found: Size? = none, least = F64.infinity()
+  var found: Size? = none, least = F64.infinity(), nearest_edge = F64.infinity()
   for index, wall in walls {
     invariant if found is some(at) {
       at < index and is_square_to(point, walls[at]) and least == height_over(point, walls[at])
     }
 
-    invariant found is not none
-      or least == F64.infinity()
-      or any other in walls { passes_within(point, other, least) }
+    invariant (found is none) == (least == F64.infinity())
+    invariant nearest_edge == F64.infinity()
+      or any other in walls { distance_past(point, other) == nearest_edge }
     invariant every other in walls[..index] {
       not (is_square_to(point, other) and height_over(point, other) < least)
     }
 
     depth = wall.face.depth_of(point).abs()
-    if depth >= least { continue }
-    gap = wall.face.gap_to(wall.face.spot_of(point))
-    distance = if gap is some(aside) { depth.hypot(aside) + corner_margin } else { depth }
-    if distance < least {
-      least = distance
-      found = if gap is none { index } else { none }
+    if not (depth < least) { continue }
+    if wall.face.gap_to(wall.face.spot_of(point)) is some(aside) {
+      distance = depth.hypot(aside) + corner_margin
+      if distance < nearest_edge { nearest_edge = distance }
+    } else {
+      least = depth
+      found = index
     }
+  }
+
+  nearest = walls[try found]
+  prove is_nearest_square(point, nearest, walls)
+
+  share = if nearest.face.depth_of(point) > 0.0 { lost_rock_share } else { 1.0 }
+  if nearest_edge <= least * share {
+    prove nearest_edge != F64.infinity()
+    prove any other in walls { keeps_from(point, other, nearest) }
+
+    return none
   }
 
   found
