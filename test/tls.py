@@ -164,4 +164,4 @@ for login, options, reason in [
     (LOGIN, ["--no-tls"], "TLS"),
 ]:
     code, log, relay = run(login, options)
-    assert code == 2 and reason in log and not relay.in_clear
+    assert code == 2 and reason in log and "SMTP_LOGIN" in log and not relay.in_clear
