@@ -300,6 +300,16 @@ test "a relay setting that can't be used stops the run" with scenarios {
   })
 }
 
+test "a login that can't be used is named, and its password isn't" with scenarios {
+  with_cube(() => {
+    login = each("ann", "ann:shovel", "ann:@localhost", "ann:shovel@other.example", "ann:shovel@")
+    option = each("", " --no-tls")
+    ran = run_command("SMTP=localhost:25 SMTP_LOGIN={login}{option} plan scan")
+    expect ran.exit_code == 2 and ran.stdout == ""
+    expect ran.stderr.contains("SMTP_LOGIN") and not ran.stderr.contains("shovel")
+  })
+}
+
 test "a dry run prints each boss's mail" with scenarios {
   with_cube(() => {
     since = checkpoint()
