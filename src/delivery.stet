@@ -17,7 +17,14 @@ pub fn relay_from_env(no_tls: Bool) -> mail.Relay {
   }
 
   relay = if no_tls { local_relay() } else { mail.relay("SMTP") }
-  if settings.has("SMTP_LOGIN") { relay.with_login_from_env("SMTP_LOGIN") } else { relay }
+  if not settings.has("SMTP_LOGIN") { return relay }
+  if no_tls {
+    fail error.other("SMTP_LOGIN needs TLS, so unset it or leave out --no-tls")
+  }
+
+  relay.with_login_from_env("SMTP_LOGIN") catch _ {
+    fail error.other("SMTP_LOGIN must be USER:PASSWORD@HOST, with SMTP's host and not another host")
+  }
 }
 
 fn local_relay() -> mail.Relay {
