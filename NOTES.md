@@ -5,10 +5,26 @@
   It looks just the same as a missed wall with the far wall's rock standing close to its design.
   It's cleared if it stands no more than a third of the width short. So rule 6, like rule 2, only
   holds within the limit that README.md gives.
-- **Should a wall be cleared on a single line of points?** Each point counts as scanning 1 m around
-  it, so one line can clear a wall up to 4 m across. Lines that are another wall's rock are left
-  out, but only within README.md's limit for corners. Asking for points that spread both ways would
-  close that, and would send a narrow end with a sparse scan for a rescan. Today one line is enough.
+- **Should a wall be cleared on one point, or a single line of them?** Each point counts as scanning
+  1 m around it, so one can clear a wall 2 m square, and a line can clear one up to 4 m across.
+  Lines that are another wall's rock are left out, but only within README.md's limit for corners.
+  Asking for points that spread both ways would stop a lone line, though not two side by side, and
+  would send a narrow end with a sparse scan for a rescan. Today one is enough.
+- **Should a bump be doubted when the far wall was scanned more densely than this one?** Today it's
+  trusted, so bumps on the far wall can take overbreak off this one: 0.400 m read as 0.302 m, with
+  points 0.6 m apart here and 0.1 m apart there. Doubting them would overstate a wall that has bumps
+  of its own, or stray returns behind it. Until then, scan both walls about as densely.
+- **What's behind rock that hides part of a wall?** Behind standing rock nothing was lost, but
+  behind muck it may have been, and a scan can't tell them apart. Today the hidden part is a guess
+  from the points beside it. So an end that lost 0.225 m beside a footwall standing 1 m short reads
+  0.271 m, and can be flagged wrongly. Counting it as zero would mend that, and would clear more
+  walls that broke behind muck. The plan could say which faces are muck.
+- **Can a plan have both sides of a thin pillar?** If so, the nearest wall isn't always the right
+  one. A 1.2 m slough in a 2 m pillar is counted for the other side, so a wall that lost 0.54 m is
+  cleared at 0.10 m. The scans would have to say which opening they were taken from.
+- **Should a plan be refused if an `outward` looks backward?** Today it's believed, and a wall that
+  broke 1 m is cleared at 0.000 m. Walls that share an edge could be checked against each other,
+  though a wall on its own can't be.
 
 ## Rules that must always hold
 1. A wall's overbreak is the volume beyond its design divided by its area, and is never negative.
@@ -50,7 +66,9 @@
 - A wall with no points, or only doubtful ones, is listed to its boss as "not scanned".
 - Apart from flagged walls coming first, walls keep the plan's order.
 - Names must match exactly. A plan is refused if it has no walls, an unknown field or blast design,
-  a repeated name, two bosses with one address, or a wall too thin to hold a patch.
+  a blank or repeated name, two bosses with one address, or a wall too thin to hold a patch. So a
+  wall with no boss leaves `boss` out, and doesn't make it "".
+- `--only` with a boss who has no walls sends nothing, and exits with 0.
 - `outward` must be within 60 degrees of square to its wall.
 - A scan is refused if any line is damaged, or if none of its points is on a wall. Blank lines, and
   those that begin with `#`, are skipped.

@@ -42,6 +42,9 @@ walls. Each wall has:
 List every face that the scanner saw, since each point goes to the nearest one. Draw an outline
 around any drive that opens into a wall, or the drive will count as overbreak.
 
+Check each `outward`. One that's backward isn't noticed, and its wall's overbreak reads as
+underbreak.
+
 **A scan** has a point on each line, as `x,y,z` or `x y z`. If it has other columns or another
 order, its first line must name the columns. Several scans of one stope are read as one. Fifty
 million points take about ten seconds, and memory doesn't grow with their number.
@@ -69,7 +72,8 @@ than the gap short. A doubtful point is used for neither wall, but the report st
   wall's. Where it wasn't, the rock may stand at most two thirds of the way across.
 
 Past that, the rock can pass for this wall's own, even if the scan missed this wall. So can bumps on
-the far wall that are higher than the gap and under 3 m across, where this wall wasn't scanned.
+the far wall that are higher than the gap and under 3 m across, where this wall wasn't scanned, or
+was scanned more sparsely than the far wall. Many of them can take a quarter or more off its ELOS.
 
 Doubt has a cost too. Where the far wall wasn't scanned, or was scanned more sparsely, a wall's own
 rock may be left out if it stands more than the gap short, or is a bump higher than the gap, and
@@ -82,8 +86,9 @@ corner keeps its depth, but doesn't count toward the scanned share. Nor does a p
 that slopes in from that wall. That holds however far short the rock stands, as long as:
 - it slopes by at most 1 in 3 as it runs into the corner, and by under 0.05 m from one point to
   the next;
-- some of it is nearer its own wall, or the one across from that, than any other. None is if an end
-  or the back stands further short than half of the vein's width.
+- some of its points are nearer its own wall, or the one across from that, than any other. None is
+  if an end or the back stands further short than half of the vein's width, or in a sparse scan,
+  nearly that far.
 
 Past that, a line of its points can pass for a scan of a wall that's only a few metres across. The
 cost is that a scanned wall may be listed as "needs rescan": where all of its points are within
@@ -91,10 +96,14 @@ cost is that a scanned wall may be listed as "needs rescan": where all of its po
 rock standing beside it, and is rough or was scanned at 0.5 m or more.
 
 Within the same limit, that rock only takes overbreak off the patches that it crosses or hides. On
-the side of it where the wall shows, a patch with no point is at least as deep as the wall's nearest
-point. What it hides is a guess, which can be as deep as the rest of the wall. So **a wall that's
-partly hidden by standing rock can be overstated,** up to the overbreak of its open part, and one
-that broke behind a muck pile can be understated.
+the side of it where the wall shows, a patch with no point is at least as deep as the nearest of the
+wall's own. What it hides is a guess, which can be as deep as the rock beside it. So **a wall that's
+partly hidden by standing rock can be overstated,** by as much again if half of it is hidden, and
+one that broke behind a muck pile can be understated.
+
+**In a pillar** whose two sides are both in the plan, a slough that goes more than halfway through
+is counted for the other side, and the side that lost it can be cleared. The same goes for the face
+of a step in the design, where that's nearer to a slough than its own wall is.
 
 ## What's proved, and what's tested
 
@@ -112,9 +121,10 @@ These are proved for all inputs, in any run that doesn't crash.
 - A wall with a point beyond its design always has an ELOS, and a wall with no points never does.
 
 That stops at the geometry, which is only tested: where a point lies on a wall and how far from it,
-which patches make up the wall, and which neighbour lends its depth to a patch that has no point.
-In a sparse scan, most patches have none. So it's also only tested, on generated veins, that another
-wall's rock doesn't take those patches over.
+which patches make up the wall, which short points are clutter or doubtful, and which neighbour
+lends its depth to a patch that's left with no point. In a sparse scan, most patches have none. So
+it's also only tested, on generated veins, that another wall's rock doesn't take those patches over.
+Nothing proves that ELOS isn't too high, beyond that it's no more than the deepest patch.
 
 **The verdict**
 - A measured wall is flagged exactly when its ELOS exceeds its limit, and rounding it up never
