@@ -2,7 +2,6 @@
 //
 // Each patch of the wall counts once, however many points fell on it, because a scanner puts far
 // more points on the rock that's close to it. Only the patches are kept, and not the points.
-import arrays
 import ./clutter
 import ./face { Face, Spot }
 import ./grid { Grid, Nearest }
@@ -194,10 +193,9 @@ fn Surface.trusted_depths(self, doubtful: [Int]) -> List<Depth?> {
 
 // Says whether the corner's line runs between two patches.
 fn Corner.separates(self, grid: Grid, one: Int, other: Int) -> Bool {
-  [a, b] = arrays.map([one, other], patch => {
-    (grid.middle_of(patch) - grid.middle_of(@patch)).dot(@across)
-  })
-
+  on_line = grid.middle_of(@patch)
+  a = (grid.middle_of(one) - on_line).dot(@across)
+  b = (grid.middle_of(other) - on_line).dot(@across)
   min(a, b) < -line_margin and max(a, b) > line_margin
 }
 
