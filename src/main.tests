@@ -558,3 +558,34 @@ test "a narrow vein's wall keeps its own roughness" with scenarios {
 
   expect_dry_run(vein.plan(0.08), scans, expected)
 }
+
+// Expects the plan to be refused because `other` is behind `wall`, in a dry run or a real one.
+fn expect_wall_behind(plan_text: Str, scans: [List<Vec3>], wall: Str, other: Str) {
+  with_cube(() => {
+    var command = each("plan", "--dry-run plan")
+    write_file("plan", plan_text)
+    for i, scanned in scans {
+      write_file("scan{i}", veins.scan_text(scanned))
+      command.add(" scan{i}")
+    }
+
+    since = checkpoint()
+    expect run_command(command) == stopped(
+      "plan: wall \"{wall}\": \"{other}\" is behind it. Check the \"outward\" of \"{wall}\", or, "
+        + "if the two are sides of a pillar, give each its own plan and scan"
+    )
+    expect since.outgoing_calls("").is_empty()
+  })
+}
+
+test "a plan is refused if an outward is backward, or if all of them are" with scenarios {
+  (foot_outward, wall, other) =
+    each((-1, "Hanging wall", "Footwall"), (1, "Footwall", "Hanging wall"))
+  vein = Vein { width: 6.0 }
+  plan_text = veins.plan_of(
+    [vein.side("Footwall", 0.0, foot_outward), vein.side("Hanging wall", 6.0, -1)],
+    0.3,
+  )
+  scans = [vein.points(0.5, 0.25, (_, _) => 7.0) + vein.points(0.5, 0.25, (_, _) => -0.2)]
+  expect_wall_behind(plan_text, scans, wall, other)
+}

@@ -40,6 +40,10 @@ pub fn Vein.plan(self, limit: F64) -> Text {
   var walls: List<Text> = [@side("Footwall", 0.0, -1), @side("Hanging wall", @width, 1)]
   if @has_end or @is_closed { walls.push(@end("End", 0.0, -1)) }
   if @is_closed { walls.append([@end("Far end", @length, 1), @back()]) }
+  plan_of(walls, limit)
+}
+
+pub fn plan_of(walls: [Text], limit: F64) -> Text {
   """
     \{"stope": "880-3", "sender": "survey@mine.example",
      "designs": [\{"name": "Vein 64", "limit": {limit}}],
@@ -48,7 +52,7 @@ pub fn Vein.plan(self, limit: F64) -> Text {
     """
 }
 
-fn Vein.side(self, name: Str, across: F64, outward_x: Int) -> Text {
+pub fn Vein.side(self, name: Str, across: F64, outward_x: Int) -> Text {
   spots = [(0.0, 0.0), (@length, 0.0), (@length, @height), (0.0, @height)]
   wall(name, "{outward_x}, 0, 0", spots.map(((along, up)) => @point(across, along, up)))
 }
