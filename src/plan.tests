@@ -1,3 +1,5 @@
+import ./veins { Vein }
+
 const example: Str = embed "../example/plan.json"
 
 // Returns why the example is refused after one change to its text.
@@ -38,4 +40,43 @@ test "a mistake says where it is" {
   expect parse(
     `{"stope": "a", "sender": "a@b.example", "designs": [], "bosses": [], "walls": []}`
   ) fails Invalid { message: "it has no walls" }
+}
+
+type SizeCm = Int where 10 <= it <= 4000
+
+// How one wall was written in the plan. Its `rank` decides where it comes.
+data Written { is_backward: Bool, is_clockwise: Bool, rank: u8 }
+
+test "a stope of any size is accepted only if each wall with another across from it looks outward" (
+  size: [SizeCm; 3],
+  is_dipping: Bool,
+  written: [Written; 5],
+) {
+  [width, length, height] = size.map(cm => F64(cm) / 100.0) else panic("it has three")
+  vein = Vein { width, length, height, is_dipping, is_closed: true }
+  var file = json.decode_strict<PlanFile>(vein.plan(0.3)), walls = List<WallEntry>()
+
+  // The back has no floor, so nothing can check it.
+  across = ["Hanging wall", "Footwall", "Far end", "End"]
+  var expected: Text? = none
+  for at in [0, 1, 2, 3, 4].sorted_by(at => written[at].rank) {
+    var wall = copy file.walls[at]
+    if written[at].is_clockwise { wall.corners.reverse() }
+    if written[at].is_backward {
+      for edit part in wall.outward { part = -part }
+      if expected is none and across.get(at) is some(other) {
+        expected = "wall \"{wall.name}\": \"{other}\" is behind it."
+      }
+    }
+
+    walls.push(wall)
+  }
+
+  file.walls = walls
+  _ = resolve(file) catch e {
+    expect expected is some(start) and e.message.starts_with(start)
+    return
+  }
+
+  expect expected is none
 }
