@@ -17,7 +17,7 @@ pub table Problem | message: Str {
 pub data Spot { u: F64, v: F64 }
 pub Spot is vector
 
-data Edge { from: Spot, to: Spot }
+pub data Edge { from: Spot, to: Spot }
 
 pub type Face {
   origin: Vec3,
@@ -56,10 +56,7 @@ pub fn Face.new(corners: [Vec3], outward: Vec3) -> Face {
   })
 
   (low, high) = bounds(spots)
-  edges = List.filled_by(spots.size, i => {
-    Edge { from: spots[i] - low, to: spots[(i + 1) % spots.size] - low }
-  })
-
+  edges = edges_of(spots.map(spot => spot - low))
   if edges.any(a => edges.any(b => a.separates(b) and b.separates(a))) { fail Problem.edges_cross }
 
   Face {
@@ -113,9 +110,7 @@ pub fn Face.way_into(self, other: Face) -> Spot {
 }
 
 // Says whether the spot is inside the wall's outline. One that's right on it may go either way.
-pub fn Face.encloses(self, spot: Spot) -> Bool {
-  @edges.count(edge => edge.passes_right_of(spot)) % 2 == 1
-}
+pub fn Face.encloses(self, spot: Spot) -> Bool { is_inside(spot, @edges) }
 
 // Returns how far outside the wall's outline the spot is, or none if it's inside or on it.
 pub fn Face.gap_to(self, spot: Spot) -> F64? {
@@ -125,8 +120,16 @@ pub fn Face.gap_to(self, spot: Spot) -> F64? {
   if gap > tolerance { gap } else { none }
 }
 
+pub fn edges_of(corners: [Spot]) -> List<Edge> {
+  List.filled_by(corners.size, i => Edge { from: corners[i], to: corners[(i + 1) % corners.size] })
+}
+
+pub fn is_inside(spot: Spot, edges: [Edge]) -> Bool {
+  edges.count(edge => edge.passes_right_of(spot)) % 2 == 1
+}
+
 // Returns two opposite corners of the rectangle that encloses the spots.
-fn bounds(spots: [Spot]) -> (Spot, Spot) {
+pub fn bounds(spots: [Spot]) -> (Spot, Spot) {
   var low = spots[0], high = spots[0]
   for spot in spots {
     low = Spot { u: min(low.u, spot.u), v: min(low.v, spot.v) }
@@ -137,7 +140,7 @@ fn bounds(spots: [Spot]) -> (Spot, Spot) {
 }
 
 pub fn Spot.dot(self, other: Spot) -> F64 { @u * other.u + @v * other.v }
-fn Spot.cross(self, other: Spot) -> F64 { @u * other.v - @v * other.u }
+pub fn Spot.cross(self, other: Spot) -> F64 { @u * other.v - @v * other.u }
 
 fn Edge.passes_right_of(self, spot: Spot) -> Bool {
   if (@from.v > spot.v) == (@to.v > spot.v) { return false }
