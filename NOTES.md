@@ -22,9 +22,6 @@
 - **Can a plan have both sides of a thin pillar?** If so, the nearest wall isn't always the right
   one. A 1.2 m slough in a 2 m pillar is counted for the other side, so a wall that lost 0.54 m is
   cleared at 0.10 m. The scans would have to say which opening they were taken from.
-- **Should a plan be refused if an `outward` looks backward?** Today it's believed, and a wall that
-  broke 1 m is cleared at 0.000 m. Walls that share an edge could be checked against each other,
-  though a wall on its own can't be.
 
 ## Rules that must always hold
 1. A wall's overbreak is the volume beyond its design divided by its area, and is never negative.
@@ -35,6 +32,7 @@
 4. A shift boss receives only the walls assigned to them, with those over their limit first.
 5. Every surveyed wall reaches its boss or the unassigned list. If its mail didn't go, I'm told.
 6. A wall that the scan missed is never reported as being within its limit.
+7. A plan that's refused mails nobody.
 
 ## Other rules
 - Each plan carries its own limits, so a revised blast design needs a new name, and an old plan
@@ -69,7 +67,8 @@
   a blank or repeated name, two bosses with one address, or a wall too thin to hold a patch. So a
   wall with no boss leaves `boss` out, and doesn't make it "".
 - `--only` with a boss who has no walls sends nothing, and exits with 0.
-- `outward` must be within 60 degrees of square to its wall.
+- `outward` must be within 60 degrees of square to its wall. It's never turned around.
+- In checking what's behind a wall, distances are rounded to a millimetre, and areas are exact.
 - A scan is refused if any line is damaged, or if none of its points is on a wall. Blank lines, and
   those that begin with `#`, are skipped.
 - A coordinate over 100,000,000 m is refused, since no grid has one.

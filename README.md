@@ -42,8 +42,15 @@ walls. Each wall has:
 List every face that the scanner saw, since each point goes to the nearest one. Draw an outline
 around any drive that opens into a wall, or the drive will count as overbreak.
 
-Check each `outward`. One that's backward isn't noticed, and its wall's overbreak reads as
-underbreak.
+**The walls are checked against each other.** Look square to a wall from a place on it, and count
+the others that are within 30 degrees of parallel and over 0.05 m away. One that's met on the side
+that `outward` names is *behind* that place, and one on the other side is *in front*. The plan is
+refused if, over more than half of any wall, there's a wall behind and none in front, as when its
+`outward` is backward. The message names the first such wall, and one that's behind it.
+
+A wall with no parallel wall across from most of it, such as a back with no floor, can't be checked.
+Nor can one with such walls on both sides. Check those yourself, since with a backward `outward` a
+wall's overbreak reads as underbreak.
 
 **A scan** has a point on each line, as `x,y,z` or `x y z`. If it has other columns or another
 order, its first line must name the columns. Several scans of one stope are read as one. Fifty

@@ -88,6 +88,24 @@ pub fn Face.distance_to(self, point: Vec3) -> F64 {
   @depth_of(point).hypot(@gap_to(@spot_of(point)) else 0.0)
 }
 
+// Returns the other wall's outline, as it's seen square to this one.
+pub fn Face.outline_of(self, other: Face) -> List<Spot> {
+  other.edges.map(edge => @spot_of(other.point_at(edge.from, 0.0)))
+}
+
+// Returns how far beyond the spot the other wall's plane is. The walls mustn't be at an angle.
+pub fn Face.depth_to(self, other: Face, spot: Spot) -> F64 {
+  -other.depth_of(@point_at(spot, 0.0)) / @normal.dot(other.normal)
+}
+
+// Says whether the other wall's outline may overlap this one's, as it's seen square to this one.
+pub fn Face.may_overlap(self, other: Face) -> Bool {
+  half = Spot { u: other.width, v: other.height } / 2.0
+  middle = @spot_of(other.point_at(half, 0.0))
+  radius = half.dot(half).sqrt()
+  -radius < middle.u < @width + radius and -radius < middle.v < @height + radius
+}
+
 // Says whether the walls look opposite ways, as a footwall and its hanging wall do.
 pub fn Face.opposes(self, other: Face) -> Bool { @normal.dot(other.normal) < -min_parallel_cosine }
 

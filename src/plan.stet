@@ -3,6 +3,7 @@ import json { Json }
 import smtp
 import ./face { Face }
 import ./overbreak { Limit }
+import ./sides
 import ./vector { Coordinate }
 
 // Names go into mail headers and tables, so they're kept to one line.
@@ -87,11 +88,25 @@ fn resolve(file: PlanFile) -> Plan {
   // Two bosses with one mailbox would each receive the other's walls.
   refuse_repeats("email address", file.bosses.map(boss => boss.email.lower_ascii()))
 
-  Plan {
+  plan = Plan {
     stope: file.stope,
     sender: parse_address(file.sender),
     bosses: file.bosses.map(boss => Boss { name: boss.name, address: parse_address(boss.email) }),
     walls: file.walls.map(entry => resolve_wall(entry, file.designs)),
+  }
+
+  refuse_walls_behind(plan.walls)
+  plan
+}
+
+fn refuse_walls_behind(walls: [Wall]) {
+  faces = walls.map(wall => wall.face)
+  for wall in walls {
+    other = walls[sides.wall_behind(wall.face, faces) else continue]
+    fail Invalid {
+      message: "wall \"{wall.name}\": \"{other.name}\" is behind it. Check the \"outward\" of "
+        + "\"{wall.name}\", or, if the two are sides of a pillar, give each its own plan and scan",
+    }
   }
 }
 
