@@ -589,3 +589,102 @@ test "a plan is refused if an outward is backward, or if all of them are" with s
   scans = [vein.points(0.5, 0.25, (_, _) => 7.0) + vein.points(0.5, 0.25, (_, _) => -0.2)]
   expect_wall_behind(plan_text, scans, wall, other)
 }
+
+// A stope with a pillar in it, and 6 m of opening on each side.
+fn pillar_plan(pillar: Vein) -> Text {
+  walls = [
+    pillar.side("Footwall", -6.0, -1),
+    pillar.side("Pillar west", 0.0, 1),
+    pillar.side("Pillar east", pillar.width, -1),
+    pillar.side("Hanging wall", pillar.width + 6.0, 1),
+  ]
+
+  veins.plan_of(walls, 0.3)
+}
+
+test "a plan with both sides of a thin pillar is refused" with scenarios {
+  pillar = Vein { width: 2.0, length: 5.0 }
+  scans = [
+    pillar.points(0.5, 0.25, (along, _) => if along < 2.0 { 1.2 } else { 0.1 }),
+    pillar.points(0.5, 0.25, (_, _) => 1.9),
+  ]
+
+  expect_wall_behind(pillar_plan(pillar), scans, "Pillar west", "Pillar east")
+}
+
+test "both sides of a thicker pillar are measured" with scenarios {
+  pillar = Vein { width: 6.0, length: 5.0 }
+  scans = [pillar.points(0.5, 0.25, (_, _) => 0.5), pillar.points(0.5, 0.25, (_, _) => 5.9)]
+  expected = """
+    Stope 880-3: 120 points on its walls, 0 outside their outlines
+
+    Ana Reyes <ana@mine.example>
+    Wall          Verdict       ELOS m  Limit m  Scanned  Blast design
+    Pillar west   OVER LIMIT     0.500    0.300     100%  Vein 64
+    Footwall      not scanned        -    0.300        -  Vein 64
+    Pillar east   within limit   0.100    0.300     100%  Vein 64
+    Hanging wall  not scanned        -    0.300        -  Vein 64
+
+    To: ana@mine.example
+    Subject: Stope 880-3 overbreak: 1 of 4 walls over limit, 2 to rescan
+
+    Ana Reyes,
+
+    These are your walls in stope 880-3.
+
+    Pillar west: OVER LIMIT
+      Overbreak 0.500 m (7.5 m3 over 15.0 m2)
+      Limit 0.300 m, for blast design Vein 64
+      Deepest 0.500 m, underbreak 0.000 m, 100% scanned
+
+    Footwall: not scanned
+      The scan has no points on this wall.
+      Limit 0.300 m, for blast design Vein 64
+
+    Pillar east: within limit
+      Overbreak 0.100 m (1.5 m3 over 15.0 m2)
+      Limit 0.300 m, for blast design Vein 64
+      Deepest 0.100 m, underbreak 0.000 m, 100% scanned
+
+    Hanging wall: not scanned
+      The scan has no points on this wall.
+      Limit 0.300 m, for blast design Vein 64
+    """
+
+  expect_dry_run(pillar_plan(pillar), scans, expected)
+}
+
+test "stepped panels that overlap a little are measured" with scenarios {
+  panel = Vein { width: 1.0 }
+  walls = [panel.side("Panel 1", 0.0, 1), panel.side("Panel 2", 1.0, 1, from: 3.0)]
+  scanned = Vein { ..panel, length: 7.0 }
+    .points(0.5, 0.25, (along, _) => if along < 3.0 { 0.2 } else { 1.4 })
+    .filter(point => not (3.0 < point.y < 4.0))
+  expected = """
+    Stope 880-3: 72 points on its walls, 0 outside their outlines
+
+    Ana Reyes <ana@mine.example>
+    Wall     Verdict       ELOS m  Limit m  Scanned  Blast design
+    Panel 2  OVER LIMIT     0.400    0.300      93%  Vein 64
+    Panel 1  within limit   0.200    0.300      93%  Vein 64
+
+    To: ana@mine.example
+    Subject: Stope 880-3 overbreak: 1 of 2 walls over limit
+
+    Ana Reyes,
+
+    These are your walls in stope 880-3.
+
+    Panel 2: OVER LIMIT
+      Overbreak 0.400 m (4.8 m3 over 12.0 m2)
+      Limit 0.300 m, for blast design Vein 64
+      Deepest 0.400 m, underbreak 0.000 m, 93% scanned
+
+    Panel 1: within limit
+      Overbreak 0.200 m (2.4 m3 over 12.0 m2)
+      Limit 0.300 m, for blast design Vein 64
+      Deepest 0.200 m, underbreak 0.000 m, 93% scanned
+    """
+
+  expect_dry_run(veins.plan_of(walls, 0.3), [scanned], expected)
+}

@@ -52,9 +52,10 @@ pub fn plan_of(walls: [Text], limit: F64) -> Text {
     """
 }
 
-pub fn Vein.side(self, name: Str, across: F64, outward_x: Int) -> Text {
+// A wall that's as large as the footwall and parallel to it, and starts `from` metres along.
+pub fn Vein.side(self, name: Str, across: F64, outward_x: Int, from: F64 = 0.0) -> Text {
   spots = [(0.0, 0.0), (@length, 0.0), (@length, @height), (0.0, @height)]
-  wall(name, "{outward_x}, 0, 0", spots.map(((along, up)) => @point(across, along, up)))
+  wall(name, "{outward_x}, 0, 0", spots.map(((along, up)) => @point(across, from + along, up)))
 }
 
 fn Vein.end(self, name: Str, along: F64, outward_y: Int) -> Text {
