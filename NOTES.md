@@ -19,9 +19,9 @@
   from the points beside it. So an end that lost 0.225 m beside a footwall standing 1 m short reads
   0.271 m, and can be flagged wrongly. Counting it as zero would mend that, and would clear more
   walls that broke behind muck. The plan could say which faces are muck.
-- **Can a plan have both sides of a thin pillar?** If so, the nearest wall isn't always the right
-  one. A 1.2 m slough in a 2 m pillar is counted for the other side, so a wall that lost 0.54 m is
-  cleared at 0.10 m. The scans would have to say which opening they were taken from.
+- **Do the two reasons to refuse a plan add up?** A wall may have another under 5 m behind 30% of
+  it, and a further one, with none in front, behind another 30%. Neither is over half alone. Today
+  they add up, so that plan is refused, since that's the safer reading.
 
 ## Rules that must always hold
 1. A wall's overbreak is the volume beyond its design divided by its area, and is never negative.
@@ -69,6 +69,7 @@
 - `--only` with a boss who has no walls sends nothing, and exits with 0.
 - `outward` must be within 60 degrees of square to its wall. It's never turned around.
 - In checking what's behind a wall, distances are rounded to a millimetre, and areas are exact.
+  The wall that's named as behind is the one that's met first over the most of the refused area.
 - A scan is refused if any line is damaged, or if none of its points is on a wall. Blank lines, and
   those that begin with `#`, are skipped.
 - A coordinate over 100,000,000 m is refused, since no grid has one.

@@ -45,12 +45,15 @@ around any drive that opens into a wall, or the drive will count as overbreak.
 **The walls are checked against each other.** Look square to a wall from a place on it, and count
 the others that are within 30 degrees of parallel and over 0.05 m away. One that's met on the side
 that `outward` names is *behind* that place, and one on the other side is *in front*. The plan is
-refused if, over more than half of any wall, there's a wall behind and none in front, as when its
-`outward` is backward. The message names the first such wall, and one that's behind it.
+refused if, over more than half of any wall's area:
+- there's a wall behind and none in front, as when its `outward` is backward; or
+- there's a wall less than 5 m behind, as in a thin pillar. Give each side its own plan and scan.
+
+The message names the first such wall, and one that's behind it.
 
 A wall with no parallel wall across from most of it, such as a back with no floor, can't be checked.
-Nor can one with such walls on both sides. Check those yourself, since with a backward `outward` a
-wall's overbreak reads as underbreak.
+Nor can one with such walls 5 m or more away on both sides, as a side of a thick pillar may have.
+Check those yourself, since with a backward `outward` a wall's overbreak reads as underbreak.
 
 **A scan** has a point on each line, as `x,y,z` or `x y z`. If it has other columns or another
 order, its first line must name the columns. Several scans of one stope are read as one. Fifty
@@ -108,9 +111,10 @@ wall's own. What it hides is a guess, which can be as deep as the rock beside it
 partly hidden by standing rock can be overstated,** by as much again if half of it is hidden, and
 one that broke behind a muck pile can be understated.
 
-**In a pillar** whose two sides are both in the plan, a slough that goes more than halfway through
-is counted for the other side, and the side that lost it can be cleared. The same goes for the face
-of a step in the design, where that's nearer to a slough than its own wall is.
+**In a pillar** that's thick enough for both sides to be in the plan, a slough that goes more than
+halfway through is still counted for the other side, and the side that lost it can be cleared. The
+same goes for a thin pillar that's behind no more than half of either wall, and for the face of a
+step in the design, where that's nearer to a slough than its own wall is.
 
 ## What's proved, and what's tested
 

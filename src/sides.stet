@@ -1,12 +1,16 @@
 // Checks which side of a wall the plan's other walls are on, looking square to it from each place.
 //
 // The opening is in front of a wall, and its rock is behind. So a wall with another behind it and
-// none in front has its `outward` backward.
+// none in front has its `outward` backward. One with another close behind is a side of a thin
+// pillar, where a point can't say which side it was seen from.
 import ./face { Face, Spot }
 import ./region { Region }
 
 // A wall only counts if it's over this many metres away. That leaves out the wall itself.
 const min_distance = 0.05
+
+// Both sides of a pillar can only be in one plan if it's at least this many metres thick.
+const min_pillar = 5.0
 
 // Distances are rounded to a millimetre, so that a wall that's exactly on a limit stays on it.
 const rounding = 0.0005
@@ -17,8 +21,8 @@ const slack = 1e-6
 // A part of another wall, as it's seen square to this one. `nearest` is its least distance.
 data Shadow { wall: Int, outline: List<Spot>, nearest: F64 }
 
-// Returns a wall that's behind `face`, if more than half of it has a wall behind and none in front.
-// That's the one that's first met over the most area.
+// Returns a wall that's behind `face`, if more than half of it has either a wall close behind, or a
+// wall behind and none in front. It's the one that's first met over the most of that area.
 pub fn wall_behind(face: Face, faces: [Face]) -> Int? {
   var parallel = List<Int>()
   for wall, other in faces {
@@ -27,10 +31,12 @@ pub fn wall_behind(face: Face, faces: [Face]) -> Int? {
 
   behind = shadows(face, faces, parallel, min_distance + rounding, F64.infinity())
   if behind.is_empty() { return none }
+  close = shadows(face, faces, parallel, min_distance + rounding, min_pillar - rounding)
   in_front = shadows(face, faces, parallel, -F64.infinity(), -min_distance - rounding)
 
   var rest = Region.new(face.outline_of(face)), areas = List.filled(faces.size, 0.0)
   half = rest.area() * (0.5 + slack)
+  for shadow in close { areas[shadow.wall] += rest.cut_out(shadow.outline).area() }
   for shadow in in_front { _ = rest.cut_out(shadow.outline) }
   for shadow in behind { areas[shadow.wall] += rest.cut_out(shadow.outline).area() }
   if areas.sum() > half { areas.find_max_by(area => area) } else { none }
