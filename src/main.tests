@@ -688,3 +688,93 @@ test "stepped panels that overlap a little are measured" with scenarios {
 
   expect_dry_run(veins.plan_of(walls, 0.3), [scanned], expected)
 }
+
+// An end that's 2 m across and 6 m high, alone in its plan.
+fn north_end_plan() -> Text {
+  veins.plan_of([Vein { width: 2.0, height: 6.0 }.end("North end", 12.0, 1)], 0.3)
+}
+
+fn line_up_north_end(x: F64) -> List<Vec3> {
+  List.filled_by(12, i => Vec3 { x, y: 12.1, z: 0.25 + F64(i) * 0.5 })
+}
+
+test "a band of points that's 0.2 m wide doesn't clear an end" with scenarios {
+  expected = """
+    Stope 880-3: 24 points on its walls, 0 outside their outlines
+
+    Ana Reyes <ana@mine.example>
+    Wall       Verdict       ELOS m  Limit m  Scanned  Blast design
+    North end  needs rescan   0.100    0.300       0%  Vein 64
+
+    To: ana@mine.example
+    Subject: Stope 880-3 overbreak: 0 of 1 wall over limit, 1 to rescan
+
+    Ana Reyes,
+
+    These are your walls in stope 880-3.
+
+    North end: needs rescan
+      Overbreak 0.100 m (1.2 m3 over 12.0 m2)
+      Limit 0.300 m, for blast design Vein 64
+      Deepest 0.100 m, underbreak 0.000 m, 0% scanned
+    """
+
+  expect_dry_run(north_end_plan(), [line_up_north_end(0.85) + line_up_north_end(1.05)], expected)
+}
+
+test "two scans' lines that are 0.3 m apart count as a scan of an end" with scenarios {
+  expected = """
+    Stope 880-3: 24 points on its walls, 0 outside their outlines
+
+    Ana Reyes <ana@mine.example>
+    Wall       Verdict       ELOS m  Limit m  Scanned  Blast design
+    North end  within limit   0.100    0.300     100%  Vein 64
+
+    To: ana@mine.example
+    Subject: Stope 880-3 overbreak: 0 of 1 wall over limit
+
+    Ana Reyes,
+
+    These are your walls in stope 880-3.
+
+    North end: within limit
+      Overbreak 0.100 m (1.2 m3 over 12.0 m2)
+      Limit 0.300 m, for blast design Vein 64
+      Deepest 0.100 m, underbreak 0.000 m, 100% scanned
+    """
+
+  expect_dry_run(north_end_plan(), [line_up_north_end(0.85), line_up_north_end(1.15)], expected)
+}
+
+test "one point doesn't clear a wall, and a slanting line of them still flags one" with scenarios {
+  vein = Vein { width: 2.0, height: 2.0 }
+  walls = [vein.end("South end", 0.0, -1), vein.end("North end", 12.0, 1)]
+  line = List.filled_by(4, i => vein.point(0.25 + F64(i) * 0.5, 12.4, 0.25 + F64(i) * 0.5))
+  expected = """
+    Stope 880-3: 5 points on its walls, 0 outside their outlines
+
+    Ana Reyes <ana@mine.example>
+    Wall       Verdict       ELOS m  Limit m  Scanned  Blast design
+    North end  OVER LIMIT     0.400    0.300       0%  Vein 64
+    South end  needs rescan   0.100    0.300       0%  Vein 64
+
+    To: ana@mine.example
+    Subject: Stope 880-3 overbreak: 1 of 2 walls over limit, 1 to rescan
+
+    Ana Reyes,
+
+    These are your walls in stope 880-3.
+
+    North end: OVER LIMIT
+      Overbreak 0.400 m (1.6 m3 over 4.0 m2)
+      Limit 0.300 m, for blast design Vein 64
+      Deepest 0.400 m, underbreak 0.000 m, 0% scanned
+
+    South end: needs rescan
+      Overbreak 0.100 m (0.4 m3 over 4.0 m2)
+      Limit 0.300 m, for blast design Vein 64
+      Deepest 0.100 m, underbreak 0.000 m, 0% scanned
+    """
+
+  expect_dry_run(veins.plan_of(walls, 0.3), [[vein.point(1.05, -0.1, 1.05)] + line], expected)
+}

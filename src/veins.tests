@@ -58,7 +58,7 @@ pub fn Vein.side(self, name: Str, across: F64, outward_x: Int, from: F64 = 0.0) 
   wall(name, "{outward_x}, 0, 0", spots.map(((along, up)) => @point(across, from + along, up)))
 }
 
-fn Vein.end(self, name: Str, along: F64, outward_y: Int) -> Text {
+pub fn Vein.end(self, name: Str, along: F64, outward_y: Int) -> Text {
   spots = [(0.0, 0.0), (@width, 0.0), (@width, @height), (0.0, @height)]
   wall(name, "0, {outward_y}, 0", spots.map(((across, up)) => @point(across, along, up)))
 }
