@@ -135,3 +135,13 @@ fn Grid.nearest_rows(self, is_marked: [Bool]) -> List<Int?> {
 
   nearest
 }
+
+// Says whether the middles of some three of the patches aren't on one straight line.
+pub spec fn Grid.has_triangle(self, patches: [Int]) -> Bool {
+  any a in patches { any b in patches { any c in patches { not @are_in_line(a, b, c) } } }
+}
+
+spec fn Grid.are_in_line(self, a: Int, b: Int, c: Int) -> Bool {
+  (b % @columns - a % @columns) * (c / @columns - a / @columns)
+    == (b / @columns - a / @columns) * (c % @columns - a % @columns)
+}

@@ -235,6 +235,11 @@ pub fn Surface.measure(self, doubtful: [Int] = [], corners: [Corner] = []) -> Me
     measured.scanned_percent == 0
   }
 
+  // Nor was one whose other points are all on one patch, or on one straight line of patches.
+  claim if result is some(measured) and measured.scanned_percent != 0 {
+    @grid.has_triangle(@hits.map(hit => hit.patch).filter(patch => not lists(corners, patch)))
+  }
+
   seen = @trusted_depths(doubtful)
   var is_marked = seen.map(depth => depth is not none)
   prove every hit in @hits {

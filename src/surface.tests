@@ -87,3 +87,111 @@ test "a rough wall's bumps aren't taken for clutter" {
   rough = measured(0.5, (u, v) => if (u + v) % 1.0 < 0.25 { 0.5 } else { -0.5 })
   expect rough.overbreak == 0.25 and rough.underbreak == 0.25
 }
+
+type SideCm = Int where 5 <= it <= 300
+type Percent = Int where 0 <= it <= 100
+type Degrees = Int where 0 <= it < 180
+
+// Points that are scattered along a straight band across a small wall, and `breadth` of 0.6 m wide.
+data Band {
+  sides: (SideCm, SideCm),
+  through: (Percent, Percent),
+  heading: Degrees,
+  breadth: Percent,
+  scatter: List<(u8, u8)>,
+}
+
+// Returns the wall, and those of the band's spots that are on it.
+fn Band.on_wall(self) -> (Surface, List<Spot>) {
+  (width, height) = (F64(max(@sides.0, @sides.1) + 1) / 100.0, F64(min(@sides.0, @sides.1)) / 100.0)
+  shape = level([(0.0, 0.0), (width, 0.0), (width, height), (0.0, height)])
+  start = Spot { u: width * F64(@through.0), v: height * F64(@through.1) } / 100.0
+  way = Spot { u: F64(@heading).to_radians().cos(), v: F64(@heading).to_radians().sin() }
+
+  // Stepping by an odd number of 256ths spreads out the small numbers that are often drawn.
+  spots = @scatter.map(((along, aside)) => {
+    start
+      + way * (width * (F64(along *% 101) / 128.0 - 1.0))
+      + Spot { u: -way.v, v: way.u } * (0.006 * F64(@breadth) * F64(aside *% 157) / 255.0)
+  })
+
+  (Surface.new(shape) else panic("it's wide"), [start] + spots.filter(spot => shape.encloses(spot)))
+}
+
+test "a line of points in any direction leaves a wall 0% scanned, at its true overbreak" (
+  drawn: Band,
+) {
+  // It's up to 0.1 m wide, and a patch's diagonal adds at most 0.15 m to that.
+  (blank, spots) = Band { ..drawn, breadth: drawn.breadth / 6 }.on_wall()
+  var wall = blank
+  for spot in spots { wall.add(spot, 0.1) }
+  expect wall.measure()
+    == Measurement { overbreak: 0.1, underbreak: 0, deepest: 0.1, scanned_percent: 0 }
+}
+
+// The narrowest strip has two of the spots on one of its sides, so this tries every pair.
+fn narrowest_strip(spots: [Spot]) -> F64 {
+  var narrowest: F64? = none
+  for from in spots {
+    for to in spots {
+      length = (to.u - from.u).hypot(to.v - from.v)
+      if length == 0.0 { continue }
+      var low = 0.0, high = 0.0
+      for spot in spots {
+        aside = ((to.u - from.u) * (spot.v - from.v) - (to.v - from.v) * (spot.u - from.u)) / length
+        low = min(low, aside)
+        high = max(high, aside)
+      }
+
+      narrowest = min(narrowest else F64.infinity(), high - low)
+    }
+  }
+
+  narrowest else 0.0
+}
+
+test "a wall is 0% scanned just when the points that count fit in a strip 0.25 m wide" (
+  band: Band,
+  strays: List<u8>,
+) {
+  (blank, spots) = band.on_wall()
+  var wall = copy blank
+  cut = blank.grid
+  own = spots.map(spot => cut.patch_at(spot))
+  for spot in spots { wall.add(spot, 0.1) }
+
+  // Points that are doubtful or in a corner don't count, wherever they are.
+  others = strays.map(pick => Int(pick) * 7 % cut.size()).filter(patch => not own.has(patch))
+  for patch in others { wall.add(cut.middle_of(patch), -0.1) }
+  corners = others
+    .filter(patch => patch % 2 == 0)
+    .map(patch => { Corner { patch, across: Spot { u: 1.0, v: 0.0 } } })
+
+  middles = own.map(patch => cut.middle_of(patch))
+  reached = List.filled_by(cut.size(), patch => {
+    middles
+        .map(middle => middle - cut.middle_of(patch))
+        .map(gap => gap.u.hypot(gap.v))
+        .min_by(m => m)
+      else panic("a band has a spot")
+  })
+
+  doubtful = others.filter(patch => patch % 2 == 1)
+  found = wall.measure(doubtful, corners) else panic("it has points")
+  if narrowest_strip(middles) <= 0.25 + 1e-9 {
+    expect found.scanned_percent == 0
+  } else {
+    // A patch that's exactly 1 m from a point may go either way.
+    expect found.scanned_percent >= reached.count(metres => metres < 1.0 - 1e-9) * 100 / cut.size()
+    expect found.scanned_percent <= reached.count(metres => metres < 1.0 + 1e-9) * 100 / cut.size()
+  }
+}
+
+test "points that spread by exactly 0.25 m fit the strip, and any more don't" {
+  // Each wall has five rows of patches, of which the points span four.
+  (height, fits) = each((0.25 * 5.0 / 3.0, true), (0.418, false))
+  shape = level([(0.0, 0.0), (2.0, 0.0), (2.0, height), (0.0, height)])
+  var wall = Surface.new(shape) else panic("it's wide")
+  for patch in 0..80 { wall.add(wall.grid.middle_of(patch), 0.1) }
+  expect wall.measure()?.scanned_percent == if fits { 0 } else { 100 }
+}
