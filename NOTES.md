@@ -5,11 +5,6 @@
   It looks just the same as a missed wall with the far wall's rock standing close to its design.
   It's cleared if it stands no more than a third of the width short. So rule 6, like rule 2, only
   holds within the limit that README.md gives.
-- **Should a wall be cleared on one point, or a single line of them?** Each point counts as scanning
-  1 m around it, so one can clear a wall 2 m square, and a line can clear one up to 4 m across.
-  Lines that are another wall's rock are left out, but only within README.md's limit for corners.
-  Asking for points that spread both ways would stop a lone line, though not two side by side, and
-  would send a narrow end with a sparse scan for a rescan. Today one is enough.
 - **Should a bump be doubted when the far wall was scanned more densely than this one?** Today it's
   trusted, so bumps on the far wall can take overbreak off this one: 0.400 m read as 0.302 m, with
   points 0.6 m apart here and 0.1 m apart there. Doubting them would overstate a wall that has bumps
@@ -32,7 +27,8 @@
 4. A shift boss receives only the walls assigned to them, with those over their limit first.
 5. Every surveyed wall reaches its boss or the unassigned list. If its mail didn't go, I'm told.
 6. A wall that the scan missed is never reported as being within its limit.
-7. A plan that's refused mails nobody.
+7. Nor is a wall whose scan is only a point or a line.
+8. A plan that's refused mails nobody.
 
 ## Other rules
 - Each plan carries its own limits, so a revised blast design needs a new name, and an old plan
@@ -61,6 +57,8 @@
   Failing that, where both walls show, it's trusted only if the far wall is at most half as far off.
 - A patch counts as scanned if a patch with a point is within 1 m. A wall that's under half scanned
   is still flagged if it's over its limit, and is otherwise listed as "needs rescan".
+- Clutter, doubtful points and those in a corner don't make a strip of points any wider. A spread of
+  exactly 0.25 m still fits it.
 - A wall with no points, or only doubtful ones, is listed to its boss as "not scanned".
 - Apart from flagged walls coming first, walls keep the plan's order.
 - Names must match exactly. A plan is refused if it has no walls, an unknown field or blast design,

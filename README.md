@@ -65,6 +65,19 @@ The wall is cut into equal patches of about 0.1 m. Each takes its depth, square 
 the points on it, or else from the nearest patch that has some. ELOS is the mean of those depths,
 with rock that's short of the design counted as zero. [NOTES.md](NOTES.md) has the details.
 
+### Was it scanned?
+
+Each point counts as scanning 1 m around it, and a wall that's under half scanned is never cleared.
+It's listed as "needs rescan", or flagged if it's over its limit.
+
+**One point, or one line of them, counts as 0% scanned.** That's when the points that count, from
+all of the scans and each at the middle of its patch, fit in one straight strip 0.25 m wide, running
+in any direction. So a wall that's no more than 0.3 m across can't be cleared.
+
+**The limit.** Points that spread any wider count in full, so two lines 0.3 m apart clear an end
+that's 2 m across, and three points can clear a wall 2 m square. On a wall that's over 170 m across,
+where patches are larger, a slanting line can spread that wide.
+
 ### Whose rock is it?
 
 Rock that stands more than halfway across a narrow vein is nearer the other wall's design. So a
@@ -100,10 +113,11 @@ that slopes in from that wall. That holds however far short the rock stands, as 
   if an end or the back stands further short than half of the vein's width, or in a sparse scan,
   nearly that far.
 
-Past that, a line of its points can pass for a scan of a wall that's only a few metres across. The
-cost is that a scanned wall may be listed as "needs rescan": where all of its points are within
-0.2 m of such rock, where that rock hides about half of the wall, or where the wall is narrow, has
-rock standing beside it, and is rough or was scanned at 0.5 m or more.
+Past that, its points can pass for a scan of a wall that's only a few metres across, if they spread
+wider than a strip, as a line from each side does. The cost is that a scanned wall may be listed as
+"needs rescan": where all but a strip of its points are within 0.2 m of such rock, where that rock
+hides about half of the wall, or where the wall is narrow, has rock standing beside it, and is rough
+or was scanned at 0.5 m or more.
 
 Within the same limit, that rock only takes overbreak off the patches that it crosses or hides. On
 the side of it where the wall shows, a patch with no point is at least as deep as the nearest of the
@@ -141,8 +155,9 @@ Nothing proves that ELOS isn't too high, beyond that it's no more than the deepe
 - A measured wall is flagged exactly when its ELOS exceeds its limit, and rounding it up never
   changes that. The limit is that of the blast design that the plan names for it.
 - A wall is only called within its limit if at least half of it was measured as scanned. That share
-  is 0% if all of its points were found to be in corners. Finding them, and the share otherwise, is
-  only tested, so "a missed wall is never cleared" isn't proved.
+  is 0% if its points, apart from those found to be in corners, are all on one patch, or on patches
+  whose middles are exactly in line. Finding corners, the strip's 0.25 m, which a slanting line
+  needs, and the share otherwise are only tested, so "a missed wall is never cleared" isn't proved.
 
 **Who is told**
 - Every wall of the plan is listed exactly once: in its boss's list, or as unassigned if the plan

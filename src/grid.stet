@@ -136,12 +136,77 @@ fn Grid.nearest_rows(self, is_marked: [Bool]) -> List<Int?> {
   nearest
 }
 
+// Says whether the middles of the marked patches all fit in one straight strip that's `metres`
+// wide.
+pub fn Grid.fits_in_strip(self, is_marked: [Bool], metres: F64) -> Bool {
+  // One patch always fits, and so does a straight line of them.
+  claim result or @has_triangle(range_list(0, is_marked.size).filter(patch => is_marked[patch]))
+
+  var marked = List<Int>()
+  for patch, is_in in is_marked {
+    if is_in { marked.push(patch) }
+  }
+
+  (one_side, other_side) = (@half_hull(marked), @half_hull(marked.reversed()))
+  if one_side.size <= 2 and other_side.size <= 2 { return true }
+  spec wanted = range_list(0, is_marked.size).filter(patch => is_marked[patch])
+  proof triangle_stays(self, marked.reversed(), marked)
+  proof triangle_stays(self, marked, wanted)
+  prove @has_triangle(wanted)
+
+  // The narrowest strip runs along an edge of the convex hull.
+  hull = one_side + other_side[1..]
+  for at in 1..hull.size {
+    (from, to) = (hull[at - 1], hull[at])
+    edge = @middle_of(to) - @middle_of(from)
+    span = F64(hull.map(patch => @turn(from, to, patch)).max() else panic("it has an edge"))
+    if span * @patch_width * @patch_height / edge.dot(edge).sqrt() <= metres + slack { return true }
+  }
+
+  false
+}
+
+// Takes patches in rising or falling order. Returns the corners of their convex hull that lead
+// anticlockwise from the first to the last.
+fn Grid.half_hull(self, patches: [Int]) -> List<Int> {
+  claim result.size <= 2 or @has_triangle(patches)
+
+  var hull = List<Int>()
+  for patch in patches {
+    invariant every corner in hull { patches.has(corner) }
+    invariant hull.size <= 2 or @has_triangle(patches)
+
+    while hull.size >= 2 and @turn(hull[hull.size - 2], hull[hull.size - 1], patch) <= 0 {
+      hull.truncate(hull.size - 1)
+    }
+
+    hull.push(patch)
+  }
+
+  hull
+}
+
+// Returns twice the area of the triangle, counted in patches. It's negative if they run clockwise.
+fn Grid.turn(self, a: Int, b: Int, c: Int) -> Int {
+  (row, column) = (a / @columns, a % @columns)
+  (b % @columns - column) * (c / @columns - row) - (b / @columns - row) * (c % @columns - column)
+}
+
 // Says whether the middles of some three of the patches aren't on one straight line.
 pub spec fn Grid.has_triangle(self, patches: [Int]) -> Bool {
-  any a in patches { any b in patches { any c in patches { not @are_in_line(a, b, c) } } }
+  any a in patches {
+    any b in patches {
+      any c in patches { not @are_in_line(a, b, c) }
+    }
+  }
 }
 
 spec fn Grid.are_in_line(self, a: Int, b: Int, c: Int) -> Bool {
   (b % @columns - a % @columns) * (c / @columns - a / @columns)
     == (b / @columns - a / @columns) * (c % @columns - a % @columns)
+}
+
+proof fn triangle_stays(grid: Grid, few: [Int], more: [Int]) {
+  require every patch in few { more.has(patch) }
+  claim if grid.has_triangle(few) { grid.has_triangle(more) }
 }

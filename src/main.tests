@@ -26,33 +26,38 @@ const cube = """
   """
 
 // The west and east walls broke 0.4 m, half of the south wall broke 0.6 m while the other half
-// stands 0.3 m short, the back broke 1 m, and the north wall wasn't seen.
+// stands 0.3 m short, the back broke 1 m, and the north wall wasn't seen. The east wall and the
+// back have just one point each.
 const points = """
   x,y,z
   -0.4,1,1
+  -0.4,0.5,1
+  -0.4,1,0.5
   2.4,1,1
   0.5,-0.6,1
+  0.5,-0.6,0.5
   1.5,0.3,1
+  1.5,0.3,0.5
   1,1,3
   9,9,9
   """
 
 const cube_report = """
-  Stope S1: 5 points on its walls, 1 outside their outlines
+  Stope S1: 9 points on its walls, 1 outside their outlines
 
   Ana <ana@mine.example>
   Wall  Verdict       ELOS m  Limit m  Scanned  Blast design
-  East  OVER LIMIT     0.400    0.200      78%  Tight
-  West  within limit   0.400    0.500      78%  Loose
+  East  OVER LIMIT     0.400    0.200       0%  Tight
+  West  within limit   0.400    0.500      92%  Loose
 
   Tom <tom@mine.example>
   Wall   Verdict       ELOS m  Limit m  Scanned  Blast design
-  South  within limit   0.300    0.500      94%  Loose
+  South  within limit   0.300    0.500      99%  Loose
   North  not scanned        -    0.500        -  Loose
 
   Unassigned, and mailed to nobody
   Wall  Verdict     ELOS m  Limit m  Scanned  Blast design
-  Back  OVER LIMIT   1.000    0.200      78%  Tight
+  Back  OVER LIMIT   1.000    0.200       0%  Tight
   Back names "Tim", who isn't among the plan's bosses.
 
   """
@@ -73,12 +78,12 @@ const text_for_ana = """
   East: OVER LIMIT
     Overbreak 0.400 m (1.6 m3 over 4.0 m2)
     Limit 0.200 m, for blast design Tight
-    Deepest 0.400 m, underbreak 0.000 m, 78% scanned
+    Deepest 0.400 m, underbreak 0.000 m, 0% scanned
 
   West: within limit
     Overbreak 0.400 m (1.6 m3 over 4.0 m2)
     Limit 0.500 m, for blast design Loose
-    Deepest 0.400 m, underbreak 0.000 m, 78% scanned
+    Deepest 0.400 m, underbreak 0.000 m, 92% scanned
 
   """
 
@@ -91,7 +96,7 @@ const text_for_tom = """
   South: within limit
     Overbreak 0.300 m (1.2 m3 over 4.0 m2)
     Limit 0.500 m, for blast design Loose
-    Deepest 0.600 m, underbreak 0.150 m, 94% scanned
+    Deepest 0.600 m, underbreak 0.150 m, 99% scanned
 
   North: not scanned
     The scan has no points on this wall.
@@ -142,8 +147,9 @@ test "each boss with walls gets one mail, which has only their walls" with scena
 type Owner = ana | tom | stranger | nobody
 type Millimetres = Int where 198 <= it <= 202
 
-// One of the cube's walls. It has a point in its middle if `lost` says how deep.
-data Drawn { owner: Owner, is_tight: Bool, lost: Millimetres? }
+// One of the cube's walls. If `lost` says how deep, it has a point in its middle, and two more
+// beside that if `is_spread`.
+data Drawn { owner: Owner, is_tight: Bool, lost: Millimetres?, is_spread: Bool }
 
 // Each of the cube's walls, with the way to it from the cube's centre.
 const cube_walls = [
@@ -189,7 +195,8 @@ fn expected_list(walls: [Drawn; 5], owners: [Owner]) -> List<Text> {
     match wall.lost {
       none => rest.push("{name} not scanned")
       some(lost) if wall.is_tight and lost > 200 => over.push("{name} OVER LIMIT")
-      some(_) => rest.push("{name} within limit")
+      some(_) if wall.is_spread => rest.push("{name} within limit")
+      some(_) => rest.push("{name} needs rescan")
     }
   }
 
@@ -215,7 +222,12 @@ test "whoever has which wall, each reaches just its own reader with its own verd
   var scanned = List<Vec3>()
   for at, (_, outward) in cube_walls {
     lost = walls[at].lost else continue
-    scanned.push(vector.of([1.0, 1.0, 1.0]) + outward * (1.0 + F64(lost) / 1000.0))
+    middle = vector.of([1.0, 1.0, 1.0]) + outward * (1.0 + F64(lost) / 1000.0)
+    aside = Vec3 { x: outward.y, y: outward.z, z: outward.x } * 0.5
+    scanned.push(middle)
+    if walls[at].is_spread {
+      scanned.append([middle + aside, middle + outward.cross(aside)])
+    }
   }
 
   with_cube(() => {
@@ -323,8 +335,8 @@ test "a dry run prints each boss's mail" with scenarios {
 
 test "several scans are read as one, each in its own format" with scenarios {
   with_cube(() => {
-    write_file("a", "\u{feff}z,y,x\r\n1,1,-0.4\r\n1,1,2.4\r\n9,9,9\r\n")
-    write_file("b", "0.5 -0.6 1\n1.5 0.3 1\n1 1 3")
+    write_file("a", "\u{feff}z,y,x\r\n1,1,-0.4\r\n1,0.5,-0.4\r\n0.5,1,-0.4\r\n1,1,2.4\r\n9,9,9\r\n")
+    write_file("b", "0.5 -0.6 1\n0.5 -0.6 0.5\n1.5 0.3 1\n1.5 0.3 0.5\n1 1 3")
     expect run_command("plan a b").stdout == cube_report
   })
 }

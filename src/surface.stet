@@ -10,6 +10,9 @@ import ./overbreak { Depth, Depths, Metres }
 // A patch counts as scanned if there's a point within this many metres of it.
 const scanned_radius = 1.0
 
+// Points that all fit in a strip this many metres wide are a line, and not a scan of the wall.
+const max_line_width = 0.25
+
 // A patch within this many metres of a corner's line is on neither side of it.
 const line_margin = 0.001
 
@@ -265,6 +268,7 @@ pub fn Surface.measure(self, doubtful: [Int] = [], corners: [Corner] = []) -> Me
   depths = @fill_shadows(seen, nearest, nearest_own else nearest, corners)
   prove overbreak.volume_beyond(depths) >= @volume_seen()
 
+  is_line = @grid.fits_in_strip(is_marked, max_line_width)
   scanned = @wall_patches.count(patch => {
     nearest_own is some(own) and own[patch].distance <= scanned_radius
   })
@@ -273,6 +277,6 @@ pub fn Surface.measure(self, doubtful: [Int] = [], corners: [Corner] = []) -> Me
     overbreak: overbreak.elos(depths),
     underbreak: overbreak.underbreak(depths),
     deepest: Metres.units(max(depths.max() else panic("a wall has patches"), 0)),
-    scanned_percent: scanned * 100 / depths.size,
+    scanned_percent: if is_line { 0 } else { scanned * 100 / depths.size },
   }
 }

@@ -144,15 +144,7 @@ pub fn Survey.findings(self) -> List<Finding> {
   // Each is measured from its own points, and no other wall's points take any lost rock off it.
   claim every i, own in @surfaces { own.bears_out(result[i].measurement) }
 
-  sheets = List.filled_by(@walls.size, i => {
-    Sheet {
-      face: @walls[i].face,
-      grid: @surfaces[i].grid,
-      depths: @surfaces[i].depths(),
-      innermost: @surfaces[i].innermost,
-    }
-  })
-
+  sheets = @sheets()
   List.filled_by(@walls.size, i => Finding {
     wall: @walls[i].name,
     boss: @walls[i].boss,
@@ -162,5 +154,16 @@ pub fn Survey.findings(self) -> List<Finding> {
       doubt.doubtful_patches(sheets[i], sheets),
       doubt.corner_patches(sheets[i], sheets),
     ),
+  })
+}
+
+fn Survey.sheets(self) -> List<Sheet> {
+  List.filled_by(@walls.size, i => {
+    Sheet {
+      face: @walls[i].face,
+      grid: @surfaces[i].grid,
+      depths: @surfaces[i].depths(),
+      innermost: @surfaces[i].innermost,
+    }
   })
 }

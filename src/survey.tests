@@ -1,3 +1,4 @@
+import ./clutter
 import ./face { Face }
 import ./overbreak { Metres }
 import ./veins { Vein }
@@ -66,11 +67,35 @@ test "a point past the edge of its wall isn't given to the wall across the stope
   expect overbreaks(survey).all(each => each is none)
 }
 
-// Returns what's found on each of the vein's walls.
-fn survey_vein(vein: Vein, limit: F64, points: [Vec3]) -> List<Finding> {
+fn scanned_vein(vein: Vein, limit: F64, points: [Vec3]) -> Survey {
   var survey = Survey.new(plan.parse(vein.plan(limit)).walls)
   for point in points { survey.add(point) }
-  survey.findings()
+  survey
+}
+
+// Returns what's found on each of the vein's walls.
+fn survey_vein(vein: Vein, limit: F64, points: [Vec3]) -> List<Finding> {
+  scanned_vein(vein, limit, points).findings()
+}
+
+// Returns, for each of the vein's ends and its back, the percentage that's within 1 m of a point
+// that's taken for its own. Points in a strip never clear a wall, so a verdict alone wouldn't show
+// whose rock they were taken for.
+fn percents_reached(vein: Vein, points: [Vec3]) -> List<Int> {
+  sheets = scanned_vein(vein, 0.25, points).sheets()
+  sheets[2..].map(sheet => {
+    var is_own = clutter.without_clutter(sheet.grid, sheet.depths).map(depth => depth is not none)
+    for patch in doubt.doubtful_patches(sheet, sheets) { is_own[patch] = false }
+    for corner in doubt.corner_patches(sheet, sheets) { is_own[corner.patch] = false }
+    nearest = sheet.grid.nearest_marked(is_own) else return 0
+    nearest.count(own => own.distance <= 1.0) * 100 / nearest.size
+  })
+}
+
+// Expects that the vein's ends and its back are neither cleared nor half reached by their points.
+fn expect_missed_past_the_sides(vein: Vein, points: [Vec3]) {
+  expect survey_vein(vein, 0.25, points)[2..].all(found => found.verdict() != :within_limit)
+  expect percents_reached(vein, points).all(percent => percent < 50)
 }
 
 test "rock left on part of the footwall doesn't hide the hanging wall's overbreak" {
@@ -230,7 +255,11 @@ test "rock left on the footwall doesn't clear an end that the scan missed" {
   vein = Vein { width: 1.5, has_end: true }
   points = vein.points(0.5, 0.15, (_, _) => 1.8) + vein.points(0.5, 0.35, (_, _) => 0.8)
   expect survey_vein(vein, 0.25, points)[2].verdict() == :needs_rescan
+  expect percents_reached(vein, points)[0] < 50
 }
+
+// Points that spread over this many metres have patches whose middles are over 0.25 m apart.
+const wider_than_a_strip = 0.36
 
 test "an end is cleared when it was scanned, and only then, whatever stands beside it" (
   scene: Scene,
@@ -244,6 +273,7 @@ test "an end is cleared when it was scanned, and only then, whatever stands besi
   near = scene.scan(true, (along, up) => -most * share(near_depth) * scene.standing(along, up))
   far = scene.scan(false, (_, _) => -most * share(far_depth))
   expect survey_vein(vein, 0.25, near + far)[2].verdict() is :not_scanned | :needs_rescan
+  expect percents_reached(vein, near + far)[0] < 50
 
   // The end itself is anywhere from 0.1 m beyond its design to 0.1 m short.
   var end = List<Vec3>()
@@ -257,18 +287,18 @@ test "an end is cleared when it was scanned, and only then, whatever stands besi
   // In a tighter slot than README.md allows, all of the end may be level with one side or the
   // other.
   if vein.width - most * (share(near_depth) + share(far_depth)) < 0.4 { return }
-  expect survey_vein(vein, 0.25, near + far + end)[2].verdict() == :within_limit
-}
+  expect percents_reached(vein, near + far + end)[0] >= 50
 
-// Says whether the survey cleared any of the vein's ends or its back.
-fn clears_past_the_sides(vein: Vein, points: [Vec3]) -> Bool {
-  survey_vein(vein, 0.25, points)[2..].any(found => found.verdict() == :within_limit)
+  // Each side may take the 0.2 m beside it, and what's left has to be wider than a strip.
+  taken = [near_depth, far_depth].sum(depth => max(most, most * share(depth) + 0.2))
+  if vein.width - taken < wider_than_a_strip { return }
+  expect survey_vein(vein, 0.25, near + far + end)[2].verdict() == :within_limit
 }
 
 test "a footwall that stands 1.6 m short doesn't clear the ends or the back" {
   vein = Vein { width: 3.5, length: 15.0, height: 18.0, is_closed: true }
   points = vein.points(0.2, 0.1, (_, _) => 1.6) + vein.points(0.2, 0.1, (_, _) => 3.8)
-  expect not clears_past_the_sides(vein, points)
+  expect_missed_past_the_sides(vein, points)
 }
 
 test "side walls that both stand over 3 m short don't clear an end" {
@@ -309,6 +339,7 @@ test "a missed end isn't cleared, however far short the side walls stand" (
   near = scene.scan(true, (along, up) => -standing * scene.standing(along, up))
   far = scene.scan(false, (_, _) => 0.3 - (most - standing + 0.3) * share(far_depth))
   expect survey_vein(vein, 0.25, near + far)[2].verdict() is :not_scanned | :needs_rescan
+  expect percents_reached(vein, near + far)[0] < 50
 }
 
 test "rock that stands past halfway doesn't clear an end from behind the far wall's points" {
@@ -317,7 +348,7 @@ test "rock that stands past halfway doesn't clear an end from behind the far wal
   hanging = width + each(0.3, -0.1)
   vein = Vein { width, length: 6.0, height: 5.0, is_closed: true }
   points = vein.points(0.2, 0.1, (_, _) => standing) + vein.points(0.2, 0.1, (_, _) => hanging)
-  expect not clears_past_the_sides(vein, points)
+  expect_missed_past_the_sides(vein, points)
 }
 
 test "a side wall's rock that runs on past a missed end's design doesn't clear it" {
@@ -325,8 +356,9 @@ test "a side wall's rock that runs on past a missed end's design doesn't clear i
   vein = Vein { width: 2.0, length: 6.0, height: 5.0, has_end: true }
   (spacing, first) = each((0.2, -0.1), (0.05, -0.2), (1.0, -0.2))
   standing = each(0.03, 0.3)
-  found = survey_vein(vein, 0.25, vein.points(spacing, first, (_, _) => standing))[2]
-  expect found.verdict() == :needs_rescan
+  points = vein.points(spacing, first, (_, _) => standing)
+  found = survey_vein(vein, 0.25, points)[2]
+  expect found.verdict() == :needs_rescan and percents_reached(vein, points)[0] < 50
   expect found.measurement is some(measured) and measured.overbreak > 0
 }
 
@@ -339,7 +371,7 @@ test "rock that thickens toward a missed end doesn't clear it" {
   vein = Vein { width: 3.5, length: 15.0, height: 6.0, has_end: true }
   spacing = each(0.1, 0.2, 0.5)
   foot = vein.points(spacing, spacing / 2.0, (along, _) => 1.6 * (1.0 - along / 15.0))
-  expect not clears_past_the_sides(vein, foot)
+  expect_missed_past_the_sides(vein, foot)
 }
 
 test "a short run of sloping rock doesn't clear a missed end" {
@@ -347,7 +379,7 @@ test "a short run of sloping rock doesn't clear a missed end" {
     each((0.6, 0.13, 0.01, 0.182, 0.323), (0.61, 0.07, 0.06, 0.205, -0.3333))
   vein = Vein { width, length: 5.0, height: 1.0, has_end: true }
   foot = vein.points(spacing, first, (along, _) => standing + along * slope)
-  expect not clears_past_the_sides(vein, foot)
+  expect_missed_past_the_sides(vein, foot)
 }
 
 type FineSpacingCm = Int where 5 <= it <= 50
@@ -370,7 +402,7 @@ test "an end beside sloping rock is cleared when it was scanned, and only then" 
     standing + slope * along
   })
 
-  expect not clears_past_the_sides(vein, foot)
+  expect_missed_past_the_sides(vein, foot)
 
   end = List.filled_by(30 * 5, i => {
     across = standing + (vein.width - standing) * (F64(i / 5) + 0.5) / 30.0
@@ -378,7 +410,10 @@ test "an end beside sloping rock is cleared when it was scanned, and only then" 
   })
 
   // Rock that thickens away from the end hides more of it than it touches.
-  if slope <= 0.0 { expect clears_past_the_sides(vein, foot + end) }
+  if slope > 0.0 { return }
+  expect percents_reached(vein, foot + end)[0] >= 50
+  if vein.width - standing - 0.2 < wider_than_a_strip { return }
+  expect survey_vein(vein, 0.25, foot + end)[2].verdict() == :within_limit
 }
 
 type RockCm = Int where -15 <= it <= 200
@@ -439,7 +474,8 @@ test "a wall that's far from any corner of this one takes nothing off its scanne
     """
 
   var survey = Survey.new(plan.parse(apart).walls)
-  for y in [-0.1, 5.5] { survey.add(Vec3 { x: 0.55, y, z: 0.55 }) }
+  for (x, z) in [(0.55, 0.55), (0.05, 0.55), (0.55, 0.05)] { survey.add(Vec3 { x, y: -0.1, z }) }
+  survey.add(Vec3 { x: 0.55, y: 5.5, z: 0.55 })
   expect survey.findings()[0].measurement?.scanned_percent == 100
 }
 
@@ -517,7 +553,7 @@ test "a broken end has the overbreak of its open part, whatever stands beside it
 
   // As README.md says, points within 0.2 m of a side wall's rock may pass for that wall's.
   measured = survey_vein(vein, 0.25, points)[2].measurement else panic("it has points")
-  if measured.scanned_percent == 0 {
+  if percents_reached(vein, points)[0] == 0 {
     expect lines.all(across => min(across - from, to - across) <= 0.2)
     return
   }
