@@ -1,19 +1,6 @@
 # Notes
 
 ## Open questions
-- **Should a wall that's short everywhere be cleared when the wall across from it wasn't scanned?**
-  It looks just the same as a missed wall with the far wall's rock standing close to its design.
-  It's cleared if it stands no more than a third of the width short. So rule 6, like rule 2, only
-  holds within the limit that README.md gives.
-- **Should a bump be doubted when the far wall was scanned more densely than this one?** Today it's
-  trusted, so bumps on the far wall can take overbreak off this one: 0.400 m read as 0.302 m, with
-  points 0.6 m apart here and 0.1 m apart there. Doubting them would overstate a wall that has bumps
-  of its own, or stray returns behind it. Until then, scan both walls about as densely.
-- **What's behind rock that hides part of a wall?** Behind standing rock nothing was lost, but
-  behind muck it may have been, and a scan can't tell them apart. Today the hidden part is a guess
-  from the points beside it. So an end that lost 0.225 m beside a footwall standing 1 m short reads
-  0.271 m, and can be flagged wrongly. Counting it as zero would mend that, and would clear more
-  walls that broke behind muck. The plan could say which faces are muck.
 - **Do the two reasons to refuse a plan add up?** A wall may have another under 5 m behind 30% of
   it, and a further one, with none in front, behind another 30%. Neither is over half alone. Today
   they add up, so that plan is refused, since that's the safer reading.
@@ -26,8 +13,9 @@
    fired under.
 4. A shift boss receives only the walls assigned to them, with those over their limit first.
 5. Every surveyed wall reaches its boss or the unassigned list. If its mail didn't go, I'm told.
-6. A wall that the scan missed is never reported as being within its limit.
-7. Nor is a wall whose scan is only a point or a line.
+6. A wall that the scan missed is never reported as being within its limit, as far as README.md
+   says that a miss can be told.
+7. A wall whose scan is only a point or a line is never reported as being within its limit.
 8. A plan that's refused mails nobody.
 
 ## Other rules

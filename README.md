@@ -97,6 +97,8 @@ than the gap short. A doubtful point is used for neither wall, but the report st
 Past that, the rock can pass for this wall's own, even if the scan missed this wall. So can bumps on
 the far wall that are higher than the gap and under 3 m across, where this wall wasn't scanned, or
 was scanned more sparsely than the far wall. Many of them can take a quarter or more off its ELOS.
+A wall that's short everywhere, by up to the gap, is cleared even if the far wall wasn't scanned,
+though it looks just like a missed wall with the far wall's rock standing close to its design.
 
 Doubt has a cost too. Where the far wall wasn't scanned, or was scanned more sparsely, a wall's own
 rock may be left out if it stands more than the gap short, or is a bump higher than the gap, and
@@ -170,12 +172,14 @@ Nothing proves that ELOS isn't too high, beyond that it's no more than the deepe
   didn't accept one, and exit 2 that none was sent.
 - The report is printed before any mail is sent. Each mail is followed by a line about that boss,
   which begins with "mailed" only if the relay accepted it.
+- No report is printed and no mail is sent unless the plan was accepted.
 - A dry run doesn't use the network.
 
 That stops at the mail library, whose word is taken for what the relay accepted.
 
 **Only tested,** besides the above:
 - reading the plan's JSON and the scans, and passing each point on;
+- which plans are refused for a wall that's behind another, against a plain count on generated ones;
 - the report's tables, including the printed unassigned list, and the rest of the wording;
 - sending, against a simulated relay and a real socket, including when the relay fails;
 - STARTTLS and the login, including a relay with a bad certificate or none. That test needs
