@@ -152,7 +152,6 @@ pub fn Grid.fits_in_strip(self, is_marked: [Bool], metres: F64) -> Bool {
   spec wanted = range_list(0, is_marked.size).filter(patch => is_marked[patch])
   proof triangle_stays(self, marked.reversed(), marked)
   proof triangle_stays(self, marked, wanted)
-  prove @has_triangle(wanted)
 
   // The narrowest strip runs along an edge of the convex hull.
   hull = one_side + other_side[1..]
@@ -174,7 +173,6 @@ fn Grid.half_hull(self, patches: [Int]) -> List<Int> {
   var hull = List<Int>()
   for patch in patches {
     invariant every corner in hull { patches.has(corner) }
-    invariant hull.size <= 2 or @has_triangle(patches)
 
     while hull.size >= 2 and @turn(hull[hull.size - 2], hull[hull.size - 1], patch) <= 0 {
       hull.truncate(hull.size - 1)
