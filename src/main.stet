@@ -24,8 +24,8 @@ claim before mail.send(_, _, _) {
 }
 
 // A plan that's refused mails nobody, and has no report.
-claim before mail.send(_, _, _) { plan.parse returned _ }
-claim before print(_) { plan.parse returned _ }
+claim before mail.send(_, _, _) { plan.parse returned _ and Survey.new returned _ }
+claim before print(_) { plan.parse returned _ and Survey.new returned _ }
 
 // Compares a stope's scanned walls with their design, and mails each shift boss their overbreak.
 // Set SMTP to the relay's HOST:PORT, and SMTP_LOGIN to USER:PASSWORD@HOST if it needs a login.
