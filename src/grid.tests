@@ -56,3 +56,24 @@ test "looking around a patch finds what a full search does" (start: u8, picks: L
 
   expect around.is_surrounded == (least == 0 or is_in_every_quarter)
 }
+
+type Degrees = Int where 0 <= it < 180
+
+test "a straight line fits a strip however large its patches are" (heading: Degrees, start: u8) {
+  // These patches are 0.8 m by 0.1 m, so the middles of those on a line can be over 0.25 m apart.
+  grid = Grid.new(800.0, 2.0)
+  way = Spot { u: F64(heading).to_radians().cos(), v: F64(heading).to_radians().sin() }
+  var is_marked = List.filled(grid.size(), false)
+  for step in -90..=90 {
+    spot = Spot { u: 400.0 + F64(start) / 100.0, v: 1.0 } + way * (F64(step) / 100.0)
+    is_marked[grid.patch_at(spot)] = true
+  }
+
+  expect grid.fits_in_strip(is_marked, 0.25)
+}
+
+test "two lines that are 0.3 m apart don't fit a strip, even along large patches" {
+  grid = Grid.new(800.0, 2.0)
+  is_marked = List.filled_by(grid.size(), patch => patch / grid.columns is 8 | 11)
+  expect not grid.fits_in_strip(is_marked, 0.25)
+}
