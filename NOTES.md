@@ -46,7 +46,8 @@
 - A patch counts as scanned if a patch with a point is within 1 m. A wall that's under half scanned
   is still flagged if it's over its limit, and is otherwise listed as "needs rescan".
 - Clutter, doubtful points and those in a corner don't make a strip of points any wider. A spread of
-  exactly 0.25 m still fits it.
+  exactly 0.25 m still fits it. Patches that one straight line runs through count as a line too,
+  even on a wall so large that their middles spread wider.
 - A wall with no points, or only doubtful ones, is listed to its boss as "not scanned".
 - Apart from flagged walls coming first, walls keep the plan's order.
 - Names must match exactly. A plan is refused if it has no walls, an unknown field or blast design,

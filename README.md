@@ -75,8 +75,7 @@ all of the scans and each at the middle of its patch, fit in one straight strip 
 in any direction. So a wall that's no more than 0.3 m across can't be cleared.
 
 **The limit.** Points that spread any wider count in full, so two lines 0.3 m apart clear an end
-that's 2 m across, and three points can clear a wall 2 m square. On a wall that's over 170 m across,
-where patches are larger, a slanting line can spread that wide.
+that's 2 m across, and three points can clear a wall 2 m square.
 
 ### Whose rock is it?
 

@@ -137,7 +137,7 @@ fn Grid.nearest_rows(self, is_marked: [Bool]) -> List<Int?> {
 }
 
 // Says whether the middles of the marked patches all fit in one straight strip that's `metres`
-// wide.
+// wide. Patches that one straight line runs through always fit, however large they are.
 pub fn Grid.fits_in_strip(self, is_marked: [Bool], metres: F64) -> Bool {
   // One patch always fits, and so does a straight line of them.
   claim result or @has_triangle(range_list(0, is_marked.size).filter(patch => is_marked[patch]))
@@ -158,8 +158,12 @@ pub fn Grid.fits_in_strip(self, is_marked: [Bool], metres: F64) -> Bool {
   for at in 1..hull.size {
     (from, to) = (hull[at - 1], hull[at])
     edge = @middle_of(to) - @middle_of(from)
-    span = F64(hull.map(patch => @turn(from, to, patch)).max() else panic("it has an edge"))
-    if span * @patch_width * @patch_height / edge.dot(edge).sqrt() <= metres + slack { return true }
+    span = hull.map(patch => @turn(from, to, patch)).max() else panic("it has an edge")
+    width = F64(span) * @patch_width * @patch_height / edge.dot(edge).sqrt()
+
+    // This is how far one patch reaches across the strip, in the same units as `span`.
+    patch_span = (to % @columns - from % @columns).abs() + (to / @columns - from / @columns).abs()
+    if width <= metres + slack or span < patch_span { return true }
   }
 
   false
