@@ -1,12 +1,13 @@
 # Notes
 
 ## Open questions
-- **Do the two reasons to refuse a plan add up?** A wall may have another under 5 m behind 30% of
-  it, and a further one, with none in front, behind another 30%. Neither is over half alone. Today
-  they add up, so that plan is refused, since that's the safer reading.
+- **Does a climbing drive go on climbing in the 0.5 m that's added at each end?** Today it does, as
+  a ramp would. At 1 in 7 that moves what's hidden there by 0.07 m. But a raise that's entered as a
+  very steep drive hides a sliver that reaches far above and below its ends.
 
 ## Rules that must always hold
 1. A wall's overbreak is the volume beyond its design divided by its area, and is never negative.
+   Both leave out the patches that muck or a drive hides.
 2. Rock left short of the design never cancels rock lost beyond it, even from across the opening,
    within the limit that README.md gives.
 3. A wall is flagged exactly when its overbreak exceeds the limit of the blast design that it was
@@ -17,6 +18,11 @@
    says that a miss can be told.
 7. A wall whose scan is only a point or a line is never reported as being within its limit.
 8. A plan that's refused mails nobody.
+9. Adding or removing hidden points never changes any wall's figures or verdict.
+10. A wall that's more than half hidden is never cleared, and still reaches its boss or the
+    unassigned list.
+11. A plan with no muck and no drives has nothing about hiding in its report or its mails, and is
+    measured over its whole walls.
 
 ## Other rules
 - Each plan carries its own limits, so a revised blast design needs a new name, and an old plan
@@ -48,17 +54,25 @@
 - Clutter, doubtful points and those in a corner don't make a strip of points any wider. A spread of
   exactly 0.25 m still fits it. Patches that one straight line runs through count as a line too,
   even on a wall so large that their middles spread wider.
-- A wall with no points, or only doubtful ones, is listed to its boss as "not scanned".
+- A wall with no points, or only doubtful ones, is listed to its boss as "not scanned", unless it's
+  "mostly hidden".
+- A point that muck or a drive hides is counted as hidden even if it's outside every outline. One
+  that would go to a hidden patch is too, and no other wall gets it.
+- A patch that both muck and a drive hide is the muck's. Each area in a mail is the wall's area
+  times that share of its patches.
+- A wall whose patches are all hidden has no figures, even if a point on its very rim isn't hidden.
+- Muck's points make no plane if they're within a thousandth of a millimetre of one line.
 - Apart from flagged walls coming first, walls keep the plan's order.
 - Names must match exactly. A plan is refused if it has no walls, an unknown field or blast design,
   a blank or repeated name, two bosses with one address, or a wall too thin to hold a patch. So a
-  wall with no boss leaves `boss` out, and doesn't make it "".
+  wall with no boss leaves `boss` out, and doesn't make it "". A drive may share a wall's name.
 - `--only` with a boss who has no walls sends nothing, and exits with 0.
 - `outward` must be within 60 degrees of square to its wall. It's never turned around.
 - In checking what's behind a wall, distances are rounded to a millimetre, and areas are exact.
   The wall that's named as behind is the one that's met first over the most of the refused area.
-- A scan is refused if any line is damaged, or if none of its points is on a wall. Blank lines, and
-  those that begin with `#`, are skipped.
+  The two reasons to refuse a plan add up, so 30% of a wall for each is enough. Hidden parts count.
+- A scan is refused if any line is damaged, or if none of its points is left on a wall once the
+  hidden ones are dropped. Blank lines, and those that begin with `#`, are skipped.
 - A coordinate over 100,000,000 m is refused, since no grid has one.
 - Each mail is tried once, and one that fails doesn't hold up the rest. The report is printed before
   any is sent, and nothing is sent if it can't be printed.
