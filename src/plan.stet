@@ -1,6 +1,8 @@
-// Reads a stope's plan: its walls, the blast designs that they were fired under, and the bosses.
+// Reads a stope's plan: its walls, the blast designs that they were fired under, the bosses, and
+// any muck and drives.
 import json { Json }
 import smtp
+import ./cover { Cover, Drive, Muck }
 import ./face { Face }
 import ./overbreak { Limit }
 import ./sides
@@ -20,6 +22,7 @@ pub type Plan {
   pub readonly sender: smtp.Address,
   pub readonly bosses: List<Boss>,
   pub readonly walls: List<Wall>,
+  pub readonly cover: Cover,
 }
   claim every i in 0..@walls.size {
     every j in 0..i { @walls[i].name != @walls[j].name }
@@ -44,6 +47,8 @@ data PlanFile is Json {
   designs: List<Design>,
   bosses: List<BossEntry>,
   walls: List<WallEntry>,
+  muck: [[Coordinate; 3]; 3]?,
+  drives: List<DriveEntry> = [],
 }
 
 data BossEntry is Json { name: Name, email: Text }
@@ -54,6 +59,14 @@ data WallEntry is Json {
   boss: Name?,
   outward: [Coordinate; 3],
   corners: List<[Coordinate; 3]>,
+}
+
+data DriveEntry is Json {
+  name: Name,
+  from: [Coordinate; 3],
+  to: [Coordinate; 3],
+  width: F64,
+  height: F64,
 }
 
 pub fn parse(text: Str) -> Plan {
@@ -84,6 +97,7 @@ fn resolve(file: PlanFile) -> Plan {
   refuse_repeats("wall", file.walls.map(wall => wall.name))
   refuse_repeats("blast design", file.designs.map(design => design.name))
   refuse_repeats("boss", file.bosses.map(boss => boss.name))
+  refuse_repeats("drive", file.drives.map(drive => drive.name))
 
   // Two bosses with one mailbox would each receive the other's walls.
   refuse_repeats("email address", file.bosses.map(boss => boss.email.lower_ascii()))
@@ -93,6 +107,7 @@ fn resolve(file: PlanFile) -> Plan {
     sender: parse_address(file.sender),
     bosses: file.bosses.map(boss => Boss { name: boss.name, address: parse_address(boss.email) }),
     walls: file.walls.map(entry => resolve_wall(entry, file.designs)),
+    cover: Cover { muck: file.muck.map(resolve_muck), drives: file.drives.map(resolve_drive) },
   }
 
   refuse_walls_behind(plan.walls)
@@ -127,6 +142,18 @@ fn resolve_wall(entry: WallEntry, designs: [Design]) -> Wall {
   }
 
   Wall { name: entry.name, design, boss: entry.boss, face: shape }
+}
+
+fn resolve_muck(tops: [[Coordinate; 3]; 3]) -> Muck {
+  Muck.new(vector.of(tops[0]), vector.of(tops[1]), vector.of(tops[2])) catch problem {
+    fail Invalid { message: "muck: {problem.message}" }
+  }
+}
+
+fn resolve_drive(entry: DriveEntry) -> Drive {
+  Drive.new(vector.of(entry.from), vector.of(entry.to), entry.width, entry.height) catch problem {
+    fail Invalid { message: "drive \"{entry.name}\": {problem.message}" }
+  }
 }
 
 fn parse_address(text: Str) -> smtp.Address {

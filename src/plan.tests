@@ -42,6 +42,37 @@ test "a mistake says where it is" {
   ) fails Invalid { message: "it has no walls" }
 }
 
+// Returns why the example is refused once it has these fields too.
+fn refusal_with(fields: Str) -> Text { refusal(`"walls":`, "{fields}, \"walls\":") }
+
+const ramp = `{"name": "Ramp", "from": [0, 0, 0], "to": [9, 0, 1], "width": 4, "height": 5}`
+
+test "muck that can't be used is named" {
+  expect refusal_with(`"muck": [[0, 0, 0], [6, 0, 0], [0, 1, 1]]`) == "accepted"
+  expect refusal_with(`"muck": [[0, 0, 0], [6, 0, 0], [0, 1, 2]]`)
+    == "muck: its plane must be no steeper than 60 degrees"
+  expect refusal_with(`"muck": [[0, 0, 0], [6, 0, 0], [3, 0, 0]]`)
+    == "muck: its three points must make a plane, so they can't be in one line"
+  points = each("", "[0, 0, 0], [6, 0, 0]", "[0, 0, 0], [6, 0, 0], [0, 1, 1], [6, 1, 1]")
+  expect refusal_with("\"muck\": [{points}]").starts_with(`"muck`)
+}
+
+// Returns why the example is refused with two drives, of which the second has one change.
+fn drive_refusal(from: Str, to: Str) -> Text {
+  refusal_with("\"drives\": [{ramp.replace("Ramp", "Cross-cut")}, {ramp.replace(from, to)}]")
+}
+
+test "a drive that can't be used is named" {
+  expect drive_refusal("Ramp", "Footwall") == "accepted"
+  expect drive_refusal(each("4", "5"), each("0", "-1e9"))
+    == `drive "Ramp": its width and height must be more than 0`
+  expect drive_refusal("9", "0.09")
+    == `drive "Ramp": its ends must be at least 0.1 m apart, seen from above`
+  expect drive_refusal("Ramp", "Cross-cut") == `the drive "Cross-cut" is listed twice`
+  expect drive_refusal("Ramp", each(" ", `a\nb`)) == `"drives[1].name": must be one line of text`
+  expect drive_refusal("width", "widht").ends_with("widht isn't allowed here. Did you mean width?")
+}
+
 type SizeCm = Int where 10 <= it <= 4000
 
 // How one wall was written in the plan. Its `rank` decides where it comes.
