@@ -48,7 +48,7 @@ fn read_plan(file: cli.File) -> (Plan, Survey) {
   text = io.read_text(file.path()) catch e { fail Stop { message: "{e.unquoted()}" } }
   {
     stope = plan.parse(text)
-    blank = Survey.new(stope.walls)
+    blank = Survey.new(stope.walls, stope.cover)
     (stope, blank)
   } catch e {
     fail Stop { message: "{file.text()}: {e.message}" }
@@ -93,16 +93,18 @@ fn measure(options: Options) -> (Plan, List<Share>) {
   // They're the shares of all the plan's bosses, or with --only, of those that it names.
   claim if succeeds {
     any Survey.findings(survey) returned findings {
-      identical(survey.walls, result.0.walls) and any routing.route(given, bosses) returned routed {
-        identical(given, findings)
-          and identical(bosses, result.0.bosses)
-          and identical(
-            result.1,
-            routed.shares.filter(
-              share => options.only.is_empty() or options.only.has(share.boss.name)
-            ),
-          )
-      }
+      identical(survey.walls, result.0.walls)
+        and identical(survey.cover, result.0.cover)
+        and any routing.route(given, bosses) returned routed {
+          identical(given, findings)
+            and identical(bosses, result.0.bosses)
+            and identical(
+              result.1,
+              routed.shares.filter(
+                share => options.only.is_empty() or options.only.has(share.boss.name)
+              ),
+            )
+        }
     }
   }
 

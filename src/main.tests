@@ -790,3 +790,57 @@ test "one point doesn't clear a wall, and a slanting line of them still flags on
 
   expect_dry_run(veins.plan_of(walls, 0.3), [[vein.point(1.05, -0.1, 1.05)] + line], expected)
 }
+
+const low_muck = `"muck": [[0, 0, -0.5], [1, 0, -0.5], [0, 1, -0.5]]`
+
+test "hidden points are only counted as that, even outside the outlines" with scenarios {
+  with_cube(() => {
+    write_file("plan", veins.with_fields(cube, low_muck))
+    before = run_command("--dry-run plan scan").stdout
+    expect before.starts_with(
+      "Stope S1: 9 points on its walls, 1 outside their outlines, 0 hidden\n"
+    )
+
+    write_file("scan", points + "\n-3,1,0\n9,9,-9".repeat(600))
+    expect run_command("--dry-run plan scan").stdout == before.replace("0 hidden", "1,200 hidden")
+  })
+}
+
+test "a scan whose points are all hidden stops the run" with scenarios {
+  with_cube(() => {
+    since = checkpoint()
+    write_file("plan", veins.with_fields(cube, low_muck))
+    write_file("buried", "-0.4,1,0")
+    expect run_command(each("plan buried", "plan scan buried"))
+      == stopped("buried: it has no point on any wall. Is it in the plan's grid?")
+    expect since.outgoing_calls("").is_empty()
+  })
+}
+
+test "muck or a drive that can't be used stops the run" with scenarios {
+  pass = `{"name": "Ore pass", "from": [-1, 5, 0], "to": [-1, 5, 4], "width": 1, "height": 1}`
+  (fields, message) = each(
+    (
+      "\"muck\": [[0, 0, 0], [6, 0, 0], [0, 1, 2]]",
+      `muck: its plane must be no steeper than 60 degrees`,
+    ),
+    (
+      "\"drives\": [{pass}]",
+      `drive "Ore pass": its ends must be at least 0.1 m apart, seen from above`,
+    ),
+  )
+
+  with_cube(() => {
+    since = checkpoint()
+    write_file("plan", veins.with_fields(cube, fields))
+    expect run_command(each("plan scan", "--dry-run plan scan")) == stopped("plan: {message}")
+    expect since.outgoing_calls("").is_empty()
+  })
+}
+
+test "an empty list of drives changes nothing" with scenarios {
+  with_cube(() => {
+    write_file("empty", veins.with_fields(cube, `"drives": []`))
+    expect run_command("--dry-run empty scan") == run_command("--dry-run plan scan")
+  })
+}

@@ -8,7 +8,9 @@ import ./survey { Survey }
 pub fn text(stope: Str, survey: Survey, routed: Routing) -> Text {
   used = survey.points_used.with_noun("point", "points")
   left_out = survey.points_left_out.with_commas()
-  var report = "Stope {stope}: {used} on its walls, {left_out} outside their outlines\n"
+  has_cover = not survey.cover.is_empty()
+  hidden = if has_cover { ", {survey.points_hidden.with_commas()} hidden" } else { "" }
+  var report = "Stope {stope}: {used} on its walls, {left_out} outside their outlines{hidden}\n"
   for share in routed.shares {
     report.add("\n{share.boss.name} <{share.boss.address.as_str()}>\n{wall_table(share.findings)}")
   }

@@ -1,4 +1,5 @@
 // Gives each scanned point to the wall that it belongs to, and reports on every wall.
+import ./cover { Cover }
 import ./doubt { Sheet }
 import ./finding { Finding }
 import ./plan { Wall }
@@ -16,13 +17,18 @@ const lost_rock_share = 0.5
 
 pub type Survey {
   pub readonly walls: List<Wall>,
+  pub readonly cover: Cover,
   surfaces: List<Surface>,
   pub readonly points_used: Int = 0,
   pub readonly points_left_out: Int = 0,
+  pub readonly points_hidden: Int = 0,
 } where surfaces.size == walls.size
 
-pub fn Survey.new(walls: [Wall]) -> Survey {
-  claim if succeeds { identical(result.walls, walls) }
+pub fn Survey.new(walls: [Wall], cover: Cover = Cover {}) -> Survey {
+  claim if succeeds {
+    identical(result.walls, walls) and identical(result.cover, cover)
+  }
+
   claim if succeeds {
     every blank in result.surfaces { blank.hits.is_empty() }
   }
@@ -30,19 +36,29 @@ pub fn Survey.new(walls: [Wall]) -> Survey {
   surfaces = walls.map(wall => Surface.new(wall.face)
     else fail plan.Invalid { message: "wall \"{wall.name}\": it's too thin to measure" })
 
-  Survey { walls: copy walls, surfaces }
+  Survey { walls: copy walls, cover, surfaces }
 }
 
 pub fn Survey.add(edit self, point: Vec3) {
-  claim identical(@walls, old @walls)
+  claim identical(@walls, old @walls) and identical(@cover, old @cover)
 
-  // The point is added to the wall that it's on, at its own spot and depth, and to no other.
+  // A hidden point is counted as that, and changes nothing else.
+  claim if @cover.hides(point) {
+    identical(self, Survey { ..old self, points_hidden: old @points_hidden + 1 })
+  }
+
+  // Any other is added to the wall that it's on, at its own spot and depth, and to no other.
   claim every i, wall in @walls {
-    if wall_under(point, @walls) == i {
+    if not @cover.hides(point) and wall_under(point, @walls) == i {
       @surfaces[i].adds_to((old @surfaces)[i], wall.face.spot_of(point), wall.face.depth_of(point))
     } else {
       identical(@surfaces[i], (old @surfaces)[i])
     }
+  }
+
+  if @cover.hides(point) {
+    @points_hidden += 1
+    return
   }
 
   index = wall_under(point, @walls) else {

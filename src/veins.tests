@@ -52,6 +52,11 @@ pub fn plan_of(walls: [Text], limit: F64) -> Text {
     """
 }
 
+// Adds `muck` or `drives` to a plan.
+pub fn with_fields(plan_text: Str, fields: Str) -> Text {
+  plan_text.replace(`"walls":`, "{fields}, \"walls\":")
+}
+
 // A wall that's as large as the footwall and parallel to it, and starts `from` metres along.
 pub fn Vein.side(self, name: Str, across: F64, outward_x: Int, from: F64 = 0.0) -> Text {
   spots = [(0.0, 0.0), (@length, 0.0), (@length, @height), (0.0, @height)]
