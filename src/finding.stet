@@ -1,7 +1,7 @@
 // What the survey found on one wall, and the verdict on it.
 import ./overbreak
 import ./plan { Design, Name }
-import ./surface { Measurement }
+import ./surface { Hidden, Measurement }
 
 // With less of a wall scanned than this, a low overbreak is mostly a guess.
 const min_scanned_percent = 50
@@ -10,8 +10,9 @@ pub data Finding {
   wall: Name,
   boss: Name?,
   design: Design,
-  area: F64,
-  measurement: Measurement?,  // It's none if the scan missed the wall.
+  area: F64,  // The whole wall's, including what's hidden.
+  hidden: Hidden,
+  measurement: Measurement?,  // It's none if the scan missed the wall, or all of it is hidden.
 }
 
 pub table Verdict | label: Str {
@@ -29,6 +30,9 @@ pub fn Finding.verdict(self) -> Verdict {
   if overbreak.exceeds(measured.overbreak, @design.limit) { return :over_limit }
   if measured.scanned_percent < min_scanned_percent { :needs_rescan } else { :within_limit }
 }
+
+// Returns the area of that many of the wall's patches.
+pub fn Finding.area_of(self, patches: Int) -> F64 { @area * (F64(patches) / F64(@hidden.patches)) }
 
 pub fn Finding.is_flagged(self) -> Bool {
   claim result == (@measurement is some(m) and m.overbreak > @design.limit)

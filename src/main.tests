@@ -791,11 +791,9 @@ test "one point doesn't clear a wall, and a slanting line of them still flags on
   expect_dry_run(veins.plan_of(walls, 0.3), [[vein.point(1.05, -0.1, 1.05)] + line], expected)
 }
 
-const low_muck = `"muck": [[0, 0, -0.5], [1, 0, -0.5], [0, 1, -0.5]]`
-
 test "hidden points are only counted as that, even outside the outlines" with scenarios {
   with_cube(() => {
-    write_file("plan", veins.with_fields(cube, low_muck))
+    write_file("plan", veins.with_fields(cube, veins.level_muck(-0.5)))
     before = run_command("--dry-run plan scan").stdout
     expect before.starts_with(
       "Stope S1: 9 points on its walls, 1 outside their outlines, 0 hidden\n"
@@ -809,7 +807,7 @@ test "hidden points are only counted as that, even outside the outlines" with sc
 test "a scan whose points are all hidden stops the run" with scenarios {
   with_cube(() => {
     since = checkpoint()
-    write_file("plan", veins.with_fields(cube, low_muck))
+    write_file("plan", veins.with_fields(cube, veins.level_muck(-0.5)))
     write_file("buried", "-0.4,1,0")
     expect run_command(each("plan buried", "plan scan buried"))
       == stopped("buried: it has no point on any wall. Is it in the plan's grid?")

@@ -1,6 +1,6 @@
 import smtp
 import ./plan { Design }
-import ./surface { Measurement }
+import ./surface { Hidden, Measurement }
 
 type Person = ana | tom | stranger
 type Outcome = over | within | missed
@@ -24,6 +24,7 @@ fn finding_of(position: Int, case: Case) -> Finding {
     boss: case.person.map(person => "{person.name}"),
     design: Design { name: "A", limit: 0.5 },
     area: 100.0,
+    hidden: Hidden { patches: 100 },
     measurement: if case.outcome == :missed { none } else { measured },
   }
 }

@@ -56,10 +56,11 @@ fn paragraph(found: Finding) -> Text {
   measured =
     found.measurement else return "{heading}\n  The scan has no points on this wall.\n  {limit}\n\n"
 
-  volume = (F64(measured.overbreak) * found.area).to_fixed(1)
+  area = found.area_of(found.hidden.patches - found.hidden.count())
+  volume = (F64(measured.overbreak) * area).to_fixed(1)
   """
     {heading}
-      Overbreak {measured.overbreak} m ({volume} m3 over {found.area.to_fixed(1)} m2)
+      Overbreak {measured.overbreak} m ({volume} m3 over {area.to_fixed(1)} m2)
       {limit}
       Deepest {measured.deepest} m, underbreak {measured.underbreak} m, {measured.scanned_percent}% scanned
 

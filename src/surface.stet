@@ -3,6 +3,7 @@
 // Each patch of the wall counts once, however many points fell on it, because a scanner puts far
 // more points on the rock that's close to it. Only the patches are kept, and not the points.
 import ./clutter
+import ./cover { Cover, Hider }
 import ./face { Face, Spot }
 import ./grid { Grid, Nearest }
 import ./overbreak { Depth, Depths, Metres }
@@ -26,6 +27,11 @@ pub data Measurement {
   scanned_percent: Int,
 }
 
+// How many patches a wall has in all, and how many of them are hidden.
+pub data Hidden { patches: Int, by_muck: Int = 0, by_drives: Int = 0 }
+
+pub fn Hidden.count(self) -> Int { @by_muck + @by_drives }
+
 // A patch whose rock may be that of a wall around the corner. That rock meets this wall in a line,
 // and `across` is square to the line.
 pub data Corner { patch: Int, across: Spot }
@@ -39,12 +45,17 @@ pub type Surface {
 
   // Each patch's point that's furthest into the opening.
   pub readonly innermost: List<Depth?>,
-  wall_patches: List<Int>,  // Those whose middle is inside the wall's outline.
+  hiders: List<Hider?>,      // What hides each patch's middle.
+  shown_patches: List<Int>,  // Those whose middle is inside the wall's outline, and isn't hidden.
+  pub readonly hidden: Hidden,
   pub readonly hits: ProofOnly<List<Hit>> = proof_only([]),
 }
   // Each patch sums up the points that fell on it, in whatever order, and no others.
   claim every hit in @hits { 0 <= hit.patch < @patches.size }
   claim every patch, shown in @patches { sums_up(shown, @hits, patch) }
+
+  // Each patch of the wall is either measured or counted as hidden.
+  claim @shown_patches.size + @hidden.by_muck + @hidden.by_drives == @hidden.patches
 
 spec fn lost_count(hits: [Hit], patch: Int) -> Int {
   hits.count(hit => hit.patch == patch and hit.depth > 0)
@@ -84,18 +95,21 @@ pub spec fn Surface.adds_to(self, before: Surface, spot: Spot, metres: F64) -> B
   hit = @hits.last() else return false
   @hits == before.hits + [hit]
     and identical(@grid, before.grid)
+    and @hiders == before.hiders
+    and @shown_patches == before.shown_patches
+    and @hidden == before.hidden
     and hit.patch == @grid.patch_at(spot)
     and (metres * 1000.0).round().to_int() == hit.depth
 }
 
 // The volume beyond the design on the patches that have points, in millimetres times a patch's
 // area.
-spec fn Surface.volume_seen(self) -> Int { @wall_patches.sum(patch => lost_depth(@hits, patch)) }
+spec fn Surface.volume_seen(self) -> Int { @shown_patches.sum(patch => lost_depth(@hits, patch)) }
 
-// Says whether `depths` has one for each patch of the wall, and takes them all from its points. A
+// Says whether `depths` has one for each patch that shows, and takes them all from the points. A
 // patch with lost rock has its own, and any other has lost as much as some patch with a point has.
 spec fn Surface.shows(self, depths: [Depth]) -> Bool {
-  depths.size == @wall_patches.size and every i, patch in @wall_patches {
+  depths.size == @shown_patches.size and every i, patch in @shown_patches {
     if lost_depth(@hits, patch) > 0 {
       depths[i] == lost_depth(@hits, patch)
     } else {
@@ -106,9 +120,10 @@ spec fn Surface.shows(self, depths: [Depth]) -> Bool {
 
 // All that's promised of a wall's measurement, whatever was taken for clutter or doubted.
 pub spec fn Surface.bears_out(self, measurement: Measurement?) -> Bool {
-  measured = measurement else return every hit in @hits { hit.depth <= 0 }
+  measured = measurement
+    else return @shown_patches.is_empty() or every hit in @hits { hit.depth <= 0 }
   not @hits.is_empty()
-    and measured.overbreak.units * @wall_patches.size >= @volume_seen()
+    and measured.overbreak.units * @shown_patches.size >= @volume_seen()
     and any depths: Depths {
       @shows(depths) and measured.overbreak == overbreak.elos(depths)
     }
@@ -135,9 +150,18 @@ fn Patch.depth(self) -> Depth? {
   }
 }
 
+// Says whether the patches that are measured are just those of the wall whose middles show.
+pub spec fn Surface.is_cut_from(self, face: Face, cover: Cover) -> Bool {
+  inside = range_list(0, @grid.size()).filter(patch => face.encloses(@grid.middle_of(patch)))
+  @hidden.patches == inside.size
+    and @shown_patches
+      == inside.filter(patch => { not cover.hides(face.point_at(@grid.middle_of(patch), 0.0)) })
+}
+
 // Returns none if the wall is such a sliver that no patch lies inside it.
-pub fn Surface.new(face: Face) -> Surface? {
-  claim if result is some(blank) { blank.hits.is_empty() }
+pub fn Surface.new(face: Face, cover: Cover = Cover {}) -> Surface? {
+  claim if result is some(blank) { blank.hits.is_empty() and blank.is_cut_from(face, cover) }
+  claim if result is some(blank) and cover.is_empty() { blank.hidden.count() == 0 }
 
   cut = Grid.new(face.width, face.height)
   var wall_patches = List<Int>()
@@ -146,13 +170,26 @@ pub fn Surface.new(face: Face) -> Surface? {
   }
 
   if wall_patches.is_empty() { return none }
+  hiders = List.filled_by(cut.size(), patch => {
+    cover.hider_of(face.point_at(cut.middle_of(patch), 0.0))
+  })
+
   Surface {
     grid: cut,
     patches: List.filled(cut.size(), Patch.unseen),
     innermost: List<Depth?>.filled(cut.size(), none),
-    wall_patches,
+    hiders,
+    shown_patches: wall_patches.filter(patch => hiders[patch] is none),
+    hidden: Hidden {
+      patches: wall_patches.size,
+      by_muck: wall_patches.count(patch => hiders[patch] == :muck),
+      by_drives: wall_patches.count(patch => hiders[patch] == :drive),
+    },
   }
 }
+
+// Says whether the patch that a spot falls on is hidden.
+pub fn Surface.hides(self, spot: Spot) -> Bool { @hiders[@grid.patch_at(spot)] is not none }
 
 // Adds a point that lies `metres` beyond the design, at a spot within the wall's outline.
 pub fn Surface.add(edit self, spot: Spot, metres: F64) {
@@ -202,7 +239,7 @@ fn Corner.separates(self, grid: Grid, one: Int, other: Int) -> Bool {
   min(a, b) < -line_margin and max(a, b) > line_margin
 }
 
-// Returns a depth for each patch of the wall. One with no point takes that of the `nearest`, so
+// Returns a depth for each patch that shows. One with no point takes that of the `nearest`, so
 // that a shadow in the scan doesn't pass for a clean wall. But rock in a corner only speaks for
 // what it hides. On the side of it where the wall shows, a patch is at least as deep as that wall.
 fn Surface.fill_shadows(
@@ -216,7 +253,7 @@ fn Surface.fill_shadows(
   claim @shows(result)
 
   corners_at = corners.group_by(corner => corner.patch)
-  @wall_patches.map(patch => {
+  @shown_patches.map(patch => {
     if seen[patch] is some(depth) { return depth }
     (lender, own) = (nearest[patch].patch, nearest_own[patch].patch)
     (some(lent), some(own_depth)) =
@@ -227,8 +264,9 @@ fn Surface.fill_shadows(
   })
 }
 
-// Returns none if no point is left on the wall once clutter and the `doubtful` patches are ignored.
-// A patch in `corners` keeps its depth, but doesn't show that the wall was scanned.
+// Returns none if no point is left on the wall once clutter and the `doubtful` patches are ignored,
+// or if all of it is hidden. A patch in `corners` keeps its depth, but doesn't show that the wall
+// was scanned.
 pub fn Surface.measure(self, doubtful: [Int] = [], corners: [Corner] = []) -> Measurement? {
   proved require every patch in doubtful { lost_depth(@hits, patch) == 0 }
   claim @bears_out(result)
@@ -243,6 +281,13 @@ pub fn Surface.measure(self, doubtful: [Int] = [], corners: [Corner] = []) -> Me
     @grid.has_triangle(@hits.map(hit => hit.patch).filter(patch => not lists(corners, patch)))
   }
 
+  // The scanned share is of the whole wall, and has no hidden patch in it.
+  claim if result is some(measured) {
+    measured.scanned_percent * @hidden.patches <= (@hidden.patches - @hidden.count()) * 100
+  }
+
+  // A wall that's all hidden can still have a point, on a patch whose middle is outside it.
+  if @shown_patches.is_empty() { return none }
   seen = @trusted_depths(doubtful)
   var is_marked = seen.map(depth => depth is not none)
   prove every hit in @hits {
@@ -269,7 +314,7 @@ pub fn Surface.measure(self, doubtful: [Int] = [], corners: [Corner] = []) -> Me
   prove overbreak.volume_beyond(depths) >= @volume_seen()
 
   is_line = @grid.fits_in_strip(is_marked, max_line_width)
-  scanned = @wall_patches.count(patch => {
+  scanned = @shown_patches.count(patch => {
     nearest_own is some(own) and own[patch].distance <= scanned_radius
   })
 
@@ -277,6 +322,6 @@ pub fn Surface.measure(self, doubtful: [Int] = [], corners: [Corner] = []) -> Me
     overbreak: overbreak.elos(depths),
     underbreak: overbreak.underbreak(depths),
     deepest: Metres.units(max(depths.max() else panic("a wall has patches"), 0)),
-    scanned_percent: if is_line { 0 } else { scanned * 100 / depths.size },
+    scanned_percent: if is_line { 0 } else { scanned * 100 / @hidden.patches },
   }
 }

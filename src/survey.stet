@@ -33,7 +33,11 @@ pub fn Survey.new(walls: [Wall], cover: Cover = Cover {}) -> Survey {
     every blank in result.surfaces { blank.hits.is_empty() }
   }
 
-  surfaces = walls.map(wall => Surface.new(wall.face)
+  claim if succeeds {
+    every i, wall in walls { result.surfaces[i].is_cut_from(wall.face, cover) }
+  }
+
+  surfaces = walls.map(wall => Surface.new(wall.face, cover)
     else fail plan.Invalid { message: "wall \"{wall.name}\": it's too thin to measure" })
 
   Survey { walls: copy walls, cover, surfaces }
@@ -43,13 +47,13 @@ pub fn Survey.add(edit self, point: Vec3) {
   claim identical(@walls, old @walls) and identical(@cover, old @cover)
 
   // A hidden point is counted as that, and changes nothing else.
-  claim if @cover.hides(point) {
+  claim if (old self).hides(point) {
     identical(self, Survey { ..old self, points_hidden: old @points_hidden + 1 })
   }
 
   // Any other is added to the wall that it's on, at its own spot and depth, and to no other.
   claim every i, wall in @walls {
-    if not @cover.hides(point) and wall_under(point, @walls) == i {
+    if not (old self).hides(point) and wall_under(point, @walls) == i {
       @surfaces[i].adds_to((old @surfaces)[i], wall.face.spot_of(point), wall.face.depth_of(point))
     } else {
       identical(@surfaces[i], (old @surfaces)[i])
@@ -67,8 +71,20 @@ pub fn Survey.add(edit self, point: Vec3) {
   }
 
   face = @walls[index].face
-  @surfaces[index].add(face.spot_of(point), face.depth_of(point))
+  spot = face.spot_of(point)
+  if @surfaces[index].hides(spot) {
+    @points_hidden += 1
+    return
+  }
+
+  @surfaces[index].add(spot, face.depth_of(point))
   @points_used += 1
+}
+
+// Says whether the point is hidden itself, or would go to a patch that is.
+spec fn Survey.hides(self, point: Vec3) -> Bool {
+  @cover.hides(point)
+    or (wall_under(point, @walls) is some(i) and @surfaces[i].hides(@walls[i].face.spot_of(point)))
 }
 
 spec fn is_square_to(point: Vec3, wall: Wall) -> Bool {
@@ -158,7 +174,9 @@ pub fn Survey.findings(self) -> List<Finding> {
   }
 
   // Each is measured from its own points, and no other wall's points take any lost rock off it.
-  claim every i, own in @surfaces { own.bears_out(result[i].measurement) }
+  claim every i, own in @surfaces {
+    own.bears_out(result[i].measurement) and result[i].hidden == own.hidden
+  }
 
   sheets = @sheets()
   List.filled_by(@walls.size, i => Finding {
@@ -166,6 +184,7 @@ pub fn Survey.findings(self) -> List<Finding> {
     boss: @walls[i].boss,
     design: @walls[i].design,
     area: @walls[i].face.area,
+    hidden: @surfaces[i].hidden,
     measurement: @surfaces[i].measure(
       doubt.doubtful_patches(sheets[i], sheets),
       doubt.corner_patches(sheets[i], sheets),

@@ -1,6 +1,8 @@
 import ./clutter
+import ./cover { Drive, Muck }
 import ./face { Face }
 import ./overbreak { Metres }
+import ./surface { Hidden, Measurement }
 import ./veins { Vein }
 
 // The example's walls are the footwall, the hanging wall, the two ends and the back.
@@ -632,4 +634,129 @@ test "a broken corner at the far end of a long step isn't the panel's overbreak"
   var survey = Survey.new(stepped_walls(9.0))
   survey.add(Vec3 { x: 9.3, y: 5.7, z: 1.0 })
   expect survey.points_left_out == 1
+}
+
+fn covered_vein(vein: Vein, cover: Cover, points: [Vec3]) -> Survey {
+  var survey = Survey.new(plan.parse(vein.plan(0.3)).walls, cover)
+  for point in points { survey.add(point) }
+  survey
+}
+
+fn muck_up_to(z: F64) -> Muck {
+  Muck.new(Vec3 { x: 0.0, y: 0.0, z }, Vec3 { x: 1.0, y: 0.0, z }, Vec3 { x: 0.0, y: 1.0, z })
+}
+
+// A level drive that runs from 8 m inside an upright vein's footwall to just past its design.
+fn cross_cut(y: F64, z: F64, width: F64, height: F64) -> Drive {
+  Drive.new(Vec3 { x: -8.0, y, z }, Vec3 { x: 0.01, y, z }, width, height)
+}
+
+type Decimetres = Int where 1 <= it <= 20
+
+test "a wall that broke evenly has its true overbreak, whatever muck and cross-cut it has" (
+  lost: LostCm,
+  pile: Decimetres,
+  width: Decimetres,
+  height: Decimetres,
+) {
+  vein = Vein { width: 6.0, length: 6.0, height: 5.0 }
+  (top, side, roof) = (F64(pile) / 10.0, F64(width) / 10.0, F64(height) / 10.0)
+
+  // The scanner sees the footwall where it's open, the top of the muck, and the cross-cut's roof.
+  var points = vein.points(0.2, 0.05, (_, _) => -metres(lost)).filter(point => {
+    point.z > top and not ((point.y - 3.0).abs() < side and point.z < roof)
+  })
+
+  for i in 0..30 {
+    for j in 0..30 {
+      points.push(Vec3 { x: F64(i) * 0.2, y: F64(j) * 0.2, z: top })
+      points.push(Vec3 { x: F64(i) * -0.2, y: 3.0 + side * (F64(j) / 15.0 - 1.0), z: roof })
+    }
+  }
+
+  cover = Cover { muck: muck_up_to(top), drives: [cross_cut(3.0, 0.0, 2.0 * side, roof)] }
+  found = covered_vein(vein, cover, points).findings()
+  (by_muck, by_drives) = (60 * (pile + 5), (2 * width + 10) * max(height - pile, 0))
+  expect found[0].hidden == Hidden { patches: 3000, by_muck, by_drives }
+  expect found[0].measurement == Measurement {
+    overbreak: Metres.units(lost * 10),
+    underbreak: 0,
+    deepest: Metres.units(lost * 10),
+    scanned_percent: (3000 - by_muck - by_drives) / 30,
+  }
+
+  expect found[1].hidden == Hidden { patches: 3000, by_muck } and found[1].measurement is none
+}
+
+test "a wall's figures are means over the patches that show" {
+  // Of the 3 m above what's hidden, 1 m broke 0.9 m and the rest stands 0.3 m short.
+  vein = Vein { width: 6.0, height: 4.0 }
+  points = vein.points(0.1, 0.05, (_, up) => {
+    if up < 1.0 { -5.0 } else if up < 2.0 { -0.9 } else { 0.3 }
+  })
+
+  expect covered_vein(vein, Cover { muck: muck_up_to(0.5) }, points).findings()[0].measurement
+    == Measurement { overbreak: 0.3, underbreak: 0.2, deepest: 0.9, scanned_percent: 75 }
+}
+
+test "a point that would go to a hidden patch is hidden, and no other wall gets it" {
+  // It's 1 m clear of the cross-cut's end, and square to the hanging wall too.
+  cover = Cover { drives: [cross_cut(2.0, 0.0, 1.0, 1.0)] }
+  point = Vec3 { x: 1.5, y: 2.0, z: 1.0 }
+  expect not cover.hides(point)
+  survey = covered_vein(Vein { width: 4.0 }, cover, [point])
+  expect (survey.points_used, survey.points_left_out, survey.points_hidden) == (0, 0, 1)
+  expect overbreaks(survey) == [none, none]
+}
+
+test "a wall that's all hidden has no figures, even with a point on its rim" {
+  // A sloping edge of the footwall crosses a patch whose middle is outside it, and isn't hidden.
+  corners = [(0.0, 0.0), (4.0, 0.0), (2.0, 1.0)].map(((y, z)) => Vec3 { x: 0.0, y, z })
+  wall = Wall {
+    ..upright("Footwall", (0.0, 0.0), (0.0, 4.0), (-1.0, 0.0)),
+    face: Face.new(corners, Vec3 { x: -1.0, y: 0.0, z: 0.0 }),
+  }
+
+  // The muck follows that edge, and hides all but the last 0.01 m below it.
+  tops =
+    [(0.0, 0.0, -0.51), (1.0, 0.0, -0.51), (0.0, 2.0, 0.49)].map(((x, y, z)) => Vec3 { x, y, z })
+  var survey = Survey.new([wall], Cover { muck: Muck.new(tops[0], tops[1], tops[2]) })
+  survey.add(Vec3 { x: -0.4, y: 1.04, z: 0.518 })
+  found = survey.findings()[0]
+  expect survey.points_used == 1
+  expect found.hidden.count() == found.hidden.patches and found.measurement is none
+}
+
+test "hidden points change nothing on any wall, wherever they come in the scan" (
+  scene: Scene,
+  pile: Percent,
+  strays: List<(u8, u8, u8)>,
+) {
+  vein = Vein { ..scene.vein(), is_closed: true }
+  cover = Cover {
+    muck: Muck.new(
+      vein.point(0.0, 0.0, 3.0 * share(pile)),
+      vein.point(1.0, 0.0, 3.0 * share(pile)),
+      vein.point(0.0, 6.0, 0.0),
+    ),
+    drives: [Drive.new(vein.point(-3.0, 4.0, 2.0), vein.point(0.1, 4.0, 2.0), 1.0, 1.0)],
+  }
+
+  scanned = scene.scan(true, (along, up) => 0.3 - 0.5 * scene.standing(along, up))
+    + scene.scan(false, (_, _) => 0.2)
+
+  // These are in and around the vein. Those that a blank survey counts as hidden are kept.
+  var blank = covered_vein(vein, cover, []), hidden = List<Vec3>()
+  for (a, b, c) in strays {
+    point =
+      vein.point(F64(a *% 101) / 25.0 - 2.0, F64(b *% 157) / 32.0 - 1.0, F64(c *% 59) / 50.0 - 1.0)
+    blank.add(point)
+    if blank.points_hidden > hidden.size { hidden.push(point) }
+  }
+
+  (without, among) = (covered_vein(vein, cover, scanned), hidden + scanned + hidden)
+  survey = covered_vein(vein, cover, among)
+  expect survey.findings() == without.findings()
+  expect survey.points_hidden == without.points_hidden + 2 * hidden.size
+  expect survey.points_used + survey.points_left_out + survey.points_hidden == among.size
 }

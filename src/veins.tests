@@ -57,6 +57,9 @@ pub fn with_fields(plan_text: Str, fields: Str) -> Text {
   plan_text.replace(`"walls":`, "{fields}, \"walls\":")
 }
 
+// Returns the `muck` field for a level pile whose top is `z` metres up the mine grid.
+pub fn level_muck(z: F64) -> Text { "\"muck\": [[0, 0, {z}], [1, 0, {z}], [0, 1, {z}]]" }
+
 // A wall that's as large as the footwall and parallel to it, and starts `from` metres along.
 pub fn Vein.side(self, name: Str, across: F64, outward_x: Int, from: F64 = 0.0) -> Text {
   spots = [(0.0, 0.0), (@length, 0.0), (@length, @height), (0.0, @height)]
