@@ -17,6 +17,7 @@ pub data Finding {
 
 pub table Verdict | label: Str {
   over_limit      | "OVER LIMIT"
+  mostly_hidden   | "mostly hidden"
   not_scanned     | "not scanned"
   needs_rescan    | "needs rescan"
   within_limit    | "within limit"
@@ -26,8 +27,21 @@ pub fn Finding.verdict(self) -> Verdict {
   claim (result == :over_limit) == (@measurement is some(m) and m.overbreak > @design.limit)
   claim if result == :within_limit { @measurement is some(m) and m.scanned_percent >= 50 }
 
+  // Unless it's flagged, a wall that's more than half hidden is called that, and no other is.
+  claim (result == :mostly_hidden)
+    == (result != :over_limit and 2 * (@hidden.by_muck + @hidden.by_drives) > @hidden.patches)
+
+  // Nobody is told that a wall is fine when most of it couldn't be seen.
+  claim if result == :within_limit {
+    @hidden.patches - @hidden.by_muck - @hidden.by_drives >= @hidden.by_muck + @hidden.by_drives
+  }
+
+  if @measurement is some(measured) and overbreak.exceeds(measured.overbreak, @design.limit) {
+    return :over_limit
+  }
+
+  if @hidden.count() * 2 > @hidden.patches { return :mostly_hidden }
   measured = @measurement else return :not_scanned
-  if overbreak.exceeds(measured.overbreak, @design.limit) { return :over_limit }
   if measured.scanned_percent < min_scanned_percent { :needs_rescan } else { :within_limit }
 }
 

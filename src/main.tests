@@ -842,3 +842,18 @@ test "an empty list of drives changes nothing" with scenarios {
     expect run_command("--dry-run empty scan") == run_command("--dry-run plan scan")
   })
 }
+
+test "mostly hidden walls reach their bosses, and aren't counted as to rescan" with scenarios {
+  with_cube(() => {
+    write_file("plan", veins.with_fields(cube, veins.level_muck(0.6)))
+    write_file("scan", "-0.4,1,1.5\n2.4,1,1.5")
+    since = checkpoint()
+    expect run_command("plan scan").exit_code == 0
+    [ana] = since.outgoing_calls("MAIL ana@mine.example") else panic("she has one mail")
+    expect ana.header("subject") == "Stope S1 overbreak: 1 of 2 walls over limit, 1 mostly hidden"
+    expect walls_in(ana.body) == ["East OVER LIMIT", "West mostly hidden"]
+    [tom] = since.outgoing_calls("MAIL tom@mine.example") else panic("he has one mail")
+    expect tom.header("subject") == "Stope S1 overbreak: 0 of 2 walls over limit, 2 mostly hidden"
+    expect walls_in(tom.body) == ["South mostly hidden", "North mostly hidden"]
+  })
+}

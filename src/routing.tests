@@ -3,7 +3,7 @@ import ./plan { Design }
 import ./surface { Hidden, Measurement }
 
 type Person = ana | tom | stranger
-type Outcome = over | within | missed
+type Outcome = over | within | missed | buried
 data Case { person: Person?, outcome: Outcome }
 
 fn boss_named(name: Str) -> Boss {
@@ -24,7 +24,7 @@ fn finding_of(position: Int, case: Case) -> Finding {
     boss: case.person.map(person => "{person.name}"),
     design: Design { name: "A", limit: 0.5 },
     area: 100.0,
-    hidden: Hidden { patches: 100 },
+    hidden: Hidden { patches: 100, by_muck: if case.outcome == :buried { 51 } else { 0 } },
     measurement: if case.outcome == :missed { none } else { measured },
   }
 }

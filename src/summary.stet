@@ -40,9 +40,12 @@ fn opening(boss: Str, stope: Str) -> Text {
 fn subject(stope: Str, findings: [Finding]) -> Text {
   flagged = findings.count(found => found.is_flagged())
   unclear = findings.count(found => found.verdict() is :not_scanned | :needs_rescan)
+  hidden = findings.count(found => found.verdict() == :mostly_hidden)
   walls = findings.size.with_noun("wall", "walls")
-  caveat = if unclear > 0 { ", {unclear} to rescan" } else { "" }
-  "Stope {stope} overbreak: {flagged} of {walls} over limit{caveat}"
+  var text = "Stope {stope} overbreak: {flagged} of {walls} over limit"
+  if unclear > 0 { text.add(", {unclear} to rescan") }
+  if hidden > 0 { text.add(", {hidden} mostly hidden") }
+  text
 }
 
 fn paragraph(found: Finding) -> Text {

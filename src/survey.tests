@@ -1,6 +1,7 @@
 import ./clutter
 import ./cover { Drive, Muck }
 import ./face { Face }
+import ./finding { Verdict }
 import ./overbreak { Metres }
 import ./surface { Hidden, Measurement }
 import ./veins { Vein }
@@ -759,4 +760,23 @@ test "hidden points change nothing on any wall, wherever they come in the scan" 
   expect survey.findings() == without.findings()
   expect survey.points_hidden == without.points_hidden + 2 * hidden.size
   expect survey.points_used + survey.points_left_out + survey.points_hidden == among.size
+}
+
+test "a wall that's over half hidden is flagged or mostly hidden, and one that's half hidden isn't" {
+  // The muck hides exactly half of each wall, and the cross-cut one more patch of the footwall.
+  vein = Vein { width: 6.0, height: 4.0 }
+  half = Cover { muck: muck_up_to(1.5) }
+  more = Cover { ..half, drives: [cross_cut(-0.5, 0.55, 0.2, 1.0)] }
+  expect covered_vein(vein, more, []).findings()[0].hidden
+    == Hidden { patches: 1600, by_muck: 800, by_drives: 1 }
+
+  (points, if_half, if_more) = each(
+    (vein.points(0.5, 0.25, (_, _) => -0.301), Verdict.over_limit, Verdict.over_limit),
+    (vein.points(0.5, 0.25, (_, _) => -0.3), Verdict.within_limit, Verdict.mostly_hidden),
+    (vein.points(0.5, 3.25, (_, _) => -0.3), Verdict.needs_rescan, Verdict.mostly_hidden),
+    (List<Vec3>(), Verdict.not_scanned, Verdict.mostly_hidden),
+  )
+
+  expect covered_vein(vein, half, points).findings()[0].verdict() == if_half
+  expect covered_vein(vein, more, points).findings()[0].verdict() == if_more
 }
