@@ -12,11 +12,13 @@ pub fn text(stope: Str, survey: Survey, routed: Routing) -> Text {
   hidden = if has_cover { ", {survey.points_hidden.with_commas()} hidden" } else { "" }
   var report = "Stope {stope}: {used} on its walls, {left_out} outside their outlines{hidden}\n"
   for share in routed.shares {
-    report.add("\n{share.boss.name} <{share.boss.address.as_str()}>\n{wall_table(share.findings)}")
+    report.add(
+      "\n{share.boss.name} <{share.boss.address.as_str()}>\n{wall_table(share.findings, has_cover)}"
+    )
   }
 
   if routed.unassigned.is_empty() { return report }
-  report.add("\nUnassigned, and mailed to nobody\n{wall_table(routed.unassigned)}")
+  report.add("\nUnassigned, and mailed to nobody\n{wall_table(routed.unassigned, has_cover)}")
   for found in routed.unassigned {
     if found.boss is some(name) {
       report.add("{found.wall} names \"{name}\", who isn't among the plan's bosses.\n")
@@ -39,10 +41,20 @@ pub fn delivery_line(share: Share, outcome: Outcome) -> Text {
   }
 }
 
-fn wall_table(findings: [Finding]) -> Text {
-  heading: List<Text> = ["Wall", "Verdict", "ELOS m", "Limit m", "Scanned", "Blast design"]
-  rows = [heading] + findings.map(wall_row)
-  unicode.format_table(rows, [:left, :left, :right, :right, :right, :left])
+// Only a plan with muck or a drive has the Hidden column.
+fn wall_table(findings: [Finding], has_cover: Bool) -> Text {
+  heading: List<Text> = [
+    "Wall", "Verdict", "ELOS m", "Limit m", "Scanned", "Hidden", "Blast design",
+  ]
+  var rows = [heading] + findings.map(wall_row)
+  var aligns: List<unicode.Align> = [:left, :left, :right, :right, :right, :right, :left]
+  if not has_cover {
+    column = heading.find("Hidden") else panic("it's in the heading")
+    for edit row in rows { _ = row.remove(column) }
+    _ = aligns.remove(column)
+  }
+
+  unicode.format_table(rows, aligns)
 }
 
 fn wall_row(found: Finding) -> List<Text> {
@@ -52,6 +64,7 @@ fn wall_row(found: Finding) -> List<Text> {
     found.measurement.map(measured => "{measured.overbreak}") else "-",
     "{found.design.limit}",
     found.measurement.map(measured => "{measured.scanned_percent}%") else "-",
+    "{(found.hidden.count() * 100).ceil_div(found.hidden.patches)}%",
     found.design.name,
   ]
 }

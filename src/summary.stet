@@ -56,8 +56,9 @@ fn paragraph(found: Finding) -> Text {
 
   heading = "{found.wall}: {found.verdict().label}"
   limit = "Limit {found.design.limit} m, for blast design {found.design.name}"
-  measured =
-    found.measurement else return "{heading}\n  The scan has no points on this wall.\n  {limit}\n\n"
+  hidden = hidden_line(found)
+  measured = found.measurement
+    else return "{heading}\n  The scan has no points on this wall.\n  {limit}\n{hidden}\n"
 
   area = found.area_of(found.hidden.patches - found.hidden.count())
   volume = (F64(measured.overbreak) * area).to_fixed(1)
@@ -66,7 +67,15 @@ fn paragraph(found: Finding) -> Text {
       Overbreak {measured.overbreak} m ({volume} m3 over {area.to_fixed(1)} m2)
       {limit}
       Deepest {measured.deepest} m, underbreak {measured.underbreak} m, {measured.scanned_percent}% scanned
-
+    {hidden}
 
     """
+}
+
+// It's empty if none of the wall is hidden.
+fn hidden_line(found: Finding) -> Text {
+  if found.hidden.count() == 0 { return "" }
+  by_muck = found.area_of(found.hidden.by_muck).to_fixed(1)
+  by_drives = found.area_of(found.hidden.by_drives).to_fixed(1)
+  "  Hidden {by_muck} m2 by muck and {by_drives} m2 by drives\n"
 }
