@@ -94,12 +94,17 @@ spec fn sums_up(shown: Patch, hits: [Hit], patch: Int) -> Bool {
 pub spec fn Surface.adds_to(self, before: Surface, spot: Spot, metres: F64) -> Bool {
   hit = @hits.last() else return false
   @hits == before.hits + [hit]
-    and identical(@grid, before.grid)
-    and @hiders == before.hiders
-    and @shown_patches == before.shown_patches
-    and @hidden == before.hidden
+    and @has_patches_of(before)
     and hit.patch == @grid.patch_at(spot)
     and (metres * 1000.0).round().to_int() == hit.depth
+}
+
+// Says whether the two are cut into the same patches, with the same ones hidden.
+pub spec fn Surface.has_patches_of(self, other: Surface) -> Bool {
+  identical(@grid, other.grid)
+    and @hiders == other.hiders
+    and @shown_patches == other.shown_patches
+    and @hidden == other.hidden
 }
 
 // The volume beyond the design on the patches that have points, in millimetres times a patch's
@@ -154,6 +159,10 @@ fn Patch.depth(self) -> Depth? {
 pub spec fn Surface.is_cut_from(self, face: Face, cover: Cover) -> Bool {
   inside = range_list(0, @grid.size()).filter(patch => face.encloses(@grid.middle_of(patch)))
   @hidden.patches == inside.size
+    and @hiders.size == @grid.size()
+    and (every patch, hider in @hiders {
+      hider == cover.hider_of(face.point_at(@grid.middle_of(patch), 0.0))
+    })
     and @shown_patches
       == inside.filter(patch => { not cover.hides(face.point_at(@grid.middle_of(patch), 0.0)) })
 }
@@ -166,6 +175,9 @@ pub fn Surface.new(face: Face, cover: Cover = Cover {}) -> Surface? {
   cut = Grid.new(face.width, face.height)
   var wall_patches = List<Int>()
   for patch in 0..cut.size() {
+    invariant wall_patches
+      == range_list(0, patch).filter(each => face.encloses(cut.middle_of(each)))
+
     if face.encloses(cut.middle_of(patch)) { wall_patches.push(patch) }
   }
 

@@ -51,7 +51,13 @@ pub fn Survey.add(edit self, point: Vec3) {
     identical(self, Survey { ..old self, points_hidden: old @points_hidden + 1 })
   }
 
-  // Any other is added to the wall that it's on, at its own spot and depth, and to no other.
+  claim if not (old self).hides(point) { @points_hidden == old @points_hidden }
+
+  // No point changes which others are hidden.
+  claim every i, own in @surfaces { own.has_patches_of((old @surfaces)[i]) }
+
+  // One that isn't hidden is added to the wall that it's on, at its own spot and depth, and to no
+  // other.
   claim every i, wall in @walls {
     if not (old self).hides(point) and wall_under(point, @walls) == i {
       @surfaces[i].adds_to((old @surfaces)[i], wall.face.spot_of(point), wall.face.depth_of(point))
@@ -190,6 +196,12 @@ pub fn Survey.findings(self) -> List<Finding> {
       doubt.corner_patches(sheets[i], sheets),
     ),
   })
+}
+
+// The findings don't depend on the counts, which are all that a hidden point changes.
+pub proof fn counts_are_ignored(survey: Survey, other: Survey) {
+  require identical(survey.walls, other.walls) and identical(survey.surfaces, other.surfaces)
+  claim identical(survey.findings(), other.findings())
 }
 
 fn Survey.sheets(self) -> List<Sheet> {
