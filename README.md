@@ -39,8 +39,25 @@ walls. Each wall has:
 | `corners` | Three or more, in order around its outline, and in one plane to within 0.05 m. |
 | `outward` | A direction that points roughly into the rock, away from the opening. |
 
-List every face that the scanner saw, since each point goes to the nearest one. Draw an outline
-around any drive that opens into a wall, or the drive will count as overbreak.
+List every face that the scanner saw, since each point goes to the nearest one.
+
+**Muck and drives** hide rock, and don't need to be cropped from a scan. Both fields are optional,
+and go beside `walls`. A drive that's left out will count as its wall's overbreak.
+
+    "muck": [[5000, 8000, 1243], [5006, 8000, 1243], [5000, 8012, 1241]],
+    "drives": [
+      {"name": "Cross-cut 2", "from": [4990, 8006, 1240], "to": [5003, 8006, 1240.5],
+       "width": 4, "height": 4.5}
+    ]
+
+- `muck` is three points on top of the pile, which may slope by up to 60 degrees. It hides
+  everything below their plane, and up to 0.5 m vertically above it.
+- A drive's `from` and `to` are the ends of its floor's centre line, which may climb. They must be
+  at least 0.1 m apart, seen from above. Its sides and ends are vertical, `width` is level, and
+  `height` is vertically above the floor. Both must be more than 0. It hides everything inside it,
+  with 0.5 m added at each side, at each end, above and below.
+
+Those margins are rounded to a millimetre, and a place that's exactly on the edge is hidden.
 
 **The walls are checked against each other.** Look square to a wall from a place on it, and count
 the others that are within 30 degrees of parallel and over 0.05 m away. One that's met on the side
@@ -64,6 +81,26 @@ million points take about ten seconds, and memory doesn't grow with their number
 The wall is cut into equal patches of about 0.1 m. Each takes its depth, square to the design, from
 the points on it, or else from the nearest patch that has some. ELOS is the mean of those depths,
 with rock that's short of the design counted as zero. [NOTES.md](NOTES.md) has the details.
+
+### What's hidden?
+
+A hidden point is dropped before any wall sees it. A patch is hidden if its middle, on the designed
+wall, is, and a point that would go to it is dropped too. A wall's overbreak, underbreak, deepest,
+volume and area are those of its other patches. The report counts the dropped points and gives the
+share of each wall that's hidden, rounded up. A mail gives the areas that muck and drives hide.
+
+A wall that's over its limit is flagged, however much is hidden. Otherwise, **one with more than half
+of its patches hidden is "mostly hidden",** and is neither cleared nor counted as "to rescan". The
+scanned share is still of the whole wall, and no hidden patch counts toward it. For the limits in
+the sections below too, what's hidden wasn't scanned.
+
+**The limits.**
+- We take the plan's word for muck and drives. A slough in what they hide isn't counted, even if the
+  scan shows it.
+- One plane only roughly fits a heaped pile. Muck that stands more than 0.5 m above it is read as
+  rock left short of the design.
+- A drive must be drawn through the wall that it opens into, and as far back as the scanner saw. If
+  it stops short of the design, its mouth is measured as a part of the wall.
 
 ### Was it scanned?
 
@@ -124,7 +161,7 @@ Within the same limit, that rock only takes overbreak off the patches that it cr
 the side of it where the wall shows, a patch with no point is at least as deep as the nearest of the
 wall's own. What it hides is a guess, which can be as deep as the rock beside it. So **a wall that's
 partly hidden by standing rock can be overstated,** by as much again if half of it is hidden, and
-one that broke behind a muck pile can be understated.
+one that broke behind a muck pile that the plan leaves out can be understated.
 
 **In a pillar** that's thick enough for both sides to be in the plan, a slough that goes more than
 halfway through is still counted for the other side, and the side that lost it can be cleared. The
@@ -136,25 +173,33 @@ step in the design, where that's nearer to a slough than its own wall is.
 These are proved for all inputs, in any run that doesn't crash.
 
 **The measurement**
-- A point is added to at most one wall, which is the nearest that it's square to. It's only left out
-  if it's square to none, or another wall's edge is as near. If it's beyond the design, that edge
-  must be at most half as far.
-- A wall's ELOS is the mean of one depth for each of its patches, with short ones as zero, rounded
-  up to a millimetre. It's never negative. Every one of those depths comes from that wall's points.
+- A point that's hidden, or would go to a hidden patch, is counted as hidden and changes no wall's
+  figures or verdict.
+- Any other is added to at most one wall, which is the nearest that it's square to. It's only left
+  out if it's square to none, or another wall's edge is as near. If it's beyond the design, that
+  edge must be at most half as far.
+- A wall's ELOS is the mean of one depth for each of its patches that isn't hidden, with short ones
+  as zero, rounded up to a millimetre. It's never negative. Every one of those depths comes from
+  that wall's points. With no muck and no drives, no point or patch is hidden.
 - A patch with points beyond the design counts at their mean depth, whatever else fell on it and
   whatever was taken for clutter or doubted. So ELOS is never less than the volume on those patches
-  over the wall's area.
-- A wall with a point beyond its design always has an ELOS, and a wall with no points never does.
+  over the area that isn't hidden.
+- A wall that was given a point beyond its design always has an ELOS, unless all of its patches are
+  hidden. A wall with no points never does.
 
-That stops at the geometry, which is only tested: where a point lies on a wall and how far from it,
-which patches make up the wall, which short points are clutter or doubtful, and which neighbour
-lends its depth to a patch that's left with no point. In a sparse scan, most patches have none. So
-it's also only tested, on generated veins, that another wall's rock doesn't take those patches over.
+That stops at the geometry, which is only tested: which places the muck and the drives hide, where a
+point lies on a wall and how far from it, which patches make up the wall, which short points are
+clutter or doubtful, and which neighbour lends its depth to a patch that's left with no point. In a
+sparse scan, most patches have none. So it's also only tested, on generated veins, that another
+wall's rock doesn't take those patches over.
 Nothing proves that ELOS isn't too high, beyond that it's no more than the deepest patch.
 
 **The verdict**
 - A measured wall is flagged exactly when its ELOS exceeds its limit, and rounding it up never
   changes that. The limit is that of the blast design that the plan names for it.
+- A wall with more than half of its patches hidden is never called within its limit. It's "mostly
+  hidden" unless it's flagged, and no other wall is. A wall's scanned share is never more than the
+  share of it that isn't hidden.
 - A wall is only called within its limit if at least half of it was measured as scanned. That share
   is 0% if its points, apart from those found to be in corners, are all on one patch, or on patches
   whose middles are exactly in line. Finding corners, the strip's 0.25 m, which a slanting line
@@ -179,6 +224,7 @@ That stops at the mail library, whose word is taken for what the relay accepted.
 **Only tested,** besides the above:
 - reading the plan's JSON and the scans, and passing each point on;
 - which plans are refused for a wall that's behind another, against a plain count on generated ones;
+- which muck and drives are refused, and how a wall's hidden area is split between them;
 - the report's tables, including the printed unassigned list, and the rest of the wording;
 - sending, against a simulated relay and a real socket, including when the relay fails;
 - STARTTLS and the login, including a relay with a bad certificate or none. That test needs
