@@ -89,10 +89,10 @@ wall, is, and a point that would go to it is dropped too. A wall's overbreak, un
 volume and area are those of its other patches. The report counts the dropped points and gives the
 share of each wall that's hidden, rounded up. A mail gives the areas that muck and drives hide.
 
-A wall that's over its limit is flagged, however much is hidden. Otherwise, **one with more than half
-of its patches hidden is "mostly hidden",** and is neither cleared nor counted as "to rescan". The
-scanned share is still of the whole wall, and no hidden patch counts toward it. For the limits in
-the sections below too, what's hidden wasn't scanned.
+A wall that's over its limit is flagged, however much is hidden. Otherwise, **one with over half of
+its patches hidden is "mostly hidden",** and is neither cleared nor counted as "to rescan". The
+scanned share is still of the whole wall, and no hidden patch counts toward it. The limits in the
+sections below treat what's hidden as not scanned, too.
 
 **The limits.**
 - We take the plan's word for muck and drives. A slough in what they hide isn't counted, even if the
