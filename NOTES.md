@@ -1,9 +1,10 @@
 # Notes
 
 ## Open questions
-- **Does a climbing drive go on climbing in the 0.5 m that's added at each end?** Today it does, as
-  a ramp would. At 1 in 7 that moves what's hidden there by 0.07 m. But a raise that's entered as a
-  very steep drive hides a sliver that reaches far above and below its ends.
+- **May someone in `copy_to` who's also one of the plan's bosses see the other bosses' walls?** Rule
+  4 says no, so today they're left off the other bosses' mails, and a line says so each time. That
+  holds even if they have no wall. A captain who should get every copy can't also be in `bosses`
+  under the same address.
 
 ## Rules that must always hold
 1. A wall's overbreak is the volume beyond its design divided by its area, and is never negative.
@@ -23,6 +24,9 @@
     unassigned list.
 11. A plan with no muck and no drives has nothing about hiding in its report or its mails, and is
     measured over its whole walls.
+12. A mail with no wall over its limit is never copied.
+13. A copy that's refused never keeps a boss from getting their mail, and I'm told of it.
+14. A plan with nobody to copy has nothing about copies in its report or its mails.
 
 ## Other rules
 - Each plan carries its own limits, so a revised blast design needs a new name, and an old plan
@@ -74,5 +78,11 @@
 - A scan is refused if any line is damaged, or if none of its points is left on a wall once the
   hidden ones are dropped. Blank lines, and those that begin with `#`, are skipped.
 - A coordinate over 100,000,000 m is refused, since no grid has one.
-- Each mail is tried once, and one that fails doesn't hold up the rest. The report is printed before
-  any is sent, and nothing is sent if it can't be printed.
+- A boss's address in `copy_to` is known whatever its case, and is still in the Cc of their own mail.
+  Leaving it off another boss's mail doesn't change the exit code.
+- Each mail is tried once, and one that fails doesn't hold up the rest. But if the relay hears who a
+  copied mail is for and then takes it for nobody, it's tried once more, for the boss alone and with
+  no Cc. A mail that the relay may have taken is never tried again.
+- If the relay refuses a boss, the copies still go. Each copy that didn't go has its own line, even
+  if the boss's mail didn't either. One that wasn't confirmed begins with `MAY NOT HAVE COPIED`.
+- The report is printed before any mail is sent, and nothing is sent if it can't be printed.

@@ -55,7 +55,9 @@ and go beside `walls`. A drive that's left out will count as its wall's overbrea
 - A drive's `from` and `to` are the ends of its floor's centre line, which may climb. They must be
   at least 0.1 m apart, seen from above. Its sides and ends are vertical, `width` is level, and
   `height` is vertically above the floor. Both must be more than 0. It hides everything inside it,
-  with 0.5 m added at each side, at each end, above and below.
+  with 0.5 m added at each side, at each end, above and below. A climbing drive goes on climbing in
+  the 0.5 m at each end.
+- Enter a raise as a short, level drive that's as high as the raise.
 
 Those margins are rounded to a millimetre, and a place that's exactly on the edge is hidden.
 
