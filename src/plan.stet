@@ -1,5 +1,5 @@
-// Reads a stope's plan: its walls, the blast designs that they were fired under, the bosses, and
-// any muck and drives.
+// Reads a stope's plan: its walls, the blast designs that they were fired under, the bosses, who
+// is copied, and any muck and drives.
 import json { Json }
 import smtp
 import ./cover { Cover, Drive, Muck }
@@ -21,6 +21,7 @@ pub type Plan {
   pub readonly stope: Name,
   pub readonly sender: smtp.Address,
   pub readonly bosses: List<Boss>,
+  pub readonly copy_to: List<smtp.Address>,
   pub readonly walls: List<Wall>,
   pub readonly cover: Cover,
 }
@@ -46,6 +47,7 @@ data PlanFile is Json {
   sender: Text,
   designs: List<Design>,
   bosses: List<BossEntry>,
+  copy_to: List<Text> = [],
   walls: List<WallEntry>,
   muck: [[Coordinate; 3]; 3]?,
   drives: List<DriveEntry> = [],
@@ -93,6 +95,12 @@ fn resolve(file: PlanFile) -> Plan {
     }
   }
 
+  // So is everyone to copy, in order.
+  claim if succeeds {
+    result.copy_to.size == file.copy_to.size
+      and every i, entry in file.copy_to { result.copy_to[i].as_str() == entry }
+  }
+
   if file.walls.is_empty() { fail Invalid { message: "it has no walls" } }
   refuse_repeats("wall", file.walls.map(wall => wall.name))
   refuse_repeats("blast design", file.designs.map(design => design.name))
@@ -102,10 +110,14 @@ fn resolve(file: PlanFile) -> Plan {
   // Two bosses with one mailbox would each receive the other's walls.
   refuse_repeats("email address", file.bosses.map(boss => boss.email.lower_ascii()))
 
+  copy_to = file.copy_to.map(entry => parse_address(entry))
+  refuse_repeats("copy_to address", file.copy_to.map(entry => entry.lower_ascii()))
+
   plan = Plan {
     stope: file.stope,
     sender: parse_address(file.sender),
     bosses: file.bosses.map(boss => Boss { name: boss.name, address: parse_address(boss.email) }),
+    copy_to,
     walls: file.walls.map(entry => resolve_wall(entry, file.designs)),
     cover: Cover { muck: file.muck.map(resolve_muck), drives: file.drives.map(resolve_drive) },
   }

@@ -45,6 +45,27 @@ test "a mistake says where it is" {
 // Returns why the example is refused once it has these fields too.
 fn refusal_with(fields: Str) -> Text { refusal(`"walls":`, "{fields}, \"walls\":") }
 
+fn copy_refusal(entries: Str) -> Text { refusal_with("\"copy_to\": [{entries}]") }
+
+test "anyone may be copied, even the sender, or nobody" {
+  expect copy_refusal(each("", `"ground@mine.example", "survey@mine.example"`)) == "accepted"
+  expect parse(example).copy_to.is_empty()
+}
+
+test "an entry of copy_to that isn't an address is named" {
+  entry = each("Geotech", "", "a@mine.example, b@mine.example", "Cap <cap@mine.example>")
+  expect copy_refusal("\"ground@mine.example\", \"{entry}\"")
+    == "\"{entry}\" isn't an email address"
+  expect copy_refusal(`"a@mine.example\r\nBcc: b@mine.example"`).ends_with("isn't an email address")
+  expect copy_refusal(each("7", "null")).contains("copy_to[0]")
+}
+
+test "an address that's in copy_to twice is named, whatever its case" {
+  first = each("ground@mine.example", "Ground@mine.example", "ground@MINE.example")
+  expect copy_refusal("\"{first}\", \"captain@mine.example\", \"ground@mine.example\"")
+    == `the copy_to address "ground@mine.example" is listed twice`
+}
+
 const ramp = `{"name": "Ramp", "from": [0, 0, 0], "to": [9, 0, 1], "width": 4, "height": 5}`
 
 test "muck that can't be used is named" {
