@@ -16,7 +16,7 @@ claim never uses network except [mail.send]
 
 // Whatever is sent was written from one boss's share, and the report was printed before it.
 claim before mail.send(_, message, _) {
-  any summary.mail_for(_, _, _) returned written { identical(written, message) }
+  any summary.mail_for(_, _) returned written { identical(written, message) }
 }
 
 claim before mail.send(_, _, _) {
@@ -123,15 +123,23 @@ fn measure(options: Options) -> (Plan, List<Share>) {
 
 fn print_mails(stope: Plan, shares: [Share]) {
   for share in shares {
-    message = summary.mail_for(share, stope.stope, stope.sender)
-    print("\nTo: {share.boss.address.as_str()}\nSubject: {message.subject}\n\n{message.text}")
+    message = summary.mail_for(share, stope)
+    copied = message.cc.map(cc => "{cc.address.as_str()}").join(", ")
+    cc_line = if copied.is_empty() { "" } else { "Cc: {copied}\n" }
+    to_line = "To: {share.boss.address.as_str()}\n"
+    print("\n{to_line}{cc_line}Subject: {message.subject}\n\n{message.text}")
+    tell_withheld(share, stope)
   }
+}
+
+fn tell_withheld(share: Share, stope: Plan) {
+  for address in share.copies(stope).withheld { tell(report.withheld_line(share, address)) }
 }
 
 // Says whether the relay has accepted the mail for this share.
 spec fn was_accepted(share: Share, stope: Plan) -> Bool {
   any mail.send(_, message, _) returned sent {
-    sent is :accepted(_) and identical(message, summary.mail_for(share, stope.stope, stope.sender))
+    sent is :accepted(_) and identical(message, summary.mail_for(share, stope))
   }
 }
 
@@ -163,8 +171,9 @@ fn send_mails(relay: mail.Relay, stope: Plan, shares: [Share]) -> Bool {
       every done in shares[..at] { was_accepted(done, stope) }
     }
 
-    outcome = delivery.send(relay, summary.mail_for(share, stope.stope, stope.sender))
+    outcome = delivery.send(relay, summary.mail_for(share, stope))
     tell(report.delivery_line(share, outcome))
+    tell_withheld(share, stope)
     if outcome is not :sent { all_sent = false }
   }
 

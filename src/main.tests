@@ -218,6 +218,8 @@ fn walls_in(text: Str) -> List<Text> {
 
 test "whoever has which wall, each reaches just its own reader with its own verdict" (
   walls: [Drawn; 5],
+  copies_ground: Bool,
+  copies_tom: Bool,
 ) with scenarios {
   var scanned = List<Vec3>()
   for at, (_, outward) in cube_walls {
@@ -230,8 +232,11 @@ test "whoever has which wall, each reaches just its own reader with its own verd
     }
   }
 
+  var copy_to = List<Str>()
+  if copies_ground { copy_to.push("ground@mine.example") }
+  if copies_tom { copy_to.push("tom@mine.example") }
   with_cube(() => {
-    write_file("plan", drawn_plan(walls))
+    write_file("plan", with_copy_to(drawn_plan(walls), copy_to))
     write_file("scan", veins.scan_text(scanned))
     since = checkpoint()
     ran = run_command("plan scan")
@@ -244,15 +249,21 @@ test "whoever has which wall, each reaches just its own reader with its own verd
     (assigned, unassigned) = ran.stdout.cut_text("Unassigned")
     expect walls_in(unassigned else "") == expected_list(walls, [:stranger, :nobody])
     expect walls_in(assigned) == expected_list(walls, [:ana]) + expected_list(walls, [:tom])
-    var due = 0
+    var due = 0, for_ground = List<List<Text>>()
     for boss in [Owner.ana, :tom] {
       expected = expected_list(walls, [boss])
       mails = since.outgoing_calls("MAIL {boss.name}@mine.example").map(sent => walls_in(sent.body))
-      expect mails == if expected.is_empty() { [] } else { [expected] }
+      is_over = expected.any(wall => wall.ends_with("OVER LIMIT"))
+      is_own_copy = is_over and copies_tom and boss == :tom
+      expect mails
+        == List.filled(if expected.is_empty() { 0 } else if is_own_copy { 2 } else { 1 }, expected)
       due += mails.size
+      if is_over and copies_ground { for_ground.push(expected) }
     }
 
-    expect since.outgoing_calls("").size == due
+    copied = since.outgoing_calls("MAIL ground@mine.example").map(sent => walls_in(sent.body))
+    expect copied == for_ground
+    expect since.outgoing_calls("").size == due + for_ground.size
   })
 }
 
@@ -1108,4 +1119,66 @@ test "every wall under a sloping pile is listed, with how much of it is hidden" 
     """
 
   expect_dry_run(plan_text, [scanned], expected)
+}
+
+fn with_copy_to(plan_text: Str, addresses: [Str]) -> Text {
+  entries = addresses.map(address => "\"{address}\"").join(", ")
+  veins.with_fields(plan_text, "\"copy_to\": [{entries}]")
+}
+
+// Returns the mailboxes at the mine that were sent something, once for each mail, sorted.
+fn recipients(since: scenarios.Checkpoint) -> List<Text> {
+  var names = List<Text>()
+  for name in ["ana", "captain", "eve", "ground", "tom"] {
+    for _ in since.outgoing_calls("MAIL {name}@mine.example") { names.push(name) }
+  }
+
+  expect since.outgoing_calls("").size == names.size
+  names
+}
+
+test "a mail with a wall over its limit is copied, and no other is" with scenarios {
+  with_cube(() => {
+    write_file("plan", with_copy_to(cube, ["ground@mine.example", "captain@mine.example"]))
+    since = checkpoint()
+    expect run_command("plan scan") == CommandResult {
+      stdout: cube_report,
+      stderr: "overbreak: mailed Ana about East, West\noverbreak: mailed Tom about South, North\n",
+    }
+
+    expect recipients(since) == ["ana", "captain", "ground", "tom"]
+    sent = since.outgoing_calls("MAIL {each("ana", "ground", "captain")}@mine.example")[0]
+    expect sent.header("cc") == "ground@mine.example, captain@mine.example"
+    expect sent.header("subject") == subject_for_ana
+    expect sent.body.lines() == "{text_for_ana}\n{explanation}".lines()
+  })
+}
+
+test "a boss in copy_to is left off another boss's mail, and the engineer is told" with scenarios {
+  with_cube(() => {
+    // Eve is a boss with no wall.
+    other = each("tom@mine.example", "Tom@MINE.example", "eve@mine.example")
+    write_file("plan", with_copy_to(cube, [other, "ground@mine.example"]))
+    told = "overbreak: left {other} off the mail to Ana, as a boss gets only their own walls\n"
+    since = checkpoint()
+    expect run_command("--only Ana plan scan") == CommandResult {
+      stdout: cube_report,
+      stderr: "overbreak: mailed Ana about East, West\n{told}",
+    }
+
+    expect recipients(since) == ["ana", "ground"]
+    dry = run_command("--dry-run plan scan")
+    expect dry.exit_code == 0 and dry.stderr == told
+    expect dry.stdout.contains("To: ana@mine.example\nCc: ground@mine.example\nSubject: ")
+  })
+}
+
+test "a boss in copy_to stays in the Cc of their own mail" with scenarios {
+  with_cube(() => {
+    write_file("plan", with_copy_to(cube, ["ana@mine.example"]))
+    dry = run_command("--dry-run plan scan")
+    expect dry.stderr == ""
+    expect dry.stdout.contains("To: ana@mine.example\nCc: ana@mine.example\nSubject: ")
+    expect run_command("plan scan").exit_code == 0
+  })
 }

@@ -1,4 +1,5 @@
 // Writes the report for the engineer who runs the command, which has every wall in it.
+import smtp
 import unicode
 import ./delivery { Outcome }
 import ./finding { Finding }
@@ -39,6 +40,10 @@ pub fn delivery_line(share: Share, outcome: Outcome) -> Text {
     :not_sent(reason) => "COULD NOT MAIL {mail}: {reason}"
     :unknown(reason) => "MAY NOT HAVE MAILED {mail}: {reason}"
   }
+}
+
+pub fn withheld_line(share: Share, address: smtp.Address) -> Text {
+  "left {address.as_str()} off the mail to {share.boss.name}, as a boss gets only their own walls"
 }
 
 // Only a plan with muck or a drive has the Hidden column.

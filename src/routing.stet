@@ -1,6 +1,7 @@
 // Decides who is told about each wall, and in what order.
+import smtp
 import ./finding { Finding }
-import ./plan { Boss }
+import ./plan { Boss, Plan }
 
 // One boss's walls. Only this module can make one, so a mail can't hold anyone else's.
 pub type Share { pub readonly boss: Boss, pub readonly findings: List<Finding> }
@@ -95,4 +96,21 @@ fn flagged_first(findings: [Finding]) -> List<Finding> {
   claim every found in result { lists(findings, found) }
 
   findings.filter(found => found.is_flagged()) + findings.filter(found => not found.is_flagged())
+}
+
+// The addresses of `copy_to` that a mail is copied to, and those that it's withheld from.
+pub data Copies { to: List<smtp.Address> = [], withheld: List<smtp.Address> = [] }
+
+// A boss receives only their own walls, so another boss is left off even if the plan copies them.
+pub fn Share.copies(self, stope: Plan) -> Copies {
+  if not @findings.any(found => found.is_flagged()) { return Copies {} }
+  others = stope.bosses.filter(boss => boss.name != @boss.name)
+  Copies {
+    to: stope.copy_to.filter(address => not is_any_of(others, address)),
+    withheld: stope.copy_to.filter(address => is_any_of(others, address)),
+  }
+}
+
+fn is_any_of(bosses: [Boss], address: smtp.Address) -> Bool {
+  bosses.any(boss => boss.address.as_str().lower_ascii() == address.as_str().lower_ascii())
 }

@@ -1,6 +1,7 @@
 // Writes the mail for one shift boss. It's given only that boss's share of the walls.
 import smtp
 import ./finding { Finding }
+import ./plan { Plan }
 import ./routing { Share }
 
 const explanation = """
@@ -9,26 +10,27 @@ const explanation = """
   left short of the design, and is never taken off the overbreak.
   """
 
-pub fn mail_for(share: Share, stope: Str, sender: smtp.Address) -> smtp.Mail {
+pub fn mail_for(share: Share, stope: Plan) -> smtp.Mail {
   claim result.to.size == 1 and result.to[0].address == share.boss.address
-  claim result.cc.is_empty() and result.bcc.is_empty()
+  claim result.cc.map(cc => cc.address) == share.copies(stope).to and result.bcc.is_empty()
 
   // Between its opening and the explanation, it has each of the boss's walls in order, and no
   // other.
   claim result.text.bytes
-    == opening(share.boss.name, stope).bytes
+    == opening(share.boss.name, stope.stope).bytes
       + share.findings.flat_map(found => paragraph(found).bytes)
       + "{explanation}\n".bytes
   claim result.html is none and result.attachments.is_empty() and result.headers.is_empty()
 
   // Mail programs seldom use a fixed-width font, so each wall has a paragraph and not a table's
   // row.
-  var text = opening(share.boss.name, stope)
+  var text = opening(share.boss.name, stope.stope)
   for found in share.findings { text.add(paragraph(found)) }
   smtp.Mail {
-    sender: smtp.Mailbox { name: "", address: sender },
+    sender: smtp.Mailbox { name: "", address: stope.sender },
     to: [smtp.Mailbox { name: share.boss.name, address: share.boss.address }],
-    subject: subject(stope, share.findings),
+    cc: share.copies(stope).to.map(address => smtp.Mailbox { name: "", address }),
+    subject: subject(stope.stope, share.findings),
     text: "{text}{explanation}\n",
   }
 }
