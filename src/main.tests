@@ -380,9 +380,9 @@ test "a report that can't be written stops the run" with scenarios {
 }
 
 // Expects a dry run to print `expected`, and then the explanation that ends a mail.
-fn expect_dry_run(plan_text: Str, scans: [List<Vec3>], expected: Str) {
+fn expect_dry_run(plan_text: Str, scans: [List<Vec3>], expected: Str, options: Str = "") {
   scenarios.run(main, autostart: false, files: [("plan", plan_text)], () => {
-    var command = "--dry-run plan"
+    var command = "--dry-run {options} plan"
     for i, scanned in scans {
       write_file("scan{i}", veins.scan_text(scanned))
       command.add(" scan{i}")
@@ -1121,6 +1121,8 @@ test "every wall under a sloping pile is listed, with how much of it is hidden" 
   expect_dry_run(plan_text, [scanned], expected)
 }
 
+const ground_and_captain: [Str] = ["ground@mine.example", "captain@mine.example"]
+
 fn with_copy_to(plan_text: Str, addresses: [Str]) -> Text {
   entries = addresses.map(address => "\"{address}\"").join(", ")
   veins.with_fields(plan_text, "\"copy_to\": [{entries}]")
@@ -1139,7 +1141,7 @@ fn recipients(since: scenarios.Checkpoint) -> List<Text> {
 
 test "a mail with a wall over its limit is copied, and no other is" with scenarios {
   with_cube(() => {
-    write_file("plan", with_copy_to(cube, ["ground@mine.example", "captain@mine.example"]))
+    write_file("plan", with_copy_to(cube, ground_and_captain))
     since = checkpoint()
     expect run_command("plan scan") == CommandResult {
       stdout: cube_report,
@@ -1180,5 +1182,265 @@ test "a boss in copy_to stays in the Cc of their own mail" with scenarios {
     expect dry.stderr == ""
     expect dry.stdout.contains("To: ana@mine.example\nCc: ana@mine.example\nSubject: ")
     expect run_command("plan scan").exit_code == 0
+  })
+}
+
+// The short stope with Ana's footwall, Tom's hanging wall and any `ends`.
+fn two_boss_plan(ends: [Text] = []) -> Text {
+  sides = [short_stope.side("Footwall", 0.0, -1), toms(short_stope.side("Hanging wall", 6.0, 1))]
+  veins.plan_of(sides + ends, 0.3).replace(
+    `"ana@mine.example"}`,
+    `"ana@mine.example"}, {"name": "Tom Okafor", "email": "tom@mine.example"}`,
+  )
+}
+
+fn toms(wall: Str) -> Text { wall.replace("Ana Reyes", "Tom Okafor") }
+
+const metre_marks: List<F64> = [0.55, 1.55, 2.45, 3.45]
+
+// Points about 1 m apart on the short stope's footwall and hanging wall, at these values of x.
+fn both_sides(foot: F64, hanging: F64, heights: [F64] = metre_marks) -> List<Vec3> {
+  [foot, hanging].flat_map(x => metre_marks.flat_map(y => heights.map(z => Vec3 { x, y, z })))
+}
+
+test "a dry run shows who is copied, and an empty list is the same as none" with scenarios {
+  expected = """
+    Stope 880-3: 32 points on its walls, 0 outside their outlines
+
+    Ana Reyes <ana@mine.example>
+    Wall      Verdict       ELOS m  Limit m  Scanned  Blast design
+    Footwall  within limit   0.200    0.300     100%  Vein 64
+
+    Tom Okafor <tom@mine.example>
+    Wall          Verdict     ELOS m  Limit m  Scanned  Blast design
+    Hanging wall  OVER LIMIT   0.500    0.300     100%  Vein 64
+
+    To: ana@mine.example
+    Subject: Stope 880-3 overbreak: 0 of 1 wall over limit
+
+    Ana Reyes,
+
+    These are your walls in stope 880-3.
+
+    Footwall: within limit
+      Overbreak 0.200 m (3.2 m3 over 16.0 m2)
+      Limit 0.300 m, for blast design Vein 64
+      Deepest 0.200 m, underbreak 0.000 m, 100% scanned
+
+    {explanation}
+    To: tom@mine.example
+    Cc: ground@mine.example
+    Subject: Stope 880-3 overbreak: 1 of 1 wall over limit
+
+    Tom Okafor,
+
+    These are your walls in stope 880-3.
+
+    Hanging wall: OVER LIMIT
+      Overbreak 0.500 m (8.0 m3 over 16.0 m2)
+      Limit 0.300 m, for blast design Vein 64
+      Deepest 0.500 m, underbreak 0.000 m, 100% scanned
+    """
+
+  scans = [both_sides(-0.2, 6.5)]
+  expect_dry_run(with_copy_to(two_boss_plan(), ["ground@mine.example"]), scans, expected)
+  uncopied = expected.replace("Cc: ground@mine.example\n", "")
+  expect_dry_run(with_copy_to(two_boss_plan(), []), scans, uncopied)
+  expect_dry_run(two_boss_plan(), scans, uncopied)
+}
+
+test "each mail with a flagged wall is copied in the plan's order, even to the sender"
+    with scenarios {
+  expected = """
+    Stope 880-3: 56 points on its walls, 0 outside their outlines
+
+    Ana Reyes <ana@mine.example>
+    Wall       Verdict       ELOS m  Limit m  Scanned  Blast design
+    South end  OVER LIMIT     0.450    0.300     100%  Vein 64
+    Footwall   within limit   0.200    0.300     100%  Vein 64
+
+    Tom Okafor <tom@mine.example>
+    Wall          Verdict     ELOS m  Limit m  Scanned  Blast design
+    Hanging wall  OVER LIMIT   0.301    0.300     100%  Vein 64
+
+    To: ana@mine.example
+    Cc: ground@mine.example, captain@mine.example, survey@mine.example
+    Subject: Stope 880-3 overbreak: 1 of 2 walls over limit
+
+    Ana Reyes,
+
+    These are your walls in stope 880-3.
+
+    South end: OVER LIMIT
+      Overbreak 0.450 m (10.8 m3 over 24.0 m2)
+      Limit 0.300 m, for blast design Vein 64
+      Deepest 0.450 m, underbreak 0.000 m, 100% scanned
+
+    Footwall: within limit
+      Overbreak 0.200 m (3.2 m3 over 16.0 m2)
+      Limit 0.300 m, for blast design Vein 64
+      Deepest 0.200 m, underbreak 0.000 m, 100% scanned
+
+    {explanation}
+    To: tom@mine.example
+    Cc: ground@mine.example, captain@mine.example, survey@mine.example
+    Subject: Stope 880-3 overbreak: 1 of 1 wall over limit
+
+    Tom Okafor,
+
+    These are your walls in stope 880-3.
+
+    Hanging wall: OVER LIMIT
+      Overbreak 0.301 m (4.8 m3 over 16.0 m2)
+      Limit 0.300 m, for blast design Vein 64
+      Deepest 0.301 m, underbreak 0.000 m, 100% scanned
+    """
+
+  end = [0.55, 1.55, 2.45, 3.45, 4.45, 5.45].flat_map(x => metre_marks.map(z => Vec3 {
+    x,
+    y: -0.45,
+    z,
+  }))
+
+  plan_text = with_copy_to(two_boss_plan([short_stope.end("South end", 0.0, -1)]), [
+    "ground@mine.example", "captain@mine.example", "survey@mine.example",
+  ])
+
+  expect_dry_run(plan_text, [both_sides(-0.2, 6.301) + end], expected)
+}
+
+test "nothing is copied for a wall that's on its limit, not scanned or unassigned" with scenarios {
+  expected = """
+    Stope 880-3: 32 points on its walls, 0 outside their outlines
+
+    Ana Reyes <ana@mine.example>
+    Wall      Verdict       ELOS m  Limit m  Scanned  Blast design
+    Footwall  within limit   0.300    0.300     100%  Vein 64
+
+    Tom Okafor <tom@mine.example>
+    Wall       Verdict      ELOS m  Limit m  Scanned  Blast design
+    North end  not scanned       -    0.300        -  Vein 64
+
+    Unassigned, and mailed to nobody
+    Wall          Verdict     ELOS m  Limit m  Scanned  Blast design
+    Hanging wall  OVER LIMIT   0.500    0.300     100%  Vein 64
+
+    To: ana@mine.example
+    Subject: Stope 880-3 overbreak: 0 of 1 wall over limit
+
+    Ana Reyes,
+
+    These are your walls in stope 880-3.
+
+    Footwall: within limit
+      Overbreak 0.300 m (4.8 m3 over 16.0 m2)
+      Limit 0.300 m, for blast design Vein 64
+      Deepest 0.300 m, underbreak 0.000 m, 100% scanned
+
+    {explanation}
+    To: tom@mine.example
+    Subject: Stope 880-3 overbreak: 0 of 1 wall over limit, 1 to rescan
+
+    Tom Okafor,
+
+    These are your walls in stope 880-3.
+
+    North end: not scanned
+      The scan has no points on this wall.
+      Limit 0.300 m, for blast design Vein 64
+    """
+
+  plan_text = two_boss_plan([toms(short_stope.end("North end", 4.0, 1))])
+    .replace(`"boss": "Tom Okafor", "outward": [1,`, `"outward": [1,`)
+  expect_dry_run(with_copy_to(plan_text, ground_and_captain), [both_sides(-0.3, 6.5)], expected)
+}
+
+test "a mostly hidden wall's mail is copied only if the wall is over its limit" with scenarios {
+  expected = """
+    Stope 880-3: 16 points on its walls, 0 outside their outlines, 0 hidden
+
+    Ana Reyes <ana@mine.example>
+    Wall      Verdict     ELOS m  Limit m  Scanned  Hidden  Blast design
+    Footwall  OVER LIMIT   0.400    0.300      37%     63%  Vein 64
+
+    Tom Okafor <tom@mine.example>
+    Wall          Verdict        ELOS m  Limit m  Scanned  Hidden  Blast design
+    Hanging wall  mostly hidden   0.200    0.300      37%     63%  Vein 64
+
+    To: ana@mine.example
+    Cc: ground@mine.example, captain@mine.example
+    Subject: Stope 880-3 overbreak: 1 of 1 wall over limit
+
+    Ana Reyes,
+
+    These are your walls in stope 880-3.
+
+    Footwall: OVER LIMIT
+      Overbreak 0.400 m (2.4 m3 over 6.0 m2)
+      Limit 0.300 m, for blast design Vein 64
+      Deepest 0.400 m, underbreak 0.000 m, 37% scanned
+      Hidden 10.0 m2 by muck and 0.0 m2 by drives
+
+    {explanation}
+    To: tom@mine.example
+    Subject: Stope 880-3 overbreak: 0 of 1 wall over limit, 1 mostly hidden
+
+    Tom Okafor,
+
+    These are your walls in stope 880-3.
+
+    Hanging wall: mostly hidden
+      Overbreak 0.200 m (1.2 m3 over 6.0 m2)
+      Limit 0.300 m, for blast design Vein 64
+      Deepest 0.200 m, underbreak 0.000 m, 37% scanned
+      Hidden 10.0 m2 by muck and 0.0 m2 by drives
+    """
+
+  plan_text = veins.with_fields(two_boss_plan(), veins.level_muck(2.0))
+  scans = [both_sides(-0.4, 6.2, [2.75, 3.45])]
+  expect_dry_run(with_copy_to(plan_text, ground_and_captain), scans, expected)
+}
+
+test "the mail that --only picks is copied as usual" with scenarios {
+  expected = """
+    Stope 880-3: 32 points on its walls, 0 outside their outlines
+
+    Ana Reyes <ana@mine.example>
+    Wall      Verdict     ELOS m  Limit m  Scanned  Blast design
+    Footwall  OVER LIMIT   0.400    0.300     100%  Vein 64
+
+    Tom Okafor <tom@mine.example>
+    Wall          Verdict     ELOS m  Limit m  Scanned  Blast design
+    Hanging wall  OVER LIMIT   0.500    0.300     100%  Vein 64
+
+    To: tom@mine.example
+    Cc: captain@mine.example, ground@mine.example
+    Subject: Stope 880-3 overbreak: 1 of 1 wall over limit
+
+    Tom Okafor,
+
+    These are your walls in stope 880-3.
+
+    Hanging wall: OVER LIMIT
+      Overbreak 0.500 m (8.0 m3 over 16.0 m2)
+      Limit 0.300 m, for blast design Vein 64
+      Deepest 0.500 m, underbreak 0.000 m, 100% scanned
+    """
+
+  plan_text = with_copy_to(two_boss_plan(), ["captain@mine.example", "ground@mine.example"])
+  expect_dry_run(plan_text, [both_sides(-0.4, 6.5)], expected, `--only "Tom Okafor"`)
+}
+
+test "a mistake in copy_to stops the run" with scenarios {
+  with_cube(() => {
+    command = each("plan scan", "--dry-run plan scan")
+    since = checkpoint()
+    write_file("plan", with_copy_to(cube, ["ground@mine.example", "geotech"]))
+    expect run_command(command) == stopped(`plan: "geotech" isn't an email address`)
+    twice: [Str] = ["Ground@mine.example", "captain@mine.example", "ground@mine.example"]
+    write_file("plan", with_copy_to(cube, twice))
+    expect run_command(command)
+      == stopped(`plan: the copy_to address "ground@mine.example" is listed twice`)
+    expect since.outgoing_calls("").is_empty()
   })
 }
