@@ -9,6 +9,10 @@ const relay_options = mail.Options { command_timeout: 60s }
 // `unknown` means that the relay got the whole mail but didn't confirm it. Each failure holds why.
 pub type Outcome = sent | not_sent(Text) | unknown(Text)
 
+// How a mail fared for its boss, and for each address in its Cc, in that order. It's complete if
+// the relay accepted it for all of them.
+pub data Delivery { boss: Outcome, copies: List<Outcome>, is_complete: Bool }
+
 pub fn relay_from_env(no_tls: Bool) -> mail.Relay {
   // The library also takes SMTP=log, which would report mail as sent when it was only printed.
   address = settings.peer("SMTP") catch _ { none }
@@ -33,28 +37,58 @@ fn local_relay() -> mail.Relay {
   }
 }
 
+// Says whether the relay accepted a mail for one recipient. The boss is at 0, and the Cc follows.
+pub spec fn was_taken(sent: mail.SendResult, at: Int) -> Bool {
+  sent is :accepted(_)
+    or (sent is :partly_accepted(receipt) and receipt.recipients.get(at)?.status == :accepted)
+}
+
 // It tries once, since a second try after an unconfirmed one could deliver the mail twice.
-pub fn send(relay: mail.Relay, message: smtp.Mail) -> Outcome {
+pub fn send(relay: mail.Relay, message: smtp.Mail) -> Delivery {
+  proved require message.to.size == 1
   claim mail.send.calls.size == 1
   claim before mail.send(_, sending, _) { identical(sending, message) }
-  claim (result is :sent) == any mail.send(_, sending, _) returned sent {
+  claim result.is_complete == any mail.send(_, sending, _) returned sent {
     sent is :accepted(_) and identical(sending, message)
   }
 
-  claim every mail.send(_, _, _) returned sent { (sent is :accepted(_)) == (result is :sent) }
+  claim result.copies.size == message.cc.size
+  claim every mail.send(_, _, _) returned sent {
+    (sent is :accepted(_)) == result.is_complete
+      and (result.boss is :sent) == was_taken(sent, 0)
+      and every at, outcome in result.copies { (outcome is :sent) == was_taken(sent, at + 1) }
+  }
 
-  // A mail that the relay may have taken is never called unsent, which would invite a second copy.
-  claim if mail.send returned :outcome_unknown(_) { result is :unknown(_) }
-
-  match mail.send(relay, message, relay_options) {
-    :accepted(_) => :sent
-    :rejected(receipt) | :retry(receipt) => :not_sent(reason(receipt))
-    :outcome_unknown(receipt) | :partly_accepted(receipt) => :unknown(reason(receipt))
+  sent = mail.send(relay, message, relay_options)
+  Delivery {
+    boss: outcome_for(sent, 0),
+    copies: List.filled_by(message.cc.size, at => outcome_for(sent, at + 1)),
+    is_complete: sent is :accepted(_),
   }
 }
 
-fn reason(receipt: mail.Receipt) -> Text {
+fn outcome_for(sent: mail.SendResult, at: Int) -> Outcome {
+  claim (result is :sent) == was_taken(sent, at)
+
+  // A mail that the relay may have taken is never called unsent, which would invite a second copy.
+  claim if sent is :outcome_unknown(receipt) {
+    result is :unknown(_) or receipt.recipients[at].status is :rejected | :retry
+  }
+
+  match sent {
+    :accepted(_) => :sent
+    :partly_accepted(receipt) if receipt.recipients[at].status == :accepted => :sent
+    :outcome_unknown(receipt) if receipt.recipients[at].status is :accepted | :outcome_unknown =>
+      :unknown(reason(receipt, at))
+    :partly_accepted(receipt) | :outcome_unknown(receipt) | :rejected(receipt) | :retry(receipt) =>
+      :not_sent(reason(receipt, at))
+  }
+}
+
+fn reason(receipt: mail.Receipt, at: Int) -> Text {
   if receipt.connect_error is some(why) { return "{why}" }
+  own = receipt.recipients[at]
+  if own.code >= 400 { return "the relay answered {own.code} {own.message}" }
   if receipt.code >= 400 { return "the relay answered {receipt.code} {receipt.message}" }
   match receipt.stage {
     :invalid => receipt.message

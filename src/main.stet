@@ -1,6 +1,7 @@
 // The command. It reads the plan and the scans, prints the report, and mails the bosses.
 import cli
 import io
+import smtp
 import system
 import server/mail
 import ./delivery
@@ -136,6 +137,12 @@ fn tell_withheld(share: Share, stope: Plan) {
   for address in share.copies(stope).withheld { tell(report.withheld_line(share, address)) }
 }
 
+fn tell_missed_copies(share: Share, cc: [smtp.Mailbox], outcomes: [delivery.Outcome]) {
+  for at, outcome in outcomes {
+    if report.copy_line(share, cc[at].address, outcome) is some(line) { tell(line) }
+  }
+}
+
 // Says whether the relay has accepted the mail for this share.
 spec fn was_accepted(share: Share, stope: Plan) -> Bool {
   any mail.send(_, message, _) returned sent {
@@ -156,9 +163,9 @@ fn send_mails(relay: mail.Relay, stope: Plan, shares: [Share]) -> Bool {
   }
 
   // The engineer is told how each mail fared.
-  claim after delivery.send(_, message) returned outcome {
+  claim after delivery.send(_, message) returned fared {
     any report.delivery_line(share, told) returned line {
-      told == outcome
+      told == fared.boss
         and tell(line) called
         and message.to.any(to => to.address == share.boss.address)
     }
@@ -171,10 +178,12 @@ fn send_mails(relay: mail.Relay, stope: Plan, shares: [Share]) -> Bool {
       every done in shares[..at] { was_accepted(done, stope) }
     }
 
-    outcome = delivery.send(relay, summary.mail_for(share, stope))
-    tell(report.delivery_line(share, outcome))
+    message = summary.mail_for(share, stope)
+    fared = delivery.send(relay, message)
+    tell(report.delivery_line(share, fared.boss))
+    tell_missed_copies(share, message.cc, fared.copies)
     tell_withheld(share, stope)
-    if outcome is not :sent { all_sent = false }
+    if not fared.is_complete { all_sent = false }
   }
 
   all_sent

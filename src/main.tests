@@ -1156,6 +1156,21 @@ test "a mail with a wall over its limit is copied, and no other is" with scenari
   })
 }
 
+test "when the relay is down, the copies that didn't go are named too" with scenarios {
+  with_cube(() => {
+    write_file("plan", with_copy_to(cube, ground_and_captain))
+    set_peer("relay", :down)
+    ran = run_command("plan scan")
+    expect ran.exit_code == 1
+    expect ran.stderr.lines().map(line => "{line.trim_prefix("overbreak: ").cut(':').0}") == [
+      "COULD NOT MAIL Ana about East, West",
+      "COULD NOT COPY ground@mine.example on the mail to Ana",
+      "COULD NOT COPY captain@mine.example on the mail to Ana",
+      "COULD NOT MAIL Tom about South, North",
+    ]
+  })
+}
+
 test "a boss in copy_to is left off another boss's mail, and the engineer is told" with scenarios {
   with_cube(() => {
     // Eve is a boss with no wall.

@@ -42,6 +42,23 @@ pub fn delivery_line(share: Share, outcome: Outcome) -> Text {
   }
 }
 
+// A copy that went needs no line.
+pub fn copy_line(share: Share, address: smtp.Address, outcome: Outcome) -> Text? {
+  claim (result is none) == (outcome is :sent)
+  claim if result is some(line) {
+    line.starts_with("COULD NOT COPY ") == (outcome is :not_sent(_))
+      and line.contains(address.as_str())
+      and line.contains(share.boss.name)
+  }
+
+  missed = "{address.as_str()} on the mail to {share.boss.name}"
+  match outcome {
+    :sent => none
+    :not_sent(reason) => "COULD NOT COPY {missed}: {reason}"
+    :unknown(reason) => "MAY NOT HAVE COPIED {missed}: {reason}"
+  }
+}
+
 pub fn withheld_line(share: Share, address: smtp.Address) -> Text {
   "left {address.as_str()} off the mail to {share.boss.name}, as a boss gets only their own walls"
 }

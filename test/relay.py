@@ -2,6 +2,8 @@
 """Runs the built program against a small SMTP relay on the loopback address."""
 import email
 import email.policy
+import itertools
+import json
 import os
 import pathlib
 import socketserver
@@ -11,6 +13,8 @@ import threading
 
 example = pathlib.Path(__file__).resolve().parent.parent / "example"
 ANA, TOM = "ana@mine.example", "tom@mine.example"
+GROUND, CAPTAIN = "ground@mine.example", "captain@mine.example"
+REFUSALS = {"refuse": "550 no such user", "defer": "452 mailbox full"}
 
 
 class Session(socketserver.StreamRequestHandler):
@@ -21,11 +25,15 @@ class Session(socketserver.StreamRequestHandler):
 
     def handle(self):
         self.reply("220 test relay")
+        taken = []
         for line in self.rfile:
             verb = line[:4].upper()
             if verb == b"RCPT":
                 to = line.decode().split("<")[1].split(">")[0]
-                self.reply("550 no such user" if self.server.faults.get(to) == "refuse" else "250 ok")
+                fault = self.server.faults.get(to)
+                self.reply(REFUSALS.get(fault, "250 ok"))
+                if fault not in REFUSALS:
+                    taken.append(to)
             elif verb == b"DATA":
                 self.reply("354 go on")
                 data = b""
@@ -34,8 +42,9 @@ class Session(socketserver.StreamRequestHandler):
                         break
                     data += part
                 message = email.message_from_bytes(data, policy=email.policy.default)
-                self.server.mails.append((to, message))
-                if self.server.faults.get(to) == "hang up":
+                faults = [self.server.faults.get(to) for to in taken]
+                self.server.mails += [(to, message) for to in taken]
+                if "hang up" in faults:
                     return
                 self.reply("250 queued")
             elif verb == b"QUIT":
@@ -44,13 +53,15 @@ class Session(socketserver.StreamRequestHandler):
                 self.reply("250 ok")
 
 
-def run(options, faults):
+def run(options, faults, **fields):
     """Returns the program's exit code, its standard error, and the mails that arrived."""
+    plan = json.loads((example / "plan.json").read_text())
+    pathlib.Path("plan.json").write_text(json.dumps(plan | fields))
     with socketserver.TCPServer(("127.0.0.1", 0), Session) as relay:
         relay.mails, relay.faults = [], faults
         threading.Thread(target=relay.serve_forever, daemon=True).start()
         done = subprocess.run(
-            [os.environ["PROGRAM"], *options, example / "plan.json", "scan.csv"],
+            [os.environ["PROGRAM"], *options, "plan.json", "scan.csv"],
             env={"SMTP": "127.0.0.1:%d" % relay.server_address[1]},
             capture_output=True, text=True, timeout=60,
         )
@@ -90,3 +101,52 @@ assert "MAY NOT HAVE MAILED Ana Reyes" in log and "mailed Tom Okafor" in log
 code, log, mails = run([], {})
 assert code == 1 and mails == []
 assert "COULD NOT MAIL Ana Reyes" in log and "TLS" in log
+
+
+def run_copied(faults, copy_to=(GROUND, CAPTAIN)):
+    """Returns the exit code, the lines of standard error, and who got a mail."""
+    code, log, mails = run(["--no-tls"], faults, copy_to=copy_to)
+    lines = [line.removeprefix("overbreak: ") for line in log.splitlines()]
+    return code, lines, [to for to, _ in mails]
+
+
+def not_copied(address, reply):
+    return f"COULD NOT COPY {address} on the mail to Ana Reyes: the relay answered {reply}"
+
+
+ANAS, TOMS = "Ana Reyes about Hanging wall, Footwall", "Tom Okafor about South end, North end"
+
+# Ana's mail has a wall over its limit, and Tom's doesn't.
+code, log, mails = run(["--no-tls"], {}, copy_to=[GROUND, CAPTAIN])
+both = f"{GROUND}, {CAPTAIN}"
+assert code == 0 and mails[0][1] is mails[1][1] is mails[2][1]
+assert [(to, message["Cc"]) for to, message in mails] == [
+    (ANA, both), (GROUND, both), (CAPTAIN, both), (TOM, None),
+]
+
+# Whoever is refused, the others get the mail once, and each line gives its own reader's reason.
+for faults in itertools.product([None, *REFUSALS], repeat=3):
+    faults = dict(zip([ANA, GROUND, CAPTAIN], faults))
+    replies = {to: REFUSALS[fault] for to, fault in faults.items() if fault}
+    for_ana = f"mailed {ANAS}"
+    if ANA in replies:
+        for_ana = f"COULD NOT MAIL {ANAS}: the relay answered {replies[ANA]}"
+    for_copies = [not_copied(to, reply) for to, reply in replies.items() if to != ANA]
+    assert run_copied(faults) == (
+        1 if replies else 0,
+        [for_ana, *for_copies, f"mailed {TOMS}"],
+        [to for to in faults if to not in replies] + [TOM],
+    ), faults
+
+# A copied mail that wasn't confirmed isn't sent twice, and a refused copy is still called that.
+unconfirmed = "the relay got the mail but didn't confirm it"
+assert run_copied({ANA: "hang up", GROUND: "refuse"}) == (
+    1,
+    [
+        f"MAY NOT HAVE MAILED {ANAS}: {unconfirmed}",
+        not_copied(GROUND, REFUSALS["refuse"]),
+        f"MAY NOT HAVE COPIED {CAPTAIN} on the mail to Ana Reyes: {unconfirmed}",
+        f"mailed {TOMS}",
+    ],
+    [ANA, CAPTAIN, TOM],
+)
