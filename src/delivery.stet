@@ -43,27 +43,51 @@ pub spec fn was_taken(sent: mail.SendResult, at: Int) -> Bool {
     or (sent is :partly_accepted(receipt) and receipt.recipients.get(at)?.status == :accepted)
 }
 
-// It tries once, since a second try after an unconfirmed one could deliver the mail twice.
+pub fn without_copies(message: smtp.Mail) -> smtp.Mail { smtp.Mail { ..message, cc: [] } }
+
+// A relay can hang up over one address, or refuse the whole mail for it. Then the boss is tried
+// alone. Nothing else is tried again, since that could deliver an unconfirmed mail twice.
 pub fn send(relay: mail.Relay, message: smtp.Mail) -> Delivery {
   proved require message.to.size == 1
-  claim mail.send.calls.size == 1
-  claim before mail.send(_, sending, _) { identical(sending, message) }
-  claim result.is_complete == any mail.send(_, sending, _) returned sent {
-    sent is :accepted(_) and identical(sending, message)
+  claim 1 <= mail.send.calls.size <= 2
+  claim if result.is_complete or message.cc.is_empty() { mail.send.calls.size == 1 }
+  claim before mail.send(_, sending, _) {
+    identical(sending, message) or identical(sending, without_copies(message))
   }
 
+  claim result.is_complete == every mail.send(_, _, _) returned sent { sent is :accepted(_) }
+  claim if result.is_complete {
+    any mail.send(_, sending, _) returned sent {
+      sent is :accepted(_) and identical(sending, message)
+    }
+  }
+
+  claim (result.boss is :sent) == any mail.send(_, _, _) returned sent { was_taken(sent, 0) }
   claim result.copies.size == message.cc.size
-  claim every mail.send(_, _, _) returned sent {
-    (sent is :accepted(_)) == result.is_complete
-      and (result.boss is :sent) == was_taken(sent, 0)
+  claim any mail.send(_, sending, _) returned sent {
+    identical(sending, message)
       and every at, outcome in result.copies { (outcome is :sent) == was_taken(sent, at + 1) }
   }
 
   sent = mail.send(relay, message, relay_options)
+  var boss = outcome_for(sent, 0)
+  if not message.cc.is_empty() and could_be_a_recipients_fault(sent) {
+    boss = outcome_for(mail.send(relay, without_copies(message), relay_options), 0)
+  }
+
   Delivery {
-    boss: outcome_for(sent, 0),
+    boss,
     copies: List.filled_by(message.cc.size, at => outcome_for(sent, at + 1)),
     is_complete: sent is :accepted(_),
+  }
+}
+
+// Says whether the relay took the mail for nobody, after it had heard who it was for.
+fn could_be_a_recipients_fault(sent: mail.SendResult) -> Bool {
+  match sent {
+    :rejected(receipt) | :retry(receipt) =>
+      receipt.stage is :recipients | :data | :body | :end_of_data
+    :accepted(_) | :partly_accepted(_) | :outcome_unknown(_) => false
   }
 }
 

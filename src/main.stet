@@ -17,7 +17,9 @@ claim never uses network except [mail.send]
 
 // Whatever is sent was written from one boss's share, and the report was printed before it.
 claim before mail.send(_, message, _) {
-  any summary.mail_for(_, _) returned written { identical(written, message) }
+  any summary.mail_for(_, _) returned written {
+    identical(written, message) or identical(delivery.without_copies(written), message)
+  }
 }
 
 claim before mail.send(_, _, _) {
@@ -156,7 +158,8 @@ spec fn was_any_unaccepted() -> Bool {
 
 // Returns whether the relay accepted every mail. One boss's failure doesn't hold up the others.
 fn send_mails(relay: mail.Relay, stope: Plan, shares: [Share]) -> Bool {
-  claim mail.send.calls.size == shares.size
+  claim delivery.send.calls.size == shares.size
+  claim if result or stope.copy_to.is_empty() { mail.send.calls.size == shares.size }
   claim result == not was_any_unaccepted()
   claim if result {
     every share in shares { was_accepted(share, stope) }
@@ -173,7 +176,8 @@ fn send_mails(relay: mail.Relay, stope: Plan, shares: [Share]) -> Bool {
 
   var all_sent = true
   for at, share in shares {
-    invariant mail.send.calls.size == at and all_sent == not was_any_unaccepted()
+    invariant delivery.send.calls.size == at and all_sent == not was_any_unaccepted()
+    invariant if all_sent or stope.copy_to.is_empty() { mail.send.calls.size == at }
     invariant if all_sent {
       every done in shares[..at] { was_accepted(done, stope) }
     }

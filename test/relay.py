@@ -15,6 +15,7 @@ example = pathlib.Path(__file__).resolve().parent.parent / "example"
 ANA, TOM = "ana@mine.example", "tom@mine.example"
 GROUND, CAPTAIN = "ground@mine.example", "captain@mine.example"
 REFUSALS = {"refuse": "550 no such user", "defer": "452 mailbox full"}
+LAST_WORDS = {"close": b"421 too many errors\r\n", "cut": b"550 go away\r\n", "vanish": b""}
 
 
 class Session(socketserver.StreamRequestHandler):
@@ -31,10 +32,19 @@ class Session(socketserver.StreamRequestHandler):
             if verb == b"RCPT":
                 to = line.decode().split("<")[1].split(">")[0]
                 fault = self.server.faults.get(to)
+                if fault in LAST_WORDS:
+                    self.wfile.write(LAST_WORDS[fault])
+                    return
                 self.reply(REFUSALS.get(fault, "250 ok"))
                 if fault not in REFUSALS:
                     taken.append(to)
+            elif verb == b"EHLO" and self.server.faults.get("relay") == "pipeline":
+                self.reply("250-test relay\r\n250 PIPELINING")
             elif verb == b"DATA":
+                faults = [self.server.faults.get(to) for to in taken]
+                if "bar" in faults or not taken:
+                    self.reply("554 not for them")
+                    continue
                 self.reply("354 go on")
                 data = b""
                 for part in self.rfile:
@@ -42,7 +52,9 @@ class Session(socketserver.StreamRequestHandler):
                         break
                     data += part
                 message = email.message_from_bytes(data, policy=email.policy.default)
-                faults = [self.server.faults.get(to) for to in taken]
+                if "bounce" in faults:
+                    self.reply("554 not for them")
+                    continue
                 self.server.mails += [(to, message) for to in taken]
                 if "hang up" in faults:
                     return
@@ -150,3 +162,21 @@ assert run_copied({ANA: "hang up", GROUND: "refuse"}) == (
     ],
     [ANA, CAPTAIN, TOM],
 )
+
+# A relay may end the session over a copy, or refuse the whole mail. The boss still gets it, once.
+for fault, relay in itertools.product([*LAST_WORDS, "bar", "bounce"], [None, "pipeline"]):
+    code, log, mails = run(["--no-tls"], {GROUND: fault, "relay": relay}, copy_to=[GROUND, CAPTAIN])
+    assert code == 1, (fault, relay)
+    assert [(to, message["Cc"]) for to, message in mails] == [(ANA, None), (TOM, None)], fault
+    assert walls_in(mails[0][1]) == ["Hanging wall: OVER LIMIT", "Footwall: within limit"]
+    assert [line.split(": ")[1] for line in log.splitlines()] == [
+        f"mailed {ANAS}",
+        f"COULD NOT COPY {GROUND} on the mail to Ana Reyes",
+        f"COULD NOT COPY {CAPTAIN} on the mail to Ana Reyes",
+        f"mailed {TOMS}",
+    ]
+
+# If it's the boss that the relay won't have, the second try doesn't hide that.
+code, lines, got = run_copied({ANA: "bounce"})
+assert code == 1 and got == [TOM]
+assert lines[0] == f"COULD NOT MAIL {ANAS}: the relay answered 554 not for them"
