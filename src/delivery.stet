@@ -55,6 +55,14 @@ pub fn send(relay: mail.Relay, message: smtp.Mail) -> Delivery {
     identical(sending, message) or identical(sending, without_copies(message))
   }
 
+  // No boss gets a mail twice. One whose mail a copy may have sunk is tried without it.
+  claim if mail.send.calls.size == 2 { mail.send.calls[0].result is some(:rejected(_) | :retry(_)) }
+  claim every mail.send(_, sending, _) returned sent {
+    if not sending.cc.is_empty() and could_be_a_recipients_fault(sent) {
+      any mail.send(_, alone, _) returned _ { identical(alone, without_copies(message)) }
+    }
+  }
+
   claim result.is_complete == every mail.send(_, _, _) returned sent { sent is :accepted(_) }
   claim if result.is_complete {
     any mail.send(_, sending, _) returned sent {

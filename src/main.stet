@@ -139,8 +139,23 @@ fn tell_withheld(share: Share, stope: Plan) {
   for address in share.copies(stope).withheld { tell(report.withheld_line(share, address)) }
 }
 
+spec fn was_told(share: Share, address: smtp.Address, outcome: delivery.Outcome) -> Bool {
+  any report.copy_line(about, to, told) returned some(line) {
+    identical(about, share) and to == address and told == outcome and tell(line) called
+  }
+}
+
 fn tell_missed_copies(share: Share, cc: [smtp.Mailbox], outcomes: [delivery.Outcome]) {
+  proved require cc.size == outcomes.size
+  claim every at, outcome in outcomes {
+    if outcome is not :sent { was_told(share, cc[at].address, outcome) }
+  }
+
   for at, outcome in outcomes {
+    invariant every done in 0..at {
+      if outcomes[done] is not :sent { was_told(share, cc[done].address, outcomes[done]) }
+    }
+
     if report.copy_line(share, cc[at].address, outcome) is some(line) { tell(line) }
   }
 }
@@ -171,6 +186,7 @@ fn send_mails(relay: mail.Relay, stope: Plan, shares: [Share]) -> Bool {
       told == fared.boss
         and tell(line) called
         and message.to.any(to => to.address == share.boss.address)
+        and tell_missed_copies(share, message.cc, fared.copies) called
     }
   }
 

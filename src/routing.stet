@@ -101,16 +101,40 @@ fn flagged_first(findings: [Finding]) -> List<Finding> {
 // The addresses of `copy_to` that a mail is copied to, and those that it's withheld from.
 pub data Copies { to: List<smtp.Address> = [], withheld: List<smtp.Address> = [] }
 
-// A boss receives only their own walls, so another boss is left off even if the plan copies them.
-pub fn Share.copies(self, stope: Plan) -> Copies {
-  if not @findings.any(found => found.is_flagged()) { return Copies {} }
-  others = stope.bosses.filter(boss => boss.name != @boss.name)
-  Copies {
-    to: stope.copy_to.filter(address => not is_any_of(others, address)),
-    withheld: stope.copy_to.filter(address => is_any_of(others, address)),
+pub spec fn has_wall_over_limit(findings: [Finding]) -> Bool {
+  any found in findings {
+    found.measurement is some(m) and m.overbreak > found.design.limit
   }
 }
 
-fn is_any_of(bosses: [Boss], address: smtp.Address) -> Bool {
-  bosses.any(boss => boss.address.as_str().lower_ascii() == address.as_str().lower_ascii())
+pub spec fn is_another_boss(address: smtp.Address, own: Boss, stope: Plan) -> Bool {
+  any boss in stope.bosses {
+    boss.name != own.name and boss.address.as_str().lower_ascii() == address.as_str().lower_ascii()
+  }
+}
+
+// A boss receives only their own walls, so another boss is left off even if the plan copies them.
+pub fn Share.copies(self, stope: Plan) -> Copies {
+  // With a wall over its limit, it goes to all of `copy_to` in order, apart from the other bosses.
+  claim if has_wall_over_limit(@findings) {
+    result.to == stope.copy_to.filter(address => not is_another_boss(address, @boss, stope))
+      and result.withheld == stope.copy_to.filter(address => is_another_boss(address, @boss, stope))
+  } else {
+    result.to.is_empty() and result.withheld.is_empty()
+  }
+
+  if not @findings.any(found => found.is_flagged()) { return Copies {} }
+  Copies {
+    to: stope.copy_to.filter(address => not @is_kept_from(address, stope)),
+    withheld: stope.copy_to.filter(address => @is_kept_from(address, stope)),
+  }
+}
+
+fn Share.is_kept_from(self, address: smtp.Address, stope: Plan) -> Bool {
+  claim result == is_another_boss(address, @boss, stope)
+
+  mailbox = address.as_str().lower_ascii()
+  stope.bosses.any(
+    boss => boss.name != @boss.name and boss.address.as_str().lower_ascii() == mailbox
+  )
 }

@@ -14,6 +14,12 @@ pub fn mail_for(share: Share, stope: Plan) -> smtp.Mail {
   claim result.to.size == 1 and result.to[0].address == share.boss.address
   claim result.cc.map(cc => cc.address) == share.copies(stope).to and result.bcc.is_empty()
 
+  // No good news is copied, and these walls reach no other boss, nor anyone outside the plan.
+  claim if not routing.has_wall_over_limit(share.findings) { result.cc.is_empty() }
+  claim every cc in result.cc {
+    stope.copy_to.has(cc.address) and not routing.is_another_boss(cc.address, share.boss, stope)
+  }
+
   // Between its opening and the explanation, it has each of the boss's walls in order, and no
   // other.
   claim result.text.bytes
