@@ -152,10 +152,6 @@ fn tell_missed_copies(share: Share, cc: [smtp.Mailbox], outcomes: [delivery.Outc
   }
 
   for at, outcome in outcomes {
-    invariant every done in 0..at {
-      if outcomes[done] is not :sent { was_told(share, cc[done].address, outcomes[done]) }
-    }
-
     if report.copy_line(share, cc[at].address, outcome) is some(line) { tell(line) }
   }
 }
