@@ -119,8 +119,13 @@ fn outcome_for(sent: mail.SendResult, at: Int) -> Outcome {
 
 fn reason(receipt: mail.Receipt, at: Int) -> Text {
   if receipt.connect_error is some(why) { return "{why}" }
+
+  // Each of a copied mail's recipients may have been refused for a reason of their own.
   own = receipt.recipients[at]
-  if own.code >= 400 { return "the relay answered {own.code} {own.message}" }
+  if receipt.recipients.size > 1 and own.code >= 400 {
+    return "the relay answered {own.code} {own.message}"
+  }
+
   if receipt.code >= 400 { return "the relay answered {receipt.code} {receipt.message}" }
   match receipt.stage {
     :invalid => receipt.message
