@@ -38,9 +38,14 @@ fn local_relay() -> mail.Relay {
 }
 
 // Says whether the relay accepted a mail for one recipient. The boss is at 0, and the Cc follows.
-pub spec fn was_taken(sent: mail.SendResult, at: Int) -> Bool {
+spec fn was_taken(sent: mail.SendResult, at: Int) -> Bool {
   sent is :accepted(_)
     or (sent is :partly_accepted(receipt) and receipt.recipients.get(at)?.status == :accepted)
+}
+
+spec fn may_have_been_taken(sent: mail.SendResult, at: Int) -> Bool {
+  sent is :outcome_unknown(receipt)
+    and receipt.recipients.get(at)?.status is not some(:rejected | :retry)
 }
 
 pub fn without_copies(message: smtp.Mail) -> smtp.Mail { smtp.Mail { ..message, cc: [] } }
@@ -77,6 +82,11 @@ pub fn send(relay: mail.Relay, message: smtp.Mail) -> Delivery {
       and every at, outcome in result.copies { (outcome is :sent) == was_taken(sent, at + 1) }
   }
 
+  // A mail that the relay may have taken is never called unsent, which would invite a second copy.
+  claim every mail.send(_, _, _) returned sent {
+    if may_have_been_taken(sent, 0) { result.boss is :unknown(_) }
+  }
+
   sent = mail.send(relay, message, relay_options)
   var boss = outcome_for(sent, 0)
   if not message.cc.is_empty() and could_be_a_recipients_fault(sent) {
@@ -101,11 +111,7 @@ fn could_be_a_recipients_fault(sent: mail.SendResult) -> Bool {
 
 fn outcome_for(sent: mail.SendResult, at: Int) -> Outcome {
   claim (result is :sent) == was_taken(sent, at)
-
-  // A mail that the relay may have taken is never called unsent, which would invite a second copy.
-  claim if sent is :outcome_unknown(receipt) {
-    result is :unknown(_) or receipt.recipients[at].status is :rejected | :retry
-  }
+  claim if may_have_been_taken(sent, at) { result is :unknown(_) }
 
   match sent {
     :accepted(_) => :sent
