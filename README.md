@@ -17,11 +17,14 @@ That prints a report of every wall, including the unassigned ones, and then each
 - The relay must offer TLS. For one on this machine that doesn't, add `--no-tls`.
 - If the mine issued its certificate, set `SSL_CERT_FILE` to a file with the issuer's.
 - If it needs a login, set `SMTP_LOGIN=user:password@relay.mine.example`.
-- Every run mails every boss who has a wall. After a failure, `--only "Ana Reyes"` mails just her.
+- Every run mails every boss who has a wall. After a failure, `--only "Ana Reyes"` mails just her,
+  and her mail is copied as usual.
 
 The exit code is 0 if the relay accepted every mail, whatever was flagged. It's 1 if a mail failed
-or wasn't confirmed, and then its boss and walls are named. It's 2 if the run stopped before
-anything was mailed, as it does for a mistake in the input.
+or wasn't confirmed, and then its boss and walls are named. It's also 1 if the relay refused a copy.
+Then the boss's line still begins with `mailed`, and a further one, which begins with
+`COULD NOT COPY`, names that address and the boss. It's 2 if the run stopped before anything was
+mailed, as it does for a mistake in the input.
 
 ## Input
 
@@ -40,6 +43,17 @@ walls. Each wall has:
 | `outward` | A direction that points roughly into the rock, away from the opening. |
 
 List every face that the scanner saw, since each point goes to the nearest one.
+
+**Copies.** `copy_to` is optional, and goes beside `walls`. An empty list is the same as none.
+
+    "copy_to": ["ground@mine.example", "captain@mine.example"]
+
+- A boss's mail that has a wall over its limit is copied to them, as Cc, in that order, and a dry
+  run shows its `Cc:` line. No other mail is copied. The unassigned list is only printed, so nobody
+  is copied on an unassigned wall, even one that's over its limit.
+- Each entry must be an email address, and be listed once, ignoring case. The sender's may be one.
+- A boss gets only their own walls, so one who's in the list is left off the other bosses' mails.
+  A line says so each time.
 
 **Muck and drives** hide rock, and don't need to be cropped from a scan. Both fields are optional,
 and go beside `walls`. A drive that's left out will count as its wall's overbreak.
@@ -210,14 +224,20 @@ Nothing proves that ELOS isn't too high, beyond that it's no more than the deepe
 **Who is told**
 - Every wall of the plan is listed exactly once: in its boss's list, or as unassigned if the plan
   doesn't have its boss. Each list has its flagged walls first. No two bosses have one address.
-- Every mail that's sent is written from one boss's list, and addressed to that boss alone. Its text
-  has a paragraph for each wall of that list and for no other, with the wall's name, verdict, ELOS
-  and limit.
+- Every mail that's sent is written from one boss's list, and is addressed to that boss and any
+  copies. Its text has a paragraph for each wall of that list and for no other, with the wall's
+  name, verdict, ELOS and limit.
+- A mail with no wall over its limit is never copied. One with such a wall is written with all of
+  `copy_to` as its Cc, in order, apart from the other bosses' addresses, ignoring case. Nobody else
+  is ever copied. An alias or a group that leads to a boss's mailbox isn't recognized.
 - Exit 0, apart from `--help` and a dry run, means that one mail went to each boss who has a wall,
-  or each of those that `--only` names, and that the relay accepted them all. Exit 1 means that it
-  didn't accept one, and exit 2 that none was sent.
+  or each of those that `--only` names, and that the relay accepted them all, with their copies.
+  Exit 1 means that it didn't accept a mail or a copy, and exit 2 that none was sent.
 - The report is printed before any mail is sent. Each mail is followed by a line about that boss,
-  which begins with "mailed" only if the relay accepted it.
+  which begins with "mailed" exactly when the relay accepted it for them. Each copy that it didn't
+  accept has a line too, with that address and the boss.
+- A mail is only tried a second time if it had copies and the relay took it for nobody, and then it
+  goes to the boss alone. That this gets it past a relay that balks at a copy is only tested.
 - No report is printed and no mail is sent unless the plan was accepted.
 - A dry run doesn't use the network.
 
@@ -226,9 +246,11 @@ That stops at the mail library, whose word is taken for what the relay accepted.
 **Only tested,** besides the above:
 - reading the plan's JSON and the scans, and passing each point on;
 - which plans are refused for a wall that's behind another, against a plain count on generated ones;
+- which entries of `copy_to` are refused, and the line about a boss who's left off a mail;
 - which muck and drives are refused, and how a wall's hidden area is split between them;
 - the report's tables, including the printed unassigned list, and the rest of the wording;
-- sending, against a simulated relay and a real socket, including when the relay fails;
+- sending, against a simulated relay and a real socket, including when the relay fails, refuses
+  some recipients or hangs up on a copy;
 - STARTTLS and the login, including a relay with a bad certificate or none. That test needs
   `openssl`. TLS on port 465, which starts differently, isn't tested.
 
