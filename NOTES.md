@@ -78,8 +78,8 @@
 - A scan is refused if any line is damaged, or if none of its points is left on a wall once the
   hidden ones are dropped. Blank lines, and those that begin with `#`, are skipped.
 - A coordinate over 100,000,000 m is refused, since no grid has one.
-- A boss's address in `copy_to` is known whatever its case, and is still in the Cc of their own mail.
-  Leaving it off another boss's mail doesn't change the exit code.
+- A boss's address in `copy_to` is known whatever its case, and is still in the Cc of their own
+  mail. Leaving it off another boss's mail doesn't change the exit code.
 - Each mail is tried once, and one that fails doesn't hold up the rest. But if the relay hears who a
   copied mail is for and then takes it for nobody, it's tried once more, for the boss alone and with
   no Cc. A mail that the relay may have taken is never tried again.

@@ -253,12 +253,11 @@ test "whoever has which wall, each reaches just its own reader with its own verd
     for boss in [Owner.ana, :tom] {
       expected = expected_list(walls, [boss])
       mails = since.outgoing_calls("MAIL {boss.name}@mine.example").map(sent => walls_in(sent.body))
-      is_over = expected.any(wall => wall.ends_with("OVER LIMIT"))
-      is_own_copy = is_over and copies_tom and boss == :tom
-      expect mails
-        == List.filled(if expected.is_empty() { 0 } else if is_own_copy { 2 } else { 1 }, expected)
+      expect mails == if expected.is_empty() { [] } else { [expected] }
       due += mails.size
-      if is_over and copies_ground { for_ground.push(expected) }
+      if copies_ground and expected.any(wall => wall.ends_with("OVER LIMIT")) {
+        for_ground.push(expected)
+      }
     }
 
     copied = since.outgoing_calls("MAIL ground@mine.example").map(sent => walls_in(sent.body))

@@ -150,6 +150,13 @@ for faults in itertools.product([None, *REFUSALS], repeat=3):
         [to for to in faults if to not in replies] + [TOM],
     ), faults
 
+# A boss who's in their own Cc gets one mail, and the copy that's named is still the refused one.
+assert run_copied({GROUND: "refuse"}, [ANA, GROUND, CAPTAIN]) == (
+    1,
+    [f"mailed {ANAS}", not_copied(GROUND, REFUSALS["refuse"]), f"mailed {TOMS}"],
+    [ANA, CAPTAIN, TOM],
+)
+
 # A copied mail that wasn't confirmed isn't sent twice, and a refused copy is still called that.
 unconfirmed = "the relay got the mail but didn't confirm it"
 assert run_copied({ANA: "hang up", GROUND: "refuse"}) == (
