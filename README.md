@@ -190,65 +190,73 @@ These are proved for all inputs, in any run that doesn't crash.
 
 **The measurement**
 - A point that's hidden, or would go to a hidden patch, is counted as hidden and changes no wall's
-  figures or verdict.
-- Any other is added to at most one wall, which is the nearest that it's square to. It's only left
-  out if it's square to none, or another wall's edge is as near. If it's beyond the design, that
-  edge must be at most half as far.
-- A wall's ELOS is the mean of one depth for each of its patches that isn't hidden, with short ones
-  as zero, rounded up to a millimetre. It's never negative. Every one of those depths comes from
-  that wall's points. With no muck and no drives, no point or patch is hidden.
-- A patch with points beyond the design counts at their mean depth, whatever else fell on it and
-  whatever was taken for clutter or doubted. So ELOS is never less than the volume on those patches
-  over the area that isn't hidden.
-- A wall that was given a point beyond its design always has an ELOS, unless all of its patches are
-  hidden. A wall with no points never does.
+  figures or verdict. With no muck and no drives, nothing is hidden.
+- Any other point goes to at most one wall, the nearest that it's square to. It's only left out if
+  it's square to none, or another wall's edge is as near. For a point beyond the design, that edge
+  must be at most half as far.
+- A wall's ELOS is the mean depth of its patches that aren't hidden, with short ones as zero,
+  rounded up to a millimetre. It's never negative. Each depth comes from points that went to that
+  wall, though they may really be on another wall's rock.
+- A patch with points beyond the design counts at their mean depth, and no point that's short of the
+  design takes anything off that patch.
+- A wall with a point beyond its design always has an ELOS, unless all of it is hidden. A wall with
+  no points never does.
 
-That stops at the geometry, which is only tested: which places the muck and the drives hide, where a
-point lies on a wall and how far from it, which patches make up the wall, which short points are
-clutter or doubtful, and which neighbour lends its depth to a patch that's left with no point. In a
-sparse scan, most patches have none. So it's also only tested, on generated veins, that another
-wall's rock doesn't take those patches over.
-Nothing proves that ELOS isn't too high, beyond that it's no more than the deepest patch.
+**It isn't proved that ELOS is close to the true overbreak.** A patch with no point borrows a
+neighbour's depth, and in a sparse scan most patches do. If that neighbour is another wall's rock,
+ELOS can be far too low, as [REVIEWS.md](REVIEWS.md) shows for a narrow panel. So "rock left short
+never cancels rock lost" is only proved for the patches that have a point beyond the design.
+
+The geometry is only tested: what the muck and the drives hide, where a point lies on a wall and how
+far from it, which patches make up the wall, which points are clutter, doubtful or in a corner, and
+which neighbour lends its depth.
 
 **The verdict**
 - A measured wall is flagged exactly when its ELOS exceeds its limit, and rounding it up never
   changes that. The limit is that of the blast design that the plan names for it.
 - A wall with more than half of its patches hidden is never called within its limit. It's "mostly
-  hidden" unless it's flagged, and no other wall is. A wall's scanned share is never more than the
-  share of it that isn't hidden.
-- A wall is only called within its limit if at least half of it was measured as scanned. That share
-  is 0% if its points, apart from those found to be in corners, are all on one patch, or on patches
-  whose middles are exactly in line. Finding corners, the strip's 0.25 m, which a slanting line
-  needs, and the share otherwise are only tested, so "a missed wall is never cleared" isn't proved.
+  hidden" unless it's flagged, and no other wall is.
+- A wall is only called within its limit if its scanned share is at least 50%.
+- That share is never more than the share that isn't hidden. It's 0% if the wall's points, apart
+  from those in corners, are all on one patch, or on patches that are exactly in line.
+
+The rest of the scanned share is only tested, including the strip of 0.25 m that catches a slanting
+line. So "a missed wall is never cleared" isn't proved.
 
 **Who is told**
 - Every wall of the plan is listed exactly once: in its boss's list, or as unassigned if the plan
-  doesn't have its boss. Each list has its flagged walls first. No two bosses have one address.
+  doesn't have its boss. Each list has its flagged walls first.
+- No two bosses have exactly the same address.
 - Every mail that's sent is written from one boss's list, and is addressed to that boss and any
   copies. Its text has a paragraph for each wall of that list and for no other, with the wall's
   name, verdict, ELOS and limit.
 - A mail with no wall over its limit is never copied. One with such a wall is written with all of
   `copy_to` as its Cc, in order, apart from the other bosses' addresses, ignoring case. Nobody else
   is ever copied. An alias or a group that leads to a boss's mailbox isn't recognized.
-- Exit 0, apart from `--help` and a dry run, means that one mail went to each boss who has a wall,
-  or each of those that `--only` names, and that the relay accepted them all, with their copies.
-  Exit 1 means that it didn't accept a mail or a copy, and exit 2 that none was sent.
+- Exit 0, apart from `--help` and a dry run, means that the relay accepted one mail, with its
+  copies, for each boss who has a wall. With `--only`, that's just the bosses that it names.
+- Exit 1 means that some mail or copy failed or wasn't confirmed. An unconfirmed one may still
+  arrive. Exit 2 means that nothing was sent.
 - The report is printed before any mail is sent. Each mail is followed by a line about that boss,
-  which begins with "mailed" exactly when the relay accepted it for them. Each copy that it didn't
-  accept has a line too, with that address and the boss.
-- A mail is only tried a second time if it had copies and the relay took it for nobody, and then it
-  goes to the boss alone. That this gets it past a relay that balks at a copy is only tested.
+  which begins with "mailed" exactly when the relay confirmed it for them. Each copy that it didn't
+  confirm has a line too, with that address and the boss.
+- A mail is tried at most twice, and only a second time if it had copies and the relay took it for
+  nobody.
 - No report is printed and no mail is sent unless the plan was accepted.
 - A dry run doesn't use the network.
 
-That stops at the mail library, whose word is taken for what the relay accepted.
+**It isn't proved that a bad copy never keeps a boss from getting their mail.** Which failures get a
+second try, for the boss alone, is only tested, and REVIEWS.md has one that doesn't. The mail
+library's word is taken for what the relay accepted.
 
 **Only tested,** besides the above:
 - reading the plan's JSON and the scans, and passing each point on;
+- refusing two bosses whose addresses differ only in case;
 - which plans are refused for a wall that's behind another, against a plain count on generated ones;
 - which entries of `copy_to` are refused, and the line about a boss who's left off a mail;
 - which muck and drives are refused, and how a wall's hidden area is split between them;
-- the report's tables, including the printed unassigned list, and the rest of the wording;
+- the report's tables, including the printed unassigned list, and the mails that a dry run prints;
+- a mail's subject, its other figures, such as volume and underbreak, and the rest of the wording;
 - sending, against a simulated relay and a real socket, including when the relay fails, refuses
   some recipients or hangs up on a copy;
 - STARTTLS and the login, including a relay with a bad certificate or none. That test needs
