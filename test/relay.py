@@ -10,6 +10,7 @@ import socketserver
 import subprocess
 import sys
 import threading
+import time
 
 example = pathlib.Path(__file__).resolve().parent.parent / "example"
 ANA, TOM = "ana@mine.example", "tom@mine.example"
@@ -20,9 +21,14 @@ LAST_WORDS = {"close": b"421 too many errors\r\n", "cut": b"550 go away\r\n", "v
 
 class Session(socketserver.StreamRequestHandler):
     timeout = 30
+    held = b""
 
-    def reply(self, text):
-        self.wfile.write(text.encode() + b"\r\n")
+    def reply(self, text, may_wait=False):
+        """A relay that pipelines may hold its replies until the end of a group of commands."""
+        self.held += text.encode() + b"\r\n"
+        if not (may_wait and self.server.faults.get("relay") == "hold"):
+            self.wfile.write(self.held)
+            self.held = b""
 
     def handle(self):
         self.reply("220 test relay")
@@ -35,10 +41,16 @@ class Session(socketserver.StreamRequestHandler):
                 if fault in LAST_WORDS:
                     self.wfile.write(LAST_WORDS[fault])
                     return
-                self.reply(REFUSALS.get(fault, "250 ok"))
+                if fault == "stall":
+                    time.sleep(65)
+                    self.reply("450 try later", may_wait=True)
+                    continue
+                self.reply(REFUSALS.get(fault, "250 ok"), may_wait=True)
                 if fault not in REFUSALS:
                     taken.append(to)
-            elif verb == b"EHLO" and self.server.faults.get("relay") == "pipeline":
+            elif verb == b"MAIL":
+                self.reply("250 ok", may_wait=True)
+            elif verb == b"EHLO" and self.server.faults.get("relay") in ("pipeline", "hold"):
                 self.reply("250-test relay\r\n250 PIPELINING")
             elif verb == b"DATA":
                 faults = [self.server.faults.get(to) for to in taken]
@@ -75,7 +87,7 @@ def run(options, faults, **fields):
         done = subprocess.run(
             [os.environ["PROGRAM"], *options, "plan.json", "scan.csv"],
             env={"SMTP": "127.0.0.1:%d" % relay.server_address[1]},
-            capture_output=True, text=True, timeout=60,
+            capture_output=True, text=True, timeout=120,
         )
         relay.shutdown()
     print(done.stderr, end="")
@@ -177,6 +189,18 @@ for fault, relay in itertools.product([*LAST_WORDS, "bar", "bounce"], [None, "pi
     assert [(to, message["Cc"]) for to, message in mails] == [(ANA, None), (TOM, None)], fault
     assert walls_in(mails[0][1]) == ["Hanging wall: OVER LIMIT", "Footwall: within limit"]
     assert [line.split(": ")[1] for line in log.splitlines()] == [
+        f"mailed {ANAS}",
+        f"COULD NOT COPY {GROUND} on the mail to Ana Reyes",
+        f"COULD NOT COPY {CAPTAIN} on the mail to Ana Reyes",
+        f"mailed {TOMS}",
+    ]
+
+# A relay that holds its replies has answered nothing yet when it hangs up or stalls over a copy.
+# The stall takes over a minute, so it's left to slow/stall.sh.
+for fault in ["vanish", "stall"] if "--stall" in sys.argv else ["vanish"]:
+    code, lines, got = run_copied({GROUND: fault, "relay": "hold"})
+    assert code == 1 and got == [ANA, TOM], fault
+    assert [line.split(": ")[0] for line in lines] == [
         f"mailed {ANAS}",
         f"COULD NOT COPY {GROUND} on the mail to Ana Reyes",
         f"COULD NOT COPY {CAPTAIN} on the mail to Ana Reyes",
