@@ -48,6 +48,14 @@ spec fn may_have_been_taken(sent: mail.SendResult, at: Int) -> Bool {
     and receipt.recipients.get(at)?.status is not some(:rejected | :retry)
 }
 
+spec fn reached_nobody(sent: mail.SendResult) -> Bool { sent is :rejected(_) | :retry(_) }
+
+// Until it has been greeted and signed in to, a relay can't know who a mail is for.
+spec fn ended_before_any_address(sent: mail.SendResult) -> Bool {
+  sent is :rejected(receipt) | :retry(receipt)
+    and receipt.stage is :invalid | :connect | :greeting | :hello | :tls | :sign_in
+}
+
 pub fn without_copies(message: smtp.Mail) -> smtp.Mail { smtp.Mail { ..message, cc: [] } }
 
 // A relay can hang up over one address, or refuse the whole mail for it. Then the boss is tried
@@ -63,7 +71,7 @@ pub fn send(relay: mail.Relay, message: smtp.Mail) -> Delivery {
   // No boss gets a mail twice. One whose mail a copy may have sunk is tried without it.
   claim if mail.send.calls.size == 2 { mail.send.calls[0].result is some(:rejected(_) | :retry(_)) }
   claim every mail.send(_, sending, _) returned sent {
-    if not sending.cc.is_empty() and could_be_a_recipients_fault(sent) {
+    if not sending.cc.is_empty() and reached_nobody(sent) and not ended_before_any_address(sent) {
       any mail.send(_, alone, _) returned _ { identical(alone, without_copies(message)) }
     }
   }

@@ -83,7 +83,7 @@ def run(options, faults, **fields):
     pathlib.Path("plan.json").write_text(json.dumps(plan | fields))
     with socketserver.TCPServer(("127.0.0.1", 0), Session) as relay:
         relay.mails, relay.faults = [], faults
-        threading.Thread(target=relay.serve_forever, daemon=True).start()
+        threading.Thread(target=relay.serve_forever, args=[0.01], daemon=True).start()
         done = subprocess.run(
             [os.environ["PROGRAM"], *options, "plan.json", "scan.csv"],
             env={"SMTP": "127.0.0.1:%d" % relay.server_address[1]},
@@ -183,8 +183,9 @@ assert run_copied({ANA: "hang up", GROUND: "refuse"}) == (
 )
 
 # A relay may end the session over a copy, or refuse the whole mail. The boss still gets it, once.
-for fault, relay in itertools.product([*LAST_WORDS, "bar", "bounce"], [None, "pipeline"]):
-    code, log, mails = run(["--no-tls"], {GROUND: fault, "relay": relay}, copy_to=[GROUND, CAPTAIN])
+SINKERS, RELAYS = [*LAST_WORDS, "bar", "bounce"], [None, "pipeline", "hold"]
+for fault, relay, to in itertools.product(SINKERS, RELAYS, [GROUND, CAPTAIN]):
+    code, log, mails = run(["--no-tls"], {to: fault, "relay": relay}, copy_to=[GROUND, CAPTAIN])
     assert code == 1, (fault, relay)
     assert [(to, message["Cc"]) for to, message in mails] == [(ANA, None), (TOM, None)], fault
     assert walls_in(mails[0][1]) == ["Hanging wall: OVER LIMIT", "Footwall: within limit"]
