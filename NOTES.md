@@ -25,7 +25,8 @@
 11. A plan with no muck and no drives has nothing about hiding in its report or its mails, and is
     measured over its whole walls.
 12. A mail with no wall over its limit is never copied.
-13. A copy that's refused never keeps a boss from getting their mail, and I'm told of it.
+13. Whatever the relay does over a copy's address, the boss gets their mail once, if it would take
+    that mail alone. I'm told of each copy that didn't go.
 14. A plan with nobody to copy has nothing about copies in its report or its mails.
 
 ## Other rules
@@ -80,9 +81,9 @@
 - A coordinate over 100,000,000 m is refused, since no grid has one.
 - A boss's address in `copy_to` is known whatever its case, and is still in the Cc of their own
   mail. Leaving it off another boss's mail doesn't change the exit code.
-- Each mail is tried once, and one that fails doesn't hold up the rest. But if the relay hears who a
-  copied mail is for and then takes it for nobody, it's tried once more, for the boss alone and with
-  no Cc. A mail that the relay may have taken is never tried again.
+- Each mail is tried once, and one that fails doesn't hold up the rest. But if the relay takes a
+  copied mail for nobody, at any step from its sender on, it's tried once more, for the boss alone
+  and with no Cc. A mail that the relay may have taken is never tried again.
 - If the relay refuses a boss, the copies still go. Each copy that didn't go has its own line, even
   if the boss's mail didn't either. One that wasn't confirmed begins with `MAY NOT HAVE COPIED`.
 - The report is printed before any mail is sent, and nothing is sent if it can't be printed.

@@ -241,13 +241,12 @@ line. So "a missed wall is never cleared" isn't proved.
   which begins with "mailed" exactly when the relay confirmed it for them. Each copy that it didn't
   confirm has a line too, with that address and the boss.
 - A mail is tried at most twice, and only a second time if it had copies and the relay took it for
-  nobody.
+  nobody. Such a mail is always tried again for the boss alone, unless the session ended before any
+  address was sent.
 - No report is printed and no mail is sent unless the plan was accepted.
 - A dry run doesn't use the network.
 
-**It isn't proved that a bad copy never keeps a boss from getting their mail.** Which failures get a
-second try, for the boss alone, is only tested, and REVIEWS.md has one that doesn't. The mail
-library's word is taken for what the relay accepted.
+The mail library's word is taken for what the relay accepted, and for how far a session got.
 
 **Only tested,** besides the above:
 - reading the plan's JSON and the scans, and passing each point on;
@@ -258,7 +257,8 @@ library's word is taken for what the relay accepted.
 - the report's tables, including the printed unassigned list, and the mails that a dry run prints;
 - a mail's subject, its other figures, such as volume and underbreak, and the rest of the wording;
 - sending, against a simulated relay and a real socket, including when the relay fails, refuses
-  some recipients or hangs up on a copy;
+  some recipients, or hangs up on a copy, with or without holding its replies. A relay that stalls
+  on one is in slow/stall.sh, which has to be run by hand;
 - STARTTLS and the login, including a relay with a bad certificate or none. That test needs
   `openssl`. TLS on port 465, which starts differently, isn't tested.
 

@@ -108,11 +108,12 @@ pub fn send(relay: mail.Relay, message: smtp.Mail) -> Delivery {
   }
 }
 
-// Says whether the relay took the mail for nobody, after it had heard who it was for.
+// Says whether the relay took the mail for nobody, once it may have heard who it was for. With
+// pipelining that's sent along with the sender, so a copy can end a session at the sender stage.
 fn could_be_a_recipients_fault(sent: mail.SendResult) -> Bool {
   match sent {
     :rejected(receipt) | :retry(receipt) =>
-      receipt.stage is :recipients | :data | :body | :end_of_data
+      receipt.stage is not :invalid | :connect | :greeting | :hello | :tls | :sign_in
     :accepted(_) | :partly_accepted(_) | :outcome_unknown(_) => false
   }
 }

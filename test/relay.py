@@ -63,6 +63,8 @@ class Session(socketserver.StreamRequestHandler):
                     if part == b".\r\n":
                         break
                     data += part
+                else:
+                    return  # A mail isn't taken until its final dot.
                 message = email.message_from_bytes(data, policy=email.policy.default)
                 if "bounce" in faults:
                     self.reply("554 not for them")
