@@ -210,6 +210,13 @@ for fault in ["vanish", "stall"] if "--stall" in sys.argv else ["vanish"]:
         f"mailed {TOMS}",
     ]
 
+# A boss who got their mail alone isn't named as a copy that didn't go.
+code, lines, got = run_copied({GROUND: "vanish"}, [ANA, GROUND])
+assert code == 1 and got == [ANA, TOM]
+assert [line.split(": ")[0] for line in lines] == [
+    f"mailed {ANAS}", f"COULD NOT COPY {GROUND} on the mail to Ana Reyes", f"mailed {TOMS}",
+]
+
 # If it's the boss that the relay won't have, the second try doesn't hide that.
 code, lines, got = run_copied({ANA: "bounce"})
 assert code == 1 and got == [TOM]
