@@ -48,6 +48,11 @@ spec fn may_have_been_taken(sent: mail.SendResult, at: Int) -> Bool {
     and receipt.recipients.get(at)?.status is not some(:rejected | :retry)
 }
 
+// Says whether an entry of the mail's Cc is its boss's own address.
+spec fn is_the_boss(message: smtp.Mail, at: Int) -> Bool {
+  message.cc[at].address.as_str().lower_ascii() == message.to[0].address.as_str().lower_ascii()
+}
+
 spec fn reached_nobody(sent: mail.SendResult) -> Bool { sent is :rejected(_) | :retry(_) }
 
 // Until it has been greeted and signed in to, a relay can't know who a mail is for.
@@ -88,6 +93,11 @@ pub fn send(relay: mail.Relay, message: smtp.Mail) -> Delivery {
   claim any mail.send(_, sending, _) returned sent {
     identical(sending, message)
       and every at, outcome in result.copies { (outcome is :sent) == was_taken(sent, at + 1) }
+  }
+
+  // A boss who has their mail is never among the copies that didn't go.
+  claim every at, outcome in result.copies {
+    if result.boss is :sent and is_the_boss(message, at) { outcome is :sent }
   }
 
   // A mail that the relay may have taken is never called unsent, which would invite a second copy.
