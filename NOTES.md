@@ -80,7 +80,8 @@
   hidden ones are dropped. Blank lines, and those that begin with `#`, are skipped.
 - A coordinate over 100,000,000 m is refused, since no grid has one.
 - A boss's address in `copy_to` is known whatever its case, and is still in the Cc of their own
-  mail. Leaving it off another boss's mail doesn't change the exit code.
+  mail. Once that mail is confirmed for them, the copy counts as sent, for the exit code too.
+  Leaving the address off another boss's mail doesn't change the exit code.
 - Each mail is tried once, and one that fails doesn't hold up the rest. But if the relay takes a
   copied mail for nobody, at any step from its sender on, it's tried once more, for the boss alone
   and with no Cc. A mail that the relay may have taken is never tried again.

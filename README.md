@@ -233,13 +233,15 @@ line. So "a missed wall is never cleared" isn't proved.
 - A mail with no wall over its limit is never copied. One with such a wall is written with all of
   `copy_to` as its Cc, in order, apart from the other bosses' addresses, ignoring case. Nobody else
   is ever copied. An alias or a group that leads to a boss's mailbox isn't recognized.
-- Exit 0, apart from `--help` and a dry run, means that the relay accepted one mail, with its
-  copies, for each boss who has a wall. With `--only`, that's just the bosses that it names.
+- Exit 0, apart from `--help` and a dry run, means that the relay accepted a mail for each boss
+  who has a wall, and for everyone else in its Cc. With `--only`, that's just the bosses that it
+  names.
 - Exit 1 means that some mail or copy failed or wasn't confirmed. An unconfirmed one may still
   arrive. Exit 2 means that nothing was sent.
 - The report is printed before any mail is sent. Each mail is followed by a line about that boss,
   which begins with "mailed" exactly when the relay confirmed it for them. Each copy that it didn't
-  confirm has a line too, with that address and the boss.
+  confirm has a line too, with that address and the boss, unless it's the boss's own address and
+  their mail was confirmed.
 - A mail is tried at most twice, and only a second time if it had copies and the relay took it for
   nobody. Such a mail is always tried again for the boss alone, unless the session ended before any
   address was sent.

@@ -10,7 +10,7 @@ const relay_options = mail.Options { command_timeout: 60s }
 pub type Outcome = sent | not_sent(Text) | unknown(Text)
 
 // How a mail fared for its boss, and for each address in its Cc, in that order. It's complete if
-// the relay accepted it for all of them.
+// it was sent for all of them.
 pub data Delivery { boss: Outcome, copies: List<Outcome>, is_complete: Bool }
 
 pub fn relay_from_env(no_tls: Bool) -> mail.Relay {
@@ -53,6 +53,22 @@ spec fn is_the_boss(message: smtp.Mail, at: Int) -> Bool {
   message.cc[at].address.as_str().lower_ascii() == message.to[0].address.as_str().lower_ascii()
 }
 
+// Says whether the relay has accepted the mail for its boss, and for everyone else in its Cc.
+pub spec fn reached_everyone(message: smtp.Mail) -> Bool {
+  (any mail.send(_, sending, _) returned sent {
+    was_taken(sent, 0)
+      and (identical(sending, message) or identical(sending, without_copies(message)))
+  })
+    and any mail.send(_, sending, _) returned sent {
+      identical(sending, message)
+        and every at in 0..message.cc.size { was_taken(sent, at + 1) or is_the_boss(message, at) }
+    }
+}
+
+pub spec fn was_all_accepted() -> Bool {
+  every mail.send(_, _, _) returned sent { sent is :accepted(_) }
+}
+
 spec fn reached_nobody(sent: mail.SendResult) -> Bool { sent is :rejected(_) | :retry(_) }
 
 // Until it has been greeted and signed in to, a relay can't know who a mail is for.
@@ -68,7 +84,7 @@ pub fn without_copies(message: smtp.Mail) -> smtp.Mail { smtp.Mail { ..message, 
 pub fn send(relay: mail.Relay, message: smtp.Mail) -> Delivery {
   proved require message.to.size == 1
   claim 1 <= mail.send.calls.size <= 2
-  claim if result.is_complete or message.cc.is_empty() { mail.send.calls.size == 1 }
+  claim if message.cc.is_empty() or was_all_accepted() { mail.send.calls.size == 1 }
   claim before mail.send(_, sending, _) {
     identical(sending, message) or identical(sending, without_copies(message))
   }
@@ -81,18 +97,15 @@ pub fn send(relay: mail.Relay, message: smtp.Mail) -> Delivery {
     }
   }
 
-  claim result.is_complete == every mail.send(_, _, _) returned sent { sent is :accepted(_) }
-  claim if result.is_complete {
-    any mail.send(_, sending, _) returned sent {
-      sent is :accepted(_) and identical(sending, message)
-    }
-  }
-
+  claim result.is_complete == reached_everyone(message)
+  claim if was_all_accepted() { result.is_complete }
   claim (result.boss is :sent) == any mail.send(_, _, _) returned sent { was_taken(sent, 0) }
   claim result.copies.size == message.cc.size
   claim any mail.send(_, sending, _) returned sent {
-    identical(sending, message)
-      and every at, outcome in result.copies { (outcome is :sent) == was_taken(sent, at + 1) }
+    identical(sending, message) and every at, outcome in result.copies {
+      (outcome is :sent)
+        == (was_taken(sent, at + 1) or (is_the_boss(message, at) and result.boss is :sent))
+    }
   }
 
   // A boss who has their mail is never among the copies that didn't go.
@@ -111,11 +124,13 @@ pub fn send(relay: mail.Relay, message: smtp.Mail) -> Delivery {
     boss = outcome_for(mail.send(relay, without_copies(message), relay_options), 0)
   }
 
-  Delivery {
-    boss,
-    copies: List.filled_by(message.cc.size, at => outcome_for(sent, at + 1)),
-    is_complete: sent is :accepted(_),
-  }
+  own_address = message.to[0].address.as_str().lower_ascii()
+  copies = List.filled_by(message.cc.size, at => {
+    is_own = message.cc[at].address.as_str().lower_ascii() == own_address
+    if is_own and boss is :sent { Outcome.sent } else { outcome_for(sent, at + 1) }
+  })
+
+  Delivery { boss, copies, is_complete: boss is :sent and copies.all(outcome => outcome is :sent) }
 }
 
 // Says whether the relay took the mail for nobody, once it may have heard who it was for. With

@@ -158,20 +158,24 @@ fn tell_missed_copies(share: Share, cc: [smtp.Mailbox], outcomes: [delivery.Outc
 
 // Says whether the relay has accepted the mail for this share.
 spec fn was_accepted(share: Share, stope: Plan) -> Bool {
-  any mail.send(_, message, _) returned sent {
-    sent is :accepted(_) and identical(message, summary.mail_for(share, stope))
+  any delivery.send(_, message) returned _ {
+    delivery.reached_everyone(message) and identical(message, summary.mail_for(share, stope))
   }
 }
 
-spec fn was_any_unaccepted() -> Bool {
-  any mail.send(_, _, _) returned sent { sent is not :accepted(_) }
+spec fn was_anyone_missed() -> Bool {
+  any delivery.send(_, _) returned fared { not fared.is_complete }
 }
 
 // Returns whether the relay accepted every mail. One boss's failure doesn't hold up the others.
 fn send_mails(relay: mail.Relay, stope: Plan, shares: [Share]) -> Bool {
   claim delivery.send.calls.size == shares.size
-  claim if result or stope.copy_to.is_empty() { mail.send.calls.size == shares.size }
-  claim result == not was_any_unaccepted()
+  claim if delivery.was_all_accepted() or stope.copy_to.is_empty() {
+    mail.send.calls.size == shares.size
+  }
+
+  claim result == not was_anyone_missed()
+  claim if delivery.was_all_accepted() { result }
   claim if result {
     every share in shares { was_accepted(share, stope) }
   }
@@ -188,8 +192,12 @@ fn send_mails(relay: mail.Relay, stope: Plan, shares: [Share]) -> Bool {
 
   var all_sent = true
   for at, share in shares {
-    invariant delivery.send.calls.size == at and all_sent == not was_any_unaccepted()
-    invariant if all_sent or stope.copy_to.is_empty() { mail.send.calls.size == at }
+    invariant delivery.send.calls.size == at and all_sent == not was_anyone_missed()
+    invariant if delivery.was_all_accepted() { all_sent }
+    invariant if delivery.was_all_accepted() or stope.copy_to.is_empty() {
+      mail.send.calls.size == at
+    }
+
     invariant if all_sent {
       every done in shares[..at] { was_accepted(done, stope) }
     }
@@ -212,7 +220,7 @@ fn run(options: Options) -> u8 {
   claim if succeeds and result == 0 and not options.dry_run {
     any measure(asked) returned (stope, shares) {
       identical(asked, options)
-        and mail.send.calls.size == shares.size
+        and delivery.send.calls.size == shares.size
         and every share in shares { was_accepted(share, stope) }
     }
   }
@@ -233,8 +241,9 @@ fn main() -> u8 {
   // Apart from --help, exit 0 only comes from `run`, whose claims say what it means.
   claim if result == 0 { cli.read<Options> failed _ or run returned 0 }
 
-  // Exit 1 means that the relay didn't accept some mail, and exit 2 that nothing was sent.
-  claim (result == 1) == was_any_unaccepted()
+  // Exit 1 means that the relay didn't accept some mail for someone, and exit 2 that none was sent.
+  claim (result == 1) == was_anyone_missed()
+  claim if result == 1 { not delivery.was_all_accepted() }
   claim if result == 2 { mail.send never called }
 
   options = cli.read<Options>("overbreak") catch e { return cli.report(e) }

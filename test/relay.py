@@ -217,6 +217,13 @@ assert [line.split(": ")[0] for line in lines] == [
     f"mailed {ANAS}", f"COULD NOT COPY {GROUND} on the mail to Ana Reyes", f"mailed {TOMS}",
 ]
 
+# Nor is it a failure if the relay only objects to another spelling of their own address.
+SHOUTED = "ANA@mine.example"
+for fault in [*REFUSALS, *SINKERS]:
+    assert run_copied({SHOUTED: fault}, [SHOUTED]) == (
+        0, [f"mailed {ANAS}", f"mailed {TOMS}"], [ANA, TOM],
+    ), fault
+
 # If it's the boss that the relay won't have, the second try doesn't hide that.
 code, lines, got = run_copied({ANA: "bounce"})
 assert code == 1 and got == [TOM]
