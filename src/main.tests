@@ -820,7 +820,7 @@ test "a scan whose points are all hidden stops the run" with scenarios {
     write_file("plan", veins.with_fields(cube, veins.level_muck(-0.5)))
     write_file("buried", "-0.4,1,0")
     expect run_command(each("plan buried", "plan scan buried"))
-      == stopped("buried: it has no point on any wall. Is it in the plan's grid?")
+      == stopped("buried: it has no point left on any wall, with 1 point hidden by muck or drives")
     expect since.outgoing_calls("").is_empty()
   })
 }
