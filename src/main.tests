@@ -825,6 +825,31 @@ test "a scan whose points are all hidden stops the run" with scenarios {
   })
 }
 
+type Few = Int where 0 <= it <= 3
+
+test "a refused scan's message counts its own hidden points, or else asks about the grid" (
+  buried: Few,
+  in_drive: Few,
+  elsewhere: Few,
+) with scenarios {
+  drive = `{"name": "X1", "from": [-9, 1, 1], "to": [-5, 1, 1], "width": 1, "height": 1}`
+  with_cube(() => {
+    write_file("plan", veins.with_fields(cube, "{veins.level_muck(-0.5)}, \"drives\": [{drive}]"))
+    write_file("scan", points + "\n1,1,-3")
+    write_file(
+      "bad",
+      "-0.4,1,0\n".repeat(buried) + "-7,1,1.5\n".repeat(in_drive) + "9,9,9\n".repeat(elsewhere),
+    )
+
+    ran = run_command("plan scan bad")
+    hidden = buried + in_drive
+    expect ran.exit_code == 2 and ran.stdout == ""
+    expect ran.stderr.contains("grid") == (hidden == 0)
+    expect ran.stderr.contains("hidden") == (hidden > 0)
+    expect ran.stderr.words().filter_map(word => word.to_int()).sum() == hidden
+  })
+}
+
 test "muck or a drive that can't be used stops the run" with scenarios {
   pass = `{"name": "Ore pass", "from": [-1, 5, 0], "to": [-1, 5, 4], "width": 1, "height": 1}`
   (fields, message) = each(
