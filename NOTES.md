@@ -77,7 +77,8 @@
   The wall that's named as behind is the one that's met first over the most of the refused area.
   The two reasons to refuse a plan add up, so 30% of a wall for each is enough. Hidden parts count.
 - A scan is refused if any line is damaged, or if none of its points is left on a wall once the
-  hidden ones are dropped. Blank lines, and those that begin with `#`, are skipped.
+  hidden ones are dropped. Then the message counts that scan's hidden points, if it has any. Blank
+  lines, and those that begin with `#`, are skipped.
 - A coordinate over 100,000,000 m is refused, since no grid has one.
 - A boss's address in `copy_to` is known whatever its case, and is still in the Cc of their own
   mail. Once that mail is confirmed for them, the copy counts as sent, for the exit code too.

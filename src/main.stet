@@ -60,7 +60,7 @@ fn read_plan(file: cli.File) -> (Plan, Survey) {
 
 fn read_scan(file: cli.File, edit survey: Survey) {
   var reader = scan.Reader.new(), line_number = 0
-  used_before = survey.points_used
+  (used_before, hidden_before) = (survey.points_used, survey.points_hidden)
   io.reader(file.path()).each_line(line => {
     line_number += 1
     if reader.read_line(line) is some(point) { survey.add(point) }
@@ -73,9 +73,14 @@ fn read_scan(file: cli.File, edit survey: Survey) {
     }
   }
 
-  if survey.points_used == used_before {
+  if survey.points_used != used_before { return }
+  if survey.points_hidden == hidden_before {
     fail Stop { message: "{file.text()}: it has no point on any wall. Is it in the plan's grid?" }
   }
+
+  count = (survey.points_hidden - hidden_before).with_noun("point", "points")
+  reason = "it has no point left on any wall, with {count} hidden by muck or drives"
+  fail Stop { message: "{file.text()}: {reason}" }
 }
 
 fn print(text: Str) {
