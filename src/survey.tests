@@ -780,3 +780,47 @@ test "a wall that's over half hidden is flagged or mostly hidden, and one that's
   expect covered_vein(vein, half, points).findings()[0].verdict() == if_half
   expect covered_vein(vein, more, points).findings()[0].verdict() == if_more
 }
+
+// Returns a wall's panels, which meet at the `cuts` along the vein.
+fn Vein.panels(self, name: Str, across: F64, outward_x: Int, cuts: [F64]) -> List<Text> {
+  ends = [0.0] + cuts + [@length]
+  List.filled_by(cuts.size + 1, i => {
+    Vein { ..self, length: ends[i + 1] - ends[i] }.side("{name} {i}", across, outward_x, ends[i])
+  })
+}
+
+fn findings_of(walls: [Text], points: [Vec3], cover: Cover = Cover {}) -> List<Finding> {
+  var survey = Survey.new(plan.parse(veins.plan_of(walls, 0.5)).walls, cover)
+  for point in points { survey.add(point) }
+  survey.findings()
+}
+
+fn evenly_broken(depth: Metres, scanned_percent: Int) -> Measurement {
+  Measurement { overbreak: depth, underbreak: 0, deepest: depth, scanned_percent }
+}
+
+test "rock left on the footwall doesn't clear a narrow panel of the hanging wall" {
+  vein = Vein { width: 3.0, length: 12.0, height: 12.0 }
+  walls = vein.panels("Panel", 3.0, 1, [5.0, 7.0]) + [vein.side("Footwall", 0.0, -1)]
+  hanging = List.filled_by(11 * 11, i => vein.point(3.6, F64(i / 11) * 1.2, F64(i % 11) * 1.2))
+  found = findings_of(walls, hanging + vein.points(1.2, 0.6, (_, _) => 2.4))
+  expect found.map(wall => wall.measurement)
+    == [evenly_broken(0.6, 100), evenly_broken(0.6, 0), evenly_broken(0.6, 100), none]
+  expect found[..3].all(wall => wall.is_flagged())
+}
+
+test "rock left on the footwall doesn't clear a hanging wall that's scanned in diagonal rows" {
+  vein = Vein { width: 3.0, length: 18.0, height: 18.0 }
+  var points = List<Vec3>()
+  for i in 0..=20 {
+    for j in i % 2..=20 by 2 {
+      (along, up) = (0.9 * F64(i), 0.9 * F64(j))
+      points.push(vein.point(3.6, along, up))
+      if max(i, j) < 20 { points.push(vein.point(2.4, along + 0.7, up + 0.2)) }
+    }
+  }
+
+  found = survey_vein(vein, 0.5, points)
+  expect found.map(wall => wall.measurement) == [none, evenly_broken(0.6, 100)]
+  expect found[1].is_flagged()
+}
