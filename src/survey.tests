@@ -781,12 +781,25 @@ test "a wall that's over half hidden is flagged or mostly hidden, and one that's
   expect covered_vein(vein, more, points).findings()[0].verdict() == if_more
 }
 
-// Returns a wall's panels, which meet at the `cuts` along the vein.
-fn Vein.panels(self, name: Str, across: F64, outward_x: Int, cuts: [F64]) -> List<Text> {
-  ends = [0.0] + cuts + [@length]
-  List.filled_by(cuts.size + 1, i => {
-    Vein { ..self, length: ends[i + 1] - ends[i] }.side("{name} {i}", across, outward_x, ends[i])
-  })
+// Returns a wall's panels, which meet at the `cuts` along the vein and the `lifts` up it.
+fn Vein.panels(
+  self,
+  name: Str,
+  across: F64,
+  outward_x: Int,
+  cuts: [F64],
+  lifts: [F64] = [],
+) -> List<Text> {
+  (ends, floors) = ([0.0] + cuts + [@length], [0.0] + lifts + [@height])
+  var panels = List<Text>()
+  for i in 1..ends.size {
+    for j in 1..floors.size {
+      panel = Vein { ..self, length: ends[i] - ends[i - 1], height: floors[j] - floors[j - 1] }
+      panels.push(panel.side("{name} {i}.{j}", across, outward_x, ends[i - 1], floors[j - 1]))
+    }
+  }
+
+  panels
 }
 
 fn findings_of(walls: [Text], points: [Vec3], cover: Cover = Cover {}) -> List<Finding> {
@@ -823,4 +836,126 @@ test "rock left on the footwall doesn't clear a hanging wall that's scanned in d
   found = survey_vein(vein, 0.5, points)
   expect found.map(wall => wall.measurement) == [none, evenly_broken(0.6, 100)]
   expect found[1].is_flagged()
+}
+
+type Degrees = Int where 0 <= it < 90
+
+// How a scan's square grid of points is turned and shifted on its wall.
+data Rows { heading: Degrees, shift: (Percent, Percent) }
+
+// Returns how far along and up the wall a point of the grid is.
+fn Rows.spot(self, spacing: F64, i: Int, j: Int) -> (F64, F64) {
+  (a, b) = ((F64(i) + share(@shift.0)) * spacing, (F64(j) + share(@shift.1)) * spacing)
+  (cosine, sine) = (F64(@heading).to_radians().cos(), F64(@heading).to_radians().sin())
+  (a * cosine - b * sine, a * sine + b * cosine)
+}
+
+fn Vein.has(self, spot: (F64, F64)) -> Bool {
+  0.01 < spot.0 < @length - 0.01 and 0.01 < spot.1 < @height - 0.01
+}
+
+// `across` is given the distances along and up, and says where the rock is there.
+fn Rows.scan(self, vein: Vein, spacing: F64, across: fn(F64, F64) -> F64) -> List<Vec3> {
+  most = (vein.length.hypot(vein.height) / spacing).to_int_clamped(0, 1000) + 2
+  var points = List<Vec3>()
+  for i in -most..=most {
+    for j in -most..=most {
+      (along, up) = @spot(spacing, i, j)
+      if vein.has((along, up)) { points.push(vein.point(across(along, up), along, up)) }
+    }
+  }
+
+  points
+}
+
+// Says whether the grid has points all around the spot, and around the patch that it's in.
+fn Rows.are_around(self, vein: Vein, spacing: F64, along: F64, up: F64) -> Bool {
+  (cosine, sine) = (F64(@heading).to_radians().cos(), F64(@heading).to_radians().sin())
+  [(-0.15, -0.15), (-0.15, 0.15), (0.15, -0.15), (0.15, 0.15)].all(((aside, above)) => {
+    a = (along * cosine + up * sine + aside) / spacing - share(@shift.0)
+    b = (up * cosine - along * sine + above) / spacing - share(@shift.1)
+    (i, j) = (a.floor().to_int_clamped(-1000, 1000), b.floor().to_int_clamped(-1000, 1000))
+    [(0, 0), (0, 1), (1, 0), (1, 1)].all(step => vein.has(@spot(spacing, i + step.0, j + step.1)))
+  })
+}
+
+// Where a wall is divided into panels, in tenths of its length and of its height.
+type Tenth = Int where 1 <= it <= 9
+data Division { cuts: List<Tenth>, lifts: List<Tenth> }
+
+fn Division.of(self, vein: Vein, name: Str, across: F64, outward_x: Int) -> List<Text> {
+  cuts = Set.of(@cuts).keys().sorted().map(tenth => vein.length * F64(tenth) / 10.0)
+  lifts =
+    Set.of(@lifts.first_items(2)).keys().sorted().map(tenth => vein.height * F64(tenth) / 10.0)
+  vein.panels(name, across, outward_x, cuts, lifts)
+}
+
+test "the far wall's rock changes no panel, however the walls are divided or the rows run" (
+  scene: Scene,
+  rows: (Rows, Rows),
+  divisions: (Division, Division),
+  lost: LostCm,
+  room_left: Percent,
+  far_density: Percent,
+) {
+  vein = scene.vein()
+  walls = divisions.0.of(vein, "Hanging wall", vein.width, 1)
+  near_count = walls.size
+  all_walls = walls + divisions.1.of(vein, "Footwall", 0.0, -1)
+
+  // The widest spacing that README.md allows is the hardest, so it's always tried.
+  spacing = each(1.4, metres(scene.spacing))
+  near = rows.0.scan(vein, spacing, (_, _) => vein.width + metres(lost))
+  most = min(vein.width, vein.width * 2.0 / 3.0 + metres(lost)) - 0.01
+  standing = most * (1.0 - share(room_left) * 0.3)
+
+  // README.md doesn't answer for bumps on a far wall that's scanned more densely than the near one.
+  denser = if scene.shape is :knob | :rough { 0.25 } else { 0.5 }
+  far = rows.1.scan(vein, spacing * (1.25 - denser * share(far_density)), (along, up) => {
+    is_around = rows.0.are_around(vein, spacing, along, up)
+    deepest = if is_around { standing } else { vein.width * 2.0 / 3.0 - 0.01 }
+    min(standing * scene.standing(along, up), deepest)
+  })
+
+  expect findings_of(all_walls, near + far)[..near_count]
+    == findings_of(all_walls, near)[..near_count]
+}
+
+test "a staggered scan of the far wall's rock changes no panel, even past the edge of its own" (
+  rows: Rows,
+  division: Division,
+  spacing: SpacingCm,
+) {
+  vein = Vein { width: 3.0, length: 7.0, height: 6.0 }
+  walls = [vein.side("Footwall", 0.0, -1)] + division.of(vein, "Hanging wall", 3.0, 1)
+  apart = each(1.4, metres(spacing))
+  staggered = Rows { ..rows, shift: ((rows.shift.0 + 50) % 100, (rows.shift.1 + 30) % 100) }
+  near = rows.scan(vein, apart, (_, _) => 3.6)
+  far = staggered.scan(vein, apart, (_, _) => 2.4)
+  expect findings_of(walls, near + far) == findings_of(walls, near)
+}
+
+test "a wall keeps its own standing rock, however the far wall is divided" (
+  rows: (Rows, Rows),
+  division: Division,
+  spacing: SpacingCm,
+) {
+  // It stands more than the gap short, so it's only trusted where the far wall shows.
+  vein = Vein { width: 3.0, length: 7.0, height: 6.0 }
+  hanging = vein.side("Hanging wall", 3.0, 1)
+  points = rows.0.scan(vein, 0.5, (_, up) => if up < 3.0 { 1.8 } else { 2.6 })
+    + rows.1.scan(vein, min(metres(spacing), 1.0), (_, _) => -0.1)
+  expect findings_of([hanging] + division.of(vein, "Footwall", 0.0, -1), points)[0]
+    == findings_of([hanging, vein.side("Footwall", 0.0, -1)], points)[0]
+}
+
+test "a broken wall keeps the corners of a block of its own rock, with no far wall in sight" {
+  // The block is more than the gap in front of the rock around it, and 3.5 m square.
+  vein = Vein { width: 3.0, length: 7.0, height: 7.0 }
+  spacing = each(0.1, 0.25, 0.5)
+  points = vein.points(spacing, spacing / 2.0, (along, up) => {
+    if 2.0 < along < 5.5 and 2.0 < up < 5.5 { 2.7 } else { 3.8 }
+  })
+
+  expect survey_vein(vein, 0.5, points)[1].measurement?.overbreak == 0.6
 }

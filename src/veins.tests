@@ -60,9 +60,17 @@ pub fn with_fields(plan_text: Str, fields: Str) -> Text {
 // Returns the `muck` field for a level pile whose top is `z` metres up the mine grid.
 pub fn level_muck(z: F64) -> Text { "\"muck\": [[0, 0, {z}], [1, 0, {z}], [0, 1, {z}]]" }
 
-// A wall that's as large as the footwall and parallel to it, and starts `from` metres along.
-pub fn Vein.side(self, name: Str, across: F64, outward_x: Int, from: F64 = 0.0) -> Text {
-  spots = [(0.0, 0.0), (@length, 0.0), (@length, @height), (0.0, @height)]
+// A wall that's as large as the footwall and parallel to it. It starts `from` metres along, and
+// `base` metres up.
+pub fn Vein.side(
+  self,
+  name: Str,
+  across: F64,
+  outward_x: Int,
+  from: F64 = 0.0,
+  base: F64 = 0.0,
+) -> Text {
+  spots = [(0.0, base), (@length, base), (@length, base + @height), (0.0, base + @height)]
   wall(name, "{outward_x}, 0, 0", spots.map(((along, up)) => @point(across, from + along, up)))
 }
 
