@@ -10,7 +10,7 @@
 1. A wall's overbreak is the volume beyond its design divided by its area, and is never negative.
    Both leave out the patches that muck or a drive hides.
 2. Rock left short of the design never cancels rock lost beyond it, even from across the opening,
-   within the limit that README.md gives.
+   within the limit that README.md gives, however the walls are divided or the scan's rows run.
 3. A wall is flagged exactly when its overbreak exceeds the limit of the blast design that it was
    fired under.
 4. A shift boss receives only the walls assigned to them, with those over their limit first.
@@ -51,9 +51,12 @@
   If a point beside the one in question is over 0.075 m in front of it, "level" allows a further
   half of the distance run. Rock over 0.1 m in front of that wall's own only counts from 0.3 m past
   that place, and for 3 m on.
+- A wall shows on every side of a point if it does in all four quarters, within 1.5 m. Behind the
+  point, it's also enough that its six nearest points within 2 m enclose it.
 - A short point that neither wall surrounds, as on a scan's edge, goes with the nearest point that
-  one does, if that's within 3 m, level to within README.md's gap, and that wall shows near both.
-  Failing that, where both walls show, it's trusted only if the far wall is at most half as far off.
+  one does, on any panel, if that's level to within README.md's gap and that wall shows near both.
+  That point must be within 3 m if it's trusted, and 4 m if it's doubtful. Failing that, where both
+  walls show, it's trusted only if the far wall is at most half as far off.
 - A patch counts as scanned if a patch with a point is within 1 m. A wall that's under half scanned
   is still flagged if it's over its limit, and is otherwise listed as "needs rescan".
 - Clutter, doubtful points and those in a corner don't make a strip of points any wider. A spread of

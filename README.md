@@ -134,7 +134,7 @@ that's 2 m across, and three points can clear a wall 2 m square.
 
 Rock that stands more than halfway across a narrow vein is nearer the other wall's design. So a
 point that's short of its design is checked against the wall across from it. Call a third of the
-designed width there *the gap*, and look up to 1.5 m around the point.
+designed width there *the gap*, and look up to 2 m around the point, on whichever panels are there.
 
 **The point is doubtful if its own wall shows more than the gap behind it, on every side, and at
 least as close as the far wall shows across from it.** It's trusted if the far wall is the closer
@@ -142,9 +142,14 @@ and shows on every side. Where the scan shows too little to tell, it's doubtful 
 than the gap short. A doubtful point is used for neither wall, but the report still counts it.
 
 **The limit.** The far wall's rock takes nothing off a wall's overbreak as long as:
-- it leaves an opening that's wider than the gap, and stays short of this wall's design;
+- it's more than the gap in front of all of this wall's rock within 2 m, and stays short of this
+  wall's design;
 - this wall was scanned around it, with points at most 1.4 m apart and about as dense as the far
-  wall's. Where it wasn't, the rock may stand at most two thirds of the way across.
+  wall's. The rows may run any way, but there must be one on each side of it, both ways. Elsewhere,
+  as past a scan's last row, the rock may stand at most two thirds of the way across.
+
+Either wall may be divided into panels of any size. But one that steps from the next by more than
+the gap, or bends by over 30 degrees, is a wall by itself.
 
 Past that, the rock can pass for this wall's own, even if the scan missed this wall. So can bumps on
 the far wall that are higher than the gap and under 3 m across, where this wall wasn't scanned, or
@@ -204,8 +209,8 @@ These are proved for all inputs, in any run that doesn't crash.
 
 **It isn't proved that ELOS is close to the true overbreak.** A patch with no point borrows a
 neighbour's depth, and in a sparse scan most patches do. If that neighbour is another wall's rock,
-ELOS can be far too low, as [REVIEWS.md](REVIEWS.md) shows for a narrow panel. So "rock left short
-never cancels rock lost" is only proved for the patches that have a point beyond the design.
+ELOS can be far too low. So "rock left short never cancels rock lost" is only proved for the patches
+that have a point beyond the design.
 
 The geometry is only tested: what the muck and the drives hide, where a point lies on a wall and how
 far from it, which patches make up the wall, which points are clutter, doubtful or in a corner, and

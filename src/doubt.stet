@@ -2,15 +2,23 @@
 //
 // Each point goes to the nearest designed wall, so rock that stands more than halfway across goes
 // to the wrong one. But an opening has two sides. If this wall shows behind such a point, the point
-// is on the far wall, and if the far wall shows across from it, it's on this one.
-import ./face { Face }
-import ./grid { Around, Grid }
+// is on the far wall, and if the far wall shows across from it, it's on this one. The rock doesn't
+// end where the plan divides a side into panels, so neither does the search for it.
+import ./face { Face, Spot }
+import ./grid { Around, Grid, Nearest }
 import ./overbreak { Depth }
 import ./surface { Corner }
 import ./vector { Vec3 }
 
 // How far along a wall to look, in metres. A scan that covers the wall has no wider spacing.
 const reach = 1.5
+
+// In such a scan, the corners of the square of points that a spot is in are all this close to it.
+const square_reach = 2.0
+
+// A spot that's among a scan's points is enclosed by this many of the nearest, however its rows
+// run. The corner of a block of rock isn't enclosed by so few of the points behind it.
+const enclosing_count = 6
 
 // Rock is on another surface if it's more than this share of the designed width away.
 const min_gap_share = 1.0 / 3.0
@@ -28,6 +36,9 @@ const max_drift = 0.5
 // This many metres out from the line that divides a corner, no point is on the wrong side of it.
 const corner_clearance = 0.3
 
+// Keeps floating-point error from settling a tie.
+const slack = 1e-6
+
 // A designed wall, with the depth of each patch that was given a point, and of its innermost one.
 pub data Sheet { face: Face, grid: Grid, depths: List<Depth?>, innermost: List<Depth?> }
 
@@ -39,28 +50,92 @@ data Sighting {
   across: Around?,  // The far wall's rock, more than `min_gap` across from it.
 }
 
-// Returns the patches of `sheet` that can't be trusted to be its own. `sheets` has every wall.
-pub fn doubtful_patches(sheet: Sheet, sheets: [Sheet]) -> List<Int> {
+// A wall's sightings, and the nearest sure one to each patch, if it has any.
+data Sightings { at: List<Sighting?>, nearest_sure: List<Nearest>? }
+
+// Returns, for each wall, the patches that can't be trusted to be its own.
+pub fn doubtful_patches(sheets: [Sheet]) -> List<List<Int>> {
   // Lost rock is never doubted.
-  claim every patch in result { sheet.depths.get(patch) is some(some(depth)) and depth <= 0 }
-
-  sightings = List.filled_by(sheet.depths.size, patch => sighting_at(sheet, patch, sheets))
-  nearest_sure = sheet.grid.nearest_marked(sightings.map(each => each?.is_sure() else false))
-  var doubtful = List<Int>()
-  for patch, each in sightings {
-    own = each else continue
-
-    // Nothing surrounds a scan's outer row or two, so they go with the surface that they're on.
-    var deciding = own
-    if nearest_sure is some(nearest) and nearest[patch].distance <= 2.0 * reach {
-      sure = sightings[nearest[patch].patch] else panic("only sightings are marked")
-      if own.continues(sure) { deciding = sure }
+  claim result.size == sheets.size
+  claim every wall, patches in result {
+    every patch in patches {
+      sheets[wall].depths.get(patch) is some(some(depth)) and depth <= 0
     }
+  }
 
-    if deciding.is_doubtful() { doubtful.push(patch) }
+  seen = List.filled_by(sheets.size, wall => {
+    at = List.filled_by(sheets[wall].depths.size, patch => sighting_at(sheets, wall, patch))
+    is_sure = at.map(each => each?.is_sure() else false)
+    Sightings { nearest_sure: sheets[wall].grid.nearest_marked(is_sure), at }
+  })
+
+  List.filled_by(sheets.size, wall => doubtful_on(sheets, wall, seen))
+}
+
+fn doubtful_on(sheets: [Sheet], wall: Int, seen: [Sightings]) -> List<Int> {
+  claim every patch in result {
+    sheets[wall].depths.get(patch) is some(some(depth)) and depth <= 0
+  }
+
+  var doubtful = List<Int>()
+  for patch, depth in sheets[wall].depths {
+    if depth is some(short) and short <= 0 and is_doubtful(sheets, wall, patch, seen) {
+      doubtful.push(patch)
+    }
   }
 
   doubtful
+}
+
+fn is_doubtful(sheets: [Sheet], wall: Int, patch: Int, seen: [Sightings]) -> Bool {
+  own = seen[wall].at[patch] else return false
+  if own.is_sure() { return not own.is_across_nearer() }
+
+  // Nothing surrounds a scan's outer row or two, so they go with the surface that they're on.
+  point = sheets[wall].point(patch) else panic("it was sighted")
+  if nearest_sure(sheets, wall, point, own.min_gap, seen) is some(sure)
+      and own.is_level_with(sure) {
+    if sure.is_across_nearer() {
+      if own.across is not none { return false }
+    } else if own.behind is not none
+        or not all_rock_behind(sheets, wall, point, own.min_gap, square_reach).is_empty() {
+      return true
+    }
+  }
+
+  // At a scan's edge, either wall can be a little nearer just because its points reach further.
+  if own.behind is some(behind) and own.across is some(across) {
+    return across.distance > behind.distance / 2.0
+  }
+
+  // With too little in sight to decide, a patch is only trusted if it's close to its design.
+  -own.depth > own.min_gap
+}
+
+// Returns the sure sighting that's nearest to the point, if it's near enough to speak for it. In a
+// wall's corner, a square of each wall's points can lie between the two.
+fn nearest_sure(
+  sheets: [Sheet],
+  wall: Int,
+  point: Vec3,
+  min_gap: F64,
+  seen: [Sightings],
+) -> Sighting? {
+  var found: Sighting? = none, least = F64.infinity()
+  for panel in [wall] + panels_beside(sheets, wall, point, min_gap) {
+    nearest = seen[panel].nearest_sure else continue
+    (cut, spot) = (sheets[panel].grid, sheets[panel].face.spot_of(point))
+    patch = nearest[cut.patch_at(spot)].patch
+    way = cut.middle_of(patch) - spot
+    if way.dot(way) < least {
+      least = way.dot(way)
+      found = seen[panel].at[patch]
+    }
+  }
+
+  sure = try found
+  furthest = 2.0 * if sure.is_across_nearer() { reach } else { square_reach }
+  if least.sqrt() <= furthest + slack { sure } else { none }
 }
 
 // Returns the patches of `sheet` that are level with the rock of a wall around the corner.
@@ -128,26 +203,33 @@ fn Sheet.point(self, patch: Int) -> Vec3? {
 }
 
 // Returns none unless the patch is short of its design and has a wall across from it.
-fn sighting_at(sheet: Sheet, patch: Int, sheets: [Sheet]) -> Sighting? {
+fn sighting_at(sheets: [Sheet], wall: Int, patch: Int) -> Sighting? {
+  sheet = sheets[wall]
   depth = try sheet.depths[patch]
   if depth > 0 { return none }
   point = try sheet.point(patch)
   far = try far_wall(sheet.face, point, sheets)
-  min_gap = (far.face.distance_to(point) * 1000.0 - F64(depth)) * min_gap_share
-  across = far.look_around(point, reach, gap => gap > min_gap)
+  min_gap = (sheets[far].face.distance_to(point) * 1000.0 - F64(depth)) * min_gap_share
+  across = look_behind(sheets, far, point, min_gap)
 
   // In a dense scan the far wall is right across from most patches, which saves a long search.
-  behind = if across?.distance == 0.0 {
-    none
-  } else {
-    sheet.look_around(point, reach, gap => gap > min_gap)
-  }
+  behind = if across?.distance == 0.0 { none } else { look_behind(sheets, wall, point, min_gap) }
+  sighting = Sighting { depth: F64(depth), min_gap, behind, across }
 
-  Sighting { depth: F64(depth), min_gap, behind, across }
+  // A sparse scan's rows can run so that they leave one of the four sides empty.
+  found = behind else return sighting
+  if sighting.is_sure() or sighting.is_across_nearer() { return sighting }
+  is_surrounded = is_among(nearest_rock_behind(sheets, wall, point, min_gap, found.distance))
+  Sighting { ..sighting, behind: Around { ..found, is_surrounded } }
+}
+
+// Says whether a spot is enclosed by some points, given the way to each.
+fn is_among(ways: [Spot]) -> Bool {
+  not ways.is_empty() and ways.all(way => ways.any(other => way.cross(other) > slack))
 }
 
 // Returns the nearest wall that looks back at `face` with the point in front of it.
-fn far_wall(face: Face, point: Vec3, sheets: [Sheet]) -> read Sheet? {
+fn far_wall(face: Face, point: Vec3, sheets: [Sheet]) -> Int? {
   var found: Int? = none, least = F64.infinity()
   for index, other in sheets {
     if not other.face.opposes(face) or other.face.depth_of(point) > 0.0 { continue }
@@ -158,15 +240,92 @@ fn far_wall(face: Face, point: Vec3, sheets: [Sheet]) -> read Sheet? {
     }
   }
 
-  sheets[try found]
+  found
 }
 
-// Looks for this wall's rock near the point. `matches` is told how many millimetres behind it is.
-fn Sheet.look_around(self, point: Vec3, metres: F64, matches: fn(F64) -> Bool) -> Around? {
-  from = @face.depth_of(point) * 1000.0
-  @grid.look_around(@grid.patch_at(@face.spot_of(point)), metres, patch => {
-    @depths[patch] is some(depth) and matches(F64(depth) - from)
-  })
+// Returns the other walls near the point that look the same way as this one, and whose design steps
+// from its own by at most `max_step` millimetres there.
+fn panels_beside(sheets: [Sheet], wall: Int, point: Vec3, max_step: F64) -> List<Int> {
+  face = sheets[wall].face
+  var panels = List<Int>()
+  for index, other in sheets {
+    if index == wall or not other.face.looks_with(face) { continue }
+    spot = other.face.spot_of(point)
+    if not other.face.is_near(spot, 2.0 * square_reach) { continue }
+    nearest = other.grid.middle_of(other.grid.patch_at(spot))
+    step = face.depth_of(other.face.point_at(nearest, 0.0))
+    if step.abs() * 1000.0 <= max_step { panels.push(index) }
+  }
+
+  panels
+}
+
+// Looks within `reach` of the point for rock that's more than `min_gap` behind it, on a wall and
+// the panels beside it.
+fn look_behind(sheets: [Sheet], wall: Int, point: Vec3, min_gap: F64) -> Around? {
+  sheet = sheets[wall]
+  past = sheet.face.depth_of(point) * 1000.0 + min_gap
+  patch = sheet.grid.patch_at(sheet.face.spot_of(point))
+  beside = if sheet.shows_past(patch, past) {
+    []
+  } else {
+    panels_beside(sheets, wall, point, min_gap)
+  }
+
+  beyond = beside.flat_map(panel => sheets[panel].rock_behind(point, reach, min_gap, sheet.face))
+  sheet.grid.look_around(patch, reach, other => sheet.shows_past(other, past), beyond)
+}
+
+// Returns the way to all such rock within `metres`, across and up.
+fn all_rock_behind(
+  sheets: [Sheet],
+  wall: Int,
+  point: Vec3,
+  min_gap: F64,
+  metres: F64,
+) -> List<Spot> {
+  panels = [wall] + panels_beside(sheets, wall, point, min_gap)
+  panels.flat_map(panel => sheets[panel].rock_behind(point, metres, min_gap, sheets[wall].face))
+}
+
+// Returns the way to the nearest few patches of it, of which the first is `distance` away.
+fn nearest_rock_behind(
+  sheets: [Sheet],
+  wall: Int,
+  point: Vec3,
+  min_gap: F64,
+  distance: F64,
+) -> List<Spot> {
+  // In a dense scan the rest are hardly any further, which saves sorting hundreds.
+  close = min(distance + 0.3, square_reach)
+  var ways = all_rock_behind(sheets, wall, point, min_gap, close)
+  ways.retain(way => way.dot(way) <= close * close)
+  if ways.size < enclosing_count {
+    ways = all_rock_behind(sheets, wall, point, min_gap, square_reach)
+  }
+
+  ways.sort_by(way => way.dot(way))
+  ways.truncate(enclosing_count)
+  ways
+}
+
+// Returns the way from the point to each patch within `metres` that's more than `min_gap` behind
+// it, as that's seen square to `viewer`.
+fn Sheet.rock_behind(self, point: Vec3, metres: F64, min_gap: F64, viewer: Face) -> List<Spot> {
+  depth = @face.depth_of(point)
+  from = viewer.spot_of(point)
+  @grid
+    .patches_near(
+      @face.spot_of(point),
+      metres,
+      patch => @shows_past(patch, depth * 1000.0 + min_gap),
+    )
+    .map(patch => viewer.spot_of(@face.point_at(@grid.middle_of(patch), depth)) - from)
+}
+
+// Says whether the patch has rock that's more than this many millimetres beyond the design.
+fn Sheet.shows_past(self, patch: Int, past: F64) -> Bool {
+  @depths[patch] is some(depth) and F64(depth) > past
 }
 
 fn Sighting.is_across_nearer(self) -> Bool {
@@ -179,20 +338,6 @@ fn Sighting.is_sure(self) -> Bool {
   nearer?.is_surrounded else false
 }
 
-// Says whether this patch is level with a sure one, and has the same wall showing near it.
-fn Sighting.continues(self, sure: Sighting) -> Bool {
-  same_wall = if sure.is_across_nearer() { @across } else { @behind }
-  same_wall is not none and (@depth - sure.depth).abs() <= @min_gap
-}
-
-fn Sighting.is_doubtful(self) -> Bool {
-  if @is_sure() { return not @is_across_nearer() }
-
-  // At a scan's edge, either wall can be a little nearer just because its points reach further.
-  if @behind is some(behind) and @across is some(across) {
-    return across.distance > behind.distance / 2.0
-  }
-
-  // With too little in sight to decide, a patch is only trusted if it's close to its design.
-  -@depth > @min_gap
+fn Sighting.is_level_with(self, other: Sighting) -> Bool {
+  (@depth - other.depth).abs() <= @min_gap
 }

@@ -101,13 +101,21 @@ pub fn Face.depth_to(self, other: Face, spot: Spot) -> F64 {
 // Says whether the other wall's outline may overlap this one's, as it's seen square to this one.
 pub fn Face.may_overlap(self, other: Face) -> Bool {
   half = Spot { u: other.width, v: other.height } / 2.0
-  middle = @spot_of(other.point_at(half, 0.0))
-  radius = half.dot(half).sqrt()
-  -radius < middle.u < @width + radius and -radius < middle.v < @height + radius
+  @is_near(@spot_of(other.point_at(half, 0.0)), half.dot(half).sqrt())
+}
+
+// Says whether the spot is within `metres` of the rectangle that encloses the wall, across and up.
+pub fn Face.is_near(self, spot: Spot, metres: F64) -> Bool {
+  -metres < spot.u < @width + metres and -metres < spot.v < @height + metres
 }
 
 // Says whether the walls look opposite ways, as a footwall and its hanging wall do.
 pub fn Face.opposes(self, other: Face) -> Bool { @normal.dot(other.normal) < -min_parallel_cosine }
+
+// Says whether the walls look the same way, as two panels of a hanging wall do.
+pub fn Face.looks_with(self, other: Face) -> Bool {
+  @normal.dot(other.normal) > min_parallel_cosine
+}
 
 // Says whether the walls are at an angle, as a footwall and an end are.
 pub fn Face.is_angled_to(self, other: Face) -> Bool {

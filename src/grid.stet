@@ -48,7 +48,14 @@ pub fn Grid.middle_of(self, patch: Int) -> Spot {
 pub data Around { distance: F64, is_surrounded: Bool }
 
 // Looks up to `reach` metres across and up from a patch. Returns none if nothing there matches.
-pub fn Grid.look_around(self, patch: Int, reach: F64, matches: fn(Int) -> Bool) -> Around? {
+// `beyond` has the way from the patch to each further match, such as one on the next wall.
+pub fn Grid.look_around(
+  self,
+  patch: Int,
+  reach: F64,
+  matches: fn(Int) -> Bool,
+  beyond: [Spot] = [],
+) -> Around? {
   if matches(patch) { return Around { distance: 0.0, is_surrounded: true } }
   (row, column) = (patch / @columns, patch % @columns)
   rows = (reach / @patch_height).round().to_int_clamped(0, @rows)
@@ -63,8 +70,33 @@ pub fn Grid.look_around(self, patch: Int, reach: F64, matches: fn(Int) -> Bool) 
     }
   }
 
+  for way in beyond {
+    least_square = min(least_square, way.dot(way))
+    has_match[quarter_of(steps(way.u, @patch_width), steps(way.v, @patch_height))] = true
+  }
+
   if not has_match.has(true) { return none }
   Around { distance: least_square.sqrt(), is_surrounded: not has_match.has(false) }
+}
+
+// Returns a distance in whole patches. Anything further is off the grid.
+fn steps(metres: F64, patch_length: F64) -> Int {
+  (metres / patch_length).round().to_int_clamped(-2 * max_patches_across, 2 * max_patches_across)
+}
+
+// Returns the matching patches that are up to `reach` metres across and up from a spot, which may
+// be off the grid.
+pub fn Grid.patches_near(self, spot: Spot, reach: F64, matches: fn(Int) -> Bool) -> List<Int> {
+  margin = Spot { u: reach + @patch_width / 2.0, v: reach + @patch_height / 2.0 }
+  (low, high) = (spot - margin, spot + margin)
+  var found = List<Int>()
+  for row in max(steps(low.v, @patch_height), 0)..min(steps(high.v, @patch_height), @rows) {
+    for column in max(steps(low.u, @patch_width), 0)..min(steps(high.u, @patch_width), @columns) {
+      if matches(row * @columns + column) { found.push(row * @columns + column) }
+    }
+  }
+
+  found
 }
 
 // Each quarter has just one of the four axes, so matches along a single row can't surround a patch.

@@ -185,16 +185,14 @@ pub fn Survey.findings(self) -> List<Finding> {
   }
 
   sheets = @sheets()
+  doubtful = doubt.doubtful_patches(sheets)
   List.filled_by(@walls.size, i => Finding {
     wall: @walls[i].name,
     boss: @walls[i].boss,
     design: @walls[i].design,
     area: @walls[i].face.area,
     hidden: @surfaces[i].hidden,
-    measurement: @surfaces[i].measure(
-      doubt.doubtful_patches(sheets[i], sheets),
-      doubt.corner_patches(sheets[i], sheets),
-    ),
+    measurement: @surfaces[i].measure(doubtful[i], doubt.corner_patches(sheets[i], sheets)),
   })
 }
 
