@@ -961,3 +961,30 @@ test "a broken wall keeps the corners of a block of its own rock, with no far wa
 
   expect survey_vein(vein, 0.5, points)[1].measurement?.overbreak == 0.6
 }
+
+// A raise that's as wide and high as an upright vein, and runs along it between two distances.
+fn Vein.raise(self, from: F64, to: F64) -> Cover {
+  (start, end) = (@point(@width / 2.0, from, 0.0), @point(@width / 2.0, to, 0.0))
+  Cover { drives: [Drive.new(start, end, @width, @height)] }
+}
+
+test "a raise or a shadow beside an end doesn't clear it, unless it was scanned" {
+  vein = Vein { width: 3.0, length: 12.0, height: 3.0 }
+  sides = [vein.side("Footwall", 0.0, -1), vein.side("Hanging wall", 3.0, 1)]
+  walls = sides[..] + [vein.end("South end", 0.0, -1), vein.end("North end", 12.0, 1)]
+  var points = vein.points(0.25, 0.125, (_, _) => 0.6) + vein.points(0.25, 0.125, (_, _) => 2.4)
+  cover = each(vein.raise(1.0, 4.0), Cover {})
+  if cover.is_empty() { points.retain(point => not (0.5 < point.y < 4.5)) }
+
+  missed = findings_of(walls, points, cover)
+  expect missed.map(wall => wall.verdict())
+    == [:within_limit, :within_limit, :needs_rescan, :needs_rescan]
+  expect missed[2].measurement?.scanned_percent == 0
+
+  end = List.filled_by(
+    6 * 12,
+    i => vein.point(0.875 + F64(i / 12) * 0.25, 0.0, 0.125 + F64(i % 12) * 0.25),
+  )
+  scanned = findings_of(walls, points + end, cover)[2]
+  expect scanned.verdict() == :within_limit and scanned.measurement?.scanned_percent == 100
+}
