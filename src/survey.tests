@@ -988,3 +988,51 @@ test "a raise or a shadow beside an end doesn't clear it, unless it was scanned"
   scanned = findings_of(walls, points + end, cover)[2]
   expect scanned.verdict() == :within_limit and scanned.measurement?.scanned_percent == 100
 }
+
+test "an end is cleared just when it was scanned, however much of the sides is out of sight" (
+  width: WidthCm,
+  spacing: FineSpacingCm,
+  start: Percent,
+  room_left: (Percent, Percent),
+  stub: Percent,
+  stretch: Percent,
+  division: Division,
+) {
+  // The sides show for a little way from the end, and then not for a stretch of up to 12 m.
+  vein = Vein { width: metres(width), length: 18.0, height: 2.0 }
+  (from, length) = (vein.width / 2.0 * (0.1 + share(stub)), 12.0 - 10.8 * share(stretch))
+  foot = vein.width * each(0.2, 0.6) * (1.0 - share(room_left.0))
+  hanging = vein.width * (1.0 - 0.2 * (1.0 - share(room_left.1)))
+  first = 0.01 + metres(spacing - 2) * share(start)
+  var points = vein.points(metres(spacing), first, (_, _) => foot)
+    + vein.points(metres(spacing), first, (_, _) => hanging)
+  cover = each(vein.raise(from + 0.6, from + length - 0.5), Cover {})
+  if cover.is_empty() { points.retain(point => not (from < point.y < from + length)) }
+
+  walls = [vein.end("End", 0.0, -1)]
+    + division.of(vein, "Footwall", 0.0, -1)
+    + division.of(vein, "Hanging wall", vein.width, 1)
+  expect findings_of(walls, points, cover)[0].verdict() is :not_scanned | :needs_rescan
+
+  // README.md lets each side take the 0.2 m beside it, and its rock mustn't hide half of the end.
+  open = hanging - foot - 0.4
+  if open < max(wider_than_a_strip, vein.width / 2.0) { return }
+  end = List.filled_by(30 * 10, i => {
+    vein.point(foot + 0.2 + open * F64(i / 10) / 29.0, -0.05, 0.1 + F64(i % 10) * 0.2)
+  })
+
+  expect findings_of(walls, points + end, cover)[0].verdict() == :within_limit
+}
+
+test "rock that stands further along a scanned side wall takes nothing off an end" {
+  // From 8 m on, the sides close in until they've been level with every part of the end.
+  vein = Vein { width: 3.0, length: 14.0, has_end: true }
+  spacing = each(0.1, 0.3)
+  points = vein.points(spacing, 0.05, (along, _) => max(along - 8.0, 0.0) / 4.0)
+    + vein.points(spacing, 0.05, (along, _) => 3.0 - max(along - 8.0, 0.0) / 4.0)
+    + List.filled_by(
+      12 * 12,
+      i => vein.point(0.125 + F64(i / 12) * 0.25, -0.1, 0.125 + F64(i % 12) * 0.25),
+    )
+  expect survey_vein(vein, 0.25, points)[2].measurement?.scanned_percent == 100
+}
