@@ -50,7 +50,8 @@
   from the point, would be as far from both designs. That place must be within 1.5 m of its outline.
   If a point beside the one in question is over 0.075 m in front of it, "level" allows a further
   half of the distance run. Rock over 0.1 m in front of that wall's own only counts from 0.3 m past
-  that place, and for 3 m on.
+  that place, and for 3 m on. Past that, it's followed for as long as the scan doesn't show that
+  wall on every side of its line.
 - A wall shows on every side of a point if it does in all four quarters, within 1.5 m. Behind the
   point, it's also enough that its six nearest points within 2 m enclose it.
 - A short point that neither wall surrounds, as on a scan's edge, goes with the nearest point that

@@ -170,7 +170,10 @@ that slopes in from that wall. That holds however far short the rock stands, as 
   the next;
 - some of its points are nearer its own wall, or the one across from that, than any other. None is
   if an end or the back stands further short than half of the vein's width, or in a sparse scan,
-  nearly that far.
+  nearly that far;
+- where a drive or a shadow interrupts it, for any distance, it shows again straight on from the
+  corner, for over 0.25 m and level to within 0.1 m. The plan's walls must run on through that
+  stretch, in line with each other.
 
 Past that, its points can pass for a scan of a wall that's only a few metres across, if they spread
 wider than a strip, as a line from each side does. The cost is that a scanned wall may be listed as

@@ -7,7 +7,7 @@
 import ./face { Face, Spot }
 import ./grid { Around, Grid, Nearest }
 import ./overbreak { Depth }
-import ./surface { Corner }
+import ./surface { Corner, Surface }
 import ./vector { Vec3 }
 
 // How far along a wall to look, in metres. A scan that covers the wall has no wider spacing.
@@ -36,11 +36,32 @@ const max_drift = 0.5
 // This many metres out from the line that divides a corner, no point is on the wrong side of it.
 const corner_clearance = 0.3
 
+// Past a shadow, rock must run on for more than this many metres. Another wall's only crosses.
+const min_run = 0.25
+
 // Keeps floating-point error from settling a tie.
 const slack = 1e-6
 
 // A designed wall, with the depth of each patch that was given a point, and of its innermost one.
-pub data Sheet { face: Face, grid: Grid, depths: List<Depth?>, innermost: List<Depth?> }
+pub type Sheet {
+  face: Face,
+  pub readonly grid: Grid,
+  pub readonly depths: List<Depth?>,
+  innermost: List<Depth?>,
+  least_depth: Depth?,  // That of the wall's innermost point.
+}
+
+pub fn Sheet.new(face: Face, surface: Surface) -> Sheet {
+  claim result.depths == surface.depths()
+
+  Sheet {
+    face,
+    grid: surface.grid,
+    depths: surface.depths(),
+    innermost: surface.innermost,
+    least_depth: surface.innermost.filter_map(depth => depth).min(),
+  }
+}
 
 // What the scan shows around a patch that's short of its design. Lengths are in millimetres.
 data Sighting {
@@ -143,9 +164,19 @@ fn nearest_sure(
 // If this wall has broken, the rock runs on past its design, so even lost rock may be in a corner.
 pub fn corner_patches(sheet: Sheet, sheets: [Sheet]) -> List<Corner> {
   var corners = List<Corner>()
-  for other in sheets {
+  for wall, other in sheets {
     if not other.face.is_angled_to(sheet.face) { continue }
-    least_depth = other.innermost.filter_map(depth => depth).min() else continue
+
+    // A panel that's all out of sight has no points, but its rock may show on the next.
+    least_depth = sheets
+        .filter_map(panel => if panel.face.looks_with(other.face) {
+          panel.least_depth
+        } else {
+          none
+        })
+        .min()
+      else continue
+
     for patch in 0..sheet.depths.size {
       point = sheet.point(patch) else continue
 
@@ -159,9 +190,11 @@ pub fn corner_patches(sheet: Sheet, sheets: [Sheet]) -> List<Corner> {
 
       // Rock that stands past halfway may only show in front of the far wall's own points. But so
       // does every other wall's along the corner itself, so it's only looked for further out.
-      further = other.face.slide_from(sheet.face, point, further: corner_clearance + reach)
+      way = other.face.slide_from(sheet.face, point, further: 1.0) - start
+      further = start + way * (corner_clearance + reach)
       is_level = other.is_level_with(start, 2.0 * reach, margin, level_mm)
         or other.is_level_with(further, reach, margin, F64.infinity())
+        or (other.reaches(further) and runs_on_level(sheets, wall, further, way))
 
       if is_level {
         corners.push(Corner { patch, across: sheet.face.way_into(other.face) })
@@ -170,6 +203,52 @@ pub fn corner_patches(sheet: Sheet, sheets: [Sheet]) -> List<Corner> {
   }
 
   corners
+}
+
+// Says whether the rock of a wall, or of the panels after it, runs along a line out of the corner.
+// The line is followed from `first` through whatever is hidden or in shadow, until the scan shows
+// the wall all around it.
+fn runs_on_level(sheets: [Sheet], wall: Int, first: Vec3, way: Vec3) -> Bool {
+  stride = max(2.0 * reach, max(sheets[wall].grid.patch_width, sheets[wall].grid.patch_height))
+  var place = first, nearest = F64.infinity(), furthest = -F64.infinity()
+  loop {
+    var panels = [wall] + panels_beside(sheets, wall, place, reach * 1000.0)
+    panels.retain(panel => sheets[panel].reaches(place))
+    for rock in panels.flat_map(panel => sheets[panel].rock_level_with(place)) {
+      nearest = min(nearest, (rock - first).dot(way))
+      furthest = max(furthest, (rock - first).dot(way))
+    }
+
+    if furthest - nearest > min_run { return true }
+    if panels.is_empty() or panels.any(panel => sheets[panel].shows_around(place)) { return false }
+    place = place + way * stride
+  }
+}
+
+// Returns the places within `reach` of the point where this wall has rock that's level with it.
+fn Sheet.rock_level_with(self, point: Vec3) -> List<Vec3> {
+  depth = @face.depth_of(point)
+  @grid
+    .patches_near(
+      @face.spot_of(point),
+      reach,
+      patch => @has_rock_at(patch, depth * 1000.0, level_mm, F64.infinity()),
+    )
+    .map(patch => @face.point_at(@grid.middle_of(patch), depth))
+}
+
+// Says whether the point is square to this wall, or to somewhere within `reach` of its outline.
+fn Sheet.reaches(self, point: Vec3) -> Bool {
+  (@face.gap_to(@face.spot_of(point)) else 0.0) <= reach
+}
+
+// Says whether the point is square to this wall, and the scan shows it on every side of there.
+fn Sheet.shows_around(self, point: Vec3) -> Bool {
+  spot = @face.spot_of(point)
+  @face.encloses(spot)
+    and @grid.look_around(@grid.patch_at(spot), reach, patch => @depths[patch] is not none)
+      is some(found)
+    and found.is_surrounded
 }
 
 // Says whether the patch is on a surface that runs toward this wall, and not along it.
@@ -182,19 +261,23 @@ fn Sheet.is_edge_on(self, patch: Int) -> Bool {
   beside is not none
 }
 
-// Says whether there's rock within `metres` of the point, and within `margin` of its depth. A
-// patch's innermost point counts if it's at most `spread` in front. Those two are in millimetres.
+// Says whether a patch within `metres` of the point has rock at its depth.
 fn Sheet.is_level_with(self, point: Vec3, metres: F64, margin: F64, spread: F64) -> Bool {
-  spot = @face.spot_of(point)
-  if @face.gap_to(spot) is some(aside) and aside > reach { return false }
+  if not @reaches(point) { return false }
   from = @face.depth_of(point) * 1000.0
-  found = @grid.look_around(@grid.patch_at(spot), metres, patch => {
-    (some(depth), some(inner)) = (@depths[patch], @innermost[patch]) else return false
-    (F64(depth) - from).abs() <= margin
-      or (F64(depth - inner) <= spread and (F64(inner) - from).abs() <= margin)
+  found = @grid.look_around(@grid.patch_at(@face.spot_of(point)), metres, patch => {
+    @has_rock_at(patch, from, margin, spread)
   })
 
   found is not none
+}
+
+// Says whether the patch has rock within `margin` of the depth `from`. Its innermost point counts
+// if that's at most `spread` in front. All three are in millimetres.
+fn Sheet.has_rock_at(self, patch: Int, from: F64, margin: F64, spread: F64) -> Bool {
+  (some(depth), some(inner)) = (@depths[patch], @innermost[patch]) else return false
+  (F64(depth) - from).abs() <= margin
+    or (F64(depth - inner) <= spread and (F64(inner) - from).abs() <= margin)
 }
 
 // Returns where the patch's rock is, if it has any.

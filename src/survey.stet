@@ -203,12 +203,5 @@ pub proof fn counts_are_ignored(survey: Survey, other: Survey) {
 }
 
 fn Survey.sheets(self) -> List<Sheet> {
-  List.filled_by(@walls.size, i => {
-    Sheet {
-      face: @walls[i].face,
-      grid: @surfaces[i].grid,
-      depths: @surfaces[i].depths(),
-      innermost: @surfaces[i].innermost,
-    }
-  })
+  List.filled_by(@walls.size, i => Sheet.new(@walls[i].face, @surfaces[i]))
 }
