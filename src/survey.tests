@@ -1036,3 +1036,24 @@ test "rock that stands further along a scanned side wall takes nothing off an en
     )
   expect survey_vein(vein, 0.25, points)[2].measurement?.scanned_percent == 100
 }
+
+test "a few points down drill holes don't flag a wall that stands short" {
+  (length, height) = each((12.0, 15.0), (3.0, 3.0))
+  vein = Vein { width: 10.0, length, height }
+  points = vein.points(0.1, 0.05, (along, up) => {
+    if [along, up].all(at => (at % 1.5 - 0.75).abs() < 0.01) { 11.2 } else { 9.95 }
+  })
+
+  found = findings_of([vein.side("Hanging wall", 10.0, 1)], points)[0]
+  expect found.verdict() == :within_limit
+  expect found.measurement
+    == Measurement { overbreak: 0.006, underbreak: 0.05, deepest: 1.2, scanned_percent: 100 }
+}
+
+test "a cable that hangs in front of a broken wall is left out" {
+  vein = Vein { width: 10.0, height: 4.0 }
+  points = vein.points(0.5, 0.25, (_, _) => 10.6)
+    + List.filled_by(20, i => vein.point(9.3, 2.05, 1.05 + F64(i) * 0.1))
+  expect findings_of([vein.side("Hanging wall", 10.0, 1)], points)[0].measurement
+    == evenly_broken(0.6, 100)
+}
