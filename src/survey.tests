@@ -1057,3 +1057,87 @@ test "a cable that hangs in front of a broken wall is left out" {
   expect findings_of([vein.side("Hanging wall", 10.0, 1)], points)[0].measurement
     == evenly_broken(0.6, 100)
 }
+
+type Pitch = Int where 6 <= it <= 20
+type FarWall = unplanned | missed | sparse | dense
+
+test "a hole counts only for its own place, whatever is across from its wall" (
+  width: WidthCm,
+  far_wall: FarWall,
+  short: Percent,
+  shallower: Percent,
+  pitch: Pitch,
+  first: (u8, u8),
+  has_slough: Bool,
+  cuts: List<Tenth>,
+) {
+  // Each point is in the middle of a square that's `side` patches across, and some are down holes.
+  vein = Vein { width: metres(width), length: 6.0, height: 4.0 }
+  side = each(1, 2)
+  (columns, rows) = (60 / side, 40 / side)
+  rock_cm = -(width / 3 - 1) * short / 100
+  hole_cm = 250 - 2 * shallower
+  var points = List<Vec3>(), lost_mm = 0
+  for square in 0..columns * rows {
+    (i, j) = (square / rows, square % rows)
+    is_hole = (i + Int(first.0)) % pitch == 0 and (j + Int(first.1)) % pitch == 0
+
+    // No hole is right on the slough's edge, where it would be a part of it.
+    is_deep = if has_slough and i <= columns / 3 { i < columns / 3 } else { is_hole }
+    depth = if is_deep { hole_cm } else { rock_cm }
+    (along, up) = (metres((i * 10 + 5) * side), metres((j * 10 + 5) * side))
+    points.push(vein.point(metres(width + depth), along, up))
+    lost_mm += max(depth, 0) * 10
+  }
+
+  if far_wall is :sparse | :dense {
+    points.append(vein.points(if far_wall is :dense { 0.1 } else { 0.9 }, 0.05, (_, _) => -0.1))
+  }
+
+  // README.md asks for ten points on a panel for each hole, which the smallest ones would lack.
+  parts = Division { cuts: if side == 1 { cuts } else { [] }, lifts: [] }
+  panels = parts.of(vein, "Hanging wall", vein.width, 1)
+  far = if far_wall is :unplanned { [] } else { vein.panels("Footwall", 0.0, -1, []) }
+  volume = findings_of(panels + far, points)[..panels.size].sum(found => {
+    (found.measurement else panic("it has points")).overbreak.units * found.hidden.patches
+  })
+
+  // Each panel's overbreak is rounded up to a millimetre.
+  expect 0 <= volume - lost_mm * side * side < 60 * 40
+}
+
+type CableSpacingCm = Int where 10 <= it <= 90
+
+test "cables in front of a broken wall take nothing off it, however sparsely it was scanned" (
+  spacing: CableSpacingCm,
+  rows: Rows,
+  cables: [(Degrees, Percent); 3],
+) {
+  vein = Vein { width: 10.0, length: 6.0, height: 6.0 }
+  var points = Rows { ..rows, heading: 0 }.scan(vein, each(0.9, metres(spacing)), (_, _) => 10.6)
+  for (heading, aside) in cables {
+    for step in -30..=30 {
+      (along, up) = Rows { heading, shift: (0, 0) }.spot(0.05, 0, step)
+      points.push(vein.point(9.3, 2.6 + 0.8 * share(aside) + along, 3.0 + up))
+    }
+  }
+
+  measured = findings_of([vein.side("Hanging wall", 10.0, 1)], points)[0].measurement
+  expect measured?.overbreak == 0.6 and measured?.underbreak == 0
+}
+
+test "a sparse scan of a broken wall isn't taken for holes in rock that's far short of it" (
+  rows: Rows,
+  top: Percent,
+) {
+  // The footwall is scanned densely, and up to some height stands nearly two thirds of the way.
+  vein = Vein { width: 3.0, length: 6.0, height: 6.0 }
+  points = rows.scan(vein, 0.9, (_, _) => 3.6)
+    + vein.points(each(0.1, 0.2), 0.05, (_, up) => if up < 2.0 + 4.0 * share(top) {
+      1.98
+    } else {
+      0.0
+    })
+
+  expect survey_vein(vein, 0.5, points)[1].measurement?.overbreak == 0.6
+}
