@@ -28,6 +28,8 @@
 13. Whatever the relay does over a copy's address, the boss gets their mail once, if it would take
     that mail alone. I'm told of each copy that didn't go.
 14. A plan with nobody to copy has nothing about copies in its report or its mails.
+15. A few points down holes never stand for the densely scanned rock around them, within the limit
+    that README.md gives.
 
 ## Other rules
 - Each plan carries its own limits, so a revised blast design needs a new name, and an old plan
@@ -45,6 +47,8 @@
   its outermost point. On a wall that's over 100 m across, patches grow so that 1,000 span it.
 - A point short of the design is ignored as clutter, such as a cable bolt, if within about 1 m on
   every side the wall shows more than 1 m behind it. So are the short points near it at its depth.
+- A hole is over 0.1 m behind the rock that closes around it, on each side that has any points. It
+  isn't one if, within 1.5 m, a point that's at least half as deep has no other within 0.3 m.
 - The wall across from a point is the nearest that faces its own, to within 30 degrees. One at more
   of an angle is around a corner. Its rock is looked for within 3 m of where that rock, if it ran on
   from the point, would be as far from both designs. That place must be within 1.5 m of its outline.

@@ -130,6 +130,20 @@ in any direction. So a wall that's no more than 0.3 m across can't be cleared.
 **The limit.** Points that spread any wider count in full, so two lines 0.3 m apart clear an end
 that's 2 m across, and three points can clear a wall 2 m square.
 
+### A hole, or something in front?
+
+A short point with the wall showing over 1 m behind it on every side, as on a cable, is left out.
+But a point down a drill hole isn't the wall showing. **It's a hole if rock closes around it within
+0.3 m, and within 1.5 m that rock has ten patches with points for each that's in a hole.** A hole
+counts at its full depth, but only for its own patch and any empty ones that it's nearest to.
+
+**The limit.** Holes are told apart in a scan at 0.2 m or closer, if they're under 0.2 m across
+and clear of any slough's edge. The ten are counted on the hole's own panel, so one under about 1 m2
+may have too few. Otherwise, holes over 1 m deep, or deeper than the gap below, can stand for the
+rock around them and flag a sound wall. So can holes in rock that's more than that gap short, unless
+the far wall was scanned too. The other way round, a screen or a thick tangle of cables in front of
+a broken wall passes for the wall if it has ten times as many points, and can clear it.
+
 ### Whose rock is it?
 
 Rock that stands more than halfway across a narrow vein is nearer the other wall's design. So a
@@ -151,9 +165,9 @@ than the gap short. A doubtful point is used for neither wall, but the report st
 Either wall may be divided into panels of any size. But one that steps from the next by more than
 the gap, or bends by over 30 degrees, is a wall by itself.
 
-Past that, the rock can pass for this wall's own, even if the scan missed this wall. So can bumps on
-the far wall that are higher than the gap and under 3 m across, where this wall wasn't scanned, or
-was scanned more sparsely than the far wall. Many of them can take a quarter or more off its ELOS.
+Past that, the rock can pass for this wall's own, even if the scan missed this wall. So can bumps or
+ledges on the far wall that are higher than the gap and under 3 m across, where this wall wasn't
+scanned, or was scanned more sparsely. Many of them can take a quarter or more off its ELOS.
 A wall that's short everywhere, by up to the gap, is cleared even if the far wall wasn't scanned,
 though it looks just like a missed wall with the far wall's rock standing close to its design.
 
@@ -216,8 +230,8 @@ ELOS can be far too low. So "rock left short never cancels rock lost" is only pr
 that have a point beyond the design.
 
 The geometry is only tested: what the muck and the drives hide, where a point lies on a wall and how
-far from it, which patches make up the wall, which points are clutter, doubtful or in a corner, and
-which neighbour lends its depth.
+far from it, which patches make up the wall, which points are clutter, down a hole, doubtful or in
+a corner, and which neighbour lends its depth.
 
 **The verdict**
 - A measured wall is flagged exactly when its ELOS exceeds its limit, and rounding it up never

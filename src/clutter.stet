@@ -4,6 +4,7 @@
 // left short of the design. Mixed in with the wall's own points, they would hide its overbreak.
 // They can be told from a ledge of real rock because the wall shows behind them on every side.
 import ./grid { Grid }
+import ./holes
 import ./overbreak { Depth }
 
 const reach = 1.0        // How far around a patch to look, in metres.
@@ -19,9 +20,10 @@ pub fn without_clutter(grid: Grid, depths: [Depth?]) -> List<Depth?> {
     result[patch] == depth or (result[patch] is none and depth is some(short) and short <= 0)
   }
 
+  wall = holes.without_holes(grid, depths)
   is_surrounded = List.filled_by(depths.size, patch => {
     depths[patch] is some(depth) and depth <= 0 and quarters.all(quarter => {
-      any_near(grid, patch, quarter, other => is_behind(depths[other], depth))
+      any_near(grid, patch, quarter, other => is_behind(wall[other], depth))
     })
   })
 

@@ -6,6 +6,7 @@
 // end where the plan divides a side into panels, so neither does the search for it.
 import ./face { Face, Spot }
 import ./grid { Around, Grid, Nearest }
+import ./holes
 import ./overbreak { Depth }
 import ./surface { Corner, Surface }
 import ./vector { Vec3 }
@@ -47,6 +48,7 @@ pub type Sheet {
   face: Face,
   pub readonly grid: Grid,
   pub readonly depths: List<Depth?>,
+  rock: List<Depth?>,  // The same, without those that are down holes.
   innermost: List<Depth?>,
   least_depth: Depth?,  // That of the wall's innermost point.
 }
@@ -54,10 +56,12 @@ pub type Sheet {
 pub fn Sheet.new(face: Face, surface: Surface) -> Sheet {
   claim result.depths == surface.depths()
 
+  depths = surface.depths()
   Sheet {
     face,
     grid: surface.grid,
-    depths: surface.depths(),
+    rock: holes.without_holes(surface.grid, depths),
+    depths,
     innermost: surface.innermost,
     least_depth: surface.innermost.filter_map(depth => depth).min(),
   }
@@ -70,6 +74,9 @@ data Sighting {
   behind: Around?,  // This wall's rock, more than `min_gap` behind the patch.
   across: Around?,  // The far wall's rock, more than `min_gap` across from it.
 }
+
+// A search for rock that's more than `min_gap` millimetres behind a point.
+data Search { point: Vec3, min_gap: F64, takes_holes: Bool = false }
 
 // A wall's sightings, and the nearest sure one to each patch, if it has any.
 data Sightings { at: List<Sighting?>, nearest_sure: List<Nearest>? }
@@ -119,7 +126,7 @@ fn is_doubtful(sheets: [Sheet], wall: Int, patch: Int, seen: [Sightings]) -> Boo
     if sure.is_across_nearer() {
       if own.across is not none { return false }
     } else if own.behind is not none
-        or not all_rock_behind(sheets, wall, point, own.min_gap, square_reach).is_empty() {
+        or not all_rock_behind(sheets, wall, own.search(point), square_reach).is_empty() {
       return true
     }
   }
@@ -293,17 +300,19 @@ fn sighting_at(sheets: [Sheet], wall: Int, patch: Int) -> Sighting? {
   point = try sheet.point(patch)
   far = try far_wall(sheet.face, point, sheets)
   min_gap = (sheets[far].face.distance_to(point) * 1000.0 - F64(depth)) * min_gap_share
-  across = look_behind(sheets, far, point, min_gap)
+  across = look_behind(sheets, far, Search { point, min_gap })
+  var sighting = Sighting { depth: F64(depth), min_gap, behind: none, across }
 
   // In a dense scan the far wall is right across from most patches, which saves a long search.
-  behind = if across?.distance == 0.0 { none } else { look_behind(sheets, wall, point, min_gap) }
-  sighting = Sighting { depth: F64(depth), min_gap, behind, across }
+  if across?.distance == 0.0 { return sighting }
+  search = sighting.search(point)
+  behind = look_behind(sheets, wall, search) else return sighting
+  sighting.behind = behind
+  if sighting.is_sure() or sighting.is_across_nearer() { return sighting }
 
   // A sparse scan's rows can run so that they leave one of the four sides empty.
-  found = behind else return sighting
-  if sighting.is_sure() or sighting.is_across_nearer() { return sighting }
-  is_surrounded = is_among(nearest_rock_behind(sheets, wall, point, min_gap, found.distance))
-  Sighting { ..sighting, behind: Around { ..found, is_surrounded } }
+  is_surrounded = is_among(nearest_rock_behind(sheets, wall, search, behind.distance))
+  Sighting { ..sighting, behind: Around { ..behind, is_surrounded } }
 }
 
 // Says whether a spot is enclosed by some points, given the way to each.
@@ -343,72 +352,61 @@ fn panels_beside(sheets: [Sheet], wall: Int, point: Vec3, max_step: F64) -> List
   panels
 }
 
-// Looks within `reach` of the point for rock that's more than `min_gap` behind it, on a wall and
-// the panels beside it.
-fn look_behind(sheets: [Sheet], wall: Int, point: Vec3, min_gap: F64) -> Around? {
+// Looks within `reach` of the point, on a wall and the panels beside it.
+fn look_behind(sheets: [Sheet], wall: Int, search: Search) -> Around? {
   sheet = sheets[wall]
-  past = sheet.face.depth_of(point) * 1000.0 + min_gap
-  patch = sheet.grid.patch_at(sheet.face.spot_of(point))
-  beside = if sheet.shows_past(patch, past) {
+  past = sheet.face.depth_of(search.point) * 1000.0 + search.min_gap
+  patch = sheet.grid.patch_at(sheet.face.spot_of(search.point))
+  beside = if sheet.shows_past(patch, past, search) {
     []
   } else {
-    panels_beside(sheets, wall, point, min_gap)
+    panels_beside(sheets, wall, search.point, search.min_gap)
   }
 
-  beyond = beside.flat_map(panel => sheets[panel].rock_behind(point, reach, min_gap, sheet.face))
-  sheet.grid.look_around(patch, reach, other => sheet.shows_past(other, past), beyond)
+  beyond = beside.flat_map(panel => sheets[panel].rock_behind(search, reach, sheet.face))
+  sheet.grid.look_around(patch, reach, other => sheet.shows_past(other, past, search), beyond)
 }
 
-// Returns the way to all such rock within `metres`, across and up.
-fn all_rock_behind(
-  sheets: [Sheet],
-  wall: Int,
-  point: Vec3,
-  min_gap: F64,
-  metres: F64,
-) -> List<Spot> {
-  panels = [wall] + panels_beside(sheets, wall, point, min_gap)
-  panels.flat_map(panel => sheets[panel].rock_behind(point, metres, min_gap, sheets[wall].face))
+// Returns the way to all that the search finds on them within `metres`, across and up.
+fn all_rock_behind(sheets: [Sheet], wall: Int, search: Search, metres: F64) -> List<Spot> {
+  panels = [wall] + panels_beside(sheets, wall, search.point, search.min_gap)
+  panels.flat_map(panel => sheets[panel].rock_behind(search, metres, sheets[wall].face))
 }
 
-// Returns the way to the nearest few patches of it, of which the first is `distance` away.
-fn nearest_rock_behind(
-  sheets: [Sheet],
-  wall: Int,
-  point: Vec3,
-  min_gap: F64,
-  distance: F64,
-) -> List<Spot> {
+// Returns the way to the nearest few patches of that, of which the first is `distance` away.
+fn nearest_rock_behind(sheets: [Sheet], wall: Int, search: Search, distance: F64) -> List<Spot> {
   // In a dense scan the rest are hardly any further, which saves sorting hundreds.
   close = min(distance + 0.3, square_reach)
-  var ways = all_rock_behind(sheets, wall, point, min_gap, close)
+  var ways = all_rock_behind(sheets, wall, search, close)
   ways.retain(way => way.dot(way) <= close * close)
-  if ways.size < enclosing_count {
-    ways = all_rock_behind(sheets, wall, point, min_gap, square_reach)
-  }
-
+  if ways.size < enclosing_count { ways = all_rock_behind(sheets, wall, search, square_reach) }
   ways.sort_by(way => way.dot(way))
   ways.truncate(enclosing_count)
   ways
 }
 
-// Returns the way from the point to each patch within `metres` that's more than `min_gap` behind
-// it, as that's seen square to `viewer`.
-fn Sheet.rock_behind(self, point: Vec3, metres: F64, min_gap: F64, viewer: Face) -> List<Spot> {
-  depth = @face.depth_of(point)
-  from = viewer.spot_of(point)
+// Returns the way to each patch that the search finds within `metres`, as seen square to `viewer`.
+fn Sheet.rock_behind(self, search: Search, metres: F64, viewer: Face) -> List<Spot> {
+  depth = @face.depth_of(search.point)
+  past = depth * 1000.0 + search.min_gap
+  from = viewer.spot_of(search.point)
   @grid
-    .patches_near(
-      @face.spot_of(point),
-      metres,
-      patch => @shows_past(patch, depth * 1000.0 + min_gap),
-    )
+    .patches_near(@face.spot_of(search.point), metres, patch => @shows_past(patch, past, search))
     .map(patch => viewer.spot_of(@face.point_at(@grid.middle_of(patch), depth)) - from)
 }
 
-// Says whether the patch has rock that's more than this many millimetres beyond the design.
-fn Sheet.shows_past(self, patch: Int, past: F64) -> Bool {
-  @depths[patch] is some(depth) and F64(depth) > past
+// Says whether the search finds the patch, given how many millimetres beyond the design it begins.
+fn Sheet.shows_past(self, patch: Int, past: F64, search: Search) -> Bool {
+  found = if search.takes_holes { @depths[patch] } else { @rock[patch] }
+  found is some(depth) and F64(depth) > past
+}
+
+// Returns the search for this wall behind the patch. Rock that's more than the gap short is likely
+// the far wall's, unless that shows all around it, so what look like holes in it count as this
+// wall.
+fn Sighting.search(self, point: Vec3) -> Search {
+  takes_holes = -@depth > @min_gap and not (@across?.is_surrounded else false)
+  Search { point, min_gap: @min_gap, takes_holes }
 }
 
 fn Sighting.is_across_nearer(self) -> Bool {

@@ -57,18 +57,13 @@ pub fn Grid.look_around(
   beyond: [Spot] = [],
 ) -> Around? {
   if matches(patch) { return Around { distance: 0.0, is_surrounded: true } }
-  (row, column) = (patch / @columns, patch % @columns)
-  rows = (reach / @patch_height).round().to_int_clamped(0, @rows)
-  columns = (reach / @patch_width).round().to_int_clamped(0, @columns)
   var least_square = F64.infinity(), has_match = [false; 4]
-  for up in max(-rows, -row)..min(rows + 1, @rows - row) {
-    for across in max(-columns, -column)..min(columns + 1, @columns - column) {
-      if not matches(patch + up * @columns + across) { continue }
-      square = (F64(across) * @patch_width).powi(2) + (F64(up) * @patch_height).powi(2)
-      least_square = min(least_square, square)
-      has_match[quarter_of(across, up)] = true
-    }
-  }
+  @for_each_near(patch, reach, (other, across, up) => {
+    if not matches(other) { return }
+    square = (F64(across) * @patch_width).powi(2) + (F64(up) * @patch_height).powi(2)
+    least_square = min(least_square, square)
+    has_match[quarter_of(across, up)] = true
+  })
 
   for way in beyond {
     least_square = min(least_square, way.dot(way))
@@ -77,6 +72,28 @@ pub fn Grid.look_around(
 
   if not has_match.has(true) { return none }
   Around { distance: least_square.sqrt(), is_surrounded: not has_match.has(false) }
+}
+
+// Visits each patch that's up to `reach` metres across and up from one, with those two steps to it.
+pub fn Grid.for_each_near(self, patch: Int, reach: F64, visit: fn(Int, Int, Int)) {
+  _ = @any_near(patch, reach, (other, across, up) => {
+    visit(other, across, up)
+    false
+  })
+}
+
+// Does the same, but stops as soon as one matches, and says whether one did.
+pub fn Grid.any_near(self, patch: Int, reach: F64, matches: fn(Int, Int, Int) -> Bool) -> Bool {
+  (row, column) = (patch / @columns, patch % @columns)
+  rows = (reach / @patch_height).round().to_int_clamped(0, @rows)
+  columns = (reach / @patch_width).round().to_int_clamped(0, @columns)
+  for up in max(-rows, -row)..min(rows + 1, @rows - row) {
+    for across in max(-columns, -column)..min(columns + 1, @columns - column) {
+      if matches(patch + up * @columns + across, across, up) { return true }
+    }
+  }
+
+  false
 }
 
 // Returns a distance in whole patches. Anything further is off the grid.
@@ -100,7 +117,7 @@ pub fn Grid.patches_near(self, spot: Spot, reach: F64, matches: fn(Int) -> Bool)
 }
 
 // Each quarter has just one of the four axes, so matches along a single row can't surround a patch.
-fn quarter_of(across: Int, up: Int) -> Int {
+pub fn quarter_of(across: Int, up: Int) -> Int {
   if across > 0 and up >= 0 { 0 } else if up > 0 { 1 } else if across < 0 { 2 } else { 3 }
 }
 
