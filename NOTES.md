@@ -1,10 +1,7 @@
 # Notes
 
 ## Open questions
-- **May someone in `copy_to` who's also one of the plan's bosses see the other bosses' walls?** Rule
-  4 says no, so today they're left off the other bosses' mails, and a line says so each time. That
-  holds even if they have no wall. A captain who should get every copy can't also be in `bosses`
-  under the same address.
+None.
 
 ## Rules that must always hold
 1. A wall's overbreak is the volume beyond its design divided by its area, and is never negative.
@@ -13,7 +10,8 @@
    within the limit that README.md gives, however the walls are divided or the scan's rows run.
 3. A wall is flagged exactly when its overbreak exceeds the limit of the blast design that it was
    fired under.
-4. A shift boss receives only the walls assigned to them, with those over their limit first.
+4. A shift boss receives only the walls assigned to them, with those over their limit first. That
+   holds even for one who's in `copy_to`, or has no wall.
 5. Every surveyed wall reaches its boss or the unassigned list. If its mail didn't go, I'm told.
 6. A wall that the scan missed is never reported as being within its limit, as far as README.md
    says that a miss can be told.

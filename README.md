@@ -206,6 +206,21 @@ halfway through is still counted for the other side, and the side that lost it c
 same goes for a thin pillar that's behind no more than half of either wall, and for the face of a
 step in the design, where that's nearer to a slough than its own wall is.
 
+### Other limits
+
+[REVIEWS.md](REVIEWS.md) has an input for each of these.
+- **Far points aren't refused.** A scan that's cut off inside its last number can flag a wall.
+- **Overlapping panels aren't refused.** In one plane, only the first in the plan gets the slough.
+- **Clean the scan first.** One stray point in front of an unscanned part can clear a broken wall,
+  and mesh or an older scan just in front of one waters it down. Dust can clear a missed wall, and
+  makes a large stope about 20 times slower.
+- **A first line such as `# y,x,z` is a comment,** so the columns are read as x, y and z.
+- **A bend of under 30 degrees isn't a corner,** and walls that taper by over 30 degrees aren't
+  across from each other. In both, another wall's rock can clear a missed wall.
+- **Half a scan can clear a wall,** whatever fell out of the rest.
+- **A misspelled boss leaves a wall unassigned,** so it's mailed to nobody, even if it's flagged.
+- **Time grows with the number of walls.** Fifty million points take about a minute on 50 of them.
+
 ## What's proved, and what's tested
 
 These are proved for all inputs, in any run that doesn't crash.
