@@ -173,17 +173,7 @@ pub fn corner_patches(sheet: Sheet, sheets: [Sheet]) -> List<Corner> {
   var corners = List<Corner>()
   for wall, other in sheets {
     if not other.face.is_angled_to(sheet.face) { continue }
-
-    // A panel that's all out of sight has no points, but its rock may show on the next.
-    least_depth = sheets
-        .filter_map(panel => if panel.face.looks_with(other.face) {
-          panel.least_depth
-        } else {
-          none
-        })
-        .min()
-      else continue
-
+    least_depth = least_depth_along(other.face, sheets) else continue
     for patch in 0..sheet.depths.size {
       point = sheet.point(patch) else continue
 
@@ -210,6 +200,16 @@ pub fn corner_patches(sheet: Sheet, sheets: [Sheet]) -> List<Corner> {
   }
 
   corners
+}
+
+// Returns the depth of the innermost point on any wall that looks the same way as `face`. A panel
+// that's all out of sight has no points, but its rock may show on the next.
+fn least_depth_along(face: Face, sheets: [Sheet]) -> Depth? {
+  depths = sheets.filter_map(panel => {
+    if panel.face.looks_with(face) { panel.least_depth } else { none }
+  })
+
+  depths.min()
 }
 
 // Says whether the rock of a wall, or of the panels after it, runs along a line out of the corner.
