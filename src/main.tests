@@ -2,28 +2,31 @@
 import server/scenarios {
   CommandResult, checkpoint, mail_relay_address, run_command, set_peer, start_command, write_file,
 }
+import ./drafts { BossDraft, DesignDraft, Draft, DriveDraft, Place, WallDraft, level_muck }
 import ./vector { Vec3 }
 import ./veins { Vein }
 
 // A cube of a stope, 2 m on each side, with four walls and a back.
-const cube = """
-  \{"stope": "S1", "sender": "survey@mine.example",
-   "designs": [\{"name": "Tight", "limit": 0.2}, \{"name": "Loose", "limit": 0.5}],
-   "bosses": [\{"name": "Ana", "email": "ana@mine.example"},
-              \{"name": "Tom", "email": "tom@mine.example"},
-              \{"name": "Eve", "email": "eve@mine.example"}],
-   "walls": [
-    \{"name": "West", "design": "Loose", "boss": "Ana", "outward": [-1, 0, 0],
-     "corners": [[0, 0, 0], [0, 2, 0], [0, 2, 2], [0, 0, 2]]},
-    \{"name": "East", "design": "Tight", "boss": "Ana", "outward": [1, 0, 0],
-     "corners": [[2, 0, 0], [2, 2, 0], [2, 2, 2], [2, 0, 2]]},
-    \{"name": "South", "design": "Loose", "boss": "Tom", "outward": [0, -1, 0],
-     "corners": [[0, 0, 0], [2, 0, 0], [2, 0, 2], [0, 0, 2]]},
-    \{"name": "North", "design": "Loose", "boss": "Tom", "outward": [0, 1, 0],
-     "corners": [[0, 2, 0], [2, 2, 0], [2, 2, 2], [0, 2, 2]]},
-    \{"name": "Back", "design": "Tight", "boss": "Tim", "outward": [0, 0, 1],
-     "corners": [[0, 0, 2], [2, 0, 2], [2, 2, 2], [0, 2, 2]]}]}
-  """
+const cube = Draft {
+  stope: "S1",
+  designs: [DesignDraft { name: "Tight", limit: 0.2 }, DesignDraft { name: "Loose", limit: 0.5 }],
+  bosses: [
+    BossDraft { name: "Ana", email: "ana@mine.example" },
+    BossDraft { name: "Tom", email: "tom@mine.example" },
+    BossDraft { name: "Eve", email: "eve@mine.example" },
+  ],
+  walls: [
+    cube_wall("West", "Loose", "Ana", [-1, 0, 0], [[0, 0, 0], [0, 2, 0], [0, 2, 2], [0, 0, 2]]),
+    cube_wall("East", "Tight", "Ana", [1, 0, 0], [[2, 0, 0], [2, 2, 0], [2, 2, 2], [2, 0, 2]]),
+    cube_wall("South", "Loose", "Tom", [0, -1, 0], [[0, 0, 0], [2, 0, 0], [2, 0, 2], [0, 0, 2]]),
+    cube_wall("North", "Loose", "Tom", [0, 1, 0], [[0, 2, 0], [2, 2, 0], [2, 2, 2], [0, 2, 2]]),
+    cube_wall("Back", "Tight", "Tim", [0, 0, 1], [[0, 0, 2], [2, 0, 2], [2, 2, 2], [0, 2, 2]]),
+  ],
+}
+
+fn cube_wall(name: Str, design: Str, boss: Str, outward: Place, corners: [Place]) -> WallDraft {
+  WallDraft { name, design, boss, outward, corners: copy corners }
+}
 
 // The west and east walls broke 0.4 m, half of the south wall broke 0.6 m while the other half
 // stands 0.3 m short, the back broke 1 m, and the north wall wasn't seen. The east wall and the
@@ -110,10 +113,12 @@ fn with_cube(scene: fn()) {
     main,
     autostart: false,
     settings: settings,
-    files: [("plan", cube), ("scan", points)],
+    files: [("plan", cube.text()), ("scan", points)],
     scene,
   )
 }
+
+fn write_plan(draft: Draft) { write_file("plan", draft.text()) }
 
 fn stopped(message: Str) -> CommandResult {
   CommandResult { exit_code: 2, stderr: "overbreak: {message}\n" }
@@ -144,46 +149,29 @@ test "each boss with walls gets one mail, which has only their walls" with scena
   })
 }
 
-type Owner = ana | tom | stranger | nobody
+// Whose a wall is, and how the plan says so. Names must match exactly, so "ana" is a stranger.
+table Owner | boss: Str? {
+  ana       | "Ana"
+  tom       | "Tom"
+  stranger  | "ana"
+  nobody    | none
+}
+
 type Millimetres = Int where 198 <= it <= 202
 
 // One of the cube's walls. If `lost` says how deep, it has a point in its middle, and two more
 // beside that if `is_spread`.
 data Drawn { owner: Owner, is_tight: Bool, lost: Millimetres?, is_spread: Bool }
 
-// Each of the cube's walls, with the way to it from the cube's centre.
-const cube_walls = [
-  ("West", vector.of([-1.0, 0.0, 0.0])),
-  ("East", vector.of([1.0, 0.0, 0.0])),
-  ("South", vector.of([0.0, -1.0, 0.0])),
-  ("North", vector.of([0.0, 1.0, 0.0])),
-  ("Back", vector.of([0.0, 0.0, 1.0])),
-]
+// Returns the cube's plan with each wall's design and boss as they were drawn.
+fn drawn_plan(drawn: [Drawn; 5]) -> Draft {
+  walls = List.filled_by(drawn.size, at => WallDraft {
+    ..cube.walls[at],
+    design: if drawn[at].is_tight { "Tight" } else { "Loose" },
+    boss: drawn[at].owner.boss,
+  })
 
-// Returns the cube's plan with each wall's design and boss replaced.
-fn drawn_plan(walls: [Drawn; 5]) -> Text {
-  var lines = List<Text>()
-  for line in cube.lines() {
-    at = cube_walls.find_where(wall => line.contains("\"{wall.0}\"")) else {
-      lines.push(line)
-      continue
-    }
-
-    design = if walls[at].is_tight { "Tight" } else { "Loose" }
-    boss = match walls[at].owner {
-      :ana => `"boss": "Ana", `
-      :tom => `"boss": "Tom", `
-      :stranger => `"boss": "ana", `
-      :nobody => ""
-    }
-
-    outward = line.cut_text(`"outward"`).1 else panic("it's on the line with the name")
-    lines.push(
-      "\{\"name\": \"{cube_walls[at].0}\", \"design\": \"{design}\", {boss}\"outward\"{outward}"
-    )
-  }
-
-  lines.join("\n")
+  Draft { ..cube, walls }
 }
 
 // Returns what those who own `owners` should read, as each wall's name and verdict.
@@ -191,7 +179,7 @@ fn expected_list(walls: [Drawn; 5], owners: [Owner]) -> List<Text> {
   var over = List<Text>(), rest = List<Text>()
   for at, wall in walls {
     if not owners.has(wall.owner) { continue }
-    name = cube_walls[at].0
+    name = cube.walls[at].name
     match wall.lost {
       none => rest.push("{name} not scanned")
       some(lost) if wall.is_tight and lost > 200 => over.push("{name} OVER LIMIT")
@@ -208,7 +196,7 @@ fn walls_in(text: Str) -> List<Text> {
   var found = List<Text>()
   for line in text.replace(":", "").lines() {
     [name, first, second, ..] = line.words().list() else continue
-    if cube_walls.any(wall => wall.0 == name) and first != "names" {
+    if cube.walls.any(wall => wall.name == name) and first != "names" {
       found.push("{name} {first} {second}")
     }
   }
@@ -222,8 +210,9 @@ test "whoever has which wall, each reaches just its own reader with its own verd
   copies_tom: Bool,
 ) with scenarios {
   var scanned = List<Vec3>()
-  for at, (_, outward) in cube_walls {
+  for at, wall in cube.walls {
     lost = walls[at].lost else continue
+    outward = Vec3 { x: wall.outward[0], y: wall.outward[1], z: wall.outward[2] }
     middle = vector.of([1.0, 1.0, 1.0]) + outward * (1.0 + F64(lost) / 1000.0)
     aside = Vec3 { x: outward.y, y: outward.z, z: outward.x } * 0.5
     scanned.push(middle)
@@ -232,11 +221,11 @@ test "whoever has which wall, each reaches just its own reader with its own verd
     }
   }
 
-  var copy_to = List<Str>()
+  var copy_to = List<Text>()
   if copies_ground { copy_to.push("ground@mine.example") }
   if copies_tom { copy_to.push("tom@mine.example") }
   with_cube(() => {
-    write_file("plan", with_copy_to(drawn_plan(walls), copy_to))
+    write_plan(Draft { ..drawn_plan(walls), copy_to })
     write_file("scan", veins.scan_text(scanned))
     since = checkpoint()
     ran = run_command("plan scan")
@@ -356,7 +345,9 @@ test "input that can't be trusted stops the run" with scenarios {
     since = checkpoint()
     write_file("cut", "1 1 3\n\n1 1")
     write_file("elsewhere", "5000 8000 1240")
-    write_file("revised", cube.replace(`"name": "Tight"`, `"name": "Tight 2"`))
+    var revised = cube
+    revised.designs[0].name = "Tight 2"
+    write_file("revised", revised.text())
     expect run_command("gone scan") == stopped("gone: no such file or folder")
     expect run_command("plan scan gone") == stopped("gone: no such file or folder")
     expect run_command("plan cut")
@@ -379,8 +370,8 @@ test "a report that can't be written stops the run" with scenarios {
 }
 
 // Expects a dry run to print `expected`, and then the explanation that ends a mail.
-fn expect_dry_run(plan_text: Str, scans: [List<Vec3>], expected: Str, options: Str = "") {
-  scenarios.run(main, autostart: false, files: [("plan", plan_text)], () => {
+fn expect_dry_run(draft: Draft, scans: [List<Vec3>], expected: Str, options: Str = "") {
+  scenarios.run(main, autostart: false, files: [("plan", draft.text())], () => {
     var command = "--dry-run {options} plan"
     for i, scanned in scans {
       write_file("scan{i}", veins.scan_text(scanned))
@@ -582,10 +573,10 @@ test "a narrow vein's wall keeps its own roughness" with scenarios {
 }
 
 // Expects the plan to be refused because `other` is behind `wall`, in a dry run or a real one.
-fn expect_wall_behind(plan_text: Str, scans: [List<Vec3>], wall: Str, other: Str) {
+fn expect_wall_behind(draft: Draft, scans: [List<Vec3>], wall: Str, other: Str) {
   with_cube(() => {
     var command = each("plan", "--dry-run plan")
-    write_file("plan", plan_text)
+    write_plan(draft)
     for i, scanned in scans {
       write_file("scan{i}", veins.scan_text(scanned))
       command.add(" scan{i}")
@@ -604,16 +595,16 @@ test "a plan is refused if an outward is backward, or if all of them are" with s
   (foot_outward, wall, other) =
     each((-1, "Hanging wall", "Footwall"), (1, "Footwall", "Hanging wall"))
   vein = Vein { width: 6.0 }
-  plan_text = veins.plan_of(
+  draft = drafts.plan_of(
     [vein.side("Footwall", 0.0, foot_outward), vein.side("Hanging wall", 6.0, -1)],
     0.3,
   )
   scans = [vein.points(0.5, 0.25, (_, _) => 7.0) + vein.points(0.5, 0.25, (_, _) => -0.2)]
-  expect_wall_behind(plan_text, scans, wall, other)
+  expect_wall_behind(draft, scans, wall, other)
 }
 
 // A stope with a pillar in it, and 6 m of opening on each side.
-fn pillar_plan(pillar: Vein) -> Text {
+fn pillar_plan(pillar: Vein) -> Draft {
   walls = [
     pillar.side("Footwall", -6.0, -1),
     pillar.side("Pillar west", 0.0, 1),
@@ -621,7 +612,7 @@ fn pillar_plan(pillar: Vein) -> Text {
     pillar.side("Hanging wall", pillar.width + 6.0, 1),
   ]
 
-  veins.plan_of(walls, 0.3)
+  drafts.plan_of(walls, 0.3)
 }
 
 test "a plan with both sides of a thin pillar is refused" with scenarios {
@@ -708,12 +699,12 @@ test "stepped panels that overlap a little are measured" with scenarios {
       Deepest 0.200 m, underbreak 0.000 m, 93% scanned
     """
 
-  expect_dry_run(veins.plan_of(walls, 0.3), [scanned], expected)
+  expect_dry_run(drafts.plan_of(walls, 0.3), [scanned], expected)
 }
 
 // An end that's 2 m across and 6 m high, alone in its plan.
-fn north_end_plan() -> Text {
-  veins.plan_of([Vein { width: 2.0, height: 6.0 }.end("North end", 12.0, 1)], 0.3)
+fn north_end_plan() -> Draft {
+  drafts.plan_of([Vein { width: 2.0, height: 6.0 }.end("North end", 12.0, 1)], 0.3)
 }
 
 fn line_up_north_end(x: F64) -> List<Vec3> {
@@ -798,12 +789,12 @@ test "one point doesn't clear a wall, and a slanting line of them still flags on
       Deepest 0.100 m, underbreak 0.000 m, 0% scanned
     """
 
-  expect_dry_run(veins.plan_of(walls, 0.3), [[vein.point(1.05, -0.1, 1.05)] + line], expected)
+  expect_dry_run(drafts.plan_of(walls, 0.3), [[vein.point(1.05, -0.1, 1.05)] + line], expected)
 }
 
 test "hidden points are only counted as that, even outside the outlines" with scenarios {
   with_cube(() => {
-    write_file("plan", veins.with_fields(cube, veins.level_muck(-0.5)))
+    write_plan(Draft { ..cube, muck: level_muck(-0.5) })
     before = run_command("--dry-run plan scan").stdout
     expect before.starts_with(
       "Stope S1: 9 points on its walls, 1 outside their outlines, 0 hidden\n"
@@ -817,7 +808,7 @@ test "hidden points are only counted as that, even outside the outlines" with sc
 test "a scan whose points are all hidden stops the run" with scenarios {
   with_cube(() => {
     since = checkpoint()
-    write_file("plan", veins.with_fields(cube, veins.level_muck(-0.5)))
+    write_plan(Draft { ..cube, muck: level_muck(-0.5) })
     write_file("buried", "-0.4,1,0")
     expect run_command(each("plan buried", "plan scan buried"))
       == stopped("buried: it has no point left on any wall, with 1 point hidden by muck or drives")
@@ -832,9 +823,9 @@ test "a refused scan's message counts its own hidden points, or else asks about 
   in_drive: Few,
   elsewhere: Few,
 ) with scenarios {
-  drive = `{"name": "X1", "from": [-9, 1, 1], "to": [-5, 1, 1], "width": 1, "height": 1}`
+  drive = DriveDraft { name: "X1", from: [-9, 1, 1], to: [-5, 1, 1], width: 1, height: 1 }
   with_cube(() => {
-    write_file("plan", veins.with_fields(cube, "{veins.level_muck(-0.5)}, \"drives\": [{drive}]"))
+    write_plan(Draft { ..cube, muck: level_muck(-0.5), drives: [drive] })
     write_file("scan", points + "\n1,1,-3")
     write_file(
       "bad",
@@ -851,21 +842,21 @@ test "a refused scan's message counts its own hidden points, or else asks about 
 }
 
 test "muck or a drive that can't be used stops the run" with scenarios {
-  pass = `{"name": "Ore pass", "from": [-1, 5, 0], "to": [-1, 5, 4], "width": 1, "height": 1}`
-  (fields, message) = each(
+  pass = DriveDraft { name: "Ore pass", from: [-1, 5, 0], to: [-1, 5, 4], width: 1, height: 1 }
+  (draft, message) = each(
     (
-      "\"muck\": [[0, 0, 0], [6, 0, 0], [0, 1, 2]]",
+      Draft { ..cube, muck: [[0, 0, 0], [6, 0, 0], [0, 1, 2]] },
       `muck: its plane must be no steeper than 60 degrees`,
     ),
     (
-      "\"drives\": [{pass}]",
+      Draft { ..cube, drives: [pass] },
       `drive "Ore pass": its ends must be at least 0.1 m apart, seen from above`,
     ),
   )
 
   with_cube(() => {
     since = checkpoint()
-    write_file("plan", veins.with_fields(cube, fields))
+    write_plan(draft)
     expect run_command(each("plan scan", "--dry-run plan scan")) == stopped("plan: {message}")
     expect since.outgoing_calls("").is_empty()
   })
@@ -873,14 +864,14 @@ test "muck or a drive that can't be used stops the run" with scenarios {
 
 test "an empty list of drives changes nothing" with scenarios {
   with_cube(() => {
-    write_file("empty", veins.with_fields(cube, `"drives": []`))
+    write_file("empty", Draft { ..cube, drives: [] }.text())
     expect run_command("--dry-run empty scan") == run_command("--dry-run plan scan")
   })
 }
 
 test "mostly hidden walls reach their bosses, and aren't counted as to rescan" with scenarios {
   with_cube(() => {
-    write_file("plan", veins.with_fields(cube, veins.level_muck(0.6)))
+    write_plan(Draft { ..cube, muck: level_muck(0.6) })
     write_file("scan", "-0.4,1,1.5\n2.4,1,1.5")
     since = checkpoint()
     expect run_command("plan scan").exit_code == 0
@@ -894,6 +885,10 @@ test "mostly hidden walls reach their bosses, and aren't counted as to rescan" w
 }
 
 const short_stope = Vein { width: 6.0, height: 4.0 }
+
+fn two_boss_plan(walls: [WallDraft]) -> Draft {
+  Draft { ..drafts.plan_of(walls, 0.3), bosses: [drafts.ana_reyes, drafts.tom_okafor] }
+}
 
 // Scans the part of one of the short stope's sides that's above a height, with its rock at `x`.
 fn side_above(z: F64, x: F64) -> List<Vec3> {
@@ -934,8 +929,8 @@ test "muck doesn't water down the overbreak of the walls above it" with scenario
       Hidden 4.0 m2 by muck and 0.0 m2 by drives
     """
 
-  plan_text = veins.with_fields(short_stope.plan(0.3), veins.level_muck(0.5))
-  expect_dry_run(plan_text, [scanned], expected)
+  draft = Draft { ..short_stope.plan(0.3), muck: level_muck(0.5) }
+  expect_dry_run(draft, [scanned], expected)
 }
 
 test "a cross-cut isn't counted as its wall's overbreak" with scenarios {
@@ -971,12 +966,9 @@ test "a cross-cut isn't counted as its wall's overbreak" with scenarios {
       Hidden 0.0 m2 by muck and 7.5 m2 by drives
     """
 
-  plan_text = veins.with_fields(
-    veins.plan_of([vein.side("Footwall", 0.0, -1)], 0.3),
-    `"drives": [{"name": "X2", "from": [-8, 3, 0], "to": [1, 3, 0], "width": 2, "height": 2}]`,
-  )
-
-  expect_dry_run(plan_text, [scanned], expected)
+  cross_cut = DriveDraft { name: "X2", from: [-8, 3, 0], to: [1, 3, 0], width: 2, height: 2 }
+  draft = Draft { ..drafts.plan_of([vein.side("Footwall", 0.0, -1)], 0.3), drives: [cross_cut] }
+  expect_dry_run(draft, [scanned], expected)
 }
 
 test "a wall that's exactly half hidden is cleared only if all the rest was scanned"
@@ -1010,17 +1002,13 @@ test "a wall that's exactly half hidden is cleared only if all the rest was scan
       Hidden 8.0 m2 by muck and 0.0 m2 by drives
     """
 
-  plan_text = veins.with_fields(short_stope.plan(0.3), veins.level_muck(1.5))
-  expect_dry_run(plan_text, [scanned], expected)
+  draft = Draft { ..short_stope.plan(0.3), muck: level_muck(1.5) }
+  expect_dry_run(draft, [scanned], expected)
 }
 
 test "muck and a climbing ramp share what's hidden of a dipping wall" with scenarios {
-  wall = """
-    \{"name": "Hanging wall", "design": "Vein 64", "boss": "Ana Reyes", "outward": [1, 0, 0],
-     "corners": [[0, 0, 0], [0, 6, 0], [-3, 6, 4], [-3, 0, 4]]}
-    """
-
-  ramp = `{"name": "Ramp", "from": [-4, 3, 0], "to": [8, 3, 1.2], "width": 1, "height": 1.5}`
+  wall = drafts.wall("Hanging wall", [1, 0, 0], [[0, 0, 0], [0, 6, 0], [-3, 6, 4], [-3, 0, 4]])
+  ramp = DriveDraft { name: "Ramp", from: [-4, 3, 0], to: [8, 3, 1.2], width: 1, height: 1.5 }
   scanned = List.filled_by(12 * 10, i => {
     Vec3 { x: 0.05 - F64(i % 10) * 0.3, y: 0.25 + F64(i / 10) * 0.5, z: 0.35 + F64(i % 10) * 0.4 }
   })
@@ -1047,32 +1035,23 @@ test "muck and a climbing ramp share what's hidden of a dipping wall" with scena
       Hidden 6.0 m2 by muck and 3.6 m2 by drives
     """
 
-  fields = "{veins.level_muck(0.3)}, \"drives\": [{ramp}]"
-  expect_dry_run(
-    veins.with_fields(veins.plan_of([wall], 0.3), fields),
-    [scanned + strays],
-    expected,
-  )
+  draft = Draft { ..drafts.plan_of([wall], 0.3), muck: level_muck(0.3), drives: [ramp] }
+  expect_dry_run(draft, [scanned + strays], expected)
 }
 
 test "every wall under a sloping pile is listed, with how much of it is hidden" with scenarios {
-  plan_text = """
-    \{"stope": "880-3", "sender": "survey@mine.example",
-     "designs": [\{"name": "Vein 64", "limit": 0.3}],
-     "bosses": [\{"name": "Ana Reyes", "email": "ana@mine.example"},
-                \{"name": "Tom Okafor", "email": "tom@mine.example"}],
-     "muck": [[0, 0, 2.6], [6, 0, 2.6], [0, 4, 0.6]],
-     "walls": [
-      {short_stope.end("South end", 0.0, -1)},
-      {short_stope.side("Footwall", 0.0, -1)},
-      {short_stope.side("Hanging wall", 6.0, 1)},
-      {short_stope.end("North end", 4.0, 1)},
-      \{"name": "Floor", "design": "Vein 64", "outward": [0, 0, -1],
-       "corners": [[0, 0, 0], [6, 0, 0], [6, 4, 0], [0, 4, 0]]},
-      \{"name": "Back", "design": "Vein 64", "boss": "Tom Okafor", "outward": [0, 0, 1],
-       "corners": [[0, 0, 4], [6, 0, 4], [6, 4, 4], [0, 4, 4]]}]}
-    """
+  floor = drafts.wall("Floor", [0, 0, -1], [[0, 0, 0], [6, 0, 0], [6, 4, 0], [0, 4, 0]])
+  back = drafts.wall("Back", [0, 0, 1], [[0, 0, 4], [6, 0, 4], [6, 4, 4], [0, 4, 4]])
+  walls = [
+    short_stope.end("South end", 0.0, -1),
+    short_stope.side("Footwall", 0.0, -1),
+    short_stope.side("Hanging wall", 6.0, 1),
+    short_stope.end("North end", 4.0, 1),
+    floor.given_to(none),
+    back.given_to("Tom Okafor"),
+  ]
 
+  draft = Draft { ..two_boss_plan(walls), muck: [[0, 0, 2.6], [6, 0, 2.6], [0, 4, 0.6]] }
   var scanned =
     (side_above(0.0, 6.5) + side_above(0.0, -0.2)).filter(point => point.z > 2.6 - point.y / 2.0)
   for x in [1.0, 3.0, 5.0] {
@@ -1142,15 +1121,10 @@ test "every wall under a sloping pile is listed, with how much of it is hidden" 
       Limit 0.300 m, for blast design Vein 64
     """
 
-  expect_dry_run(plan_text, [scanned], expected)
+  expect_dry_run(draft, [scanned], expected)
 }
 
-const ground_and_captain: [Str] = ["ground@mine.example", "captain@mine.example"]
-
-fn with_copy_to(plan_text: Str, addresses: [Str]) -> Text {
-  entries = addresses.map(address => "\"{address}\"").join(", ")
-  veins.with_fields(plan_text, "\"copy_to\": [{entries}]")
-}
+const ground_and_captain: List<Text> = ["ground@mine.example", "captain@mine.example"]
 
 // Returns the mailboxes at the mine that were sent something, once for each mail, sorted.
 fn recipients(since: scenarios.Checkpoint) -> List<Text> {
@@ -1165,7 +1139,7 @@ fn recipients(since: scenarios.Checkpoint) -> List<Text> {
 
 test "a mail with a wall over its limit is copied, and no other is" with scenarios {
   with_cube(() => {
-    write_file("plan", with_copy_to(cube, ground_and_captain))
+    write_plan(Draft { ..cube, copy_to: ground_and_captain })
     since = checkpoint()
     expect run_command("plan scan") == CommandResult {
       stdout: cube_report,
@@ -1182,7 +1156,7 @@ test "a mail with a wall over its limit is copied, and no other is" with scenari
 
 test "when the relay is down, the copies that didn't go are named too" with scenarios {
   with_cube(() => {
-    write_file("plan", with_copy_to(cube, ground_and_captain))
+    write_plan(Draft { ..cube, copy_to: ground_and_captain })
     set_peer("relay", :down)
     ran = run_command("plan scan")
     expect ran.exit_code == 1
@@ -1199,7 +1173,7 @@ test "a boss in copy_to is left off another boss's mail, and the engineer is tol
   with_cube(() => {
     // Eve is a boss with no wall.
     other = each("tom@mine.example", "Tom@MINE.example", "eve@mine.example")
-    write_file("plan", with_copy_to(cube, [other, "ground@mine.example"]))
+    write_plan(Draft { ..cube, copy_to: [other, "ground@mine.example"] })
     told = "overbreak: left {other} off the mail to Ana, as a boss gets only their own walls\n"
     since = checkpoint()
     expect run_command("--only Ana plan scan") == CommandResult {
@@ -1216,7 +1190,7 @@ test "a boss in copy_to is left off another boss's mail, and the engineer is tol
 
 test "a boss in copy_to stays in the Cc of their own mail" with scenarios {
   with_cube(() => {
-    write_file("plan", with_copy_to(cube, ["ana@mine.example"]))
+    write_plan(Draft { ..cube, copy_to: ["ana@mine.example"] })
     dry = run_command("--dry-run plan scan")
     expect dry.stderr == ""
     expect dry.stdout.contains("To: ana@mine.example\nCc: ana@mine.example\nSubject: ")
@@ -1224,16 +1198,9 @@ test "a boss in copy_to stays in the Cc of their own mail" with scenarios {
   })
 }
 
-// The short stope with Ana's footwall, Tom's hanging wall and any `ends`.
-fn two_boss_plan(ends: [Text] = []) -> Text {
-  sides = [short_stope.side("Footwall", 0.0, -1), toms(short_stope.side("Hanging wall", 6.0, 1))]
-  veins.plan_of(sides + ends, 0.3).replace(
-    `"ana@mine.example"}`,
-    `"ana@mine.example"}, {"name": "Tom Okafor", "email": "tom@mine.example"}`,
-  )
-}
-
-fn toms(wall: Str) -> Text { wall.replace("Ana Reyes", "Tom Okafor") }
+const anas_footwall = short_stope.side("Footwall", 0.0, -1)
+const toms_hanging_wall = short_stope.side("Hanging wall", 6.0, 1).given_to("Tom Okafor")
+const one_side_each = two_boss_plan([anas_footwall, toms_hanging_wall])
 
 const metre_marks: List<F64> = [0.55, 1.55, 2.45, 3.45]
 
@@ -1282,10 +1249,10 @@ test "a dry run shows who is copied, and an empty list is the same as none" with
     """
 
   scans = [both_sides(-0.2, 6.5)]
-  expect_dry_run(with_copy_to(two_boss_plan(), ["ground@mine.example"]), scans, expected)
+  expect_dry_run(Draft { ..one_side_each, copy_to: ["ground@mine.example"] }, scans, expected)
   uncopied = expected.replace("Cc: ground@mine.example\n", "")
-  expect_dry_run(with_copy_to(two_boss_plan(), []), scans, uncopied)
-  expect_dry_run(two_boss_plan(), scans, uncopied)
+  expect_dry_run(Draft { ..one_side_each, copy_to: [] }, scans, uncopied)
+  expect_dry_run(one_side_each, scans, uncopied)
 }
 
 test "each mail with a flagged wall is copied in the plan's order, even to the sender"
@@ -1341,11 +1308,12 @@ test "each mail with a flagged wall is copied in the plan's order, even to the s
     z,
   }))
 
-  plan_text = with_copy_to(two_boss_plan([short_stope.end("South end", 0.0, -1)]), [
-    "ground@mine.example", "captain@mine.example", "survey@mine.example",
-  ])
+  draft = Draft {
+    ..two_boss_plan([anas_footwall, toms_hanging_wall, short_stope.end("South end", 0.0, -1)]),
+    copy_to: ["ground@mine.example", "captain@mine.example", "survey@mine.example"],
+  }
 
-  expect_dry_run(plan_text, [both_sides(-0.2, 6.301) + end], expected)
+  expect_dry_run(draft, [both_sides(-0.2, 6.301) + end], expected)
 }
 
 test "nothing is copied for a wall that's on its limit, not scanned or unassigned" with scenarios {
@@ -1389,9 +1357,9 @@ test "nothing is copied for a wall that's on its limit, not scanned or unassigne
       Limit 0.300 m, for blast design Vein 64
     """
 
-  plan_text = two_boss_plan([toms(short_stope.end("North end", 4.0, 1))])
-    .replace(`"boss": "Tom Okafor", "outward": [1,`, `"outward": [1,`)
-  expect_dry_run(with_copy_to(plan_text, ground_and_captain), [both_sides(-0.3, 6.5)], expected)
+  toms_end = short_stope.end("North end", 4.0, 1).given_to("Tom Okafor")
+  draft = two_boss_plan([anas_footwall, toms_hanging_wall.given_to(none), toms_end])
+  expect_dry_run(Draft { ..draft, copy_to: ground_and_captain }, [both_sides(-0.3, 6.5)], expected)
 }
 
 test "a mostly hidden wall's mail is copied only if the wall is over its limit" with scenarios {
@@ -1435,9 +1403,9 @@ test "a mostly hidden wall's mail is copied only if the wall is over its limit" 
       Hidden 10.0 m2 by muck and 0.0 m2 by drives
     """
 
-  plan_text = veins.with_fields(two_boss_plan(), veins.level_muck(2.0))
+  draft = Draft { ..one_side_each, muck: level_muck(2.0) }
   scans = [both_sides(-0.4, 6.2, [2.75, 3.45])]
-  expect_dry_run(with_copy_to(plan_text, ground_and_captain), scans, expected)
+  expect_dry_run(Draft { ..draft, copy_to: ground_and_captain }, scans, expected)
 }
 
 test "the mail that --only picks is copied as usual" with scenarios {
@@ -1466,18 +1434,18 @@ test "the mail that --only picks is copied as usual" with scenarios {
       Deepest 0.500 m, underbreak 0.000 m, 100% scanned
     """
 
-  plan_text = with_copy_to(two_boss_plan(), ["captain@mine.example", "ground@mine.example"])
-  expect_dry_run(plan_text, [both_sides(-0.4, 6.5)], expected, `--only "Tom Okafor"`)
+  draft = Draft { ..one_side_each, copy_to: ["captain@mine.example", "ground@mine.example"] }
+  expect_dry_run(draft, [both_sides(-0.4, 6.5)], expected, `--only "Tom Okafor"`)
 }
 
 test "a mistake in copy_to stops the run" with scenarios {
   with_cube(() => {
     command = each("plan scan", "--dry-run plan scan")
     since = checkpoint()
-    write_file("plan", with_copy_to(cube, ["ground@mine.example", "geotech"]))
+    write_plan(Draft { ..cube, copy_to: ["ground@mine.example", "geotech"] })
     expect run_command(command) == stopped(`plan: "geotech" isn't an email address`)
-    twice: [Str] = ["Ground@mine.example", "captain@mine.example", "ground@mine.example"]
-    write_file("plan", with_copy_to(cube, twice))
+    twice: List<Text> = ["Ground@mine.example", "captain@mine.example", "ground@mine.example"]
+    write_plan(Draft { ..cube, copy_to: twice })
     expect run_command(command)
       == stopped(`plan: the copy_to address "ground@mine.example" is listed twice`)
     expect since.outgoing_calls("").is_empty()

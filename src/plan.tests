@@ -106,7 +106,7 @@ test "a stope of any size is accepted only if each wall with another across from
 ) {
   [width, length, height] = size.map(cm => F64(cm) / 100.0) else panic("it has three")
   vein = Vein { width, length, height, is_dipping, is_closed: true }
-  var file = json.decode_strict<PlanFile>(vein.plan(0.3)), walls = List<WallEntry>()
+  var file = json.decode_strict<PlanFile>(vein.plan(0.3).text()), walls = List<WallEntry>()
 
   // The back has no floor, so nothing can check it.
   across = ["Hanging wall", "Footwall", "Far end", "End"]

@@ -1,5 +1,6 @@
 import ./clutter
 import ./cover { Drive, Muck }
+import ./drafts { WallDraft }
 import ./face { Face }
 import ./finding { Verdict }
 import ./overbreak { Metres }
@@ -71,7 +72,7 @@ test "a point past the edge of its wall isn't given to the wall across the stope
 }
 
 fn scanned_vein(vein: Vein, limit: F64, points: [Vec3]) -> Survey {
-  var survey = Survey.new(plan.parse(vein.plan(limit)).walls)
+  var survey = Survey.new(plan.parse(vein.plan(limit).text()).walls)
   for point in points { survey.add(point) }
   survey
 }
@@ -220,7 +221,7 @@ test "a wall keeps its own standing rock, whether or not the far wall's scan is 
   far = if has_far_scan { scene.scan(false, (_, _) => 0.1) } else { [] }
 
   // A wall that's alone in its plan has every point to itself.
-  wall = plan.parse(scene.vein().plan(0.25)).walls[if scene.is_near_hanging { 1 } else { 0 }]
+  wall = plan.parse(scene.vein().plan(0.25).text()).walls[if scene.is_near_hanging { 1 } else { 0 }]
   var alone = Survey.new([wall])
   for point in near { alone.add(point) }
   expect scene.near_wall(near + far).measurement == alone.findings()[0].measurement
@@ -640,7 +641,7 @@ test "a broken corner at the far end of a long step isn't the panel's overbreak"
 }
 
 fn covered_vein(vein: Vein, cover: Cover, points: [Vec3]) -> Survey {
-  var survey = Survey.new(plan.parse(vein.plan(0.3)).walls, cover)
+  var survey = Survey.new(plan.parse(vein.plan(0.3).text()).walls, cover)
   for point in points { survey.add(point) }
   survey
 }
@@ -791,9 +792,9 @@ fn Vein.panels(
   outward_x: Int,
   cuts: [F64],
   lifts: [F64] = [],
-) -> List<Text> {
+) -> List<WallDraft> {
   (ends, floors) = ([0.0] + cuts + [@length], [0.0] + lifts + [@height])
-  var panels = List<Text>()
+  var panels = List<WallDraft>()
   for i in 1..ends.size {
     for j in 1..floors.size {
       panel = Vein { ..self, length: ends[i] - ends[i - 1], height: floors[j] - floors[j - 1] }
@@ -804,8 +805,8 @@ fn Vein.panels(
   panels
 }
 
-fn findings_of(walls: [Text], points: [Vec3], cover: Cover = Cover {}) -> List<Finding> {
-  var survey = Survey.new(plan.parse(veins.plan_of(walls, 0.5)).walls, cover)
+fn findings_of(walls: [WallDraft], points: [Vec3], cover: Cover = Cover {}) -> List<Finding> {
+  var survey = Survey.new(plan.parse(drafts.plan_of(walls, 0.5).text()).walls, cover)
   for point in points { survey.add(point) }
   survey.findings()
 }
@@ -885,7 +886,7 @@ fn Rows.are_around(self, vein: Vein, spacing: F64, along: F64, up: F64) -> Bool 
 type Tenth = Int where 1 <= it <= 9
 data Division { cuts: List<Tenth>, lifts: List<Tenth> }
 
-fn Division.of(self, vein: Vein, name: Str, across: F64, outward_x: Int) -> List<Text> {
+fn Division.of(self, vein: Vein, name: Str, across: F64, outward_x: Int) -> List<WallDraft> {
   cuts = Set.of(@cuts).keys().sorted().map(tenth => vein.length * F64(tenth) / 10.0)
   lifts =
     Set.of(@lifts.first_items(2)).keys().sorted().map(tenth => vein.height * F64(tenth) / 10.0)

@@ -1,4 +1,6 @@
 // Makes plans and scans of a vein, for the tests of other modules.
+import arrays
+import ./drafts { Draft, Place, WallDraft }
 import ./vector { Vec3 }
 
 pub data Vein {
@@ -36,29 +38,12 @@ pub fn Vein.points(self, spacing: F64, first: F64, across: fn(F64, F64) -> F64) 
 
 // The walls are the footwall, the hanging wall, and then any end, which is where `along` is 0.
 // A closed vein's other end and its back come last.
-pub fn Vein.plan(self, limit: F64) -> Text {
-  var walls: List<Text> = [@side("Footwall", 0.0, -1), @side("Hanging wall", @width, 1)]
+pub fn Vein.plan(self, limit: F64) -> Draft {
+  var walls: List<WallDraft> = [@side("Footwall", 0.0, -1), @side("Hanging wall", @width, 1)]
   if @has_end or @is_closed { walls.push(@end("End", 0.0, -1)) }
   if @is_closed { walls.append([@end("Far end", @length, 1), @back()]) }
-  plan_of(walls, limit)
+  drafts.plan_of(walls, limit)
 }
-
-pub fn plan_of(walls: [Text], limit: F64) -> Text {
-  """
-    \{"stope": "880-3", "sender": "survey@mine.example",
-     "designs": [\{"name": "Vein 64", "limit": {limit}}],
-     "bosses": [\{"name": "Ana Reyes", "email": "ana@mine.example"}],
-     "walls": [{walls.join(", ")}]}
-    """
-}
-
-// Adds `muck` or `drives` to a plan.
-pub fn with_fields(plan_text: Str, fields: Str) -> Text {
-  plan_text.replace(`"walls":`, "{fields}, \"walls\":")
-}
-
-// Returns the `muck` field for a level pile whose top is `z` metres up the mine grid.
-pub fn level_muck(z: F64) -> Text { "\"muck\": [[0, 0, {z}], [1, 0, {z}], [0, 1, {z}]]" }
 
 // A wall that's as large as the footwall and parallel to it. It starts `from` metres along, and
 // `base` metres up.
@@ -69,26 +54,26 @@ pub fn Vein.side(
   outward_x: Int,
   from: F64 = 0.0,
   base: F64 = 0.0,
-) -> Text {
+) -> WallDraft {
   spots = [(0.0, base), (@length, base), (@length, base + @height), (0.0, base + @height)]
-  wall(name, "{outward_x}, 0, 0", spots.map(((along, up)) => @point(across, from + along, up)))
+  wall(name, [F64(outward_x), 0, 0], spots.map(((along, up)) => @point(across, from + along, up)))
 }
 
-pub fn Vein.end(self, name: Str, along: F64, outward_y: Int) -> Text {
+pub fn Vein.end(self, name: Str, along: F64, outward_y: Int) -> WallDraft {
   spots = [(0.0, 0.0), (@width, 0.0), (@width, @height), (0.0, @height)]
-  wall(name, "0, {outward_y}, 0", spots.map(((across, up)) => @point(across, along, up)))
+  wall(name, [0, F64(outward_y), 0], spots.map(((across, up)) => @point(across, along, up)))
 }
 
-fn Vein.back(self) -> Text {
+fn Vein.back(self) -> WallDraft {
   spots = [(0.0, 0.0), (@width, 0.0), (@width, @length), (0.0, @length)]
-  wall("Back", "0, 0, 1", spots.map(((across, along)) => @point(across, along, @height)))
+  wall("Back", [0, 0, 1], spots.map(((across, along)) => @point(across, along, @height)))
 }
 
-fn wall(name: Str, outward: Str, corners: [Vec3]) -> Text {
-  """
-    \{"name": "{name}", "design": "Vein 64", "boss": "Ana Reyes", "outward": [{outward}],
-     "corners": [{corners.map(corner => "[{coordinates(corner)}]").join(", ")}]}
-    """
+// A plan gives its corners to a millimetre.
+fn wall(name: Str, outward: Place, corners: [Vec3]) -> WallDraft {
+  drafts.wall(name, outward, corners.map(corner => {
+    arrays.map([corner.x, corner.y, corner.z], metres => (metres * 1000.0).round() / 1000.0)
+  }))
 }
 
 fn coordinates(point: Vec3) -> Text {
