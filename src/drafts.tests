@@ -23,10 +23,16 @@ pub data DriveDraft { name: Text, from: Place, to: Place, width: F64, height: F6
 
 pub const ana_reyes = BossDraft { name: "Ana Reyes", email: "ana@mine.example" }
 pub const tom_okafor = BossDraft { name: "Tom Okafor", email: "tom@mine.example" }
+pub const ground_and_captain: List<Text> = ["ground@mine.example", "captain@mine.example"]
 
 // Returns a plan whose only boss is Ana Reyes, and whose only blast design is Vein 64.
 pub fn plan_of(walls: [WallDraft], limit: F64) -> Draft {
   Draft { designs: [DesignDraft { name: "Vein 64", limit }], walls: copy walls }
+}
+
+// The same, with Tom Okafor too and a limit of 0.3 m.
+pub fn two_boss_plan(walls: [WallDraft]) -> Draft {
+  Draft { ..plan_of(walls, 0.3), bosses: [ana_reyes, tom_okafor] }
 }
 
 // Returns a wall for such a plan.

@@ -1,10 +1,13 @@
-// These tests run the real main on a simulated machine.
+// These tests run the real main on a simulated machine, and check its exit codes and its mail.
+// Whole reports and mails for other stopes are in printouts/.
 import server/scenarios {
   CommandResult, checkpoint, mail_relay_address, run_command, set_peer, start_command, write_file,
 }
-import ./drafts { BossDraft, DesignDraft, Draft, DriveDraft, Place, WallDraft, level_muck }
+import ./drafts {
+  BossDraft, DesignDraft, Draft, DriveDraft, Place, WallDraft, ground_and_captain, level_muck,
+}
 import ./vector { Vec3 }
-import ./veins { Vein }
+import ./veins { Vein, pillar_plan }
 
 // A cube of a stope, 2 m on each side, with four walls and a back.
 const cube = Draft {
@@ -65,7 +68,7 @@ const cube_report = """
 
   """
 
-const explanation = """
+pub const explanation = """
   Overbreak is the equivalent linear overbreak and slough (ELOS): the volume
   beyond the design divided by the wall's area. Underbreak is the same for rock
   left short of the design, and is never taken off the overbreak.
@@ -122,6 +125,19 @@ fn write_plan(draft: Draft) { write_file("plan", draft.text()) }
 
 fn stopped(message: Str) -> CommandResult {
   CommandResult { exit_code: 2, stderr: "overbreak: {message}\n" }
+}
+
+// Expects a dry run to print `expected`, and then the explanation that ends a mail.
+pub fn expect_dry_run(draft: Draft, scans: [List<Vec3>], expected: Str, options: Str = "") {
+  scenarios.run(main, autostart: false, files: [("plan", draft.text())], () => {
+    var command = "--dry-run {options} plan"
+    for i, scanned in scans {
+      write_file("scan{i}", veins.scan_text(scanned))
+      command.add(" scan{i}")
+    }
+
+    expect run_command(command) == CommandResult { stdout: "{expected}\n\n{explanation}" }
+  })
 }
 
 test "every wall is in the report, under its boss or as unassigned" with scenarios {
@@ -369,209 +385,6 @@ test "a report that can't be written stops the run" with scenarios {
   })
 }
 
-// Expects a dry run to print `expected`, and then the explanation that ends a mail.
-fn expect_dry_run(draft: Draft, scans: [List<Vec3>], expected: Str, options: Str = "") {
-  scenarios.run(main, autostart: false, files: [("plan", draft.text())], () => {
-    var command = "--dry-run {options} plan"
-    for i, scanned in scans {
-      write_file("scan{i}", veins.scan_text(scanned))
-      command.add(" scan{i}")
-    }
-
-    expect run_command(command) == CommandResult { stdout: "{expected}\n\n{explanation}" }
-  })
-}
-
-test "rock left on the footwall doesn't hide the hanging wall's overbreak" with scenarios {
-  vein = Vein { width: 1.5 }
-  scans = [vein.points(0.5, 0.15, (_, _) => 1.8) + vein.points(0.5, 0.35, (_, _) => 0.8)]
-  expected = """
-    Stope 880-3: 96 points on its walls, 0 outside their outlines
-
-    Ana Reyes <ana@mine.example>
-    Wall          Verdict      ELOS m  Limit m  Scanned  Blast design
-    Hanging wall  OVER LIMIT    0.300    0.250     100%  Vein 64
-    Footwall      not scanned       -    0.250        -  Vein 64
-
-    To: ana@mine.example
-    Subject: Stope 880-3 overbreak: 1 of 2 walls over limit, 1 to rescan
-
-    Ana Reyes,
-
-    These are your walls in stope 880-3.
-
-    Hanging wall: OVER LIMIT
-      Overbreak 0.300 m (3.6 m3 over 12.0 m2)
-      Limit 0.250 m, for blast design Vein 64
-      Deepest 0.300 m, underbreak 0.000 m, 100% scanned
-
-    Footwall: not scanned
-      The scan has no points on this wall.
-      Limit 0.250 m, for blast design Vein 64
-    """
-
-  expect_dry_run(vein.plan(0.25), scans, expected)
-}
-
-test "rock left on the footwall doesn't hide overbreak in a sparse scan" with scenarios {
-  vein = Vein { width: 2.0, length: 10.0, height: 7.5 }
-  scans = [vein.points(1.25, 0.562, (_, _) => 2.6) + vein.points(1.25, 1.188, (_, _) => 1.1)]
-  expected = """
-    Stope 880-3: 96 points on its walls, 0 outside their outlines
-
-    Ana Reyes <ana@mine.example>
-    Wall          Verdict      ELOS m  Limit m  Scanned  Blast design
-    Hanging wall  OVER LIMIT    0.600    0.500     100%  Vein 64
-    Footwall      not scanned       -    0.500        -  Vein 64
-
-    To: ana@mine.example
-    Subject: Stope 880-3 overbreak: 1 of 2 walls over limit, 1 to rescan
-
-    Ana Reyes,
-
-    These are your walls in stope 880-3.
-
-    Hanging wall: OVER LIMIT
-      Overbreak 0.600 m (45.0 m3 over 75.0 m2)
-      Limit 0.500 m, for blast design Vein 64
-      Deepest 0.600 m, underbreak 0.000 m, 100% scanned
-
-    Footwall: not scanned
-      The scan has no points on this wall.
-      Limit 0.500 m, for blast design Vein 64
-    """
-
-  expect_dry_run(vein.plan(0.5), scans, expected)
-}
-
-test "rock left on the hanging wall doesn't hide the footwall's overbreak" with scenarios {
-  vein = Vein { width: 1.2 }
-  scans = [vein.points(0.5, 0.35, (_, _) => 0.5), vein.points(0.5, 0.15, (_, _) => -0.45)]
-  expected = """
-    Stope 880-3: 96 points on its walls, 0 outside their outlines
-
-    Ana Reyes <ana@mine.example>
-    Wall          Verdict      ELOS m  Limit m  Scanned  Blast design
-    Footwall      OVER LIMIT    0.450    0.300     100%  Vein 64
-    Hanging wall  not scanned       -    0.300        -  Vein 64
-
-    To: ana@mine.example
-    Subject: Stope 880-3 overbreak: 1 of 2 walls over limit, 1 to rescan
-
-    Ana Reyes,
-
-    These are your walls in stope 880-3.
-
-    Footwall: OVER LIMIT
-      Overbreak 0.450 m (5.4 m3 over 12.0 m2)
-      Limit 0.300 m, for blast design Vein 64
-      Deepest 0.450 m, underbreak 0.000 m, 100% scanned
-
-    Hanging wall: not scanned
-      The scan has no points on this wall.
-      Limit 0.300 m, for blast design Vein 64
-    """
-
-  expect_dry_run(vein.plan(0.3), scans, expected)
-}
-
-test "rock left on the footwall doesn't hide overbreak in a dipping vein" with scenarios {
-  vein = Vein { width: 1.5, is_dipping: true }
-  scans = [vein.points(0.5, 0.15, (_, _) => 1.8) + vein.points(0.5, 0.35, (_, _) => 0.8)]
-  expected = """
-    Stope 880-3: 96 points on its walls, 0 outside their outlines
-
-    Ana Reyes <ana@mine.example>
-    Wall          Verdict       ELOS m  Limit m  Scanned  Blast design
-    Footwall      not scanned        -    0.300        -  Vein 64
-    Hanging wall  within limit   0.300    0.300     100%  Vein 64
-
-    To: ana@mine.example
-    Subject: Stope 880-3 overbreak: 0 of 2 walls over limit, 1 to rescan
-
-    Ana Reyes,
-
-    These are your walls in stope 880-3.
-
-    Footwall: not scanned
-      The scan has no points on this wall.
-      Limit 0.300 m, for blast design Vein 64
-
-    Hanging wall: within limit
-      Overbreak 0.300 m (3.6 m3 over 12.0 m2)
-      Limit 0.300 m, for blast design Vein 64
-      Deepest 0.300 m, underbreak 0.000 m, 100% scanned
-    """
-
-  expect_dry_run(vein.plan(0.3), scans, expected)
-}
-
-test "a narrow vein's wall keeps its own standing rock" with scenarios {
-  vein = Vein { width: 1.5 }
-  scans = [
-    vein.points(0.5, 0.25, (_, up) => if up < 1.5 { 0.9 } else { 1.9 })
-      + vein.points(0.5, 0.35, (_, _) => -0.1),
-  ]
-  expected = """
-    Stope 880-3: 96 points on its walls, 0 outside their outlines
-
-    Ana Reyes <ana@mine.example>
-    Wall          Verdict       ELOS m  Limit m  Scanned  Blast design
-    Footwall      within limit   0.100    0.250     100%  Vein 64
-    Hanging wall  within limit   0.200    0.250     100%  Vein 64
-
-    To: ana@mine.example
-    Subject: Stope 880-3 overbreak: 0 of 2 walls over limit
-
-    Ana Reyes,
-
-    These are your walls in stope 880-3.
-
-    Footwall: within limit
-      Overbreak 0.100 m (1.2 m3 over 12.0 m2)
-      Limit 0.250 m, for blast design Vein 64
-      Deepest 0.100 m, underbreak 0.000 m, 100% scanned
-
-    Hanging wall: within limit
-      Overbreak 0.200 m (2.4 m3 over 12.0 m2)
-      Limit 0.250 m, for blast design Vein 64
-      Deepest 0.400 m, underbreak 0.300 m, 100% scanned
-    """
-
-  expect_dry_run(vein.plan(0.25), scans, expected)
-}
-
-test "a narrow vein's wall keeps its own roughness" with scenarios {
-  vein = Vein { width: 1.5 }
-  scans = [vein.points(0.5, 0.25, (along, up) => if (along + up) % 1.0 == 0.5 { 1.4 } else { 1.6 })]
-  expected = """
-    Stope 880-3: 48 points on its walls, 0 outside their outlines
-
-    Ana Reyes <ana@mine.example>
-    Wall          Verdict       ELOS m  Limit m  Scanned  Blast design
-    Footwall      not scanned        -    0.080        -  Vein 64
-    Hanging wall  within limit   0.050    0.080     100%  Vein 64
-
-    To: ana@mine.example
-    Subject: Stope 880-3 overbreak: 0 of 2 walls over limit, 1 to rescan
-
-    Ana Reyes,
-
-    These are your walls in stope 880-3.
-
-    Footwall: not scanned
-      The scan has no points on this wall.
-      Limit 0.080 m, for blast design Vein 64
-
-    Hanging wall: within limit
-      Overbreak 0.050 m (0.6 m3 over 12.0 m2)
-      Limit 0.080 m, for blast design Vein 64
-      Deepest 0.100 m, underbreak 0.050 m, 100% scanned
-    """
-
-  expect_dry_run(vein.plan(0.08), scans, expected)
-}
-
 // Expects the plan to be refused because `other` is behind `wall`, in a dry run or a real one.
 fn expect_wall_behind(draft: Draft, scans: [List<Vec3>], wall: Str, other: Str) {
   with_cube(() => {
@@ -603,18 +416,6 @@ test "a plan is refused if an outward is backward, or if all of them are" with s
   expect_wall_behind(draft, scans, wall, other)
 }
 
-// A stope with a pillar in it, and 6 m of opening on each side.
-fn pillar_plan(pillar: Vein) -> Draft {
-  walls = [
-    pillar.side("Footwall", -6.0, -1),
-    pillar.side("Pillar west", 0.0, 1),
-    pillar.side("Pillar east", pillar.width, -1),
-    pillar.side("Hanging wall", pillar.width + 6.0, 1),
-  ]
-
-  drafts.plan_of(walls, 0.3)
-}
-
 test "a plan with both sides of a thin pillar is refused" with scenarios {
   pillar = Vein { width: 2.0, length: 5.0 }
   scans = [
@@ -623,173 +424,6 @@ test "a plan with both sides of a thin pillar is refused" with scenarios {
   ]
 
   expect_wall_behind(pillar_plan(pillar), scans, "Pillar west", "Pillar east")
-}
-
-test "both sides of a thicker pillar are measured" with scenarios {
-  pillar = Vein { width: 6.0, length: 5.0 }
-  scans = [pillar.points(0.5, 0.25, (_, _) => 0.5), pillar.points(0.5, 0.25, (_, _) => 5.9)]
-  expected = """
-    Stope 880-3: 120 points on its walls, 0 outside their outlines
-
-    Ana Reyes <ana@mine.example>
-    Wall          Verdict       ELOS m  Limit m  Scanned  Blast design
-    Pillar west   OVER LIMIT     0.500    0.300     100%  Vein 64
-    Footwall      not scanned        -    0.300        -  Vein 64
-    Pillar east   within limit   0.100    0.300     100%  Vein 64
-    Hanging wall  not scanned        -    0.300        -  Vein 64
-
-    To: ana@mine.example
-    Subject: Stope 880-3 overbreak: 1 of 4 walls over limit, 2 to rescan
-
-    Ana Reyes,
-
-    These are your walls in stope 880-3.
-
-    Pillar west: OVER LIMIT
-      Overbreak 0.500 m (7.5 m3 over 15.0 m2)
-      Limit 0.300 m, for blast design Vein 64
-      Deepest 0.500 m, underbreak 0.000 m, 100% scanned
-
-    Footwall: not scanned
-      The scan has no points on this wall.
-      Limit 0.300 m, for blast design Vein 64
-
-    Pillar east: within limit
-      Overbreak 0.100 m (1.5 m3 over 15.0 m2)
-      Limit 0.300 m, for blast design Vein 64
-      Deepest 0.100 m, underbreak 0.000 m, 100% scanned
-
-    Hanging wall: not scanned
-      The scan has no points on this wall.
-      Limit 0.300 m, for blast design Vein 64
-    """
-
-  expect_dry_run(pillar_plan(pillar), scans, expected)
-}
-
-test "stepped panels that overlap a little are measured" with scenarios {
-  panel = Vein { width: 1.0 }
-  walls = [panel.side("Panel 1", 0.0, 1), panel.side("Panel 2", 1.0, 1, from: 3.0)]
-  scanned = Vein { ..panel, length: 7.0 }
-    .points(0.5, 0.25, (along, _) => if along < 3.0 { 0.2 } else { 1.4 })
-    .filter(point => not (3.0 < point.y < 4.0))
-  expected = """
-    Stope 880-3: 72 points on its walls, 0 outside their outlines
-
-    Ana Reyes <ana@mine.example>
-    Wall     Verdict       ELOS m  Limit m  Scanned  Blast design
-    Panel 2  OVER LIMIT     0.400    0.300      93%  Vein 64
-    Panel 1  within limit   0.200    0.300      93%  Vein 64
-
-    To: ana@mine.example
-    Subject: Stope 880-3 overbreak: 1 of 2 walls over limit
-
-    Ana Reyes,
-
-    These are your walls in stope 880-3.
-
-    Panel 2: OVER LIMIT
-      Overbreak 0.400 m (4.8 m3 over 12.0 m2)
-      Limit 0.300 m, for blast design Vein 64
-      Deepest 0.400 m, underbreak 0.000 m, 93% scanned
-
-    Panel 1: within limit
-      Overbreak 0.200 m (2.4 m3 over 12.0 m2)
-      Limit 0.300 m, for blast design Vein 64
-      Deepest 0.200 m, underbreak 0.000 m, 93% scanned
-    """
-
-  expect_dry_run(drafts.plan_of(walls, 0.3), [scanned], expected)
-}
-
-// An end that's 2 m across and 6 m high, alone in its plan.
-fn north_end_plan() -> Draft {
-  drafts.plan_of([Vein { width: 2.0, height: 6.0 }.end("North end", 12.0, 1)], 0.3)
-}
-
-fn line_up_north_end(x: F64) -> List<Vec3> {
-  List.filled_by(12, i => Vec3 { x, y: 12.1, z: 0.25 + F64(i) * 0.5 })
-}
-
-test "a band of points that's 0.2 m wide doesn't clear an end" with scenarios {
-  expected = """
-    Stope 880-3: 24 points on its walls, 0 outside their outlines
-
-    Ana Reyes <ana@mine.example>
-    Wall       Verdict       ELOS m  Limit m  Scanned  Blast design
-    North end  needs rescan   0.100    0.300       0%  Vein 64
-
-    To: ana@mine.example
-    Subject: Stope 880-3 overbreak: 0 of 1 wall over limit, 1 to rescan
-
-    Ana Reyes,
-
-    These are your walls in stope 880-3.
-
-    North end: needs rescan
-      Overbreak 0.100 m (1.2 m3 over 12.0 m2)
-      Limit 0.300 m, for blast design Vein 64
-      Deepest 0.100 m, underbreak 0.000 m, 0% scanned
-    """
-
-  expect_dry_run(north_end_plan(), [line_up_north_end(0.85) + line_up_north_end(1.05)], expected)
-}
-
-test "two scans' lines that are 0.3 m apart count as a scan of an end" with scenarios {
-  expected = """
-    Stope 880-3: 24 points on its walls, 0 outside their outlines
-
-    Ana Reyes <ana@mine.example>
-    Wall       Verdict       ELOS m  Limit m  Scanned  Blast design
-    North end  within limit   0.100    0.300     100%  Vein 64
-
-    To: ana@mine.example
-    Subject: Stope 880-3 overbreak: 0 of 1 wall over limit
-
-    Ana Reyes,
-
-    These are your walls in stope 880-3.
-
-    North end: within limit
-      Overbreak 0.100 m (1.2 m3 over 12.0 m2)
-      Limit 0.300 m, for blast design Vein 64
-      Deepest 0.100 m, underbreak 0.000 m, 100% scanned
-    """
-
-  expect_dry_run(north_end_plan(), [line_up_north_end(0.85), line_up_north_end(1.15)], expected)
-}
-
-test "one point doesn't clear a wall, and a slanting line of them still flags one" with scenarios {
-  vein = Vein { width: 2.0, height: 2.0 }
-  walls = [vein.end("South end", 0.0, -1), vein.end("North end", 12.0, 1)]
-  line = List.filled_by(4, i => vein.point(0.25 + F64(i) * 0.5, 12.4, 0.25 + F64(i) * 0.5))
-  expected = """
-    Stope 880-3: 5 points on its walls, 0 outside their outlines
-
-    Ana Reyes <ana@mine.example>
-    Wall       Verdict       ELOS m  Limit m  Scanned  Blast design
-    North end  OVER LIMIT     0.400    0.300       0%  Vein 64
-    South end  needs rescan   0.100    0.300       0%  Vein 64
-
-    To: ana@mine.example
-    Subject: Stope 880-3 overbreak: 1 of 2 walls over limit, 1 to rescan
-
-    Ana Reyes,
-
-    These are your walls in stope 880-3.
-
-    North end: OVER LIMIT
-      Overbreak 0.400 m (1.6 m3 over 4.0 m2)
-      Limit 0.300 m, for blast design Vein 64
-      Deepest 0.400 m, underbreak 0.000 m, 0% scanned
-
-    South end: needs rescan
-      Overbreak 0.100 m (0.4 m3 over 4.0 m2)
-      Limit 0.300 m, for blast design Vein 64
-      Deepest 0.100 m, underbreak 0.000 m, 0% scanned
-    """
-
-  expect_dry_run(drafts.plan_of(walls, 0.3), [[vein.point(1.05, -0.1, 1.05)] + line], expected)
 }
 
 test "hidden points are only counted as that, even outside the outlines" with scenarios {
@@ -884,248 +518,6 @@ test "mostly hidden walls reach their bosses, and aren't counted as to rescan" w
   })
 }
 
-const short_stope = Vein { width: 6.0, height: 4.0 }
-
-fn two_boss_plan(walls: [WallDraft]) -> Draft {
-  Draft { ..drafts.plan_of(walls, 0.3), bosses: [drafts.ana_reyes, drafts.tom_okafor] }
-}
-
-// Scans the part of one of the short stope's sides that's above a height, with its rock at `x`.
-fn side_above(z: F64, x: F64) -> List<Vec3> {
-  short_stope.points(0.5, 0.25, (_, _) => x).filter(point => point.z > z)
-}
-
-test "muck doesn't water down the overbreak of the walls above it" with scenarios {
-  var scanned = side_above(1.0, 6.4) + side_above(1.0, -0.1) + [Vec3 { x: 9.0, y: 2.05, z: 1.0 }]
-  for x in [0.3, 1.5, 4.5, 5.7] {
-    for i in 0..8 { scanned.push(Vec3 { x, y: 0.25 + F64(i) * 0.5, z: 0.55 }) }
-  }
-
-  expected = """
-    Stope 880-3: 96 points on its walls, 0 outside their outlines, 33 hidden
-
-    Ana Reyes <ana@mine.example>
-    Wall          Verdict       ELOS m  Limit m  Scanned  Hidden  Blast design
-    Hanging wall  OVER LIMIT     0.400    0.300      75%     25%  Vein 64
-    Footwall      within limit   0.100    0.300      75%     25%  Vein 64
-
-    To: ana@mine.example
-    Subject: Stope 880-3 overbreak: 1 of 2 walls over limit
-
-    Ana Reyes,
-
-    These are your walls in stope 880-3.
-
-    Hanging wall: OVER LIMIT
-      Overbreak 0.400 m (4.8 m3 over 12.0 m2)
-      Limit 0.300 m, for blast design Vein 64
-      Deepest 0.400 m, underbreak 0.000 m, 75% scanned
-      Hidden 4.0 m2 by muck and 0.0 m2 by drives
-
-    Footwall: within limit
-      Overbreak 0.100 m (1.2 m3 over 12.0 m2)
-      Limit 0.300 m, for blast design Vein 64
-      Deepest 0.100 m, underbreak 0.000 m, 75% scanned
-      Hidden 4.0 m2 by muck and 0.0 m2 by drives
-    """
-
-  draft = Draft { ..short_stope.plan(0.3), muck: level_muck(0.5) }
-  expect_dry_run(draft, [scanned], expected)
-}
-
-test "a cross-cut isn't counted as its wall's overbreak" with scenarios {
-  vein = Vein { ..short_stope, length: 6.0 }
-  var scanned = vein
-    .points(0.5, 0.25, (_, _) => -0.2)
-    .filter(point => point.z > 2.0 or not (2.0 < point.y < 4.0))
-  scanned.append([vein.point(-8.4, 3.05, 1.05), vein.point(-3.0, 9.0, 1.0)])
-  for x in [-1.0, -3.0, -5.0] {
-    for (y, z) in [(2.05, 0.25), (2.05, 1.25), (3.95, 0.25), (3.95, 1.25), (3.05, 1.95)] {
-      scanned.push(Vec3 { x, y, z })
-    }
-  }
-
-  expected = """
-    Stope 880-3: 66 points on its walls, 1 outside their outlines, 30 hidden
-
-    Ana Reyes <ana@mine.example>
-    Wall      Verdict       ELOS m  Limit m  Scanned  Hidden  Blast design
-    Footwall  within limit   0.200    0.300      68%     32%  Vein 64
-
-    To: ana@mine.example
-    Subject: Stope 880-3 overbreak: 0 of 1 wall over limit
-
-    Ana Reyes,
-
-    These are your walls in stope 880-3.
-
-    Footwall: within limit
-      Overbreak 0.200 m (3.3 m3 over 16.5 m2)
-      Limit 0.300 m, for blast design Vein 64
-      Deepest 0.200 m, underbreak 0.000 m, 68% scanned
-      Hidden 0.0 m2 by muck and 7.5 m2 by drives
-    """
-
-  cross_cut = DriveDraft { name: "X2", from: [-8, 3, 0], to: [1, 3, 0], width: 2, height: 2 }
-  draft = Draft { ..drafts.plan_of([vein.side("Footwall", 0.0, -1)], 0.3), drives: [cross_cut] }
-  expect_dry_run(draft, [scanned], expected)
-}
-
-test "a wall that's exactly half hidden is cleared only if all the rest was scanned"
-    with scenarios {
-  scanned = side_above(2.0, 0.2) + side_above(2.0, 6.1).filter(point => point.y < 2.0)
-  expected = """
-    Stope 880-3: 48 points on its walls, 0 outside their outlines, 0 hidden
-
-    Ana Reyes <ana@mine.example>
-    Wall          Verdict       ELOS m  Limit m  Scanned  Hidden  Blast design
-    Footwall      within limit   0.000    0.300      50%     50%  Vein 64
-    Hanging wall  needs rescan   0.100    0.300      34%     50%  Vein 64
-
-    To: ana@mine.example
-    Subject: Stope 880-3 overbreak: 0 of 2 walls over limit, 1 to rescan
-
-    Ana Reyes,
-
-    These are your walls in stope 880-3.
-
-    Footwall: within limit
-      Overbreak 0.000 m (0.0 m3 over 8.0 m2)
-      Limit 0.300 m, for blast design Vein 64
-      Deepest 0.000 m, underbreak 0.200 m, 50% scanned
-      Hidden 8.0 m2 by muck and 0.0 m2 by drives
-
-    Hanging wall: needs rescan
-      Overbreak 0.100 m (0.8 m3 over 8.0 m2)
-      Limit 0.300 m, for blast design Vein 64
-      Deepest 0.100 m, underbreak 0.000 m, 34% scanned
-      Hidden 8.0 m2 by muck and 0.0 m2 by drives
-    """
-
-  draft = Draft { ..short_stope.plan(0.3), muck: level_muck(1.5) }
-  expect_dry_run(draft, [scanned], expected)
-}
-
-test "muck and a climbing ramp share what's hidden of a dipping wall" with scenarios {
-  wall = drafts.wall("Hanging wall", [1, 0, 0], [[0, 0, 0], [0, 6, 0], [-3, 6, 4], [-3, 0, 4]])
-  ramp = DriveDraft { name: "Ramp", from: [-4, 3, 0], to: [8, 3, 1.2], width: 1, height: 1.5 }
-  scanned = List.filled_by(12 * 10, i => {
-    Vec3 { x: 0.05 - F64(i % 10) * 0.3, y: 0.25 + F64(i / 10) * 0.5, z: 0.35 + F64(i % 10) * 0.4 }
-  })
-
-  strays = [vector.of([1.33, 5.05, 1.56]), vector.of([4.0, 3.0, 2.2]), vector.of([7.0, 3.4, 2.9])]
-  expected = """
-    Stope 880-3: 80 points on its walls, 0 outside their outlines, 43 hidden
-
-    Ana Reyes <ana@mine.example>
-    Wall          Verdict       ELOS m  Limit m  Scanned  Hidden  Blast design
-    Hanging wall  within limit   0.250    0.300      68%     32%  Vein 64
-
-    To: ana@mine.example
-    Subject: Stope 880-3 overbreak: 0 of 1 wall over limit
-
-    Ana Reyes,
-
-    These are your walls in stope 880-3.
-
-    Hanging wall: within limit
-      Overbreak 0.250 m (5.1 m3 over 20.4 m2)
-      Limit 0.300 m, for blast design Vein 64
-      Deepest 0.250 m, underbreak 0.000 m, 68% scanned
-      Hidden 6.0 m2 by muck and 3.6 m2 by drives
-    """
-
-  draft = Draft { ..drafts.plan_of([wall], 0.3), muck: level_muck(0.3), drives: [ramp] }
-  expect_dry_run(draft, [scanned + strays], expected)
-}
-
-test "every wall under a sloping pile is listed, with how much of it is hidden" with scenarios {
-  floor = drafts.wall("Floor", [0, 0, -1], [[0, 0, 0], [6, 0, 0], [6, 4, 0], [0, 4, 0]])
-  back = drafts.wall("Back", [0, 0, 1], [[0, 0, 4], [6, 0, 4], [6, 4, 4], [0, 4, 4]])
-  walls = [
-    short_stope.end("South end", 0.0, -1),
-    short_stope.side("Footwall", 0.0, -1),
-    short_stope.side("Hanging wall", 6.0, 1),
-    short_stope.end("North end", 4.0, 1),
-    floor.given_to(none),
-    back.given_to("Tom Okafor"),
-  ]
-
-  draft = Draft { ..two_boss_plan(walls), muck: [[0, 0, 2.6], [6, 0, 2.6], [0, 4, 0.6]] }
-  var scanned =
-    (side_above(0.0, 6.5) + side_above(0.0, -0.2)).filter(point => point.z > 2.6 - point.y / 2.0)
-  for x in [1.0, 3.0, 5.0] {
-    for y in [0.5, 2.0, 3.5] { scanned.push(Vec3 { x, y, z: 2.6 - y / 2.0 }) }
-  }
-
-  expected = """
-    Stope 880-3: 64 points on its walls, 0 outside their outlines, 25 hidden
-
-    Ana Reyes <ana@mine.example>
-    Wall          Verdict        ELOS m  Limit m  Scanned  Hidden  Blast design
-    Hanging wall  OVER LIMIT      0.500    0.300      47%     53%  Vein 64
-    South end     mostly hidden       -    0.300        -     78%  Vein 64
-    Footwall      mostly hidden   0.200    0.300      47%     53%  Vein 64
-    North end     not scanned         -    0.300        -     28%  Vein 64
-
-    Tom Okafor <tom@mine.example>
-    Wall  Verdict      ELOS m  Limit m  Scanned  Hidden  Blast design
-    Back  not scanned       -    0.300        -      0%  Vein 64
-
-    Unassigned, and mailed to nobody
-    Wall   Verdict        ELOS m  Limit m  Scanned  Hidden  Blast design
-    Floor  mostly hidden       -    0.300        -    100%  Vein 64
-
-    To: ana@mine.example
-    Subject: Stope 880-3 overbreak: 1 of 4 walls over limit, 1 to rescan, 2 mostly hidden
-
-    Ana Reyes,
-
-    These are your walls in stope 880-3.
-
-    Hanging wall: OVER LIMIT
-      Overbreak 0.500 m (3.8 m3 over 7.6 m2)
-      Limit 0.300 m, for blast design Vein 64
-      Deepest 0.500 m, underbreak 0.000 m, 47% scanned
-      Hidden 8.4 m2 by muck and 0.0 m2 by drives
-
-    South end: mostly hidden
-      The scan has no points on this wall.
-      Limit 0.300 m, for blast design Vein 64
-      Hidden 18.6 m2 by muck and 0.0 m2 by drives
-
-    Footwall: mostly hidden
-      Overbreak 0.200 m (1.5 m3 over 7.6 m2)
-      Limit 0.300 m, for blast design Vein 64
-      Deepest 0.200 m, underbreak 0.000 m, 47% scanned
-      Hidden 8.4 m2 by muck and 0.0 m2 by drives
-
-    North end: not scanned
-      The scan has no points on this wall.
-      Limit 0.300 m, for blast design Vein 64
-      Hidden 6.6 m2 by muck and 0.0 m2 by drives
-
-    Overbreak is the equivalent linear overbreak and slough (ELOS): the volume
-    beyond the design divided by the wall's area. Underbreak is the same for rock
-    left short of the design, and is never taken off the overbreak.
-
-    To: tom@mine.example
-    Subject: Stope 880-3 overbreak: 0 of 1 wall over limit, 1 to rescan
-
-    Tom Okafor,
-
-    These are your walls in stope 880-3.
-
-    Back: not scanned
-      The scan has no points on this wall.
-      Limit 0.300 m, for blast design Vein 64
-    """
-
-  expect_dry_run(draft, [scanned], expected)
-}
-
-const ground_and_captain: List<Text> = ["ground@mine.example", "captain@mine.example"]
-
 // Returns the mailboxes at the mine that were sent something, once for each mail, sorted.
 fn recipients(since: scenarios.Checkpoint) -> List<Text> {
   var names = List<Text>()
@@ -1196,246 +588,6 @@ test "a boss in copy_to stays in the Cc of their own mail" with scenarios {
     expect dry.stdout.contains("To: ana@mine.example\nCc: ana@mine.example\nSubject: ")
     expect run_command("plan scan").exit_code == 0
   })
-}
-
-const anas_footwall = short_stope.side("Footwall", 0.0, -1)
-const toms_hanging_wall = short_stope.side("Hanging wall", 6.0, 1).given_to("Tom Okafor")
-const one_side_each = two_boss_plan([anas_footwall, toms_hanging_wall])
-
-const metre_marks: List<F64> = [0.55, 1.55, 2.45, 3.45]
-
-// Points about 1 m apart on the short stope's footwall and hanging wall, at these values of x.
-fn both_sides(foot: F64, hanging: F64, heights: [F64] = metre_marks) -> List<Vec3> {
-  [foot, hanging].flat_map(x => metre_marks.flat_map(y => heights.map(z => Vec3 { x, y, z })))
-}
-
-test "a dry run shows who is copied, and an empty list is the same as none" with scenarios {
-  expected = """
-    Stope 880-3: 32 points on its walls, 0 outside their outlines
-
-    Ana Reyes <ana@mine.example>
-    Wall      Verdict       ELOS m  Limit m  Scanned  Blast design
-    Footwall  within limit   0.200    0.300     100%  Vein 64
-
-    Tom Okafor <tom@mine.example>
-    Wall          Verdict     ELOS m  Limit m  Scanned  Blast design
-    Hanging wall  OVER LIMIT   0.500    0.300     100%  Vein 64
-
-    To: ana@mine.example
-    Subject: Stope 880-3 overbreak: 0 of 1 wall over limit
-
-    Ana Reyes,
-
-    These are your walls in stope 880-3.
-
-    Footwall: within limit
-      Overbreak 0.200 m (3.2 m3 over 16.0 m2)
-      Limit 0.300 m, for blast design Vein 64
-      Deepest 0.200 m, underbreak 0.000 m, 100% scanned
-
-    {explanation}
-    To: tom@mine.example
-    Cc: ground@mine.example
-    Subject: Stope 880-3 overbreak: 1 of 1 wall over limit
-
-    Tom Okafor,
-
-    These are your walls in stope 880-3.
-
-    Hanging wall: OVER LIMIT
-      Overbreak 0.500 m (8.0 m3 over 16.0 m2)
-      Limit 0.300 m, for blast design Vein 64
-      Deepest 0.500 m, underbreak 0.000 m, 100% scanned
-    """
-
-  scans = [both_sides(-0.2, 6.5)]
-  expect_dry_run(Draft { ..one_side_each, copy_to: ["ground@mine.example"] }, scans, expected)
-  uncopied = expected.replace("Cc: ground@mine.example\n", "")
-  expect_dry_run(Draft { ..one_side_each, copy_to: [] }, scans, uncopied)
-  expect_dry_run(one_side_each, scans, uncopied)
-}
-
-test "each mail with a flagged wall is copied in the plan's order, even to the sender"
-    with scenarios {
-  expected = """
-    Stope 880-3: 56 points on its walls, 0 outside their outlines
-
-    Ana Reyes <ana@mine.example>
-    Wall       Verdict       ELOS m  Limit m  Scanned  Blast design
-    South end  OVER LIMIT     0.450    0.300     100%  Vein 64
-    Footwall   within limit   0.200    0.300     100%  Vein 64
-
-    Tom Okafor <tom@mine.example>
-    Wall          Verdict     ELOS m  Limit m  Scanned  Blast design
-    Hanging wall  OVER LIMIT   0.301    0.300     100%  Vein 64
-
-    To: ana@mine.example
-    Cc: ground@mine.example, captain@mine.example, survey@mine.example
-    Subject: Stope 880-3 overbreak: 1 of 2 walls over limit
-
-    Ana Reyes,
-
-    These are your walls in stope 880-3.
-
-    South end: OVER LIMIT
-      Overbreak 0.450 m (10.8 m3 over 24.0 m2)
-      Limit 0.300 m, for blast design Vein 64
-      Deepest 0.450 m, underbreak 0.000 m, 100% scanned
-
-    Footwall: within limit
-      Overbreak 0.200 m (3.2 m3 over 16.0 m2)
-      Limit 0.300 m, for blast design Vein 64
-      Deepest 0.200 m, underbreak 0.000 m, 100% scanned
-
-    {explanation}
-    To: tom@mine.example
-    Cc: ground@mine.example, captain@mine.example, survey@mine.example
-    Subject: Stope 880-3 overbreak: 1 of 1 wall over limit
-
-    Tom Okafor,
-
-    These are your walls in stope 880-3.
-
-    Hanging wall: OVER LIMIT
-      Overbreak 0.301 m (4.8 m3 over 16.0 m2)
-      Limit 0.300 m, for blast design Vein 64
-      Deepest 0.301 m, underbreak 0.000 m, 100% scanned
-    """
-
-  end = [0.55, 1.55, 2.45, 3.45, 4.45, 5.45].flat_map(x => metre_marks.map(z => Vec3 {
-    x,
-    y: -0.45,
-    z,
-  }))
-
-  draft = Draft {
-    ..two_boss_plan([anas_footwall, toms_hanging_wall, short_stope.end("South end", 0.0, -1)]),
-    copy_to: ["ground@mine.example", "captain@mine.example", "survey@mine.example"],
-  }
-
-  expect_dry_run(draft, [both_sides(-0.2, 6.301) + end], expected)
-}
-
-test "nothing is copied for a wall that's on its limit, not scanned or unassigned" with scenarios {
-  expected = """
-    Stope 880-3: 32 points on its walls, 0 outside their outlines
-
-    Ana Reyes <ana@mine.example>
-    Wall      Verdict       ELOS m  Limit m  Scanned  Blast design
-    Footwall  within limit   0.300    0.300     100%  Vein 64
-
-    Tom Okafor <tom@mine.example>
-    Wall       Verdict      ELOS m  Limit m  Scanned  Blast design
-    North end  not scanned       -    0.300        -  Vein 64
-
-    Unassigned, and mailed to nobody
-    Wall          Verdict     ELOS m  Limit m  Scanned  Blast design
-    Hanging wall  OVER LIMIT   0.500    0.300     100%  Vein 64
-
-    To: ana@mine.example
-    Subject: Stope 880-3 overbreak: 0 of 1 wall over limit
-
-    Ana Reyes,
-
-    These are your walls in stope 880-3.
-
-    Footwall: within limit
-      Overbreak 0.300 m (4.8 m3 over 16.0 m2)
-      Limit 0.300 m, for blast design Vein 64
-      Deepest 0.300 m, underbreak 0.000 m, 100% scanned
-
-    {explanation}
-    To: tom@mine.example
-    Subject: Stope 880-3 overbreak: 0 of 1 wall over limit, 1 to rescan
-
-    Tom Okafor,
-
-    These are your walls in stope 880-3.
-
-    North end: not scanned
-      The scan has no points on this wall.
-      Limit 0.300 m, for blast design Vein 64
-    """
-
-  toms_end = short_stope.end("North end", 4.0, 1).given_to("Tom Okafor")
-  draft = two_boss_plan([anas_footwall, toms_hanging_wall.given_to(none), toms_end])
-  expect_dry_run(Draft { ..draft, copy_to: ground_and_captain }, [both_sides(-0.3, 6.5)], expected)
-}
-
-test "a mostly hidden wall's mail is copied only if the wall is over its limit" with scenarios {
-  expected = """
-    Stope 880-3: 16 points on its walls, 0 outside their outlines, 0 hidden
-
-    Ana Reyes <ana@mine.example>
-    Wall      Verdict     ELOS m  Limit m  Scanned  Hidden  Blast design
-    Footwall  OVER LIMIT   0.400    0.300      37%     63%  Vein 64
-
-    Tom Okafor <tom@mine.example>
-    Wall          Verdict        ELOS m  Limit m  Scanned  Hidden  Blast design
-    Hanging wall  mostly hidden   0.200    0.300      37%     63%  Vein 64
-
-    To: ana@mine.example
-    Cc: ground@mine.example, captain@mine.example
-    Subject: Stope 880-3 overbreak: 1 of 1 wall over limit
-
-    Ana Reyes,
-
-    These are your walls in stope 880-3.
-
-    Footwall: OVER LIMIT
-      Overbreak 0.400 m (2.4 m3 over 6.0 m2)
-      Limit 0.300 m, for blast design Vein 64
-      Deepest 0.400 m, underbreak 0.000 m, 37% scanned
-      Hidden 10.0 m2 by muck and 0.0 m2 by drives
-
-    {explanation}
-    To: tom@mine.example
-    Subject: Stope 880-3 overbreak: 0 of 1 wall over limit, 1 mostly hidden
-
-    Tom Okafor,
-
-    These are your walls in stope 880-3.
-
-    Hanging wall: mostly hidden
-      Overbreak 0.200 m (1.2 m3 over 6.0 m2)
-      Limit 0.300 m, for blast design Vein 64
-      Deepest 0.200 m, underbreak 0.000 m, 37% scanned
-      Hidden 10.0 m2 by muck and 0.0 m2 by drives
-    """
-
-  draft = Draft { ..one_side_each, muck: level_muck(2.0) }
-  scans = [both_sides(-0.4, 6.2, [2.75, 3.45])]
-  expect_dry_run(Draft { ..draft, copy_to: ground_and_captain }, scans, expected)
-}
-
-test "the mail that --only picks is copied as usual" with scenarios {
-  expected = """
-    Stope 880-3: 32 points on its walls, 0 outside their outlines
-
-    Ana Reyes <ana@mine.example>
-    Wall      Verdict     ELOS m  Limit m  Scanned  Blast design
-    Footwall  OVER LIMIT   0.400    0.300     100%  Vein 64
-
-    Tom Okafor <tom@mine.example>
-    Wall          Verdict     ELOS m  Limit m  Scanned  Blast design
-    Hanging wall  OVER LIMIT   0.500    0.300     100%  Vein 64
-
-    To: tom@mine.example
-    Cc: captain@mine.example, ground@mine.example
-    Subject: Stope 880-3 overbreak: 1 of 1 wall over limit
-
-    Tom Okafor,
-
-    These are your walls in stope 880-3.
-
-    Hanging wall: OVER LIMIT
-      Overbreak 0.500 m (8.0 m3 over 16.0 m2)
-      Limit 0.300 m, for blast design Vein 64
-      Deepest 0.500 m, underbreak 0.000 m, 100% scanned
-    """
-
-  draft = Draft { ..one_side_each, copy_to: ["captain@mine.example", "ground@mine.example"] }
-  expect_dry_run(draft, [both_sides(-0.4, 6.5)], expected, `--only "Tom Okafor"`)
 }
 
 test "a mistake in copy_to stops the run" with scenarios {

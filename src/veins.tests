@@ -12,6 +12,9 @@ pub data Vein {
   is_closed: Bool = false,  // It has both ends and a back.
 }
 
+// A stope that's wide enough for its walls not to be taken for each other.
+pub const short_stope = Vein { width: 6.0, height: 4.0 }
+
 // Returns the point that's `across` metres from the designed footwall, toward the hanging wall.
 pub fn Vein.point(self, across: F64, along: F64, up: F64) -> Vec3 {
   if not @is_dipping { return Vec3 { x: across, y: along, z: up } }
@@ -81,3 +84,15 @@ fn coordinates(point: Vec3) -> Text {
 }
 
 pub fn scan_text(points: [Vec3]) -> Text { points.map(coordinates).join("\n") }
+
+// A stope with a pillar in it, and 6 m of opening on each side.
+pub fn pillar_plan(pillar: Vein) -> Draft {
+  walls = [
+    pillar.side("Footwall", -6.0, -1),
+    pillar.side("Pillar west", 0.0, 1),
+    pillar.side("Pillar east", pillar.width, -1),
+    pillar.side("Hanging wall", pillar.width + 6.0, 1),
+  ]
+
+  drafts.plan_of(walls, 0.3)
+}
