@@ -123,10 +123,6 @@ fn with_cube(scene: fn()) {
 
 fn write_plan(draft: Draft) { write_file("plan", draft.text()) }
 
-fn stopped(message: Str) -> CommandResult {
-  CommandResult { exit_code: 2, stderr: "overbreak: {message}\n" }
-}
-
 // Expects a dry run to print `expected`, and then the explanation that ends a mail.
 pub fn expect_dry_run(draft: Draft, scans: [List<Vec3>], expected: Str, options: Str = "") {
   scenarios.run(main, autostart: false, files: [("plan", draft.text())], () => {
@@ -140,6 +136,8 @@ pub fn expect_dry_run(draft: Draft, scans: [List<Vec3>], expected: Str, options:
   })
 }
 
+// ---- The report ----
+
 test "every wall is in the report, under its boss or as unassigned" with scenarios {
   with_cube(() => {
     expect run_command("plan scan") == CommandResult {
@@ -148,6 +146,55 @@ test "every wall is in the report, under its boss or as unassigned" with scenari
     }
   })
 }
+
+test "a dry run prints each boss's mail" with scenarios {
+  with_cube(() => {
+    since = checkpoint()
+    ana = "To: ana@mine.example\nSubject: {subject_for_ana}\n\n{text_for_ana}\n{explanation}"
+    tom = "To: tom@mine.example\nSubject: {subject_for_tom}\n\n{text_for_tom}\n{explanation}"
+    expect run_command("--dry-run plan scan")
+      == CommandResult { stdout: "{cube_report}\n{ana}\n{tom}" }
+    expect since.outgoing_calls("").is_empty()
+  })
+}
+
+test "several scans are read as one, each in its own format" with scenarios {
+  with_cube(() => {
+    write_file("a", "\u{feff}z,y,x\r\n1,1,-0.4\r\n1,0.5,-0.4\r\n0.5,1,-0.4\r\n1,1,2.4\r\n9,9,9\r\n")
+    write_file("b", "0.5 -0.6 1\n0.5 -0.6 0.5\n1.5 0.3 1\n1.5 0.3 0.5\n1 1 3")
+    expect run_command("plan a b").stdout == cube_report
+  })
+}
+
+test "hidden points are only counted as that, even outside the outlines" with scenarios {
+  with_cube(() => {
+    write_plan(Draft { ..cube, muck: level_muck(-0.5) })
+    before = run_command("--dry-run plan scan").stdout
+    expect before.starts_with(
+      "Stope S1: 9 points on its walls, 1 outside their outlines, 0 hidden\n"
+    )
+
+    write_file("scan", points + "\n-3,1,0\n9,9,-9".repeat(600))
+    expect run_command("--dry-run plan scan").stdout == before.replace("0 hidden", "1,200 hidden")
+  })
+}
+
+test "an empty list of drives changes nothing" with scenarios {
+  with_cube(() => {
+    write_file("empty", Draft { ..cube, drives: [] }.text())
+    expect run_command("--dry-run empty scan") == run_command("--dry-run plan scan")
+  })
+}
+
+test "the help says once that --only can be repeated" with scenarios {
+  with_cube(() => {
+    expect run_command("--help").stdout
+      .lines()
+      .has("  --only BOSS  mail only this boss, as when their mail failed (can be repeated)")
+  })
+}
+
+// ---- Who is mailed what ----
 
 test "each boss with walls gets one mail, which has only their walls" with scenarios {
   with_cube(() => {
@@ -271,6 +318,94 @@ test "whoever has which wall, each reaches just its own reader with its own verd
   })
 }
 
+test "mostly hidden walls reach their bosses, and aren't counted as to rescan" with scenarios {
+  with_cube(() => {
+    write_plan(Draft { ..cube, muck: level_muck(0.6) })
+    write_file("scan", "-0.4,1,1.5\n2.4,1,1.5")
+    since = checkpoint()
+    expect run_command("plan scan").exit_code == 0
+    [ana] = since.outgoing_calls("MAIL ana@mine.example") else panic("she has one mail")
+    expect ana.header("subject") == "Stope S1 overbreak: 1 of 2 walls over limit, 1 mostly hidden"
+    expect walls_in(ana.body) == ["East OVER LIMIT", "West mostly hidden"]
+    [tom] = since.outgoing_calls("MAIL tom@mine.example") else panic("he has one mail")
+    expect tom.header("subject") == "Stope S1 overbreak: 0 of 2 walls over limit, 2 mostly hidden"
+    expect walls_in(tom.body) == ["South mostly hidden", "North mostly hidden"]
+  })
+}
+
+test "one boss can be mailed again without the others getting a second copy" with scenarios {
+  with_cube(() => {
+    since = checkpoint()
+    expect run_command("--only Tim plan scan")
+      == stopped(`--only: the plan has no boss named "Tim"`)
+    expect run_command("--only Tom plan scan")
+      == CommandResult { stdout: cube_report, stderr: "overbreak: mailed Tom about South, North\n" }
+    expect since.outgoing_calls("").size == 1
+    expect since.outgoing_calls("MAIL tom@mine.example").size == 1
+  })
+}
+
+// ---- Copies ----
+
+// Returns the mailboxes at the mine that were sent something, once for each mail, sorted.
+fn recipients(since: scenarios.Checkpoint) -> List<Text> {
+  var names = List<Text>()
+  for name in ["ana", "captain", "eve", "ground", "tom"] {
+    for _ in since.outgoing_calls("MAIL {name}@mine.example") { names.push(name) }
+  }
+
+  expect since.outgoing_calls("").size == names.size
+  names
+}
+
+test "a mail with a wall over its limit is copied, and no other is" with scenarios {
+  with_cube(() => {
+    write_plan(Draft { ..cube, copy_to: ground_and_captain })
+    since = checkpoint()
+    expect run_command("plan scan") == CommandResult {
+      stdout: cube_report,
+      stderr: "overbreak: mailed Ana about East, West\noverbreak: mailed Tom about South, North\n",
+    }
+
+    expect recipients(since) == ["ana", "captain", "ground", "tom"]
+    sent = since.outgoing_calls("MAIL {each("ana", "ground", "captain")}@mine.example")[0]
+    expect sent.header("cc") == "ground@mine.example, captain@mine.example"
+    expect sent.header("subject") == subject_for_ana
+    expect sent.body.lines() == "{text_for_ana}\n{explanation}".lines()
+  })
+}
+
+test "a boss in copy_to is left off another boss's mail, and the engineer is told" with scenarios {
+  with_cube(() => {
+    // Eve is a boss with no wall.
+    other = each("tom@mine.example", "Tom@MINE.example", "eve@mine.example")
+    write_plan(Draft { ..cube, copy_to: [other, "ground@mine.example"] })
+    told = "overbreak: left {other} off the mail to Ana, as a boss gets only their own walls\n"
+    since = checkpoint()
+    expect run_command("--only Ana plan scan") == CommandResult {
+      stdout: cube_report,
+      stderr: "overbreak: mailed Ana about East, West\n{told}",
+    }
+
+    expect recipients(since) == ["ana", "ground"]
+    dry = run_command("--dry-run plan scan")
+    expect dry.exit_code == 0 and dry.stderr == told
+    expect dry.stdout.contains("To: ana@mine.example\nCc: ground@mine.example\nSubject: ")
+  })
+}
+
+test "a boss in copy_to stays in the Cc of their own mail" with scenarios {
+  with_cube(() => {
+    write_plan(Draft { ..cube, copy_to: ["ana@mine.example"] })
+    dry = run_command("--dry-run plan scan")
+    expect dry.stderr == ""
+    expect dry.stdout.contains("To: ana@mine.example\nCc: ana@mine.example\nSubject: ")
+    expect run_command("plan scan").exit_code == 0
+  })
+}
+
+// ---- Exit 1: a mail or a copy didn't go ----
+
 test "when the relay is down, the walls that nobody was told of are named" with scenarios {
   with_cube(() => {
     set_peer("relay", :down)
@@ -278,6 +413,21 @@ test "when the relay is down, the walls that nobody was told of are named" with 
     expect ran.exit_code == 1 and ran.stdout == cube_report
     expect ran.stderr.contains("overbreak: COULD NOT MAIL Ana about East, West: ")
     expect ran.stderr.contains("overbreak: COULD NOT MAIL Tom about South, North: ")
+  })
+}
+
+test "when the relay is down, the copies that didn't go are named too" with scenarios {
+  with_cube(() => {
+    write_plan(Draft { ..cube, copy_to: ground_and_captain })
+    set_peer("relay", :down)
+    ran = run_command("plan scan")
+    expect ran.exit_code == 1
+    expect ran.stderr.lines().map(line => "{line.trim_prefix("overbreak: ").cut(':').0}") == [
+      "COULD NOT MAIL Ana about East, West",
+      "COULD NOT COPY ground@mine.example on the mail to Ana",
+      "COULD NOT COPY captain@mine.example on the mail to Ana",
+      "COULD NOT MAIL Tom about South, North",
+    ]
   })
 }
 
@@ -299,24 +449,10 @@ test "whatever the relay does, the engineer is told the truth about each mail" w
   })
 }
 
-test "one boss can be mailed again without the others getting a second copy" with scenarios {
-  with_cube(() => {
-    since = checkpoint()
-    expect run_command("--only Tim plan scan")
-      == stopped(`--only: the plan has no boss named "Tim"`)
-    expect run_command("--only Tom plan scan")
-      == CommandResult { stdout: cube_report, stderr: "overbreak: mailed Tom about South, North\n" }
-    expect since.outgoing_calls("").size == 1
-    expect since.outgoing_calls("MAIL tom@mine.example").size == 1
-  })
-}
+// ---- Exit 2: the run stops before anything is mailed ----
 
-test "the help says once that --only can be repeated" with scenarios {
-  with_cube(() => {
-    expect run_command("--help").stdout
-      .lines()
-      .has("  --only BOSS  mail only this boss, as when their mail failed (can be repeated)")
-  })
+fn stopped(message: Str) -> CommandResult {
+  CommandResult { exit_code: 2, stderr: "overbreak: {message}\n" }
 }
 
 test "a relay setting that can't be used stops the run" with scenarios {
@@ -334,25 +470,6 @@ test "a login that can't be used is named, and its password isn't" with scenario
     ran = run_command("SMTP=localhost:25 SMTP_LOGIN={login}{option} plan scan")
     expect ran.exit_code == 2 and ran.stdout == ""
     expect ran.stderr.contains("SMTP_LOGIN") and not ran.stderr.contains("shovel")
-  })
-}
-
-test "a dry run prints each boss's mail" with scenarios {
-  with_cube(() => {
-    since = checkpoint()
-    ana = "To: ana@mine.example\nSubject: {subject_for_ana}\n\n{text_for_ana}\n{explanation}"
-    tom = "To: tom@mine.example\nSubject: {subject_for_tom}\n\n{text_for_tom}\n{explanation}"
-    expect run_command("--dry-run plan scan")
-      == CommandResult { stdout: "{cube_report}\n{ana}\n{tom}" }
-    expect since.outgoing_calls("").is_empty()
-  })
-}
-
-test "several scans are read as one, each in its own format" with scenarios {
-  with_cube(() => {
-    write_file("a", "\u{feff}z,y,x\r\n1,1,-0.4\r\n1,0.5,-0.4\r\n0.5,1,-0.4\r\n1,1,2.4\r\n9,9,9\r\n")
-    write_file("b", "0.5 -0.6 1\n0.5 -0.6 0.5\n1.5 0.3 1\n1.5 0.3 0.5\n1 1 3")
-    expect run_command("plan a b").stdout == cube_report
   })
 }
 
@@ -374,14 +491,6 @@ test "input that can't be trusted stops the run" with scenarios {
       == stopped(`revised: wall "East": no blast design is named "Tight"`)
     expect run_command("plan").exit_code == 2
     expect since.outgoing_calls("").is_empty()
-  })
-}
-
-test "a report that can't be written stops the run" with scenarios {
-  with_cube(() => {
-    process = start_command("plan scan")
-    process.close_output()
-    expect process.wait_for_exit(1m) == 2
   })
 }
 
@@ -426,16 +535,38 @@ test "a plan with both sides of a thin pillar is refused" with scenarios {
   expect_wall_behind(pillar_plan(pillar), scans, "Pillar west", "Pillar east")
 }
 
-test "hidden points are only counted as that, even outside the outlines" with scenarios {
-  with_cube(() => {
-    write_plan(Draft { ..cube, muck: level_muck(-0.5) })
-    before = run_command("--dry-run plan scan").stdout
-    expect before.starts_with(
-      "Stope S1: 9 points on its walls, 1 outside their outlines, 0 hidden\n"
-    )
+test "muck or a drive that can't be used stops the run" with scenarios {
+  pass = DriveDraft { name: "Ore pass", from: [-1, 5, 0], to: [-1, 5, 4], width: 1, height: 1 }
+  (draft, message) = each(
+    (
+      Draft { ..cube, muck: [[0, 0, 0], [6, 0, 0], [0, 1, 2]] },
+      `muck: its plane must be no steeper than 60 degrees`,
+    ),
+    (
+      Draft { ..cube, drives: [pass] },
+      `drive "Ore pass": its ends must be at least 0.1 m apart, seen from above`,
+    ),
+  )
 
-    write_file("scan", points + "\n-3,1,0\n9,9,-9".repeat(600))
-    expect run_command("--dry-run plan scan").stdout == before.replace("0 hidden", "1,200 hidden")
+  with_cube(() => {
+    since = checkpoint()
+    write_plan(draft)
+    expect run_command(each("plan scan", "--dry-run plan scan")) == stopped("plan: {message}")
+    expect since.outgoing_calls("").is_empty()
+  })
+}
+
+test "a mistake in copy_to stops the run" with scenarios {
+  with_cube(() => {
+    command = each("plan scan", "--dry-run plan scan")
+    since = checkpoint()
+    write_plan(Draft { ..cube, copy_to: ["ground@mine.example", "geotech"] })
+    expect run_command(command) == stopped(`plan: "geotech" isn't an email address`)
+    twice: List<Text> = ["Ground@mine.example", "captain@mine.example", "ground@mine.example"]
+    write_plan(Draft { ..cube, copy_to: twice })
+    expect run_command(command)
+      == stopped(`plan: the copy_to address "ground@mine.example" is listed twice`)
+    expect since.outgoing_calls("").is_empty()
   })
 }
 
@@ -475,131 +606,10 @@ test "a refused scan's message counts its own hidden points, or else asks about 
   })
 }
 
-test "muck or a drive that can't be used stops the run" with scenarios {
-  pass = DriveDraft { name: "Ore pass", from: [-1, 5, 0], to: [-1, 5, 4], width: 1, height: 1 }
-  (draft, message) = each(
-    (
-      Draft { ..cube, muck: [[0, 0, 0], [6, 0, 0], [0, 1, 2]] },
-      `muck: its plane must be no steeper than 60 degrees`,
-    ),
-    (
-      Draft { ..cube, drives: [pass] },
-      `drive "Ore pass": its ends must be at least 0.1 m apart, seen from above`,
-    ),
-  )
-
+test "a report that can't be written stops the run" with scenarios {
   with_cube(() => {
-    since = checkpoint()
-    write_plan(draft)
-    expect run_command(each("plan scan", "--dry-run plan scan")) == stopped("plan: {message}")
-    expect since.outgoing_calls("").is_empty()
-  })
-}
-
-test "an empty list of drives changes nothing" with scenarios {
-  with_cube(() => {
-    write_file("empty", Draft { ..cube, drives: [] }.text())
-    expect run_command("--dry-run empty scan") == run_command("--dry-run plan scan")
-  })
-}
-
-test "mostly hidden walls reach their bosses, and aren't counted as to rescan" with scenarios {
-  with_cube(() => {
-    write_plan(Draft { ..cube, muck: level_muck(0.6) })
-    write_file("scan", "-0.4,1,1.5\n2.4,1,1.5")
-    since = checkpoint()
-    expect run_command("plan scan").exit_code == 0
-    [ana] = since.outgoing_calls("MAIL ana@mine.example") else panic("she has one mail")
-    expect ana.header("subject") == "Stope S1 overbreak: 1 of 2 walls over limit, 1 mostly hidden"
-    expect walls_in(ana.body) == ["East OVER LIMIT", "West mostly hidden"]
-    [tom] = since.outgoing_calls("MAIL tom@mine.example") else panic("he has one mail")
-    expect tom.header("subject") == "Stope S1 overbreak: 0 of 2 walls over limit, 2 mostly hidden"
-    expect walls_in(tom.body) == ["South mostly hidden", "North mostly hidden"]
-  })
-}
-
-// Returns the mailboxes at the mine that were sent something, once for each mail, sorted.
-fn recipients(since: scenarios.Checkpoint) -> List<Text> {
-  var names = List<Text>()
-  for name in ["ana", "captain", "eve", "ground", "tom"] {
-    for _ in since.outgoing_calls("MAIL {name}@mine.example") { names.push(name) }
-  }
-
-  expect since.outgoing_calls("").size == names.size
-  names
-}
-
-test "a mail with a wall over its limit is copied, and no other is" with scenarios {
-  with_cube(() => {
-    write_plan(Draft { ..cube, copy_to: ground_and_captain })
-    since = checkpoint()
-    expect run_command("plan scan") == CommandResult {
-      stdout: cube_report,
-      stderr: "overbreak: mailed Ana about East, West\noverbreak: mailed Tom about South, North\n",
-    }
-
-    expect recipients(since) == ["ana", "captain", "ground", "tom"]
-    sent = since.outgoing_calls("MAIL {each("ana", "ground", "captain")}@mine.example")[0]
-    expect sent.header("cc") == "ground@mine.example, captain@mine.example"
-    expect sent.header("subject") == subject_for_ana
-    expect sent.body.lines() == "{text_for_ana}\n{explanation}".lines()
-  })
-}
-
-test "when the relay is down, the copies that didn't go are named too" with scenarios {
-  with_cube(() => {
-    write_plan(Draft { ..cube, copy_to: ground_and_captain })
-    set_peer("relay", :down)
-    ran = run_command("plan scan")
-    expect ran.exit_code == 1
-    expect ran.stderr.lines().map(line => "{line.trim_prefix("overbreak: ").cut(':').0}") == [
-      "COULD NOT MAIL Ana about East, West",
-      "COULD NOT COPY ground@mine.example on the mail to Ana",
-      "COULD NOT COPY captain@mine.example on the mail to Ana",
-      "COULD NOT MAIL Tom about South, North",
-    ]
-  })
-}
-
-test "a boss in copy_to is left off another boss's mail, and the engineer is told" with scenarios {
-  with_cube(() => {
-    // Eve is a boss with no wall.
-    other = each("tom@mine.example", "Tom@MINE.example", "eve@mine.example")
-    write_plan(Draft { ..cube, copy_to: [other, "ground@mine.example"] })
-    told = "overbreak: left {other} off the mail to Ana, as a boss gets only their own walls\n"
-    since = checkpoint()
-    expect run_command("--only Ana plan scan") == CommandResult {
-      stdout: cube_report,
-      stderr: "overbreak: mailed Ana about East, West\n{told}",
-    }
-
-    expect recipients(since) == ["ana", "ground"]
-    dry = run_command("--dry-run plan scan")
-    expect dry.exit_code == 0 and dry.stderr == told
-    expect dry.stdout.contains("To: ana@mine.example\nCc: ground@mine.example\nSubject: ")
-  })
-}
-
-test "a boss in copy_to stays in the Cc of their own mail" with scenarios {
-  with_cube(() => {
-    write_plan(Draft { ..cube, copy_to: ["ana@mine.example"] })
-    dry = run_command("--dry-run plan scan")
-    expect dry.stderr == ""
-    expect dry.stdout.contains("To: ana@mine.example\nCc: ana@mine.example\nSubject: ")
-    expect run_command("plan scan").exit_code == 0
-  })
-}
-
-test "a mistake in copy_to stops the run" with scenarios {
-  with_cube(() => {
-    command = each("plan scan", "--dry-run plan scan")
-    since = checkpoint()
-    write_plan(Draft { ..cube, copy_to: ["ground@mine.example", "geotech"] })
-    expect run_command(command) == stopped(`plan: "geotech" isn't an email address`)
-    twice: List<Text> = ["Ground@mine.example", "captain@mine.example", "ground@mine.example"]
-    write_plan(Draft { ..cube, copy_to: twice })
-    expect run_command(command)
-      == stopped(`plan: the copy_to address "ground@mine.example" is listed twice`)
-    expect since.outgoing_calls("").is_empty()
+    process = start_command("plan scan")
+    process.close_output()
+    expect process.wait_for_exit(1m) == 2
   })
 }
