@@ -123,16 +123,23 @@ fn with_cube(scene: fn()) {
 
 fn write_plan(draft: Draft) { write_file("plan", draft.text()) }
 
-// Expects a dry run to print `expected`, and then the explanation that ends a mail.
-pub fn expect_dry_run(draft: Draft, scans: [List<Vec3>], expected: Str, options: Str = "") {
+// Runs `--dry-run` on a plan and the text of each scan, and passes its result to `check`.
+pub fn dry_run(draft: Draft, scans: [Text], options: Str, check: fn(CommandResult)) {
   scenarios.run(main, autostart: false, files: [("plan", draft.text())], () => {
     var command = "--dry-run {options} plan"
     for i, scanned in scans {
-      write_file("scan{i}", veins.scan_text(scanned))
+      write_file("scan{i}", scanned)
       command.add(" scan{i}")
     }
 
-    expect run_command(command) == CommandResult { stdout: "{expected}\n\n{explanation}" }
+    check(run_command(command))
+  })
+}
+
+// Expects a dry run to print `expected`, and then the explanation that ends a mail.
+pub fn expect_dry_run(draft: Draft, scans: [List<Vec3>], expected: Str, options: Str = "") {
+  dry_run(draft, scans.map(scanned => veins.scan_text(scanned)), options, ran => {
+    expect ran == CommandResult { stdout: "{expected}\n\n{explanation}" }
   })
 }
 
@@ -491,6 +498,13 @@ test "input that can't be trusted stops the run" with scenarios {
       == stopped(`revised: wall "East": no blast design is named "Tight"`)
     expect run_command("plan").exit_code == 2
     expect since.outgoing_calls("").is_empty()
+  })
+}
+
+test "a damaged line is named by its place in the file, counting blank lines" with scenarios {
+  draft = drafts.plan_of([Vein { width: 6.0 }.side("Hanging wall", 6.0, 1)], 0.3)
+  dry_run(draft, ["6.4,0.25,0.25\n\n6.4,0.75,0.25\n6.4,1.25\n6.4,1.75,0.25\n"], "", ran => {
+    expect ran == stopped("scan0: line 4: it doesn't have as many columns as the first line")
   })
 }
 

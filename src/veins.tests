@@ -39,6 +39,16 @@ pub fn Vein.points(self, spacing: F64, first: F64, across: fn(F64, F64) -> F64) 
   points
 }
 
+// Returns the points of an end whose rock is `along` the vein, at each distance across and up.
+pub fn Vein.end_points(self, along: F64, across: [F64], up: [F64]) -> List<Vec3> {
+  across.flat_map(x => up.map(z => @point(x, along, z)))
+}
+
+// Returns `count` distances that are `spacing` apart.
+pub fn spaced(first: F64, spacing: F64, count: Int) -> List<F64> {
+  List.filled_by(count, i => first + F64(i) * spacing)
+}
+
 // The walls are the footwall, the hanging wall, and then any end, which is where `along` is 0.
 // A closed vein's other end and its back come last.
 pub fn Vein.plan(self, limit: F64) -> Draft {

@@ -1,9 +1,9 @@
 // What a dry run prints, in full, for a plan with `copy_to`.
-import server/scenarios
+import server/scenarios { CommandResult }
 import ../drafts { Draft, ground_and_captain, level_muck, two_boss_plan }
-import ../main { expect_dry_run, explanation }
+import ../main { dry_run, expect_dry_run, explanation }
 import ../vector { Vec3 }
-import ../veins { short_stope }
+import ../veins { Vein, short_stope }
 
 const anas_footwall = short_stope.side("Footwall", 0.0, -1)
 const toms_hanging_wall = short_stope.side("Hanging wall", 6.0, 1).given_to("Tom Okafor")
@@ -243,4 +243,56 @@ test "the mail that --only picks is copied as usual" with scenarios {
 
   draft = Draft { ..one_side_each, copy_to: ["captain@mine.example", "ground@mine.example"] }
   expect_dry_run(draft, [both_sides(-0.4, 6.5)], expected, `--only "Tom Okafor"`)
+}
+
+test "a boss in copy_to is copied on their own mail and on no other, whatever the case"
+    with scenarios {
+  vein = Vein { width: 6.0 }
+  walls = [vein.side("Footwall", 0.0, -1), vein.side("Hanging wall", 6.0, 1).given_to("Tom Okafor")]
+  draft = Draft { ..two_boss_plan(walls), copy_to: ["Tom@mine.example", "ground@mine.example"] }
+  scanned = vein.points(0.5, 0.25, (_, _) => -0.5) + vein.points(0.5, 0.25, (_, _) => 6.4)
+  expected = """
+    Stope 880-3: 96 points on its walls, 0 outside their outlines
+
+    Ana Reyes <ana@mine.example>
+    Wall      Verdict     ELOS m  Limit m  Scanned  Blast design
+    Footwall  OVER LIMIT   0.500    0.300     100%  Vein 64
+
+    Tom Okafor <tom@mine.example>
+    Wall          Verdict     ELOS m  Limit m  Scanned  Blast design
+    Hanging wall  OVER LIMIT   0.400    0.300     100%  Vein 64
+
+    To: ana@mine.example
+    Cc: ground@mine.example
+    Subject: Stope 880-3 overbreak: 1 of 1 wall over limit
+
+    Ana Reyes,
+
+    These are your walls in stope 880-3.
+
+    Footwall: OVER LIMIT
+      Overbreak 0.500 m (6.0 m3 over 12.0 m2)
+      Limit 0.300 m, for blast design Vein 64
+      Deepest 0.500 m, underbreak 0.000 m, 100% scanned
+
+    {explanation}
+    To: tom@mine.example
+    Cc: Tom@mine.example, ground@mine.example
+    Subject: Stope 880-3 overbreak: 1 of 1 wall over limit
+
+    Tom Okafor,
+
+    These are your walls in stope 880-3.
+
+    Hanging wall: OVER LIMIT
+      Overbreak 0.400 m (4.8 m3 over 12.0 m2)
+      Limit 0.300 m, for blast design Vein 64
+      Deepest 0.400 m, underbreak 0.000 m, 100% scanned
+    """
+
+  told = "left Tom@mine.example off the mail to Ana Reyes, as a boss gets only their own walls"
+  dry_run(draft, [veins.scan_text(scanned)], "", ran => {
+    expect ran
+      == CommandResult { stdout: "{expected}\n\n{explanation}", stderr: "overbreak: {told}\n" }
+  })
 }

@@ -272,6 +272,65 @@ test "stepped panels that overlap a little are measured" with scenarios {
   expect_dry_run(drafts.plan_of(walls, 0.3), [scanned], expected)
 }
 
+test "a slough beside a step counts for its own panel, and not for the next" with scenarios {
+  panel = Vein { width: 1.0 }
+  walls = [panel.side("Panel 1", 0.0, 1), panel.side("Panel 2", 1.0, 1, from: 4.0)]
+  scanned = panel.points(0.5, 0.25, (along, _) => if along < 2.0 { 0.1 } else { 3.0 })
+  expected = """
+    Stope 880-3: 48 points on its walls, 0 outside their outlines
+
+    Ana Reyes <ana@mine.example>
+    Wall     Verdict      ELOS m  Limit m  Scanned  Blast design
+    Panel 1  OVER LIMIT    1.550    0.300     100%  Vein 64
+    Panel 2  not scanned       -    0.300        -  Vein 64
+
+    To: ana@mine.example
+    Subject: Stope 880-3 overbreak: 1 of 2 walls over limit, 1 to rescan
+
+    Ana Reyes,
+
+    These are your walls in stope 880-3.
+
+    Panel 1: OVER LIMIT
+      Overbreak 1.550 m (18.6 m3 over 12.0 m2)
+      Limit 0.300 m, for blast design Vein 64
+      Deepest 3.000 m, underbreak 0.000 m, 100% scanned
+
+    Panel 2: not scanned
+      The scan has no points on this wall.
+      Limit 0.300 m, for blast design Vein 64
+    """
+
+  expect_dry_run(drafts.plan_of(walls, 0.3), [scanned], expected)
+}
+
+test "a short point isn't clutter if the wall only shows in its own row and column" with scenarios {
+  vein = Vein { width: 6.0, length: 2.0, height: 2.0 }
+  cross = [(0.35, 1.05), (1.75, 1.05), (1.05, 0.35), (1.05, 1.75)]
+  scanned = [vein.point(5.2, 1.05, 1.05)] + cross.map(((along, up)) => vein.point(6.6, along, up))
+  expected = """
+    Stope 880-3: 5 points on its walls, 0 outside their outlines
+
+    Ana Reyes <ana@mine.example>
+    Wall          Verdict       ELOS m  Limit m  Scanned  Blast design
+    Hanging wall  within limit   0.527    0.550      99%  Vein 64
+
+    To: ana@mine.example
+    Subject: Stope 880-3 overbreak: 0 of 1 wall over limit
+
+    Ana Reyes,
+
+    These are your walls in stope 880-3.
+
+    Hanging wall: within limit
+      Overbreak 0.527 m (2.1 m3 over 4.0 m2)
+      Limit 0.550 m, for blast design Vein 64
+      Deepest 0.600 m, underbreak 0.098 m, 99% scanned
+    """
+
+  expect_dry_run(drafts.plan_of([vein.side("Hanging wall", 6.0, 1)], 0.55), [scanned], expected)
+}
+
 // An end that's 2 m across and 6 m high, alone in its plan.
 fn north_end_plan() -> Draft {
   drafts.plan_of([Vein { width: 2.0, height: 6.0 }.end("North end", 12.0, 1)], 0.3)
