@@ -6,6 +6,7 @@
 import ./grid { Grid }
 import ./holes
 import ./overbreak { Depth }
+import ./window { Window }
 
 const reach = 1.0        // How far around a patch to look, in metres.
 const min_gap_mm = 1000  // The wall has to be more than this far behind a point of clutter.
@@ -22,27 +23,25 @@ pub fn without_clutter(grid: Grid, depths: [Depth?]) -> List<Depth?> {
 
   wall = holes.without_holes(grid, depths)
   is_surrounded = List.filled_by(depths.size, patch => {
-    depths[patch] is some(depth) and depth <= 0 and quarters.all(quarter => {
-      any_near(grid, patch, quarter, other => is_behind(wall[other], depth))
-    })
+    depths[patch] is some(depth) and depth <= 0 and diagonals(grid, patch)
+      .all(diagonal => { diagonal.any(near => is_behind(wall[near.patch], depth)) })
   })
 
   // At the wall's rim nothing can be surrounded, so there it's enough to be level with clutter.
   List.filled_by(depths.size, patch => {
     depth = try depths[patch]
     is_clutter = depth <= 0
-      and (is_surrounded[patch] or quarters.any(quarter => {
-        any_near(
-          grid,
-          patch,
-          quarter,
-          other => is_surrounded[other] and is_level(depths[other], depth),
-        )
+      and (is_surrounded[patch] or diagonals(grid, patch).any(diagonal => {
+        diagonal.any(near => is_surrounded[near.patch] and is_level(depths[near.patch], depth))
       }))
 
     if is_clutter { none } else { depth }
   })
 }
+
+// Unlike the other rules, this one doesn't look along the patch's own row and column. window.stet
+// shows the difference.
+fn diagonals(grid: Grid, patch: Int) -> [Window; 4] { grid.around(patch, reach).diagonals() }
 
 fn is_behind(other: Depth?, depth: Depth) -> Bool {
   other is some(found) and found - depth > min_gap_mm
@@ -50,21 +49,4 @@ fn is_behind(other: Depth?, depth: Depth) -> Bool {
 
 fn is_level(other: Depth?, depth: Depth) -> Bool {
   other is some(found) and (found - depth).abs() <= min_gap_mm / 2
-}
-
-// The directions from a patch, as the signs of a step across the columns and along the rows.
-const quarters = [(1, 1), (1, -1), (-1, 1), (-1, -1)]
-
-fn any_near(grid: Grid, patch: Int, quarter: (Int, Int), matches: fn(Int) -> Bool) -> Bool {
-  for up in 1..=(reach / grid.patch_height).round().to_int_clamped(0, grid.rows) {
-    row = patch / grid.columns + up * quarter.1
-    if not (0 <= row < grid.rows) { break }
-    for across in 1..=(reach / grid.patch_width).round().to_int_clamped(0, grid.columns) {
-      column = patch % grid.columns + across * quarter.0
-      if not (0 <= column < grid.columns) { break }
-      if matches(row * grid.columns + column) { return true }
-    }
-  }
-
-  false
 }

@@ -235,12 +235,8 @@ fn runs_on_level(sheets: [Sheet], wall: Int, first: Vec3, way: Vec3) -> Bool {
 // Returns the places within `reach` of the point where this wall has rock that's level with it.
 fn Sheet.rock_level_with(self, point: Vec3) -> List<Vec3> {
   depth = @face.depth_of(point)
-  @grid
-    .patches_near(
-      @face.spot_of(point),
-      reach,
-      patch => @has_rock_at(patch, depth * 1000.0, level_mm, F64.infinity()),
-    )
+  @grid.around_spot(@face.spot_of(point), reach)
+    .filter(near => @has_rock_at(near.patch, depth * 1000.0, level_mm, F64.infinity()))
     .map(patch => @face.point_at(@grid.middle_of(patch), depth))
 }
 
@@ -390,8 +386,8 @@ fn Sheet.rock_behind(self, search: Search, metres: F64, viewer: Face) -> List<Sp
   depth = @face.depth_of(search.point)
   past = depth * 1000.0 + search.min_gap
   from = viewer.spot_of(search.point)
-  @grid
-    .patches_near(@face.spot_of(search.point), metres, patch => @shows_past(patch, past, search))
+  @grid.around_spot(@face.spot_of(search.point), metres)
+    .filter(near => @shows_past(near.patch, past, search))
     .map(patch => viewer.spot_of(@face.point_at(@grid.middle_of(patch), depth)) - from)
 }
 

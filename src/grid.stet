@@ -1,7 +1,9 @@
 // Cuts the rectangle around a wall into equal patches, which are numbered along each row in turn.
 import ./face { Spot }
+import ./window { Window, quarter_of }
 
-const patch_size = 0.1  // In metres. Patches are larger only on a wall that's over 100 m across.
+// In metres. Patches are larger only on a wall that's over 100 m across.
+pub const patch_size = 0.1
 const max_patches_across = 1000
 
 // Keeps a length that's a whole number of patches from being rounded the wrong way.
@@ -44,11 +46,45 @@ pub fn Grid.middle_of(self, patch: Int) -> Spot {
   }
 }
 
-// The matches near a patch: how far off the nearest is, and whether they lie on every side.
+// Returns the patches that are up to `reach` metres across and up from one, including itself.
+pub fn Grid.around(self, patch: Int, reach: F64) -> Window {
+  (row, column) = (patch / @columns, patch % @columns)
+  (rows, columns) = (steps(reach, @patch_height), steps(reach, @patch_width))
+  @window_of(patch, (column - columns, column + columns + 1), (row - rows, row + rows + 1))
+}
+
+// Does the same for a spot, which may be off the grid. The window's centre is the nearest patch.
+pub fn Grid.around_spot(self, spot: Spot, reach: F64) -> Window {
+  margin = Spot { u: reach + @patch_width / 2.0, v: reach + @patch_height / 2.0 }
+  (low, high) = (spot - margin, spot + margin)
+  columns = (steps(low.u, @patch_width), steps(high.u, @patch_width))
+  rows = (steps(low.v, @patch_height), steps(high.v, @patch_height))
+  @window_of(@patch_at(spot), columns, rows)
+}
+
+// Takes a range of columns and one of rows, and leaves out any that the grid lacks.
+fn Grid.window_of(self, centre: Int, columns: (Int, Int), rows: (Int, Int)) -> Window {
+  (row, column) = (centre / @columns, centre % @columns)
+  Window {
+    centre,
+    row_length: @columns,
+    left: max(columns.0, 0) - column,
+    right: min(columns.1, @columns) - column,
+    bottom: max(rows.0, 0) - row,
+    top: min(rows.1, @rows) - row,
+  }
+}
+
+// Returns a distance in whole patches. Anything further is off the grid.
+fn steps(metres: F64, patch_length: F64) -> Int {
+  (metres / patch_length).round().to_int_clamped(-2 * max_patches_across, 2 * max_patches_across)
+}
+
+// The matches near a patch: how far off the nearest is, and whether each quarter has one.
 pub data Around { distance: F64, is_surrounded: Bool }
 
-// Looks up to `reach` metres across and up from a patch. Returns none if nothing there matches.
-// `beyond` has the way from the patch to each further match, such as one on the next wall.
+// Sums up the matches that are around a patch. Returns none if there aren't any. `beyond` has the
+// way from the patch to each further match, such as one on the next wall.
 pub fn Grid.look_around(
   self,
   patch: Int,
@@ -58,12 +94,15 @@ pub fn Grid.look_around(
 ) -> Around? {
   if matches(patch) { return Around { distance: 0.0, is_surrounded: true } }
   var least_square = F64.infinity(), has_match = [false; 4]
-  @for_each_near(patch, reach, (other, across, up) => {
-    if not matches(other) { return }
-    square = (F64(across) * @patch_width).powi(2) + (F64(up) * @patch_height).powi(2)
-    least_square = min(least_square, square)
-    has_match[quarter_of(across, up)] = true
-  })
+  near = @around(patch, reach)
+  for up in near.bottom..near.top {
+    for across in near.left..near.right {
+      if not matches(near.patch_at(across, up)) { continue }
+      square = (F64(across) * @patch_width).powi(2) + (F64(up) * @patch_height).powi(2)
+      least_square = min(least_square, square)
+      has_match[quarter_of(across, up)] = true
+    }
+  }
 
   for way in beyond {
     least_square = min(least_square, way.dot(way))
@@ -72,53 +111,6 @@ pub fn Grid.look_around(
 
   if not has_match.has(true) { return none }
   Around { distance: least_square.sqrt(), is_surrounded: not has_match.has(false) }
-}
-
-// Visits each patch that's up to `reach` metres across and up from one, with those two steps to it.
-pub fn Grid.for_each_near(self, patch: Int, reach: F64, visit: fn(Int, Int, Int)) {
-  _ = @any_near(patch, reach, (other, across, up) => {
-    visit(other, across, up)
-    false
-  })
-}
-
-// Does the same, but stops as soon as one matches, and says whether one did.
-pub fn Grid.any_near(self, patch: Int, reach: F64, matches: fn(Int, Int, Int) -> Bool) -> Bool {
-  (row, column) = (patch / @columns, patch % @columns)
-  rows = (reach / @patch_height).round().to_int_clamped(0, @rows)
-  columns = (reach / @patch_width).round().to_int_clamped(0, @columns)
-  for up in max(-rows, -row)..min(rows + 1, @rows - row) {
-    for across in max(-columns, -column)..min(columns + 1, @columns - column) {
-      if matches(patch + up * @columns + across, across, up) { return true }
-    }
-  }
-
-  false
-}
-
-// Returns a distance in whole patches. Anything further is off the grid.
-fn steps(metres: F64, patch_length: F64) -> Int {
-  (metres / patch_length).round().to_int_clamped(-2 * max_patches_across, 2 * max_patches_across)
-}
-
-// Returns the matching patches that are up to `reach` metres across and up from a spot, which may
-// be off the grid.
-pub fn Grid.patches_near(self, spot: Spot, reach: F64, matches: fn(Int) -> Bool) -> List<Int> {
-  margin = Spot { u: reach + @patch_width / 2.0, v: reach + @patch_height / 2.0 }
-  (low, high) = (spot - margin, spot + margin)
-  var found = List<Int>()
-  for row in max(steps(low.v, @patch_height), 0)..min(steps(high.v, @patch_height), @rows) {
-    for column in max(steps(low.u, @patch_width), 0)..min(steps(high.u, @patch_width), @columns) {
-      if matches(row * @columns + column) { found.push(row * @columns + column) }
-    }
-  }
-
-  found
-}
-
-// Each quarter has just one of the four axes, so matches along a single row can't surround a patch.
-pub fn quarter_of(across: Int, up: Int) -> Int {
-  if across > 0 and up >= 0 { 0 } else if up > 0 { 1 } else if across < 0 { 2 } else { 3 }
 }
 
 // Returns the nearest marked patch to each patch, or none if no patch is marked. Ties go to the

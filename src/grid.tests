@@ -57,6 +57,26 @@ test "looking around a patch finds what a full search does" (start: u8, picks: L
   expect around.is_surrounded == (least == 0 or is_in_every_quarter)
 }
 
+test "a patch's diagonals have all that's around it, apart from its row and column" (start: u8) {
+  grid = Grid.new(1.2, 0.9)
+  patch = Int(start) % grid.size()
+  for at, diagonal in grid.around(patch, 0.3).diagonals() {
+    (east, north) = [(1, 1), (-1, 1), (-1, -1), (1, -1)][at]
+    expected = List.filled_by(grid.size(), other => other).filter(other => {
+      1 <= (other % 12 - patch % 12) * east <= 3 and 1 <= (other / 12 - patch / 12) * north <= 3
+    })
+
+    expect diagonal.filter(_ => true) == expected
+  }
+}
+
+test "a spot that's off the grid only has the patches that it reaches" {
+  grid = Grid.new(1.0, 1.0)
+  expect grid.around_spot(Spot { u: -0.12, v: 0.05 }, 0.2).filter(_ => true) == [0, 10, 20]
+  (u, v) = each((-5.0, 0.5), (5.0, 0.5), (0.5, -5.0), (0.5, 5.0))
+  expect not grid.around_spot(Spot { u, v }, 0.2).any(_ => true)
+}
+
 type Degrees = Int where 0 <= it < 180
 
 test "a straight line fits a strip however large its patches are" (heading: Degrees, start: u8) {
