@@ -1,14 +1,12 @@
-// Finds the points on a wall that may be rock left standing on another wall.
+// Finds the points on a wall that may be rock left standing on the wall across from it.
 //
 // Each point goes to the nearest designed wall, so rock that stands more than halfway across goes
 // to the wrong one. But an opening has two sides. If this wall shows behind such a point, the point
 // is on the far wall, and if the far wall shows across from it, it's on this one. The rock doesn't
 // end where the plan divides a side into panels, so neither does the search for it.
 import ./face { Face, Spot }
-import ./grid { Around, Grid, Nearest }
-import ./holes
-import ./overbreak { Depth }
-import ./surface { Corner, Surface }
+import ./grid { Around, Nearest }
+import ./sheet { Sheet, panels_beside }
 import ./vector { Vec3 }
 
 // How far along a wall to look, in metres. A scan that covers the wall has no wider spacing.
@@ -24,48 +22,8 @@ const enclosing_count = 6
 // Rock is on another surface if it's more than this share of the designed width away.
 const min_gap_share = 1.0 / 3.0
 
-// A point in a corner is part of a surface if it's level with it to within this many millimetres.
-const level_mm = 100.0
-
-// A patch is seen edge-on if there's rock right beside it that's more than this far in front. Over
-// a shorter run, rock that slopes at 1 in 3 still counts as level.
-const edge_on_mm = 75
-
-// Rock that's seen edge-on may drift from level by this share of its run into the corner.
-const max_drift = 0.5
-
-// This many metres out from the line that divides a corner, no point is on the wrong side of it.
-const corner_clearance = 0.3
-
-// Past a shadow, rock must run on for more than this many metres. Another wall's only crosses.
-const min_run = 0.25
-
 // Keeps floating-point error from settling a tie.
 const slack = 1e-6
-
-// A designed wall, with the depth of each patch that was given a point, and of its innermost one.
-pub type Sheet {
-  face: Face,
-  pub readonly grid: Grid,
-  pub readonly depths: List<Depth?>,
-  rock: List<Depth?>,  // The same, without those that are down holes.
-  innermost: List<Depth?>,
-  least_depth: Depth?,  // That of the wall's innermost point.
-}
-
-pub fn Sheet.new(face: Face, surface: Surface) -> Sheet {
-  claim result.depths == surface.depths()
-
-  depths = surface.depths()
-  Sheet {
-    face,
-    grid: surface.grid,
-    rock: holes.without_holes(surface.grid, depths),
-    depths,
-    innermost: surface.innermost,
-    least_depth: surface.innermost.filter_map(depth => depth).min(),
-  }
-}
 
 // What the scan shows around a patch that's short of its design. Lengths are in millimetres.
 data Sighting {
@@ -166,128 +124,6 @@ fn nearest_sure(
   if least.sqrt() <= furthest + slack { sure } else { none }
 }
 
-// Returns the patches of `sheet` that are level with the rock of a wall around the corner.
-// That rock runs up to this wall, so its points land here whether or not this wall was scanned.
-// If this wall has broken, the rock runs on past its design, so even lost rock may be in a corner.
-pub fn corner_patches(sheet: Sheet, sheets: [Sheet]) -> List<Corner> {
-  var corners = List<Corner>()
-  for wall, other in sheets {
-    if not other.face.is_angled_to(sheet.face) { continue }
-    least_depth = least_depth_along(other.face, sheets) else continue
-    for patch in 0..sheet.depths.size {
-      point = sheet.point(patch) else continue
-
-      // The other wall only keeps its points from as far out of the corner as they stand short.
-      start = other.face.slide_from(sheet.face, point)
-      drift = if sheet.is_edge_on(patch) { (start - point).length() * max_drift } else { 0.0 }
-      margin = level_mm + drift * 1000.0
-
-      // This saves a search for all but the patches along the corner.
-      if other.face.depth_of(start) * 1000.0 < F64(least_depth) - margin { continue }
-
-      // Rock that stands past halfway may only show in front of the far wall's own points. But so
-      // does every other wall's along the corner itself, so it's only looked for further out.
-      way = other.face.slide_from(sheet.face, point, further: 1.0) - start
-      further = start + way * (corner_clearance + reach)
-      is_level = other.is_level_with(start, 2.0 * reach, margin, level_mm)
-        or other.is_level_with(further, reach, margin, F64.infinity())
-        or (other.reaches(further) and runs_on_level(sheets, wall, further, way))
-
-      if is_level {
-        corners.push(Corner { patch, across: sheet.face.way_into(other.face) })
-      }
-    }
-  }
-
-  corners
-}
-
-// Returns the depth of the innermost point on any wall that looks the same way as `face`. A panel
-// that's all out of sight has no points, but its rock may show on the next.
-fn least_depth_along(face: Face, sheets: [Sheet]) -> Depth? {
-  depths = sheets.filter_map(panel => {
-    if panel.face.looks_with(face) { panel.least_depth } else { none }
-  })
-
-  depths.min()
-}
-
-// Says whether the rock of a wall, or of the panels after it, runs along a line out of the corner.
-// The line is followed from `first` through whatever is hidden or in shadow, until the scan shows
-// the wall all around it.
-fn runs_on_level(sheets: [Sheet], wall: Int, first: Vec3, way: Vec3) -> Bool {
-  stride = max(2.0 * reach, max(sheets[wall].grid.patch_width, sheets[wall].grid.patch_height))
-  var place = first, nearest = F64.infinity(), furthest = -F64.infinity()
-  loop {
-    var panels = [wall] + panels_beside(sheets, wall, place, reach * 1000.0)
-    panels.retain(panel => sheets[panel].reaches(place))
-    for rock in panels.flat_map(panel => sheets[panel].rock_level_with(place)) {
-      nearest = min(nearest, (rock - first).dot(way))
-      furthest = max(furthest, (rock - first).dot(way))
-    }
-
-    if furthest - nearest > min_run { return true }
-    if panels.is_empty() or panels.any(panel => sheets[panel].shows_around(place)) { return false }
-    place = place + way * stride
-  }
-}
-
-// Returns the places within `reach` of the point where this wall has rock that's level with it.
-fn Sheet.rock_level_with(self, point: Vec3) -> List<Vec3> {
-  depth = @face.depth_of(point)
-  @grid.around_spot(@face.spot_of(point), reach)
-    .filter(near => @has_rock_at(near.patch, depth * 1000.0, level_mm, F64.infinity()))
-    .map(patch => @face.point_at(@grid.middle_of(patch), depth))
-}
-
-// Says whether the point is square to this wall, or to somewhere within `reach` of its outline.
-fn Sheet.reaches(self, point: Vec3) -> Bool {
-  (@face.gap_to(@face.spot_of(point)) else 0.0) <= reach
-}
-
-// Says whether the point is square to this wall, and the scan shows it on every side of there.
-fn Sheet.shows_around(self, point: Vec3) -> Bool {
-  spot = @face.spot_of(point)
-  @face.encloses(spot)
-    and @grid.look_around(@grid.patch_at(spot), reach, patch => @depths[patch] is not none)
-      is some(found)
-    and found.is_surrounded
-}
-
-// Says whether the patch is on a surface that runs toward this wall, and not along it.
-fn Sheet.is_edge_on(self, patch: Int) -> Bool {
-  depth = @depths[patch] else return false
-  beside = @grid.look_around(patch, max(@grid.patch_width, @grid.patch_height), other => {
-    @innermost[other] is some(inner) and depth - inner > edge_on_mm
-  })
-
-  beside is not none
-}
-
-// Says whether a patch within `metres` of the point has rock at its depth.
-fn Sheet.is_level_with(self, point: Vec3, metres: F64, margin: F64, spread: F64) -> Bool {
-  if not @reaches(point) { return false }
-  from = @face.depth_of(point) * 1000.0
-  found = @grid.look_around(@grid.patch_at(@face.spot_of(point)), metres, patch => {
-    @has_rock_at(patch, from, margin, spread)
-  })
-
-  found is not none
-}
-
-// Says whether the patch has rock within `margin` of the depth `from`. Its innermost point counts
-// if that's at most `spread` in front. All three are in millimetres.
-fn Sheet.has_rock_at(self, patch: Int, from: F64, margin: F64, spread: F64) -> Bool {
-  (some(depth), some(inner)) = (@depths[patch], @innermost[patch]) else return false
-  (F64(depth) - from).abs() <= margin
-    or (F64(depth - inner) <= spread and (F64(inner) - from).abs() <= margin)
-}
-
-// Returns where the patch's rock is, if it has any.
-fn Sheet.point(self, patch: Int) -> Vec3? {
-  @face.point_at(@grid.middle_of(patch), F64(try @depths[patch]) / 1000.0)
-}
-
 // Returns none unless the patch is short of its design and has a wall across from it.
 fn sighting_at(sheets: [Sheet], wall: Int, patch: Int) -> Sighting? {
   sheet = sheets[wall]
@@ -331,42 +167,25 @@ fn far_wall(face: Face, point: Vec3, sheets: [Sheet]) -> Int? {
   found
 }
 
-// Returns the other walls near the point that look the same way as this one, and whose design steps
-// from its own by at most `max_step` millimetres there.
-fn panels_beside(sheets: [Sheet], wall: Int, point: Vec3, max_step: F64) -> List<Int> {
-  face = sheets[wall].face
-  var panels = List<Int>()
-  for index, other in sheets {
-    if index == wall or not other.face.looks_with(face) { continue }
-    spot = other.face.spot_of(point)
-    if not other.face.is_near(spot, 2.0 * square_reach) { continue }
-    nearest = other.grid.middle_of(other.grid.patch_at(spot))
-    step = face.depth_of(other.face.point_at(nearest, 0.0))
-    if step.abs() * 1000.0 <= max_step { panels.push(index) }
-  }
-
-  panels
-}
-
 // Looks within `reach` of the point, on a wall and the panels beside it.
 fn look_behind(sheets: [Sheet], wall: Int, search: Search) -> Around? {
   sheet = sheets[wall]
   past = sheet.face.depth_of(search.point) * 1000.0 + search.min_gap
   patch = sheet.grid.patch_at(sheet.face.spot_of(search.point))
-  beside = if sheet.shows_past(patch, past, search) {
+  beside = if shows_past(sheet, patch, past, search) {
     []
   } else {
     panels_beside(sheets, wall, search.point, search.min_gap)
   }
 
-  beyond = beside.flat_map(panel => sheets[panel].rock_behind(search, reach, sheet.face))
-  sheet.grid.look_around(patch, reach, other => sheet.shows_past(other, past, search), beyond)
+  beyond = beside.flat_map(panel => rock_behind(sheets[panel], search, reach, sheet.face))
+  sheet.grid.look_around(patch, reach, other => shows_past(sheet, other, past, search), beyond)
 }
 
 // Returns the way to all that the search finds on them within `metres`, across and up.
 fn all_rock_behind(sheets: [Sheet], wall: Int, search: Search, metres: F64) -> List<Spot> {
   panels = [wall] + panels_beside(sheets, wall, search.point, search.min_gap)
-  panels.flat_map(panel => sheets[panel].rock_behind(search, metres, sheets[wall].face))
+  panels.flat_map(panel => rock_behind(sheets[panel], search, metres, sheets[wall].face))
 }
 
 // Returns the way to the nearest few patches of that, of which the first is `distance` away.
@@ -382,18 +201,18 @@ fn nearest_rock_behind(sheets: [Sheet], wall: Int, search: Search, distance: F64
 }
 
 // Returns the way to each patch that the search finds within `metres`, as seen square to `viewer`.
-fn Sheet.rock_behind(self, search: Search, metres: F64, viewer: Face) -> List<Spot> {
-  depth = @face.depth_of(search.point)
+fn rock_behind(sheet: Sheet, search: Search, metres: F64, viewer: Face) -> List<Spot> {
+  depth = sheet.face.depth_of(search.point)
   past = depth * 1000.0 + search.min_gap
   from = viewer.spot_of(search.point)
-  @grid.around_spot(@face.spot_of(search.point), metres)
-    .filter(near => @shows_past(near.patch, past, search))
-    .map(patch => viewer.spot_of(@face.point_at(@grid.middle_of(patch), depth)) - from)
+  sheet.grid.around_spot(sheet.face.spot_of(search.point), metres)
+    .filter(near => shows_past(sheet, near.patch, past, search))
+    .map(patch => viewer.spot_of(sheet.face.point_at(sheet.grid.middle_of(patch), depth)) - from)
 }
 
 // Says whether the search finds the patch, given how many millimetres beyond the design it begins.
-fn Sheet.shows_past(self, patch: Int, past: F64, search: Search) -> Bool {
-  found = if search.takes_holes { @depths[patch] } else { @rock[patch] }
+fn shows_past(sheet: Sheet, patch: Int, past: F64, search: Search) -> Bool {
+  found = if search.takes_holes { sheet.depths[patch] } else { sheet.rock[patch] }
   found is some(depth) and F64(depth) > past
 }
 

@@ -1,8 +1,10 @@
 // Gives each scanned point to the wall that it belongs to, and reports on every wall.
+import ./corners
 import ./cover { Cover }
-import ./doubt { Sheet }
+import ./doubt
 import ./finding { Finding }
 import ./plan { Wall }
+import ./sheet { Sheet }
 import ./surface { Surface }
 import ./vector { Vec3 }
 
@@ -192,7 +194,7 @@ pub fn Survey.findings(self) -> List<Finding> {
     design: @walls[i].design,
     area: @walls[i].face.area,
     hidden: @surfaces[i].hidden,
-    measurement: @surfaces[i].measure(doubtful[i], doubt.corner_patches(sheets[i], sheets)),
+    measurement: @surfaces[i].measure(doubtful[i], corners.corner_patches(sheets[i], sheets)),
   })
 }
 

@@ -92,7 +92,7 @@ fn percents_reached(vein: Vein, points: [Vec3]) -> List<Int> {
     sheet = sheets[2 + past_sides]
     var is_own = clutter.without_clutter(sheet.grid, sheet.depths).map(depth => depth is not none)
     for patch in doubtful[2 + past_sides] { is_own[patch] = false }
-    for corner in doubt.corner_patches(sheet, sheets) { is_own[corner.patch] = false }
+    for corner in corners.corner_patches(sheet, sheets) { is_own[corner.patch] = false }
     nearest = sheet.grid.nearest_marked(is_own) else return 0
     nearest.count(own => own.distance <= 1.0) * 100 / nearest.size
   })
