@@ -1,58 +1,76 @@
 // Finds the points on a wall that may be the rock of a wall around the corner.
+//
+// Call the wall that's being measured the end, and the one around the corner the side. Rock that
+// stands on the side runs up to the end, so its points land there whether or not the end was
+// scanned. To tell them from the end's own, a line is drawn from each point along the side,
+// straight out of the corner. The point is the side's if the side has rock that's level with that
+// line.
+//
+// A length that's a plain F64 is in metres.
 import ./face { Face }
 import ./overbreak { Depth }
-import ./sheet { Sheet, panels_beside }
+import ./sheet { Millimetres, Sheet, millimetres, panels_beside }
 import ./surface { Corner }
 import ./vector { Vec3 }
 
-// How far along a wall to look, in metres. A scan that covers the wall has no wider spacing.
-const reach = 1.5
-
-// A point in a corner is part of a surface if it's level with it to within this many millimetres.
-const level_mm = 100.0
+// Rock is level with the line if their depths differ by no more than this.
+const level_margin: Millimetres = 100
 
 // A patch is seen edge-on if there's rock right beside it that's more than this far in front. Over
 // a shorter run, rock that slopes at 1 in 3 still counts as level.
-const edge_on_mm = 75
+const edge_on_step: Millimetres = 75
 
 // Rock that's seen edge-on may drift from level by this share of its run into the corner.
 const max_drift = 0.5
 
-// This many metres out from the line that divides a corner, no point is on the wrong side of it.
+// How far to look for level rock around the line's start, and around each place further along it.
+const start_reach = 3.0
+const line_reach = 1.5
+
+// This far out from the line's start, no point is on the wrong side of the corner.
 const corner_clearance = 0.3
 
-// Past a shadow, rock must run on for more than this many metres. Another wall's only crosses.
+// A place on the line is only compared with a wall whose outline it's within this distance of.
+const outline_margin = 1.5
+
+// The line is followed onto a panel whose design steps from the side's by at most this much.
+const max_panel_step: Millimetres = 1500
+
+// Past a shadow, rock must run on for more than this. Another wall's only crosses the line.
 const min_run = 0.25
 
-// Returns the patches of `sheet` that are level with the rock of a wall around the corner.
-// That rock runs up to this wall, so its points land here whether or not this wall was scanned.
-// If this wall has broken, the rock runs on past its design, so even lost rock may be in a corner.
-pub fn corner_patches(sheet: Sheet, sheets: [Sheet]) -> List<Corner> {
-  var corners = List<Corner>()
-  for wall, other in sheets {
-    if not other.face.is_angled_to(sheet.face) { continue }
-    least_depth = least_depth_along(other.face, sheets) else continue
-    for patch in 0..sheet.depths.size {
-      point = sheet.point(patch) else continue
+// The scan shows a wall all around a place if each quarter has a point within this distance.
+const surround_reach = 1.5
 
-      // The other wall only keeps its points from as far out of the corner as they stand short.
-      start = other.face.slide_from(sheet.face, point)
-      drift = if is_edge_on(sheet, patch) { (start - point).length() * max_drift } else { 0.0 }
-      margin = level_mm + drift * 1000.0
+// Which of a patch's points are compared with the line. Its innermost one may be far in front of
+// the wall's own rock, as when the far wall stands past halfway.
+type Counted = own_rock | any_rock
+
+// A search of a side for rock that's within `margin` of a depth.
+data Level { depth: Millimetres, margin: Millimetres, counted: Counted }
+
+// Returns the patches of `end` that are level with the rock of a wall around the corner. If the end
+// has broken, that rock runs on past its design, so even lost rock may be in a corner.
+pub fn corner_patches(end: Sheet, sheets: [Sheet]) -> List<Corner> {
+  var corners = List<Corner>()
+  for wall, side in sheets {
+    if not side.face.is_angled_to(end.face) { continue }
+    least_depth = least_depth_along(side.face, sheets) else continue
+    for patch in 0..end.depths.size {
+      point = end.point(patch) else continue
+
+      // The side only keeps its points from as far out of the corner as they stand short, so that's
+      // where the line starts.
+      start = side.face.slide_from(end.face, point)
+      drift = if is_edge_on(end, patch) { (start - point).length() * max_drift } else { 0.0 }
+      margin = level_margin + millimetres(drift)
 
       // This saves a search for all but the patches along the corner.
-      if other.face.depth_of(start) * 1000.0 < F64(least_depth) - margin { continue }
+      if side.depth_of(start) < Millimetres(least_depth) - margin { continue }
 
-      // Rock that stands past halfway may only show in front of the far wall's own points. But so
-      // does every other wall's along the corner itself, so it's only looked for further out.
-      way = other.face.slide_from(sheet.face, point, further: 1.0) - start
-      further = start + way * (corner_clearance + reach)
-      is_level = is_level_with(other, start, 2.0 * reach, margin, level_mm)
-        or is_level_with(other, further, reach, margin, F64.infinity())
-        or (reaches(other, further) and runs_on_level(sheets, wall, further, way))
-
-      if is_level {
-        corners.push(Corner { patch, across: sheet.face.way_into(other.face) })
+      way = side.face.slide_from(end.face, point, further: 1.0) - start
+      if has_rock_along(sheets, wall, start, way, margin) {
+        corners.push(Corner { patch, across: end.face.way_into(side.face) })
       }
     }
   }
@@ -70,15 +88,35 @@ fn least_depth_along(face: Face, sheets: [Sheet]) -> Depth? {
   depths.min()
 }
 
-// Says whether the rock of a wall, or of the panels after it, runs along a line out of the corner.
-// The line is followed from `first` through whatever is hidden or in shadow, until the scan shows
-// the wall all around it.
-fn runs_on_level(sheets: [Sheet], wall: Int, first: Vec3, way: Vec3) -> Bool {
-  stride = max(2.0 * reach, max(sheets[wall].grid.patch_width, sheets[wall].grid.patch_height))
+// Says whether the patch is on a surface that runs toward its wall, and not along it.
+fn is_edge_on(end: Sheet, patch: Int) -> Bool {
+  depth = end.depths[patch] else return false
+  end.grid.around(patch, max(end.grid.patch_width, end.grid.patch_height)).any(near => {
+    end.innermost[near.patch] is some(inner) and Millimetres(depth - inner) > edge_on_step
+  })
+}
+
+// Says whether a side has rock that's level with the line that runs from `start` in a direction.
+fn has_rock_along(sheets: [Sheet], wall: Int, start: Vec3, way: Vec3, margin: Millimetres) -> Bool {
+  side = sheets[wall]
+  if has_rock_near(side, start, start_reach, margin, :own_rock) { return true }
+
+  // Rock that stands past halfway may only show in front of the far wall's own points. But so does
+  // every other wall's along the corner itself, so it's only looked for further out.
+  further = start + way * (corner_clearance + line_reach)
+  has_rock_near(side, further, line_reach, margin, :any_rock)
+    or (is_alongside(side, further) and shows_again(sheets, wall, further, way))
+}
+
+// Says whether the rock of a side, or of the panels after it, runs along the line further out. The
+// line is followed from `first` through whatever is hidden or in shadow, until the scan shows the
+// side all around it.
+fn shows_again(sheets: [Sheet], wall: Int, first: Vec3, way: Vec3) -> Bool {
+  stride = max(2.0 * line_reach, max(sheets[wall].grid.patch_width, sheets[wall].grid.patch_height))
   var place = first, nearest = F64.infinity(), furthest = -F64.infinity()
   loop {
-    var panels = [wall] + panels_beside(sheets, wall, place, reach * 1000.0)
-    panels.retain(panel => reaches(sheets[panel], place))
+    var panels = [wall] + panels_beside(sheets, wall, place, max_panel_step)
+    panels.retain(panel => is_alongside(sheets[panel], place))
     for rock in panels.flat_map(panel => rock_level_with(sheets[panel], place)) {
       nearest = min(nearest, (rock - first).dot(way))
       furthest = max(furthest, (rock - first).dot(way))
@@ -90,60 +128,45 @@ fn runs_on_level(sheets: [Sheet], wall: Int, first: Vec3, way: Vec3) -> Bool {
   }
 }
 
-// Returns the places within `reach` of the point where this wall has rock that's level with it.
-fn rock_level_with(sheet: Sheet, point: Vec3) -> List<Vec3> {
-  depth = sheet.face.depth_of(point)
-  sheet.grid.around_spot(sheet.face.spot_of(point), reach)
-    .filter(near => has_rock_at(sheet, near.patch, depth * 1000.0, level_mm, F64.infinity()))
-    .map(patch => sheet.face.point_at(sheet.grid.middle_of(patch), depth))
+// Says whether the side has rock within `reach` of the place that's level with it.
+fn has_rock_near(
+  side: Sheet,
+  place: Vec3,
+  reach: F64,
+  margin: Millimetres,
+  counted: Counted,
+) -> Bool {
+  if not is_alongside(side, place) { return false }
+  level = Level { depth: side.depth_of(place), margin, counted }
+  side.grid.around(side.patch_under(place), reach).any(near => level.finds(side, near.patch))
 }
 
-// Says whether the point is square to this wall, or to somewhere within `reach` of its outline.
-fn reaches(sheet: Sheet, point: Vec3) -> Bool {
-  (sheet.face.gap_to(sheet.face.spot_of(point)) else 0.0) <= reach
+// Returns where the side has rock that's level with a place on the line, and near it.
+fn rock_level_with(side: Sheet, place: Vec3) -> List<Vec3> {
+  level = Level { depth: side.depth_of(place), margin: level_margin, counted: :any_rock }
+  side.grid.around_spot(side.face.spot_of(place), line_reach)
+    .filter(near => level.finds(side, near.patch))
+    .map(patch => side.moved_to(place, patch))
 }
 
-// Says whether the point is square to this wall, and the scan shows it on every side of there.
-fn shows_around(sheet: Sheet, point: Vec3) -> Bool {
-  spot = sheet.face.spot_of(point)
-  sheet.face.encloses(spot)
-    and sheet.grid.look_around(
-      sheet.grid.patch_at(spot),
-      reach,
-      patch => sheet.depths[patch] is not none,
-    ) is some(found)
-    and found.is_surrounded
+fn Level.finds(self, side: Sheet, patch: Int) -> Bool {
+  (some(own), some(inner)) = (side.depths[patch], side.innermost[patch]) else return false
+  if Millimetres(own).is_within(@margin, @depth) { return true }
+  is_counted = @counted is :any_rock or Millimetres(own - inner) <= level_margin
+  is_counted and Millimetres(inner).is_within(@margin, @depth)
 }
 
-// Says whether the patch is on a surface that runs toward this wall, and not along it.
-fn is_edge_on(sheet: Sheet, patch: Int) -> Bool {
-  depth = sheet.depths[patch] else return false
-  beside = sheet.grid.look_around(
-    patch,
-    max(sheet.grid.patch_width, sheet.grid.patch_height),
-    other => {
-      sheet.innermost[other] is some(inner) and depth - inner > edge_on_mm
-    },
-  )
-
-  beside is not none
+// Says whether the place is square to the side, or to somewhere just past its outline.
+fn is_alongside(side: Sheet, place: Vec3) -> Bool {
+  (side.face.gap_to(side.face.spot_of(place)) else 0.0) <= outline_margin
 }
 
-// Says whether a patch within `metres` of the point has rock at its depth.
-fn is_level_with(sheet: Sheet, point: Vec3, metres: F64, margin: F64, spread: F64) -> Bool {
-  if not reaches(sheet, point) { return false }
-  from = sheet.face.depth_of(point) * 1000.0
-  found = sheet.grid.look_around(sheet.grid.patch_at(sheet.face.spot_of(point)), metres, patch => {
-    has_rock_at(sheet, patch, from, margin, spread)
+// Says whether the place is square to the side, and the scan shows the side all around there.
+fn shows_around(side: Sheet, place: Vec3) -> Bool {
+  if not side.face.encloses(side.face.spot_of(place)) { return false }
+  found = side.grid.look_around(side.patch_under(place), surround_reach, patch => {
+    side.depths[patch] is not none
   })
 
-  found is not none
-}
-
-// Says whether the patch has rock within `margin` of the depth `from`. Its innermost point counts
-// if that's at most `spread` in front. All three are in millimetres.
-fn has_rock_at(sheet: Sheet, patch: Int, from: F64, margin: F64, spread: F64) -> Bool {
-  (some(depth), some(inner)) = (sheet.depths[patch], sheet.innermost[patch]) else return false
-  (F64(depth) - from).abs() <= margin
-    or (F64(depth - inner) <= spread and (F64(inner) - from).abs() <= margin)
+  found?.is_surrounded else false
 }

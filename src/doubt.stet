@@ -6,7 +6,7 @@
 // end where the plan divides a side into panels, so neither does the search for it.
 import ./face { Face, Spot }
 import ./grid { Around, Nearest }
-import ./sheet { Sheet, panels_beside }
+import ./sheet { Millimetres, Sheet, panels_beside }
 import ./vector { Vec3 }
 
 // How far along a wall to look, in metres. A scan that covers the wall has no wider spacing.
@@ -108,7 +108,7 @@ fn nearest_sure(
   seen: [Sightings],
 ) -> Sighting? {
   var found: Sighting? = none, least = F64.infinity()
-  for panel in [wall] + panels_beside(sheets, wall, point, min_gap) {
+  for panel in [wall] + panels_beside(sheets, wall, point, Millimetres(min_gap)) {
     nearest = seen[panel].nearest_sure else continue
     (cut, spot) = (sheets[panel].grid, sheets[panel].face.spot_of(point))
     patch = nearest[cut.patch_at(spot)].patch
@@ -175,7 +175,7 @@ fn look_behind(sheets: [Sheet], wall: Int, search: Search) -> Around? {
   beside = if shows_past(sheet, patch, past, search) {
     []
   } else {
-    panels_beside(sheets, wall, search.point, search.min_gap)
+    panels_beside(sheets, wall, search.point, Millimetres(search.min_gap))
   }
 
   beyond = beside.flat_map(panel => rock_behind(sheets[panel], search, reach, sheet.face))
@@ -184,7 +184,7 @@ fn look_behind(sheets: [Sheet], wall: Int, search: Search) -> Around? {
 
 // Returns the way to all that the search finds on them within `metres`, across and up.
 fn all_rock_behind(sheets: [Sheet], wall: Int, search: Search, metres: F64) -> List<Spot> {
-  panels = [wall] + panels_beside(sheets, wall, search.point, search.min_gap)
+  panels = [wall] + panels_beside(sheets, wall, search.point, Millimetres(search.min_gap))
   panels.flat_map(panel => rock_behind(sheets[panel], search, metres, sheets[wall].face))
 }
 
