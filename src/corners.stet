@@ -144,9 +144,8 @@ fn has_rock_near(
 // Returns where the side has rock that's level with a place on the line, and near it.
 fn rock_level_with(side: Sheet, place: Vec3) -> List<Vec3> {
   level = Level { depth: side.depth_of(place), margin: level_margin, counted: :any_rock }
-  side.grid.around_spot(side.face.spot_of(place), line_reach)
-    .filter(near => level.finds(side, near.patch))
-    .map(patch => side.moved_to(place, patch))
+  window = side.grid.around_spot(side.face.spot_of(place), line_reach)
+  window.filter(near => level.finds(side, near.patch)).map(patch => side.moved_to(place, patch))
 }
 
 fn Level.finds(self, side: Sheet, patch: Int) -> Bool {

@@ -4,13 +4,19 @@
 // to the wrong one. But an opening has two sides. If this wall shows behind such a point, the point
 // is on the far wall, and if the far wall shows across from it, it's on this one. The rock doesn't
 // end where the plan divides a side into panels, so neither does the search for it.
+//
+// A length that's a plain F64 is in metres.
 import ./face { Face, Spot }
 import ./grid { Around, Nearest }
-import ./sheet { Millimetres, Sheet, panels_beside }
+import ./sheet { Millimetres, Sheet, millimetres, panels_beside }
 import ./vector { Vec3 }
 
-// How far along a wall to look, in metres. A scan that covers the wall has no wider spacing.
-const reach = 1.5
+// Rock is on another surface if it's more than this share of the designed width away. That distance
+// is called the gap.
+const gap_share = 1.0 / 3.0
+
+// How far around a point to look for each wall. A scan that covers a wall has no wider spacing.
+const sight_reach = 1.5
 
 // In such a scan, the corners of the square of points that a spot is in are all this close to it.
 const square_reach = 2.0
@@ -19,25 +25,34 @@ const square_reach = 2.0
 // run. The corner of a block of rock isn't enclosed by so few of the points behind it.
 const enclosing_count = 6
 
-// Rock is on another surface if it's more than this share of the designed width away.
-const min_gap_share = 1.0 / 3.0
+// In a dense scan, they're all within this distance of being as near as the first.
+const dense_margin = 0.3
 
 // Keeps floating-point error from settling a tie.
 const slack = 1e-6
 
-// What the scan shows around a patch that's short of its design. Lengths are in millimetres.
-data Sighting {
-  depth: F64,
-  min_gap: F64,
-  behind: Around?,  // This wall's rock, more than `min_gap` behind the patch.
-  across: Around?,  // The far wall's rock, more than `min_gap` across from it.
+// Whose rock a patch is on. A sighting at a scan's edge goes with a sure one, which is at most
+// `max_distance` away. In a wall's corner, a square of that wall's points can lie between the two.
+table Owner | max_distance: F64 {
+  this_wall | 2.0 * sight_reach
+  far_wall  | 2.0 * square_reach
 }
 
-// A search for rock that's more than `min_gap` millimetres behind a point.
-data Search { point: Vec3, min_gap: F64, takes_holes: Bool = false }
+// What the scan shows around a patch that's short of its design.
+data Sighting {
+  depth: Millimetres,
+  gap: Millimetres,
+  takes_holes: Bool,  // Whether points down holes count as this wall's rock behind it.
+  behind: F64?,       // How far aside this wall shows, more than the gap behind the patch.
+  across: F64?,       // How far aside the far wall shows, more than the gap across from it.
+  owner: Owner?,      // It's none unless the sighting is sure.
+}
 
 // A wall's sightings, and the nearest sure one to each patch, if it has any.
 data Sightings { at: List<Sighting?>, nearest_sure: List<Nearest>? }
+
+// A search for rock that's more than `gap` behind a point.
+data Search { point: Vec3, gap: Millimetres, takes_holes: Bool = false }
 
 // Returns, for each wall, the patches that can't be trusted to be its own.
 pub fn doubtful_patches(sheets: [Sheet]) -> List<List<Int>> {
@@ -51,7 +66,7 @@ pub fn doubtful_patches(sheets: [Sheet]) -> List<List<Int>> {
 
   seen = List.filled_by(sheets.size, wall => {
     at = List.filled_by(sheets[wall].depths.size, patch => sighting_at(sheets, wall, patch))
-    is_sure = at.map(each => each?.is_sure() else false)
+    is_sure = at.map(each => each?.owner is not none)
     Sightings { nearest_sure: sheets[wall].grid.nearest_marked(is_sure), at }
   })
 
@@ -75,40 +90,48 @@ fn doubtful_on(sheets: [Sheet], wall: Int, seen: [Sightings]) -> List<Int> {
 
 fn is_doubtful(sheets: [Sheet], wall: Int, patch: Int, seen: [Sightings]) -> Bool {
   own = seen[wall].at[patch] else return false
-  if own.is_sure() { return not own.is_across_nearer() }
-
-  // Nothing surrounds a scan's outer row or two, so they go with the surface that they're on.
-  point = sheets[wall].point(patch) else panic("it was sighted")
-  if nearest_sure(sheets, wall, point, own.min_gap, seen) is some(sure)
-      and own.is_level_with(sure) {
-    if sure.is_across_nearer() {
-      if own.across is not none { return false }
-    } else if own.behind is not none
-        or not all_rock_behind(sheets, wall, own.search(point), square_reach).is_empty() {
-      return true
-    }
-  }
+  owner = own.owner else owner_at_edge(sheets, wall, patch, own, seen)
+  if owner is some(known) { return known is :far_wall }
 
   // At a scan's edge, either wall can be a little nearer just because its points reach further.
-  if own.behind is some(behind) and own.across is some(across) {
-    return across.distance > behind.distance / 2.0
-  }
+  if own.behind is some(behind) and own.across is some(across) { return across > behind / 2.0 }
 
   // With too little in sight to decide, a patch is only trusted if it's close to its design.
-  -own.depth > own.min_gap
+  -own.depth > own.gap
 }
 
-// Returns the sure sighting that's nearest to the point, if it's near enough to speak for it. In a
-// wall's corner, a square of each wall's points can lie between the two.
+// Nothing surrounds a scan's outer row or two, so they go with the surface that they're on. The
+// wall that settled whose that is has to show near this patch too.
+fn owner_at_edge(
+  sheets: [Sheet],
+  wall: Int,
+  patch: Int,
+  own: Sighting,
+  seen: [Sightings],
+) -> Owner? {
+  point = sheets[wall].point(patch) else panic("it was sighted")
+  sure = try nearest_sure(sheets, wall, point, own.gap, seen)
+  if not own.depth.is_within(own.gap, sure.depth) { return none }
+  search = Search { point, gap: own.gap, takes_holes: own.takes_holes }
+  shows_here = match try sure.owner {
+    :this_wall => own.across is not none
+    :far_wall =>
+      own.behind is not none or not all_rock_behind(sheets, wall, search, square_reach).is_empty()
+  }
+
+  if shows_here { sure.owner } else { none }
+}
+
+// Returns the sure sighting that's nearest to the point, if it's near enough to speak for it.
 fn nearest_sure(
   sheets: [Sheet],
   wall: Int,
   point: Vec3,
-  min_gap: F64,
+  gap: Millimetres,
   seen: [Sightings],
 ) -> Sighting? {
   var found: Sighting? = none, least = F64.infinity()
-  for panel in [wall] + panels_beside(sheets, wall, point, Millimetres(min_gap)) {
+  for panel in [wall] + panels_beside(sheets, wall, point, gap) {
     nearest = seen[panel].nearest_sure else continue
     (cut, spot) = (sheets[panel].grid, sheets[panel].face.spot_of(point))
     patch = nearest[cut.patch_at(spot)].patch
@@ -119,32 +142,49 @@ fn nearest_sure(
     }
   }
 
-  sure = try found
-  furthest = 2.0 * if sure.is_across_nearer() { reach } else { square_reach }
-  if least.sqrt() <= furthest + slack { sure } else { none }
+  owner = try found?.owner
+  if least.sqrt() <= owner.max_distance + slack { found } else { none }
 }
 
 // Returns none unless the patch is short of its design and has a wall across from it.
 fn sighting_at(sheets: [Sheet], wall: Int, patch: Int) -> Sighting? {
   sheet = sheets[wall]
-  depth = try sheet.depths[patch]
+  depth = Millimetres(try sheet.depths[patch])
   if depth > 0 { return none }
   point = try sheet.point(patch)
   far = try far_wall(sheet.face, point, sheets)
-  min_gap = (sheets[far].face.distance_to(point) * 1000.0 - F64(depth)) * min_gap_share
-  across = look_behind(sheets, far, Search { point, min_gap })
-  var sighting = Sighting { depth: F64(depth), min_gap, behind: none, across }
+  gap = (millimetres(sheets[far].face.distance_to(point)) - depth) * gap_share
+  across = look_behind(sheets, far, Search { point, gap })
+
+  // Rock that's more than the gap short is likely the far wall's, unless that shows all around it.
+  // So what look like holes in it count as this wall.
+  takes_holes = -depth > gap and not (across?.is_surrounded else false)
+  search = Search { point, gap, takes_holes }
 
   // In a dense scan the far wall is right across from most patches, which saves a long search.
-  if across?.distance == 0.0 { return sighting }
-  search = sighting.search(point)
-  behind = look_behind(sheets, wall, search) else return sighting
-  sighting.behind = behind
-  if sighting.is_sure() or sighting.is_across_nearer() { return sighting }
+  behind = if across?.distance == 0.0 { none } else { look_behind(sheets, wall, search) }
+  owner = sure_owner(sheets, wall, search, behind, across)
+  Sighting { depth, gap, takes_holes, behind: behind?.distance, across: across?.distance, owner }
+}
 
-  // A sparse scan's rows can run so that they leave one of the four sides empty.
-  is_surrounded = is_among(nearest_rock_behind(sheets, wall, search, behind.distance))
-  Sighting { ..sighting, behind: Around { ..behind, is_surrounded } }
+// Whichever wall shows nearer a point settles whose rock it's on, if it shows on every side. The
+// edge of a ledge has its own wall behind it too, but never on every side.
+fn sure_owner(
+  sheets: [Sheet],
+  wall: Int,
+  search: Search,
+  behind: Around?,
+  across: Around?,
+) -> Owner? {
+  if across is some(far) and far.distance < (behind?.distance else F64.infinity()) {
+    return if far.is_surrounded { :this_wall } else { none }
+  }
+
+  // A sparse scan's rows can run so that they leave one of the four quarters empty.
+  own = try behind
+  is_enclosed =
+    own.is_surrounded or is_among(nearest_rock_behind(sheets, wall, search, own.distance))
+  if is_enclosed { :far_wall } else { none }
 }
 
 // Says whether a spot is enclosed by some points, given the way to each.
@@ -167,31 +207,32 @@ fn far_wall(face: Face, point: Vec3, sheets: [Sheet]) -> Int? {
   found
 }
 
-// Looks within `reach` of the point, on a wall and the panels beside it.
+// Sums up what the search finds within sight of its point, on a wall and the panels beside it.
 fn look_behind(sheets: [Sheet], wall: Int, search: Search) -> Around? {
   sheet = sheets[wall]
-  past = sheet.face.depth_of(search.point) * 1000.0 + search.min_gap
-  patch = sheet.grid.patch_at(sheet.face.spot_of(search.point))
-  beside = if shows_past(sheet, patch, past, search) {
+  (patch, from) = (sheet.patch_under(search.point), sheet.depth_of(search.point))
+
+  // Nothing is nearer than rock that's right behind the point, which saves finding the panels.
+  beside = if search.finds(sheet, patch, from) {
     []
   } else {
-    panels_beside(sheets, wall, search.point, Millimetres(search.min_gap))
+    panels_beside(sheets, wall, search.point, search.gap)
   }
 
-  beyond = beside.flat_map(panel => rock_behind(sheets[panel], search, reach, sheet.face))
-  sheet.grid.look_around(patch, reach, other => shows_past(sheet, other, past, search), beyond)
+  beyond = beside.flat_map(panel => rock_behind(sheets[panel], search, sight_reach, sheet.face))
+  sheet.grid.look_around(patch, sight_reach, other => search.finds(sheet, other, from), beyond)
 }
 
-// Returns the way to all that the search finds on them within `metres`, across and up.
-fn all_rock_behind(sheets: [Sheet], wall: Int, search: Search, metres: F64) -> List<Spot> {
-  panels = [wall] + panels_beside(sheets, wall, search.point, Millimetres(search.min_gap))
-  panels.flat_map(panel => rock_behind(sheets[panel], search, metres, sheets[wall].face))
+// Returns the way to all that the search finds within `reach`, on a wall and the panels beside it.
+fn all_rock_behind(sheets: [Sheet], wall: Int, search: Search, reach: F64) -> List<Spot> {
+  panels = [wall] + panels_beside(sheets, wall, search.point, search.gap)
+  panels.flat_map(panel => rock_behind(sheets[panel], search, reach, sheets[wall].face))
 }
 
 // Returns the way to the nearest few patches of that, of which the first is `distance` away.
 fn nearest_rock_behind(sheets: [Sheet], wall: Int, search: Search, distance: F64) -> List<Spot> {
-  // In a dense scan the rest are hardly any further, which saves sorting hundreds.
-  close = min(distance + 0.3, square_reach)
+  // Looking close by first saves sorting hundreds.
+  close = min(distance + dense_margin, square_reach)
   var ways = all_rock_behind(sheets, wall, search, close)
   ways.retain(way => way.dot(way) <= close * close)
   if ways.size < enclosing_count { ways = all_rock_behind(sheets, wall, search, square_reach) }
@@ -200,40 +241,17 @@ fn nearest_rock_behind(sheets: [Sheet], wall: Int, search: Search, distance: F64
   ways
 }
 
-// Returns the way to each patch that the search finds within `metres`, as seen square to `viewer`.
-fn rock_behind(sheet: Sheet, search: Search, metres: F64, viewer: Face) -> List<Spot> {
-  depth = sheet.face.depth_of(search.point)
-  past = depth * 1000.0 + search.min_gap
-  from = viewer.spot_of(search.point)
-  sheet.grid.around_spot(sheet.face.spot_of(search.point), metres)
-    .filter(near => shows_past(sheet, near.patch, past, search))
-    .map(patch => viewer.spot_of(sheet.face.point_at(sheet.grid.middle_of(patch), depth)) - from)
+// Returns the way to each patch that the search finds within `reach`, as seen square to `viewer`.
+fn rock_behind(sheet: Sheet, search: Search, reach: F64, viewer: Face) -> List<Spot> {
+  (spot, from) = (viewer.spot_of(search.point), sheet.depth_of(search.point))
+  window = sheet.grid.around_spot(sheet.face.spot_of(search.point), reach)
+  window
+    .filter(near => search.finds(sheet, near.patch, from))
+    .map(patch => viewer.spot_of(sheet.moved_to(search.point, patch)) - spot)
 }
 
-// Says whether the search finds the patch, given how many millimetres beyond the design it begins.
-fn shows_past(sheet: Sheet, patch: Int, past: F64, search: Search) -> Bool {
-  found = if search.takes_holes { sheet.depths[patch] } else { sheet.rock[patch] }
-  found is some(depth) and F64(depth) > past
-}
-
-// Returns the search for this wall behind the patch. Rock that's more than the gap short is likely
-// the far wall's, unless that shows all around it, so what look like holes in it count as this
-// wall.
-fn Sighting.search(self, point: Vec3) -> Search {
-  takes_holes = -@depth > @min_gap and not (@across?.is_surrounded else false)
-  Search { point, min_gap: @min_gap, takes_holes }
-}
-
-fn Sighting.is_across_nearer(self) -> Bool {
-  (@across?.distance else F64.infinity()) < (@behind?.distance else F64.infinity())
-}
-
-// The edge of a ledge has its own wall behind it too, but never on every side.
-fn Sighting.is_sure(self) -> Bool {
-  nearer = if @is_across_nearer() { @across } else { @behind }
-  nearer?.is_surrounded else false
-}
-
-fn Sighting.is_level_with(self, other: Sighting) -> Bool {
-  (@depth - other.depth).abs() <= @min_gap
+// Says whether the search finds the patch. `from` is the depth of its point on that wall.
+fn Search.finds(self, sheet: Sheet, patch: Int, from: Millimetres) -> Bool {
+  found = if @takes_holes { sheet.depths[patch] } else { sheet.rock[patch] }
+  found is some(depth) and Millimetres(depth) > from + @gap
 }

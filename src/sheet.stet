@@ -6,7 +6,7 @@ import ./overbreak { Depth }
 import ./surface { Surface }
 import ./vector { Vec3 }
 
-// No search from a point finds anything on a panel that's further off than this many metres.
+// No search from a point goes on to a panel that's further off than this many metres.
 const panel_reach = 4.0
 
 // A length that's compared with patches' depths. Any length that's a plain F64 is in metres.
