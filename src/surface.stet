@@ -2,7 +2,6 @@
 //
 // Each patch of the wall counts once, however many points fell on it, because a scanner puts far
 // more points on the rock that's close to it. Only the patches are kept, and not the points.
-import ./clutter
 import ./cover { Cover, Hider }
 import ./face { Face, Spot }
 import ./grid { Grid, Nearest }
@@ -233,12 +232,12 @@ spec fn Surface.spares_lost_rock(self, seen: [Depth?]) -> Bool {
   }
 }
 
-fn Surface.trusted_depths(self, doubtful: [Int]) -> List<Depth?> {
-  proved require every patch in doubtful { lost_depth(@hits, patch) == 0 }
+fn Surface.trusted_depths(self, ignored: [Int]) -> List<Depth?> {
+  proved require every patch in ignored { lost_depth(@hits, patch) == 0 }
   claim @spares_lost_rock(result)
 
-  var seen = clutter.without_clutter(@grid, @depths())
-  for patch in doubtful { seen[patch] = none }
+  var seen = @depths()
+  for patch in ignored { seen[patch] = none }
 
   seen
 }
@@ -276,11 +275,10 @@ fn Surface.fill_shadows(
   })
 }
 
-// Returns none if no point is left on the wall once clutter and the `doubtful` patches are ignored,
-// or if all of it is hidden. A patch in `corners` keeps its depth, but doesn't show that the wall
-// was scanned.
-pub fn Surface.measure(self, doubtful: [Int] = [], corners: [Corner] = []) -> Measurement? {
-  proved require every patch in doubtful { lost_depth(@hits, patch) == 0 }
+// Returns none if no point is left on the wall without the `ignored` patches, or if all of it is
+// hidden. A patch in `corners` keeps its depth, but doesn't show that the wall was scanned.
+pub fn Surface.measure(self, ignored: [Int], corners: [Corner]) -> Measurement? {
+  proved require every patch in ignored { lost_depth(@hits, patch) == 0 }
   claim @bears_out(result)
 
   // A wall that only has points in its corners wasn't scanned at all.
@@ -300,7 +298,7 @@ pub fn Surface.measure(self, doubtful: [Int] = [], corners: [Corner] = []) -> Me
 
   // A wall that's all hidden can still have a point, on a patch whose middle is outside it.
   if @shown_patches.is_empty() { return none }
-  seen = @trusted_depths(doubtful)
+  seen = @trusted_depths(ignored)
   var is_marked = seen.map(depth => depth is not none)
   prove every hit in @hits {
     if hit.depth > 0 { lost_depth(@hits, hit.patch) > 0 and is_marked[hit.patch] }

@@ -1,4 +1,6 @@
 import math { pi }
+import ./clutter
+import ./holes
 import ./vector { Vec3 }
 
 // Makes a level wall with rock above it. The first edge has to be the longest, and run along x.
@@ -20,13 +22,23 @@ fn Surface.scan(edit self, spacing: F64, depth: fn(F64, F64) -> F64?) {
   }
 }
 
+// Measures the wall without its clutter, as a survey does. It has no other wall to be compared
+// with.
+fn Surface.measure_alone(self, doubtful: [Int] = [], corners: [Corner] = []) -> Measurement? {
+  depths = @depths()
+  @measure(
+    doubtful + clutter.clutter_patches(@grid, depths, holes.without_holes(@grid, depths)),
+    corners,
+  )
+}
+
 fn measured(spacing: F64, depth: fn(F64, F64) -> F64?) -> Measurement {
   var wall = blank_wall()
   wall.scan(spacing, depth)
-  wall.measure() else panic("it has points")
+  wall.measure_alone() else panic("it has points")
 }
 
-test "a wall with no points has no measurement" { expect blank_wall().measure() is none }
+test "a wall with no points has no measurement" { expect blank_wall().measure_alone() is none }
 
 test "a wall that's half lost and half standing has both, at any spacing of the points" {
   expect measured(each(0.05, 0.2, 1.0), (u, _) => if u < 10.0 { 1.0 } else { -3.0 })
@@ -43,7 +55,7 @@ test "a crowd of points near the scanner counts only for the area that it covers
   var wall = blank_wall()
   wall.scan(1.0, (u, _) => if u < 10.0 { 0.0 } else { 1.0 })
   wall.scan(0.05, (u, _) => if u < 5.0 { 0.0 } else { none })
-  expect wall.measure()?.overbreak == 0.5
+  expect wall.measure_alone()?.overbreak == 0.5
 }
 
 test "a shadow takes the depth of the rock around it, and isn't counted as scanned" {
@@ -56,14 +68,14 @@ test "a patch averages the points beyond the design, whatever else falls on it" 
   var wall = blank_wall(), depths = [-5.0, 0.4, -0.1, 0.8]
   if each(false, true) { depths.reverse() }
   for depth in depths { wall.add(Spot { u: 1.0, v: 1.0 }, depth) }
-  expect wall.measure()?.overbreak == 0.6
+  expect wall.measure_alone()?.overbreak == 0.6
 }
 
 test "only the patches inside the outline count" {
   triangle = level([(0.0, 0.0), (20.0, 0.0), (10.0, 10.0)])
   var wall = Surface.new(triangle) else panic("it's wide")
   wall.scan(0.1, (_, v) => if v > 5.0 { 1.0 } else { 0.0 })
-  expect wall.measure() is some(found) and (F64(found.overbreak) - 0.25).abs() < 0.003
+  expect wall.measure_alone() is some(found) and (F64(found.overbreak) - 0.25).abs() < 0.003
 }
 
 test "a sliver that no patch lies in can't be measured" {
@@ -74,7 +86,7 @@ test "a far wall that the plan leaves out doesn't hide this wall's overbreak" {
   var wall = blank_wall()
   wall.scan(each(0.1, 0.25, 0.5), (_, _) => 0.6)
   wall.scan(each(0.2, 0.4), (u, _) => -5.0 + u / 10.0)
-  expect wall.measure()
+  expect wall.measure_alone()
     == Measurement { overbreak: 0.6, underbreak: 0, deepest: 0.6, scanned_percent: 100 }
 }
 
@@ -125,7 +137,7 @@ test "a line of points in any direction leaves a wall 0% scanned, at its true ov
   (blank, spots) = Band { ..drawn, breadth: drawn.breadth / 6 }.on_wall()
   var wall = blank
   for spot in spots { wall.add(spot, 0.1) }
-  expect wall.measure()
+  expect wall.measure_alone()
     == Measurement { overbreak: 0.1, underbreak: 0, deepest: 0.1, scanned_percent: 0 }
 }
 
@@ -177,7 +189,7 @@ test "a wall is 0% scanned just when the points that count fit in a strip 0.25 m
   })
 
   doubtful = others.filter(patch => patch % 2 == 1)
-  found = wall.measure(doubtful, corners) else panic("it has points")
+  found = wall.measure_alone(doubtful, corners) else panic("it has points")
   if narrowest_strip(middles) <= 0.25 + 1e-9 {
     expect found.scanned_percent == 0
   } else {
@@ -193,5 +205,5 @@ test "points that spread by exactly 0.25 m fit the strip, and any more don't" {
   shape = level([(0.0, 0.0), (2.0, 0.0), (2.0, height), (0.0, height)])
   var wall = Surface.new(shape) else panic("it's wide")
   for patch in 0..80 { wall.add(wall.grid.middle_of(patch), 0.1) }
-  expect wall.measure()?.scanned_percent == if fits { 0 } else { 100 }
+  expect wall.measure_alone()?.scanned_percent == if fits { 0 } else { 100 }
 }

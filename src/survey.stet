@@ -1,4 +1,5 @@
 // Gives each scanned point to the wall that it belongs to, and reports on every wall.
+import ./clutter
 import ./corners
 import ./cover { Cover }
 import ./doubt
@@ -187,14 +188,14 @@ pub fn Survey.findings(self) -> List<Finding> {
   }
 
   sheets = @sheets()
-  doubtful = doubt.doubtful_patches(sheets)
+  ignored = ignored_patches(sheets)
   List.filled_by(@walls.size, i => Finding {
     wall: @walls[i].name,
     boss: @walls[i].boss,
     design: @walls[i].design,
     area: @walls[i].face.area,
     hidden: @surfaces[i].hidden,
-    measurement: @surfaces[i].measure(doubtful[i], corners.corner_patches(sheets[i], sheets)),
+    measurement: @surfaces[i].measure(ignored[i], corners.corner_patches(sheets[i], sheets)),
   })
 }
 
@@ -206,4 +207,12 @@ pub proof fn counts_are_ignored(survey: Survey, other: Survey) {
 
 fn Survey.sheets(self) -> List<Sheet> {
   List.filled_by(@walls.size, i => Sheet.new(@walls[i].face, @surfaces[i]))
+}
+
+// Returns, for each wall, the patches that are doubtful or are clutter.
+fn ignored_patches(sheets: [Sheet]) -> List<List<Int>> {
+  doubtful = doubt.doubtful_patches(sheets)
+  List.filled_by(sheets.size, i => {
+    doubtful[i] + clutter.clutter_patches(sheets[i].grid, sheets[i].depths, sheets[i].rock)
+  })
 }

@@ -1,4 +1,3 @@
-import ./clutter
 import ./cover { Drive, Muck }
 import ./drafts { WallDraft }
 import ./face { Face }
@@ -87,11 +86,11 @@ fn survey_vein(vein: Vein, limit: F64, points: [Vec3]) -> List<Finding> {
 // whose rock they were taken for.
 fn percents_reached(vein: Vein, points: [Vec3]) -> List<Int> {
   sheets = scanned_vein(vein, 0.25, points).sheets()
-  doubtful = doubt.doubtful_patches(sheets)
+  ignored = ignored_patches(sheets)
   List.filled_by(sheets.size - 2, past_sides => {
     sheet = sheets[2 + past_sides]
-    var is_own = clutter.without_clutter(sheet.grid, sheet.depths).map(depth => depth is not none)
-    for patch in doubtful[2 + past_sides] { is_own[patch] = false }
+    var is_own = sheet.depths.map(depth => depth is not none)
+    for patch in ignored[2 + past_sides] { is_own[patch] = false }
     for corner in corners.corner_patches(sheet, sheets) { is_own[corner.patch] = false }
     nearest = sheet.grid.nearest_marked(is_own) else return 0
     nearest.count(own => own.distance <= 1.0) * 100 / nearest.size
