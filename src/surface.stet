@@ -35,6 +35,9 @@ pub fn Hidden.count(self) -> Int { @by_muck + @by_drives }
 // and `across` is square to the line.
 pub data Corner { patch: Int, across: Spot }
 
+// Some of a wall's patches, and the nearest of them to each patch.
+data Selection { is_in: List<Bool>, nearest: List<Nearest> }
+
 // A point that was added to a wall. Only proofs keep these.
 pub data Hit { patch: Int, depth: Depth }
 
@@ -242,6 +245,31 @@ fn Surface.trusted_depths(self, ignored: [Int]) -> List<Depth?> {
   seen
 }
 
+// Returns none if no patch is in it.
+fn Selection.new(grid: Grid, take is_in: List<Bool>) -> Selection? {
+  claim (result is none) == not is_in.has(true)
+  claim if result is some(selection) { selection.is_in == is_in }
+
+  if not is_in.has(true) { return none }
+  nearest = grid.nearest_marked(is_in) else panic("a patch is marked")
+  Selection { is_in, nearest }
+}
+
+// Returns none if all of its patches are in corners.
+fn Selection.without(self, corners: [Corner], grid: Grid) -> Selection? {
+  claim if result is some(rest) {
+    rest.is_in.size == @is_in.size and every patch, is_in in rest.is_in {
+      if is_in { @is_in[patch] and not lists(corners, patch) }
+    }
+  }
+
+  // This only saves finding the nearest patches a second time.
+  if corners.is_empty() { return self }
+  var is_in = copy @is_in
+  for corner in corners { is_in[corner.patch] = false }
+  Selection.new(grid, is_in)
+}
+
 // Says whether the corner's line runs between two patches.
 fn Corner.separates(self, grid: Grid, one: Int, other: Int) -> Bool {
   on_line = grid.middle_of(@patch)
@@ -275,6 +303,17 @@ fn Surface.fill_shadows(
   })
 }
 
+// Returns how much of the whole wall shows, and is near one of its `own` patches.
+fn Surface.scanned_percent(self, own: Selection) -> Int {
+  claim if result != 0 {
+    @grid.has_triangle(range_list(0, own.is_in.size).filter(patch => own.is_in[patch]))
+  }
+
+  if @grid.fits_in_strip(own.is_in, max_line_width) { return 0 }
+  scanned = @shown_patches.count(patch => own.nearest[patch].distance <= scanned_radius)
+  scanned * 100 / @hidden.patches
+}
+
 // Returns none if no point is left on the wall without the `ignored` patches, or if all of it is
 // hidden. A patch in `corners` keeps its depth, but doesn't show that the wall was scanned.
 pub fn Surface.measure(self, ignored: [Int], corners: [Corner]) -> Measurement? {
@@ -299,39 +338,28 @@ pub fn Surface.measure(self, ignored: [Int], corners: [Corner]) -> Measurement? 
   // A wall that's all hidden can still have a point, on a patch whose middle is outside it.
   if @shown_patches.is_empty() { return none }
   seen = @trusted_depths(ignored)
-  var is_marked = seen.map(depth => depth is not none)
+  is_trusted = seen.map(depth => depth is not none)
   prove every hit in @hits {
-    if hit.depth > 0 { lost_depth(@hits, hit.patch) > 0 and is_marked[hit.patch] }
+    if hit.depth > 0 { lost_depth(@hits, hit.patch) > 0 and is_trusted[hit.patch] }
   }
 
-  if not is_marked.has(true) { return none }
-  nearest = @grid.nearest_marked(is_marked) else panic("a patch is marked")
-  for at, corner in corners {
-    invariant every other, is_own in is_marked {
-      if is_own { has_point(@hits, other) and not lists(corners[..at], other) }
+  trusted = try Selection.new(@grid, is_trusted)
+  own = trusted.without(corners, @grid)
+  prove if own is some(rest) {
+    every patch, is_in in rest.is_in {
+      if is_in { has_point(@hits, patch) and not lists(corners, patch) }
     }
-
-    is_marked[corner.patch] = false
   }
 
-  nearest_own: List<Nearest>? = if corners.is_empty() {
-    copy nearest
-  } else {
-    @grid.nearest_marked(is_marked)
-  }
-
-  depths = @fill_shadows(seen, nearest, nearest_own else nearest, corners)
+  // A wall that only has rock in its corners has nothing else to fill a shadow from.
+  nearest_own = if own is some(rest) { rest.nearest[..] } else { trusted.nearest[..] }
+  depths = @fill_shadows(seen, trusted.nearest, nearest_own, corners)
   prove overbreak.volume_beyond(depths) >= @volume_seen()
-
-  is_line = @grid.fits_in_strip(is_marked, max_line_width)
-  scanned = @shown_patches.count(patch => {
-    nearest_own is some(own) and own[patch].distance <= scanned_radius
-  })
 
   Measurement {
     overbreak: overbreak.elos(depths),
     underbreak: overbreak.underbreak(depths),
     deepest: Metres.units(max(depths.max() else panic("a wall has patches"), 0)),
-    scanned_percent: if is_line { 0 } else { scanned * 100 / @hidden.patches },
+    scanned_percent: if own is some(rest) { @scanned_percent(rest) } else { 0 },
   }
 }
