@@ -3,6 +3,7 @@ import error
 import settings
 import smtp
 import server/mail
+import ./mailbox
 
 const relay_options = mail.Options { command_timeout: 60s }
 
@@ -100,17 +101,15 @@ pub fn send(relay: mail.Relay, message: smtp.Mail) -> Delivery {
   claim result.is_complete == reached_everyone(message)
   claim if was_all_accepted() { result.is_complete }
   claim (result.boss is :sent) == any mail.send(_, _, _) returned sent { was_taken(sent, 0) }
+
+  // A copy counts as sent if the relay took it, or if it's the boss's own and they have their mail.
+  // So a boss who has their mail is never among the copies that didn't go.
   claim result.copies.size == message.cc.size
   claim any mail.send(_, sending, _) returned sent {
     identical(sending, message) and every at, outcome in result.copies {
       (outcome is :sent)
         == (was_taken(sent, at + 1) or (is_the_boss(message, at) and result.boss is :sent))
     }
-  }
-
-  // A boss who has their mail is never among the copies that didn't go.
-  claim every at, outcome in result.copies {
-    if result.boss is :sent and is_the_boss(message, at) { outcome is :sent }
   }
 
   // A mail that the relay may have taken is never called unsent, which would invite a second copy.
@@ -124,9 +123,8 @@ pub fn send(relay: mail.Relay, message: smtp.Mail) -> Delivery {
     boss = outcome_for(mail.send(relay, without_copies(message), relay_options), 0)
   }
 
-  own_address = message.to[0].address.as_str().lower_ascii()
   copies = List.filled_by(message.cc.size, at => {
-    is_own = message.cc[at].address.as_str().lower_ascii() == own_address
+    is_own = mailbox.is_same(message.cc[at].address, message.to[0].address)
     if is_own and boss is :sent { Outcome.sent } else { outcome_for(sent, at + 1) }
   })
 

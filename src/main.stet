@@ -161,8 +161,9 @@ fn tell_missed_copies(share: Share, cc: [smtp.Mailbox], outcomes: [delivery.Outc
   }
 }
 
-// Says whether the relay has accepted the mail for this share.
-spec fn was_accepted(share: Share, stope: Plan) -> Bool {
+// Says whether the relay has taken this share's mail for its boss, and for everyone else in its Cc.
+// That may have needed a second try, for the boss alone.
+spec fn reached_its_readers(share: Share, stope: Plan) -> Bool {
   any delivery.send(_, message) returned _ {
     delivery.reached_everyone(message) and identical(message, summary.mail_for(share, stope))
   }
@@ -172,7 +173,8 @@ spec fn was_anyone_missed() -> Bool {
   any delivery.send(_, _) returned fared { not fared.is_complete }
 }
 
-// Returns whether the relay accepted every mail. One boss's failure doesn't hold up the others.
+// Returns whether each mail reached its boss and everyone else in its Cc. One boss's failure
+// doesn't hold up the others.
 fn send_mails(relay: mail.Relay, stope: Plan, shares: [Share]) -> Bool {
   claim delivery.send.calls.size == shares.size
   claim if delivery.was_all_accepted() or stope.copy_to.is_empty() {
@@ -182,7 +184,7 @@ fn send_mails(relay: mail.Relay, stope: Plan, shares: [Share]) -> Bool {
   claim result == not was_anyone_missed()
   claim if delivery.was_all_accepted() { result }
   claim if result {
-    every share in shares { was_accepted(share, stope) }
+    every share in shares { reached_its_readers(share, stope) }
   }
 
   // The engineer is told how each mail fared.
@@ -204,7 +206,7 @@ fn send_mails(relay: mail.Relay, stope: Plan, shares: [Share]) -> Bool {
     }
 
     invariant if all_sent {
-      every done in shares[..at] { was_accepted(done, stope) }
+      every done in shares[..at] { reached_its_readers(done, stope) }
     }
 
     message = summary.mail_for(share, stope)
@@ -221,12 +223,13 @@ fn send_mails(relay: mail.Relay, stope: Plan, shares: [Share]) -> Bool {
 fn run(options: Options) -> u8 {
   claim if options.dry_run { mail.send never called }
 
-  // Otherwise 0 means that one mail was sent for each share, and that the relay accepted them all.
+  // Otherwise 0 means that the relay took each share's mail for its boss, and for everyone else
+  // in its Cc.
   claim if succeeds and result == 0 and not options.dry_run {
     any measure(asked) returned (stope, shares) {
       identical(asked, options)
         and delivery.send.calls.size == shares.size
-        and every share in shares { was_accepted(share, stope) }
+        and every share in shares { reached_its_readers(share, stope) }
     }
   }
 

@@ -4,6 +4,7 @@ import json { Json }
 import smtp
 import ./cover { Cover, Drive, Muck }
 import ./face { Face }
+import ./mailbox
 import ./overbreak { Limit }
 import ./sides
 import ./vector { Coordinate }
@@ -108,10 +109,10 @@ fn resolve(file: PlanFile) -> Plan {
   refuse_repeats("drive", file.drives.map(drive => drive.name))
 
   // Two bosses with one mailbox would each receive the other's walls.
-  refuse_repeats("email address", file.bosses.map(boss => boss.email.lower_ascii()))
+  refuse_repeats("email address", file.bosses.map(boss => mailbox.key(boss.email)))
 
   copy_to = file.copy_to.map(entry => parse_address(entry))
-  refuse_repeats("copy_to address", file.copy_to.map(entry => entry.lower_ascii()))
+  refuse_repeats("copy_to address", file.copy_to.map(entry => mailbox.key(entry)))
 
   plan = Plan {
     stope: file.stope,

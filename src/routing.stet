@@ -1,6 +1,7 @@
 // Decides who is told about each wall, and in what order.
 import smtp
 import ./finding { Finding }
+import ./mailbox
 import ./plan { Boss, Plan }
 
 // One boss's walls. Only this module can make one, so a mail can't hold anyone else's.
@@ -133,8 +134,5 @@ pub fn Share.copies(self, stope: Plan) -> Copies {
 fn Share.is_kept_from(self, address: smtp.Address, stope: Plan) -> Bool {
   claim result == is_another_boss(address, @boss, stope)
 
-  mailbox = address.as_str().lower_ascii()
-  stope.bosses.any(
-    boss => boss.name != @boss.name and boss.address.as_str().lower_ascii() == mailbox
-  )
+  stope.bosses.any(boss => boss.name != @boss.name and mailbox.is_same(boss.address, address))
 }
