@@ -1,4 +1,5 @@
-fn at(x: F64, y: F64, z: F64) -> Vec3 { Vec3 { x, y, z } }
+import ./draws { Percent }
+import ./vector { at }
 
 // A corner of a real mine's grid, where lengths don't subtract exactly.
 const far = Vec3 { x: 512_345.678, y: 7_654_321.123, z: 1240.7 }
@@ -12,7 +13,6 @@ type Metre = Int where -50 <= it <= 50
 type SlopePercent = Int where -120 <= it <= 120
 type Degrees = Int where 0 <= it < 360
 type SizeCm = Int where 10 <= it <= 3000
-type Percent = Int where 0 <= it <= 100
 
 test "muck hides all that's below it, and 0.5 m straight above it, however it slopes" (
   east: SlopePercent,

@@ -1,4 +1,5 @@
-fn at(x: F64, y: F64, z: F64) -> Vec3 { Vec3 { x, y, z } }
+import ./vector { at }
+
 fn is_near(a: F64, b: F64) -> Bool { (a - b).abs() < 1e-6 }
 
 // Makes a wall in the plane x = 0, with rock to the east, from corners given as (y, z).

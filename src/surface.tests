@@ -1,5 +1,6 @@
 import math { pi }
 import ./clutter
+import ./draws { Percent }
 import ./holes
 import ./vector { Vec3 }
 
@@ -101,7 +102,6 @@ test "a rough wall's bumps aren't taken for clutter" {
 }
 
 type SideCm = Int where 5 <= it <= 300
-type Percent = Int where 0 <= it <= 100
 type Degrees = Int where 0 <= it < 180
 
 // Points that are scattered along a straight band across a small wall, and `breadth` of 0.6 m wide.

@@ -1,10 +1,22 @@
 import ./cover { Drive, Muck }
-import ./drafts { WallDraft }
-import ./face { Face }
+import ./drafts { Draft, WallDraft, plan_of }
+import ./draws { LostCm, Percent, SpacingCm, WidthCm, metres, share }
 import ./finding { Verdict }
 import ./overbreak { Metres }
 import ./surface { Hidden, Measurement }
-import ./veins { Vein }
+import ./vector { at }
+import ./veins { Vein, spaced }
+
+// Reads a plan, and gives each point to its wall.
+pub fn survey_of(draft: Draft, points: [Vec3], cover: Cover = Cover {}) -> Survey {
+  var survey = Survey.new(plan.parse(draft.text()).walls, cover)
+  for point in points { survey.add(point) }
+  survey
+}
+
+pub fn findings_of(draft: Draft, points: [Vec3], cover: Cover = Cover {}) -> List<Finding> {
+  survey_of(draft, points, cover).findings()
+}
 
 // The example's walls are the footwall, the hanging wall, the two ends and the back.
 const example: Str = embed "../example/plan.json"
@@ -70,22 +82,11 @@ test "a point past the edge of its wall isn't given to the wall across the stope
   expect overbreaks(survey).all(each => each is none)
 }
 
-fn scanned_vein(vein: Vein, limit: F64, points: [Vec3]) -> Survey {
-  var survey = Survey.new(plan.parse(vein.plan(limit).text()).walls)
-  for point in points { survey.add(point) }
-  survey
-}
-
-// Returns what's found on each of the vein's walls.
-fn survey_vein(vein: Vein, limit: F64, points: [Vec3]) -> List<Finding> {
-  scanned_vein(vein, limit, points).findings()
-}
-
 // Returns, for each of the vein's ends and its back, the percentage that's within 1 m of a point
 // that's taken for its own. Points in a strip never clear a wall, so a verdict alone wouldn't show
 // whose rock they were taken for.
 fn percents_reached(vein: Vein, points: [Vec3]) -> List<Int> {
-  sheets = scanned_vein(vein, 0.25, points).sheets()
+  sheets = survey_of(vein.plan(0.25), points).sheets()
   ignored = ignored_patches(sheets)
   List.filled_by(sheets.size - 2, past_sides => {
     sheet = sheets[2 + past_sides]
@@ -99,7 +100,7 @@ fn percents_reached(vein: Vein, points: [Vec3]) -> List<Int> {
 
 // Expects that the vein's ends and its back are neither cleared nor half reached by their points.
 fn expect_missed_past_the_sides(vein: Vein, points: [Vec3]) {
-  expect survey_vein(vein, 0.25, points)[2..].all(found => found.verdict() != :within_limit)
+  expect findings_of(vein.plan(0.25), points)[2..].all(found => found.verdict() != :within_limit)
   expect percents_reached(vein, points).all(percent => percent < 50)
 }
 
@@ -108,16 +109,11 @@ test "rock left on part of the footwall doesn't hide the hanging wall's overbrea
   (first, staggered) = each((0.15, 0.35), (0.125, 0.375), (0.375, 0.125))
   hanging = vein.points(0.5, first, (_, up) => 1.9 - 0.6 * up / 18.0)
   foot = vein.points(0.5, staggered, (_, up) => 1.1 - 1.2 * up / 18.0)
-  found = survey_vein(vein, 0.35, hanging + foot)[1]
+  found = findings_of(vein.plan(0.35), hanging + foot)[1]
   expect found.is_flagged()
   expect found.measurement is some(measured) and 0.395 <= measured.overbreak <= 0.405
   expect found.measurement?.underbreak == 0
 }
-
-type Percent = Int where 0 <= it <= 100
-type WidthCm = Int where 60 <= it <= 600
-type SpacingCm = Int where 30 <= it <= 140
-type LostCm = Int where 1 <= it <= 100
 
 // Where a wall's rock stands.
 type Shape = all_over | ledge | taper | knob | rough
@@ -133,9 +129,6 @@ data Scene {
   shape: Shape,
   extent: Percent,
 }
-
-fn share(percent: Percent) -> F64 { F64(percent) / 100.0 }
-fn metres(centimetres: Int) -> F64 { F64(centimetres) / 100.0 }
 
 fn Scene.vein(self) -> Vein {
   Vein { width: metres(@width), length: 6.0, height: 5.0, is_dipping: @is_dipping }
@@ -163,8 +156,8 @@ fn Scene.first(self, is_near: Bool) -> F64 {
 // Says whether a wall has points on every side of the spot, at least a patch away.
 fn Scene.is_within_scan(self, is_near: Bool, along: F64, up: F64) -> Bool {
   (first, spacing) = (@first(is_near), metres(@spacing))
-  [(along, 6.0), (up, 5.0)].all(((at, size)) => {
-    first + 0.1 < at < first + (((size - first) / spacing).ceil() - 1.0) * spacing - 0.1
+  [(along, 6.0), (up, 5.0)].all(((way, size)) => {
+    first + 0.1 < way < first + (((size - first) / spacing).ceil() - 1.0) * spacing - 0.1
   })
 }
 
@@ -176,7 +169,7 @@ fn Scene.scan(self, is_near: Bool, depth: fn(F64, F64) -> F64) -> List<Vec3> {
 }
 
 fn Scene.near_wall(self, points: [Vec3]) -> Finding {
-  survey_vein(@vein(), 0.25, points)[if @is_near_hanging { 1 } else { 0 }]
+  findings_of(@vein().plan(0.25), points)[if @is_near_hanging { 1 } else { 0 }]
 }
 
 test "whatever stands on the far wall, a broken wall has its true overbreak" (
@@ -220,10 +213,9 @@ test "a wall keeps its own standing rock, whether or not the far wall's scan is 
   far = if has_far_scan { scene.scan(false, (_, _) => 0.1) } else { [] }
 
   // A wall that's alone in its plan has every point to itself.
-  wall = plan.parse(scene.vein().plan(0.25).text()).walls[if scene.is_near_hanging { 1 } else { 0 }]
-  var alone = Survey.new([wall])
-  for point in near { alone.add(point) }
-  expect scene.near_wall(near + far).measurement == alone.findings()[0].measurement
+  wall = scene.vein().plan(0.25).walls[if scene.is_near_hanging { 1 } else { 0 }]
+  alone = findings_of(plan_of([wall], 0.25), near)[0]
+  expect scene.near_wall(near + far).measurement == alone.measurement
 }
 
 test "a wall that the scan missed isn't cleared by the far wall's rock" (
@@ -244,7 +236,7 @@ test "the edge of a scan doesn't let the far wall's rock in" {
   vein = Vein { width: 2.0, length: 10.0, height: 7.5 }
   hanging = vein.points(1.25, 0.562, (_, _) => 2.6)
   foot = vein.points(1.25, 1.188, (_, _) => 1.8)
-  measured = survey_vein(vein, 0.5, hanging + foot)[1].measurement else panic("it has points")
+  measured = findings_of(vein.plan(0.5), hanging + foot)[1].measurement else panic("it has points")
   expect measured.overbreak == 0.6 and measured.underbreak == 0
 }
 
@@ -252,14 +244,14 @@ test "a wall keeps its own ledge when it's scanned more densely than the far wal
   vein = Vein { width: 1.5 }
   hanging = vein.points(0.1, 0.05, (_, up) => if up < 1.5 { 0.9 } else { 1.9 })
   foot = vein.points(0.5, 0.35, (_, _) => -0.1)
-  measured = survey_vein(vein, 0.25, hanging + foot)[1].measurement else panic("it has points")
+  measured = findings_of(vein.plan(0.25), hanging + foot)[1].measurement else panic("it has points")
   expect measured.overbreak == 0.2 and measured.underbreak == 0.3
 }
 
 test "rock left on the footwall doesn't clear an end that the scan missed" {
   vein = Vein { width: 1.5, has_end: true }
   points = vein.points(0.5, 0.15, (_, _) => 1.8) + vein.points(0.5, 0.35, (_, _) => 0.8)
-  expect survey_vein(vein, 0.25, points)[2].verdict() == :needs_rescan
+  expect findings_of(vein.plan(0.25), points)[2].verdict() == :needs_rescan
   expect percents_reached(vein, points)[0] < 50
 }
 
@@ -277,17 +269,12 @@ test "an end is cleared when it was scanned, and only then, whatever stands besi
   most = min(vein.width / 4.0, 1.4)
   near = scene.scan(true, (along, up) => -most * share(near_depth) * scene.standing(along, up))
   far = scene.scan(false, (_, _) => -most * share(far_depth))
-  expect survey_vein(vein, 0.25, near + far)[2].verdict() is :not_scanned | :needs_rescan
+  expect findings_of(vein.plan(0.25), near + far)[2].verdict() is :not_scanned | :needs_rescan
   expect percents_reached(vein, near + far)[0] < 50
 
   // The end itself is anywhere from 0.1 m beyond its design to 0.1 m short.
-  var end = List<Vec3>()
-  for i in 0..30 {
-    for j in 0..25 {
-      across = most + (vein.width - 2.0 * most) * F64(i) / 29.0
-      end.push(vein.point(across, 0.2 * share(end_depth) - 0.1, 0.1 + F64(j) * 0.2))
-    }
-  }
+  across = spaced(most, (vein.width - 2.0 * most) / 29.0, 30)
+  end = vein.end_points(0.2 * share(end_depth) - 0.1, across, spaced(0.1, 0.2, 25))
 
   // In a tighter slot than README.md allows, all of the end may be level with one side or the
   // other.
@@ -297,7 +284,7 @@ test "an end is cleared when it was scanned, and only then, whatever stands besi
   // Each side may take the 0.2 m beside it, and what's left has to be wider than a strip.
   taken = [near_depth, far_depth].sum(depth => max(most, most * share(depth) + 0.2))
   if vein.width - taken < wider_than_a_strip { return }
-  expect survey_vein(vein, 0.25, near + far + end)[2].verdict() == :within_limit
+  expect findings_of(vein.plan(0.25), near + far + end)[2].verdict() == :within_limit
 }
 
 test "a footwall that stands 1.6 m short doesn't clear the ends or the back" {
@@ -309,28 +296,20 @@ test "a footwall that stands 1.6 m short doesn't clear the ends or the back" {
 test "side walls that both stand over 3 m short don't clear an end" {
   vein = Vein { width: 8.3, length: 9.0, height: 8.0, has_end: true }
   points = vein.points(0.5, 0.25, (_, _) => 3.15) + vein.points(0.5, 0.25, (_, _) => 5.15)
-  found = survey_vein(vein, 0.25, points)[2]
+  found = findings_of(vein.plan(0.25), points)[2]
   expect found.verdict() == :needs_rescan and found.measurement?.scanned_percent == 0
 }
 
 test "an end at a slant isn't scanned by rock that stands far short beside it" {
   // The end is 35 degrees from the footwall, whose rock it takes for more than 6 m.
-  slanted = """
-    \{"stope": "S", "sender": "survey@mine.example", "bosses": [],
-     "designs": [\{"name": "A", "limit": 0.25}],
-     "walls": [
-      \{"name": "Footwall", "design": "A", "outward": [-1, 0, 0],
-       "corners": [[0, 0, 0], [0, 20, 0], [0, 20, 3], [0, 0, 3]]},
-      \{"name": "End", "design": "A", "outward": [1, -1, 0],
-       "corners": [[0, 0, 0], [7, 10, 0], [7, 10, 3], [0, 0, 3]]}]}
-    """
+  walls = [
+    drafts.wall("Footwall", [-1, 0, 0], [[0, 0, 0], [0, 20, 0], [0, 20, 3], [0, 0, 3]]),
+    drafts.wall("End", [1, -1, 0], [[0, 0, 0], [7, 10, 0], [7, 10, 3], [0, 0, 3]]),
+  ]
 
-  var survey = Survey.new(plan.parse(slanted).walls)
-  for point in Vein { width: 7.0, length: 20.0 }.points(0.2, 0.1, (_, _) => 2.5) {
-    if point.y > 2.5 * 10.0 / 7.0 { survey.add(point) }
-  }
-
-  expect survey.findings()[1].measurement?.scanned_percent == 0
+  var points = Vein { width: 7.0, length: 20.0 }.points(0.2, 0.1, (_, _) => 2.5)
+  points.retain(point => point.y > 2.5 * 10.0 / 7.0)
+  expect findings_of(plan_of(walls, 0.25), points)[1].measurement?.scanned_percent == 0
 }
 
 test "a missed end isn't cleared, however far short the side walls stand" (
@@ -343,7 +322,7 @@ test "a missed end isn't cleared, however far short the side walls stand" (
   standing = most * (1.0 - share(near_room))
   near = scene.scan(true, (along, up) => -standing * scene.standing(along, up))
   far = scene.scan(false, (_, _) => 0.3 - (most - standing + 0.3) * share(far_depth))
-  expect survey_vein(vein, 0.25, near + far)[2].verdict() is :not_scanned | :needs_rescan
+  expect findings_of(vein.plan(0.25), near + far)[2].verdict() is :not_scanned | :needs_rescan
   expect percents_reached(vein, near + far)[0] < 50
 }
 
@@ -362,14 +341,14 @@ test "a side wall's rock that runs on past a missed end's design doesn't clear i
   (spacing, first) = each((0.2, -0.1), (0.05, -0.2), (1.0, -0.2))
   standing = each(0.03, 0.3)
   points = vein.points(spacing, first, (_, _) => standing)
-  found = survey_vein(vein, 0.25, points)[2]
+  found = findings_of(vein.plan(0.25), points)[2]
   expect found.verdict() == :needs_rescan and percents_reached(vein, points)[0] < 50
   expect found.measurement is some(measured) and measured.overbreak > 0
 }
 
 test "a side wall's rock that runs on past an end's limit still flags it" {
   vein = Vein { width: 2.0, length: 6.0, height: 5.0, has_end: true }
-  expect survey_vein(vein, 0.25, vein.points(1.0, -0.4, (_, _) => 0.3))[2].is_flagged()
+  expect findings_of(vein.plan(0.25), vein.points(1.0, -0.4, (_, _) => 0.3))[2].is_flagged()
 }
 
 test "rock that thickens toward a missed end doesn't clear it" {
@@ -409,16 +388,14 @@ test "an end beside sloping rock is cleared when it was scanned, and only then" 
 
   expect_missed_past_the_sides(vein, foot)
 
-  end = List.filled_by(30 * 5, i => {
-    across = standing + (vein.width - standing) * (F64(i / 5) + 0.5) / 30.0
-    vein.point(across, -0.1, 0.1 + F64(i % 5) * 0.2)
-  })
+  apart = (vein.width - standing) / 30.0
+  end = vein.end_points(-0.1, spaced(standing + apart / 2.0, apart, 30), spaced(0.1, 0.2, 5))
 
   // Rock that thickens away from the end hides more of it than it touches.
   if slope > 0.0 { return }
   expect percents_reached(vein, foot + end)[0] >= 50
   if vein.width - standing - 0.2 < wider_than_a_strip { return }
-  expect survey_vein(vein, 0.25, foot + end)[2].verdict() == :within_limit
+  expect findings_of(vein.plan(0.25), foot + end)[2].verdict() == :within_limit
 }
 
 type RockCm = Int where -15 <= it <= 200
@@ -457,7 +434,7 @@ test "a wall that broke unevenly has its true overbreak, whatever stands across 
   standing =
     (metres(scene.width) * 2.0 / 3.0 + metres(min(least, 0)) - 0.01) * (1.0 - share(room_left))
   far = scene.scan(false, (along, up) => -standing * scene.standing(along, up))
-  found = survey_vein(vein, 0.25, near + far)[if scene.is_near_hanging { 1 } else { 0 }]
+  found = findings_of(vein.plan(0.25), near + far)[if scene.is_near_hanging { 1 } else { 0 }]
   measured = found.measurement else panic("it has points")
   expect measured.deepest == Metres.units(max(most, 0) * 10)
   expect measured.overbreak >= truth
@@ -468,20 +445,14 @@ test "a wall that broke unevenly has its true overbreak, whatever stands across 
 
 test "a wall that's far from any corner of this one takes nothing off its scanned share" {
   // The shelf's rock is level with the end's, but 5 m away from it.
-  apart = """
-    \{"stope": "S", "sender": "survey@mine.example", "bosses": [],
-     "designs": [\{"name": "A", "limit": 0.25}],
-     "walls": [
-      \{"name": "End", "design": "A", "outward": [0, -1, 0],
-       "corners": [[0, 0, 0], [1, 0, 0], [1, 0, 1], [0, 0, 1]]},
-      \{"name": "Shelf", "design": "A", "outward": [0, 0, 1],
-       "corners": [[0, 5, 1], [1, 5, 1], [1, 6, 1], [0, 6, 1]]}]}
-    """
+  walls = [
+    drafts.wall("End", [0, -1, 0], [[0, 0, 0], [1, 0, 0], [1, 0, 1], [0, 0, 1]]),
+    drafts.wall("Shelf", [0, 0, 1], [[0, 5, 1], [1, 5, 1], [1, 6, 1], [0, 6, 1]]),
+  ]
 
-  var survey = Survey.new(plan.parse(apart).walls)
-  for (x, z) in [(0.55, 0.55), (0.05, 0.55), (0.55, 0.05)] { survey.add(Vec3 { x, y: -0.1, z }) }
-  survey.add(Vec3 { x: 0.55, y: 5.5, z: 0.55 })
-  expect survey.findings()[0].measurement?.scanned_percent == 100
+  end = [(0.55, 0.55), (0.05, 0.55), (0.55, 0.05)].map(((x, z)) => Vec3 { x, y: -0.1, z })
+  found = findings_of(plan_of(walls, 0.25), end + [Vec3 { x: 0.55, y: 5.5, z: 0.55 }])
+  expect found[0].measurement?.scanned_percent == 100
 }
 
 test "a scanned end is cleared although the back stands short" {
@@ -490,13 +461,10 @@ test "a scanned end is cleared although the back stands short" {
   opening = Vein { ..vein, height: 2.9 }
   var points =
     opening.points(0.07, 0.03, (_, _) => -0.2) + opening.points(0.07, 0.03, (_, _) => 1.2)
-  for across in 0..14 {
-    x = 0.03 + F64(across) * 0.07
-    for along in 0..85 { points.push(vein.point(x, 0.03 + F64(along) * 0.07, 2.9)) }
-    for up in 0..41 { points.push(vein.point(x, -0.2, 0.03 + F64(up) * 0.07)) }
-  }
-
-  found = survey_vein(vein, 0.25, points)
+  across = spaced(0.03, 0.07, 14)
+  points.append(across.flat_map(x => spaced(0.03, 0.07, 85).map(y => vein.point(x, y, 2.9))))
+  points.append(vein.end_points(-0.2, across, spaced(0.03, 0.07, 41)))
+  found = findings_of(vein.plan(0.25), points)
   expect found[2].verdict() == :within_limit and found[3].verdict() == :needs_rescan
 }
 
@@ -504,22 +472,16 @@ test "rock left on the side walls doesn't hide an end's overbreak" {
   // They stand 0.1 m short, and the 1.8 m of the end that's between them broke 0.5 m.
   vein = Vein { width: 2.0, length: 6.0, height: 6.0, has_end: true }
   var points = vein.points(0.6, 0.05, (_, _) => 0.1) + vein.points(0.6, 0.05, (_, _) => 1.9)
-  for i in 0..20 {
-    points.push(vein.point(0.7 + F64(i / 10) * 0.6, -0.5, 0.3 + F64(i % 10) * 0.6))
-  }
-
-  expect survey_vein(vein, 0.35, points)[2].is_flagged()
+  points.append(vein.end_points(-0.5, spaced(0.7, 0.6, 2), spaced(0.3, 0.6, 10)))
+  expect findings_of(vein.plan(0.35), points)[2].is_flagged()
 }
 
 test "rock left on the footwall doesn't fill a shadow on the end" {
   // Only the half of the end that's by the hanging wall was seen.
   vein = Vein { width: 6.0, length: 6.0, height: 4.0, has_end: true }
-  end = List.filled_by(15 * 20, i => {
-    vein.point(3.05 + F64(i / 20) * 0.2, -0.5, 0.1 + F64(i % 20) * 0.2)
-  })
-
-  expect survey_vein(vein, 0.4, end)[2].is_flagged()
-  expect survey_vein(vein, 0.4, end + vein.points(0.2, 0.1, (_, _) => 0.3))[2].is_flagged()
+  end = vein.end_points(-0.5, spaced(3.05, 0.2, 15), spaced(0.1, 0.2, 20))
+  expect findings_of(vein.plan(0.4), end)[2].is_flagged()
+  expect findings_of(vein.plan(0.4), end + vein.points(0.2, 0.1, (_, _) => 0.3))[2].is_flagged()
 }
 
 type EndSpacingCm = Int where 10 <= it <= 100
@@ -550,14 +512,10 @@ test "a broken end has the overbreak of its open part, whatever stands beside it
   seen_from = from + (to - from) * share(shadow) / 2.0
   columns = ((to - seen_from) / spacing).ceil().to_int_clamped(1, 100)
   lines = List.filled_by(columns, i => seen_from + (to - seen_from) * (F64(i) + 0.5) / F64(columns))
-  for across in lines {
-    for row in 0..450 / end_spacing {
-      points.push(vein.point(across, -metres(lost), 0.25 + F64(row) * spacing))
-    }
-  }
+  points.append(vein.end_points(-metres(lost), lines, spaced(0.25, spacing, 450 / end_spacing)))
 
   // As README.md says, points within 0.2 m of a side wall's rock may pass for that wall's.
-  measured = survey_vein(vein, 0.25, points)[2].measurement else panic("it has points")
+  measured = findings_of(vein.plan(0.25), points)[2].measurement else panic("it has points")
   if percents_reached(vein, points)[0] == 0 {
     expect lines.all(across => min(across - from, to - across) <= 0.2)
     return
@@ -570,45 +528,31 @@ test "a broken end has the overbreak of its open part, whatever stands beside it
 
 test "an end isn't charged for the part that a side wall's rock hides" {
   vein = Vein { width: 4.0, length: 6.0, height: 2.0, has_end: true }
-  end = List.filled_by(10 * 10, i => {
-    vein.point(2.15 + F64(i / 10) * 0.2, -0.4, 0.1 + F64(i % 10) * 0.2)
-  })
-
-  found = survey_vein(vein, 0.25, end + vein.points(0.1, 0.05, (_, _) => 1.95))[2]
+  end = vein.end_points(-0.4, spaced(2.15, 0.2, 10), spaced(0.1, 0.2, 10))
+  found = findings_of(vein.plan(0.25), end + vein.points(0.1, 0.05, (_, _) => 1.95))[2]
   expect found.measurement?.overbreak == 0.2
 }
 
-// Makes an upright wall that's 2 m high, between two places given as (x, y).
-fn upright(name: Text, from: (F64, F64), to: (F64, F64), outward: (F64, F64)) -> Wall {
-  corners = [(from, 0.0), (to, 0.0), (to, 2.0), (from, 2.0)].map((((x, y), z)) => Vec3 { x, y, z })
-  Wall {
-    name,
-    design: plan.Design { name: "A", limit: 0.3 },
-    boss: none,
-    face: Face.new(corners, Vec3 { x: outward.0, y: outward.1, z: 0.0 }),
-  }
-}
+const panel = Vein { width: 1.0, length: 6.0, height: 2.0 }
 
 // A hanging wall in two panels, of which the second is set `step` metres further into the rock.
 // The face between them comes last.
-fn stepped_walls(step: F64) -> List<Wall> {
+fn stepped_walls(step: F64) -> List<WallDraft> {
   [
-    upright("Panel", (0.0, 0.0), (0.0, 6.0), (1.0, 0.0)),
-    upright("Next panel", (step, 6.0), (step, 12.0), (1.0, 0.0)),
-    upright("Step", (0.0, 6.0), (step, 6.0), (0.0, -1.0)),
+    panel.side("Panel", 0.0, 1),
+    panel.side("Next panel", step, 1, from: 6.0),
+    Vein { ..panel, width: step }.end("Step", 6.0, -1),
   ]
 }
 
 // Scans the first panel, whose depth is given for each distance from the step.
-fn survey_panel(walls: [Wall], depth: fn(F64) -> F64) -> Survey {
-  var survey = Survey.new(walls)
-  points = Vein { width: 1.0, length: 6.0, height: 2.0 }.points(0.1, 0.05, (y, _) => depth(6.0 - y))
-  for point in points { survey.add(point) }
-  survey
+fn panel_points(depth: fn(F64) -> F64) -> List<Vec3> {
+  panel.points(0.1, 0.05, (along, _) => depth(6.0 - along))
 }
 
 test "a slough beside a step in the design is counted" {
-  survey = survey_panel(stepped_walls(1.0), aside => if aside < 2.0 { 3.0 } else { 0.1 })
+  points = panel_points(aside => if aside < 2.0 { 3.0 } else { 0.1 })
+  survey = survey_of(plan_of(stepped_walls(1.0), 0.3), points)
   expect overbreaks(survey)[0] == 1.067 and survey.findings()[0].is_flagged()
 }
 
@@ -624,25 +568,19 @@ test "a slough that's wider than the step beside it is counted in full" (
   // The slough covers whole columns of patches, of which the panel has 60.
   fewest = step / 10 + 2
   columns = fewest + (60 - fewest) * extent / 100
-  survey = survey_panel(stepped_walls(metres(step))[..each(2, 3)], aside => {
+  points = panel_points(aside => {
     metres(if aside < F64(columns) / 10.0 { slough } else { elsewhere })
   })
 
+  survey = survey_of(plan_of(stepped_walls(metres(step))[..each(2, 3)], 0.3), points)
   lost_mm = (slough * columns + elsewhere * (60 - columns)) * 10
   expect overbreaks(survey)[0] == Metres.units(lost_mm.ceil_div(60))
 }
 
 test "a broken corner at the far end of a long step isn't the panel's overbreak" {
   // It's square to the panel, and 9.3 m beyond it, as at the end of the other leg of an L.
-  var survey = Survey.new(stepped_walls(9.0))
-  survey.add(Vec3 { x: 9.3, y: 5.7, z: 1.0 })
+  survey = survey_of(plan_of(stepped_walls(9.0), 0.3), [Vec3 { x: 9.3, y: 5.7, z: 1.0 }])
   expect survey.points_left_out == 1
-}
-
-fn covered_vein(vein: Vein, cover: Cover, points: [Vec3]) -> Survey {
-  var survey = Survey.new(plan.parse(vein.plan(0.3).text()).walls, cover)
-  for point in points { survey.add(point) }
-  survey
 }
 
 fn muck_up_to(z: F64) -> Muck {
@@ -678,7 +616,7 @@ test "a wall that broke evenly has its true overbreak, whatever muck and cross-c
   }
 
   cover = Cover { muck: muck_up_to(top), drives: [cross_cut(3.0, 0.0, 2.0 * side, roof)] }
-  found = covered_vein(vein, cover, points).findings()
+  found = findings_of(vein.plan(0.3), points, cover)
   (by_muck, by_drives) = (60 * (pile + 5), (2 * width + 10) * max(height - pile, 0))
   expect found[0].hidden == Hidden { patches: 3000, by_muck, by_drives }
   expect found[0].measurement == Measurement {
@@ -698,7 +636,7 @@ test "a wall's figures are means over the patches that show" {
     if up < 1.0 { -5.0 } else if up < 2.0 { -0.9 } else { 0.3 }
   })
 
-  expect covered_vein(vein, Cover { muck: muck_up_to(0.5) }, points).findings()[0].measurement
+  expect findings_of(vein.plan(0.3), points, Cover { muck: muck_up_to(0.5) })[0].measurement
     == Measurement { overbreak: 0.3, underbreak: 0.2, deepest: 0.9, scanned_percent: 75 }
 }
 
@@ -707,24 +645,18 @@ test "a point that would go to a hidden patch is hidden, and no other wall gets 
   cover = Cover { drives: [cross_cut(2.0, 0.0, 1.0, 1.0)] }
   point = Vec3 { x: 1.5, y: 2.0, z: 1.0 }
   expect not cover.hides(point)
-  survey = covered_vein(Vein { width: 4.0 }, cover, [point])
+  survey = survey_of(Vein { width: 4.0 }.plan(0.3), [point], cover)
   expect (survey.points_used, survey.points_left_out, survey.points_hidden) == (0, 0, 1)
   expect overbreaks(survey) == [none, none]
 }
 
 test "a wall that's all hidden has no figures, even with a point on its rim" {
   // A sloping edge of the footwall crosses a patch whose middle is outside it, and isn't hidden.
-  corners = [(0.0, 0.0), (4.0, 0.0), (2.0, 1.0)].map(((y, z)) => Vec3 { x: 0.0, y, z })
-  wall = Wall {
-    ..upright("Footwall", (0.0, 0.0), (0.0, 4.0), (-1.0, 0.0)),
-    face: Face.new(corners, Vec3 { x: -1.0, y: 0.0, z: 0.0 }),
-  }
+  wall = drafts.wall("Footwall", [-1, 0, 0], [[0, 0, 0], [0, 4, 0], [0, 2, 1]])
 
   // The muck follows that edge, and hides all but the last 0.01 m below it.
-  tops =
-    [(0.0, 0.0, -0.51), (1.0, 0.0, -0.51), (0.0, 2.0, 0.49)].map(((x, y, z)) => Vec3 { x, y, z })
-  var survey = Survey.new([wall], Cover { muck: Muck.new(tops[0], tops[1], tops[2]) })
-  survey.add(Vec3 { x: -0.4, y: 1.04, z: 0.518 })
+  muck = Muck.new(at(0.0, 0.0, -0.51), at(1.0, 0.0, -0.51), at(0.0, 2.0, 0.49))
+  survey = survey_of(plan_of([wall], 0.3), [at(-0.4, 1.04, 0.518)], Cover { muck })
   found = survey.findings()[0]
   expect survey.points_used == 1
   expect found.hidden.count() == found.hidden.patches and found.measurement is none
@@ -749,7 +681,7 @@ test "hidden points change nothing on any wall, wherever they come in the scan" 
     + scene.scan(false, (_, _) => 0.2)
 
   // These are in and around the vein. Those that a blank survey counts as hidden are kept.
-  var blank = covered_vein(vein, cover, []), hidden = List<Vec3>()
+  var blank = survey_of(vein.plan(0.3), [], cover), hidden = List<Vec3>()
   for (a, b, c) in strays {
     point =
       vein.point(F64(a *% 101) / 25.0 - 2.0, F64(b *% 157) / 32.0 - 1.0, F64(c *% 59) / 50.0 - 1.0)
@@ -757,8 +689,8 @@ test "hidden points change nothing on any wall, wherever they come in the scan" 
     if blank.points_hidden > hidden.size { hidden.push(point) }
   }
 
-  (without, among) = (covered_vein(vein, cover, scanned), hidden + scanned + hidden)
-  survey = covered_vein(vein, cover, among)
+  (without, among) = (survey_of(vein.plan(0.3), scanned, cover), hidden + scanned + hidden)
+  survey = survey_of(vein.plan(0.3), among, cover)
   expect survey.findings() == without.findings()
   expect survey.points_hidden == without.points_hidden + 2 * hidden.size
   expect survey.points_used + survey.points_left_out + survey.points_hidden == among.size
@@ -769,7 +701,7 @@ test "a wall that's over half hidden is flagged or mostly hidden, and one that's
   vein = Vein { width: 6.0, height: 4.0 }
   half = Cover { muck: muck_up_to(1.5) }
   more = Cover { ..half, drives: [cross_cut(-0.5, 0.55, 0.2, 1.0)] }
-  expect covered_vein(vein, more, []).findings()[0].hidden
+  expect findings_of(vein.plan(0.3), [], more)[0].hidden
     == Hidden { patches: 1600, by_muck: 800, by_drives: 1 }
 
   (points, if_half, if_more) = each(
@@ -779,35 +711,8 @@ test "a wall that's over half hidden is flagged or mostly hidden, and one that's
     (List<Vec3>(), Verdict.not_scanned, Verdict.mostly_hidden),
   )
 
-  expect covered_vein(vein, half, points).findings()[0].verdict() == if_half
-  expect covered_vein(vein, more, points).findings()[0].verdict() == if_more
-}
-
-// Returns a wall's panels, which meet at the `cuts` along the vein and the `lifts` up it.
-fn Vein.panels(
-  self,
-  name: Str,
-  across: F64,
-  outward_x: Int,
-  cuts: [F64],
-  lifts: [F64] = [],
-) -> List<WallDraft> {
-  (ends, floors) = ([0.0] + cuts + [@length], [0.0] + lifts + [@height])
-  var panels = List<WallDraft>()
-  for i in 1..ends.size {
-    for j in 1..floors.size {
-      panel = Vein { ..self, length: ends[i] - ends[i - 1], height: floors[j] - floors[j - 1] }
-      panels.push(panel.side("{name} {i}.{j}", across, outward_x, ends[i - 1], floors[j - 1]))
-    }
-  }
-
-  panels
-}
-
-fn findings_of(walls: [WallDraft], points: [Vec3], cover: Cover = Cover {}) -> List<Finding> {
-  var survey = Survey.new(plan.parse(drafts.plan_of(walls, 0.5).text()).walls, cover)
-  for point in points { survey.add(point) }
-  survey.findings()
+  expect findings_of(vein.plan(0.3), points, half)[0].verdict() == if_half
+  expect findings_of(vein.plan(0.3), points, more)[0].verdict() == if_more
 }
 
 fn evenly_broken(depth: Metres, scanned_percent: Int) -> Measurement {
@@ -818,7 +723,7 @@ test "rock left on the footwall doesn't clear a narrow panel of the hanging wall
   vein = Vein { width: 3.0, length: 12.0, height: 12.0 }
   walls = vein.panels("Panel", 3.0, 1, [5.0, 7.0]) + [vein.side("Footwall", 0.0, -1)]
   hanging = List.filled_by(11 * 11, i => vein.point(3.6, F64(i / 11) * 1.2, F64(i % 11) * 1.2))
-  found = findings_of(walls, hanging + vein.points(1.2, 0.6, (_, _) => 2.4))
+  found = findings_of(plan_of(walls, 0.5), hanging + vein.points(1.2, 0.6, (_, _) => 2.4))
   expect found.map(wall => wall.measurement)
     == [evenly_broken(0.6, 100), evenly_broken(0.6, 0), evenly_broken(0.6, 100), none]
   expect found[..3].all(wall => wall.is_flagged())
@@ -835,7 +740,7 @@ test "rock left on the footwall doesn't clear a hanging wall that's scanned in d
     }
   }
 
-  found = survey_vein(vein, 0.5, points)
+  found = findings_of(vein.plan(0.5), points)
   expect found.map(wall => wall.measurement) == [none, evenly_broken(0.6, 100)]
   expect found[1].is_flagged()
 }
@@ -850,10 +755,6 @@ fn Rows.spot(self, spacing: F64, i: Int, j: Int) -> (F64, F64) {
   (a, b) = ((F64(i) + share(@shift.0)) * spacing, (F64(j) + share(@shift.1)) * spacing)
   (cosine, sine) = (F64(@heading).to_radians().cos(), F64(@heading).to_radians().sin())
   (a * cosine - b * sine, a * sine + b * cosine)
-}
-
-fn Vein.has(self, spot: (F64, F64)) -> Bool {
-  0.01 < spot.0 < @length - 0.01 and 0.01 < spot.1 < @height - 0.01
 }
 
 // `across` is given the distances along and up, and says where the rock is there.
@@ -919,8 +820,8 @@ test "the far wall's rock changes no panel, however the walls are divided or the
     min(standing * scene.standing(along, up), deepest)
   })
 
-  expect findings_of(all_walls, near + far)[..near_count]
-    == findings_of(all_walls, near)[..near_count]
+  expect findings_of(plan_of(all_walls, 0.5), near + far)[..near_count]
+    == findings_of(plan_of(all_walls, 0.5), near)[..near_count]
 }
 
 test "a staggered scan of the far wall's rock changes no panel, even past the edge of its own" (
@@ -934,7 +835,7 @@ test "a staggered scan of the far wall's rock changes no panel, even past the ed
   staggered = Rows { ..rows, shift: ((rows.shift.0 + 50) % 100, (rows.shift.1 + 30) % 100) }
   near = rows.scan(vein, apart, (_, _) => 3.6)
   far = staggered.scan(vein, apart, (_, _) => 2.4)
-  expect findings_of(walls, near + far) == findings_of(walls, near)
+  expect findings_of(plan_of(walls, 0.5), near + far) == findings_of(plan_of(walls, 0.5), near)
 }
 
 test "a wall keeps its own standing rock, however the far wall is divided" (
@@ -947,8 +848,8 @@ test "a wall keeps its own standing rock, however the far wall is divided" (
   hanging = vein.side("Hanging wall", 3.0, 1)
   points = rows.0.scan(vein, 0.5, (_, up) => if up < 3.0 { 1.8 } else { 2.6 })
     + rows.1.scan(vein, min(metres(spacing), 1.0), (_, _) => -0.1)
-  expect findings_of([hanging] + division.of(vein, "Footwall", 0.0, -1), points)[0]
-    == findings_of([hanging, vein.side("Footwall", 0.0, -1)], points)[0]
+  expect findings_of(plan_of([hanging] + division.of(vein, "Footwall", 0.0, -1), 0.5), points)[0]
+    == findings_of(plan_of([hanging, vein.side("Footwall", 0.0, -1)], 0.5), points)[0]
 }
 
 test "a broken wall keeps the corners of a block of its own rock, with no far wall in sight" {
@@ -959,13 +860,7 @@ test "a broken wall keeps the corners of a block of its own rock, with no far wa
     if 2.0 < along < 5.5 and 2.0 < up < 5.5 { 2.7 } else { 3.8 }
   })
 
-  expect survey_vein(vein, 0.5, points)[1].measurement?.overbreak == 0.6
-}
-
-// A raise that's as wide and high as an upright vein, and runs along it between two distances.
-fn Vein.raise(self, from: F64, to: F64) -> Cover {
-  (start, end) = (@point(@width / 2.0, from, 0.0), @point(@width / 2.0, to, 0.0))
-  Cover { drives: [Drive.new(start, end, @width, @height)] }
+  expect findings_of(vein.plan(0.5), points)[1].measurement?.overbreak == 0.6
 }
 
 test "a raise or a shadow beside an end doesn't clear it, unless it was scanned" {
@@ -976,16 +871,13 @@ test "a raise or a shadow beside an end doesn't clear it, unless it was scanned"
   cover = each(vein.raise(1.0, 4.0), Cover {})
   if cover.is_empty() { points.retain(point => not (0.5 < point.y < 4.5)) }
 
-  missed = findings_of(walls, points, cover)
+  missed = findings_of(plan_of(walls, 0.5), points, cover)
   expect missed.map(wall => wall.verdict())
     == [:within_limit, :within_limit, :needs_rescan, :needs_rescan]
   expect missed[2].measurement?.scanned_percent == 0
 
-  end = List.filled_by(
-    6 * 12,
-    i => vein.point(0.875 + F64(i / 12) * 0.25, 0.0, 0.125 + F64(i % 12) * 0.25),
-  )
-  scanned = findings_of(walls, points + end, cover)[2]
+  end = vein.end_points(0.0, spaced(0.875, 0.25, 6), spaced(0.125, 0.25, 12))
+  scanned = findings_of(plan_of(walls, 0.5), points + end, cover)[2]
   expect scanned.verdict() == :within_limit and scanned.measurement?.scanned_percent == 100
 }
 
@@ -1012,16 +904,14 @@ test "an end is cleared just when it was scanned, however much of the sides is o
   walls = [vein.end("End", 0.0, -1)]
     + division.of(vein, "Footwall", 0.0, -1)
     + division.of(vein, "Hanging wall", vein.width, 1)
-  expect findings_of(walls, points, cover)[0].verdict() is :not_scanned | :needs_rescan
+  expect findings_of(plan_of(walls, 0.5), points, cover)[0].verdict() is :not_scanned
+    | :needs_rescan
 
   // README.md lets each side take the 0.2 m beside it, and its rock mustn't hide half of the end.
   open = hanging - foot - 0.4
   if open < max(wider_than_a_strip, vein.width / 2.0) { return }
-  end = List.filled_by(30 * 10, i => {
-    vein.point(foot + 0.2 + open * F64(i / 10) / 29.0, -0.05, 0.1 + F64(i % 10) * 0.2)
-  })
-
-  expect findings_of(walls, points + end, cover)[0].verdict() == :within_limit
+  end = vein.end_points(-0.05, spaced(foot + 0.2, open / 29.0, 30), spaced(0.1, 0.2, 10))
+  expect findings_of(plan_of(walls, 0.5), points + end, cover)[0].verdict() == :within_limit
 }
 
 test "rock that stands further along a scanned side wall takes nothing off an end" {
@@ -1030,21 +920,18 @@ test "rock that stands further along a scanned side wall takes nothing off an en
   spacing = each(0.1, 0.3)
   points = vein.points(spacing, 0.05, (along, _) => max(along - 8.0, 0.0) / 4.0)
     + vein.points(spacing, 0.05, (along, _) => 3.0 - max(along - 8.0, 0.0) / 4.0)
-    + List.filled_by(
-      12 * 12,
-      i => vein.point(0.125 + F64(i / 12) * 0.25, -0.1, 0.125 + F64(i % 12) * 0.25),
-    )
-  expect survey_vein(vein, 0.25, points)[2].measurement?.scanned_percent == 100
+    + vein.end_points(-0.1, spaced(0.125, 0.25, 12), spaced(0.125, 0.25, 12))
+  expect findings_of(vein.plan(0.25), points)[2].measurement?.scanned_percent == 100
 }
 
 test "a few points down drill holes don't flag a wall that stands short" {
   (length, height) = each((12.0, 15.0), (3.0, 3.0))
   vein = Vein { width: 10.0, length, height }
   points = vein.points(0.1, 0.05, (along, up) => {
-    if [along, up].all(at => (at % 1.5 - 0.75).abs() < 0.01) { 11.2 } else { 9.95 }
+    if [along, up].all(way => (way % 1.5 - 0.75).abs() < 0.01) { 11.2 } else { 9.95 }
   })
 
-  found = findings_of([vein.side("Hanging wall", 10.0, 1)], points)[0]
+  found = findings_of(plan_of([vein.side("Hanging wall", 10.0, 1)], 0.5), points)[0]
   expect found.verdict() == :within_limit
   expect found.measurement
     == Measurement { overbreak: 0.006, underbreak: 0.05, deepest: 1.2, scanned_percent: 100 }
@@ -1054,7 +941,7 @@ test "a cable that hangs in front of a broken wall is left out" {
   vein = Vein { width: 10.0, height: 4.0 }
   points = vein.points(0.5, 0.25, (_, _) => 10.6)
     + List.filled_by(20, i => vein.point(9.3, 2.05, 1.05 + F64(i) * 0.1))
-  expect findings_of([vein.side("Hanging wall", 10.0, 1)], points)[0].measurement
+  expect findings_of(plan_of([vein.side("Hanging wall", 10.0, 1)], 0.5), points)[0].measurement
     == evenly_broken(0.6, 100)
 }
 
@@ -1098,7 +985,7 @@ test "a hole counts only for its own place, whatever is across from its wall" (
   parts = Division { cuts: if side == 1 { cuts } else { [] }, lifts: [] }
   panels = parts.of(vein, "Hanging wall", vein.width, 1)
   far = if far_wall is :unplanned { [] } else { vein.panels("Footwall", 0.0, -1, []) }
-  volume = findings_of(panels + far, points)[..panels.size].sum(found => {
+  volume = findings_of(plan_of(panels + far, 0.5), points)[..panels.size].sum(found => {
     (found.measurement else panic("it has points")).overbreak.units * found.hidden.patches
   })
 
@@ -1122,7 +1009,7 @@ test "cables in front of a broken wall take nothing off it, however sparsely it 
     }
   }
 
-  measured = findings_of([vein.side("Hanging wall", 10.0, 1)], points)[0].measurement
+  measured = findings_of(plan_of([vein.side("Hanging wall", 10.0, 1)], 0.5), points)[0].measurement
   expect measured?.overbreak == 0.6 and measured?.underbreak == 0
 }
 
@@ -1139,5 +1026,5 @@ test "a sparse scan of a broken wall isn't taken for holes in rock that's far sh
       0.0
     })
 
-  expect survey_vein(vein, 0.5, points)[1].measurement?.overbreak == 0.6
+  expect findings_of(vein.plan(0.5), points)[1].measurement?.overbreak == 0.6
 }

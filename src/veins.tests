@@ -1,5 +1,6 @@
 // Makes plans and scans of a vein, for the tests of other modules.
 import arrays
+import ./cover { Cover, Drive }
 import ./drafts { Draft, Place, WallDraft }
 import ./vector { Vec3 }
 
@@ -23,6 +24,11 @@ pub fn Vein.point(self, across: F64, along: F64, up: F64) -> Vec3 {
     y: 8000.0 + along,
     z: 1240.0 - 0.6 * across + 0.8 * up,
   }
+}
+
+// Says whether a spot, given as its distances along and up, is clear of a side wall's rim.
+pub fn Vein.has(self, spot: (F64, F64)) -> Bool {
+  0.01 < spot.0 < @length - 0.01 and 0.01 < spot.1 < @height - 0.01
 }
 
 // Returns a square grid of points that starts `first` metres along the vein and as far up it.
@@ -72,6 +78,27 @@ pub fn Vein.side(
   wall(name, [F64(outward_x), 0, 0], spots.map(((along, up)) => @point(across, from + along, up)))
 }
 
+// Returns a wall's panels, which meet at the `cuts` along the vein and the `lifts` up it.
+pub fn Vein.panels(
+  self,
+  name: Str,
+  across: F64,
+  outward_x: Int,
+  cuts: [F64],
+  lifts: [F64] = [],
+) -> List<WallDraft> {
+  (ends, floors) = ([0.0] + cuts + [@length], [0.0] + lifts + [@height])
+  var panels = List<WallDraft>()
+  for i in 1..ends.size {
+    for j in 1..floors.size {
+      panel = Vein { ..self, length: ends[i] - ends[i - 1], height: floors[j] - floors[j - 1] }
+      panels.push(panel.side("{name} {i}.{j}", across, outward_x, ends[i - 1], floors[j - 1]))
+    }
+  }
+
+  panels
+}
+
 pub fn Vein.end(self, name: Str, along: F64, outward_y: Int) -> WallDraft {
   spots = [(0.0, 0.0), (@width, 0.0), (@width, @height), (0.0, @height)]
   wall(name, [0, F64(outward_y), 0], spots.map(((across, up)) => @point(across, along, up)))
@@ -80,6 +107,12 @@ pub fn Vein.end(self, name: Str, along: F64, outward_y: Int) -> WallDraft {
 fn Vein.back(self) -> WallDraft {
   spots = [(0.0, 0.0), (@width, 0.0), (@width, @length), (0.0, @length)]
   wall("Back", [0, 0, 1], spots.map(((across, along)) => @point(across, along, @height)))
+}
+
+// A raise that's as wide and high as an upright vein, and runs along it between two distances.
+pub fn Vein.raise(self, from: F64, to: F64) -> Cover {
+  (start, end) = (@point(@width / 2.0, from, 0.0), @point(@width / 2.0, to, 0.0))
+  Cover { drives: [Drive.new(start, end, @width, @height)] }
 }
 
 // A plan gives its corners to a millimetre.

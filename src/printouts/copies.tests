@@ -109,12 +109,7 @@ test "each mail with a flagged wall is copied in the plan's order, even to the s
       Deepest 0.301 m, underbreak 0.000 m, 100% scanned
     """
 
-  end = [0.55, 1.55, 2.45, 3.45, 4.45, 5.45].flat_map(x => metre_marks.map(z => Vec3 {
-    x,
-    y: -0.45,
-    z,
-  }))
-
+  end = short_stope.end_points(-0.45, [0.55, 1.55, 2.45, 3.45, 4.45, 5.45], metre_marks)
   draft = Draft {
     ..two_boss_plan([anas_footwall, toms_hanging_wall, short_stope.end("South end", 0.0, -1)]),
     copy_to: ["ground@mine.example", "captain@mine.example", "survey@mine.example"],
