@@ -13,11 +13,11 @@ const reach = 1.5         // How far around a hole to count points, in metres.
 const rock_per_hole = 10  // There, the rock has at least this many patches for each of a hole's.
 
 // How many patches the square within `reach` of a hole has along each side, at most.
-const side = 2 * (reach / patch_size).round().to_int_clamped(0, 1000) + 1
+const square_side = 2 * (reach / patch_size).round().to_int_clamped(0, 1000) + 1
 
 // With more holes than this, the rest of that square is too small to have enough rock. This isn't
 // only a shortcut, since the bottom of a shallower hole can count as rock too.
-const max_holes = side * side / (rock_per_hole + 1)
+const max_holes = square_side * square_side / (rock_per_hole + 1)
 
 // Takes the depth of each patch that has one, and leaves out those that are down holes.
 pub fn without_holes(grid: Grid, depths: [Depth?]) -> List<Depth?> {
