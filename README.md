@@ -1,30 +1,78 @@
 # Stope Overbreak Mailer
 
-Compares a stope's laser scan with its designed walls, and emails each shift boss the equivalent
-linear overbreak and slough (ELOS) of their walls. That's the volume beyond the design divided by
-the wall's area. A wall that's over the limit of its blast design is flagged, and listed first.
+This command tells each shift boss how badly their walls broke in a blast. It compares a laser scan
+of a stope with the designed walls, and works out each wall's overbreak. Then it emails each boss a
+summary of their own walls. A wall that's over the limit of its blast design is flagged, and is
+listed first.
 
-## Running it
+Overbreak is given as the equivalent linear overbreak and slough (ELOS). That's the volume of rock
+lost beyond the design, divided by the wall's area.
 
-    stet build                                   # writes tmp/main
-    python3 example/make_scan.py > tmp/scan.csv  # a made-up scan to try it on
+## Try it
+
+Run these from the project's folder. They build the program, make up a scan of the example stope,
+and measure it without sending any mail.
+
+    stet build
+    python3 example/make_scan.py > tmp/scan.csv
     tmp/main --dry-run example/plan.json tmp/scan.csv
 
-That prints a report of every wall, including the unassigned ones, and then each mail. To send them:
+The last command prints a report of every wall, and then each mail. Its output begins like this:
+
+    Stope 1240-7: 10,076 points on its walls, 4 outside their outlines
+
+    Ana Reyes <ana@mine.example>
+    Wall          Verdict       ELOS m  Limit m  Scanned  Blast design
+    Hanging wall  OVER LIMIT     0.442    0.300     100%  Smooth wall B
+    Footwall      within limit   0.350    0.600     100%  Production 89
+
+    Tom Okafor <tom@mine.example>
+    Wall       Verdict       ELOS m  Limit m  Scanned  Blast design
+    South end  within limit   0.200    0.600     100%  Production 89
+    North end  within limit   0.350    0.600     100%  Production 89
+
+    Unassigned, and mailed to nobody
+    Wall  Verdict       ELOS m  Limit m  Scanned  Blast design
+    Back  within limit   0.150    0.300     100%  Smooth wall B
+
+    To: ana@mine.example
+    Subject: Stope 1240-7 overbreak: 1 of 2 walls over limit
+
+Each wall gets the first of these verdicts that fits it.
+
+| Verdict | What it means |
+|-|-|
+| `OVER LIMIT` | Its ELOS is more than its limit, however little of it was seen. The wall is *flagged*. |
+| `mostly hidden` | Muck or drives hide more than half of it, so a low ELOS says little. |
+| `not scanned` | The scan has no point that can be trusted to be on this wall, so it has no ELOS. |
+| `needs rescan` | Under half of it was scanned, so its ELOS is mostly a guess. |
+| `within limit` | At least half of it was scanned, and its ELOS is at or under its limit. The wall is *cleared*. |
+
+## Sending the mails
+
+Leave out `--dry-run`, and name the mine's mail relay:
 
     SMTP=relay.mine.example:587 tmp/main example/plan.json tmp/scan.csv
 
 - The relay must offer TLS. For one on this machine that doesn't, add `--no-tls`.
-- If the mine issued its certificate, set `SSL_CERT_FILE` to a file with the issuer's.
-- If it needs a login, set `SMTP_LOGIN=user:password@relay.mine.example`.
+- If the mine issued the relay's certificate, set `SSL_CERT_FILE` to a file with the issuer's.
+- If the relay needs a login, set `SMTP_LOGIN=user:password@relay.mine.example`.
 - Every run mails every boss who has a wall. After a failure, `--only "Ana Reyes"` mails just her,
   and her mail is copied as usual.
 
-The exit code is 0 if the relay accepted every mail, whatever was flagged. It's 1 if a mail failed
-or wasn't confirmed, and then its boss and walls are named. It's also 1 if the relay refused a copy.
-Then the boss's line still begins with `mailed`, and a further one, which begins with
-`COULD NOT COPY`, names that address and the boss. It's 2 if the run stopped before anything was
-mailed, as it does for a mistake in the input.
+Each mail is tried once. But if the relay takes a copied mail for nobody, at any step from its
+sender on, it's tried once more, for the boss alone and with no Cc. A mail that the relay may have
+taken is never tried again.
+
+| Exit code | What it means |
+|-|-|
+| 0 | Each mail was accepted for its boss and for everyone else in its Cc, whatever was flagged. |
+| 1 | A mail or a copy failed, or wasn't confirmed. |
+| 2 | The run stopped before anything was mailed, as it does for a mistake in the input. |
+
+If a mail fails, a line names its boss and its walls. If only a copy is refused, the boss's line
+still begins with `mailed`. A further line, which begins with `COULD NOT COPY`, names that address
+and the boss.
 
 ## Input
 
@@ -42,7 +90,8 @@ walls. Each wall has:
 | `corners` | Three or more, in order around its outline, and in one plane to within 0.05 m. |
 | `outward` | A direction that points roughly into the rock, away from the opening. |
 
-List every face that the scanner saw, since each point goes to the nearest one.
+A wall may be listed in several flat pieces, which this page calls *panels*. Each is measured and
+reported as a wall.
 
 **Copies.** `copy_to` is optional, and goes beside `walls`. An empty list is the same as none.
 
@@ -52,8 +101,8 @@ List every face that the scanner saw, since each point goes to the nearest one.
   run shows its `Cc:` line. No other mail is copied. The unassigned list is only printed, so nobody
   is copied on an unassigned wall, even one that's over its limit.
 - Each entry must be an email address, and be listed once, ignoring case. The sender's may be one.
-- A boss gets only their own walls, so one who's in the list is left off the other bosses' mails.
-  A line says so each time.
+- A boss gets only their own walls, so one who's in the list is left off the other bosses' mails,
+  whatever the case of their address. A line says so each time.
 
 **Muck and drives** hide rock, and don't need to be cropped from a scan. Both fields are optional,
 and go beside `walls`. A drive that's left out will count as its wall's overbreak.
@@ -89,14 +138,35 @@ Nor can one with such walls 5 m or more away on both sides, as a side of a thick
 Check those yourself, since with a backward `outward` a wall's overbreak reads as underbreak.
 
 **A scan** has a point on each line, as `x,y,z` or `x y z`. If it has other columns or another
-order, its first line must name the columns. Several scans of one stope are read as one. Fifty
-million points take about ten seconds, and memory doesn't grow with their number.
+order, its first line must name the columns. Several scans of one stope are read as one.
 
-## How a wall is measured
+## Getting a figure that you can trust
 
-The wall is cut into equal patches of about 0.1 m. Each takes its depth, square to the design, from
-the points on it, or else from the nearest patch that has some. ELOS is the mean of those depths,
-with rock that's short of the design counted as zero. [NOTES.md](NOTES.md) has the details.
+Follow these steps. The next section says what can go wrong without them, and which limits
+remain.
+
+1. **List every face that the scanner saw,** and enter any muck and drives. Points carry no wall's
+   name, so each goes to the nearest wall in the plan.
+2. **Scan all of every wall,** right out to its edges. In a narrow vein, scan both sides, even if
+   you only want a figure for one. Scan the ends and the back too.
+3. **Scan evenly,** with points at most 0.2 m apart if you can, and never more than 1.4 m. Use about
+   the same spacing on walls that face each other.
+4. **Clean the scan** of stray returns, dust, mesh and screens, and don't mix in an older scan.
+5. **Give each side of a pillar its own plan and scan,** if the pillar is under 5 m thick or a
+   slough may have gone halfway through it.
+6. **Look at the scan yourself** wherever a wall has rock standing more than a third of the way
+   across the opening, or has such rock across from it or beside it.
+
+## How a wall is measured, and the limits of that
+
+The wall is cut into equal *patches* of about 0.1 m. Each takes its depth, square to the design,
+from the points on it, or else from the nearest patch that has some. Rock is *beyond* the design
+where too much broke, and *short* of it where some was left standing. ELOS is the mean of the
+depths, with short ones counted as zero. [NOTES.md](NOTES.md) has the details.
+
+Two more terms are used below. A wall's *far wall* is the one across the opening from it. *The gap*
+is a third of the designed width between the two, so in a vein that's 3 m wide it's 1 m. Points that
+differ in depth by more than the gap are taken to be on different surfaces.
 
 ### What's hidden?
 
@@ -132,98 +202,144 @@ that's 2 m across, and three points can clear a wall 2 m square.
 
 ### A hole, or something in front?
 
-A short point with the wall showing over 1 m behind it on every side, as on a cable, is left out.
+A short point is *clutter*, and is left out, if the wall shows over 1 m behind it on every side.
+That deals with a cable, or with a face that the plan leaves out.
+
 But a point down a drill hole isn't the wall showing. **It's a hole if rock closes around it within
 0.3 m, and within 1.5 m that rock has ten patches with points for each that's in a hole.** A hole
 counts at its full depth, but only for its own patch and any empty ones that it's nearest to.
 
-**The limit.** Holes are told apart in a scan at 0.2 m or closer, if they're under 0.2 m across
-and clear of any slough's edge. The ten are counted on the hole's own panel, so one under about 1 m2
-may have too few. Otherwise, holes over 1 m deep, or deeper than the gap below, can stand for the
-rock around them and flag a sound wall. So can holes in rock that's more than that gap short, unless
-the far wall was scanned too. The other way round, a screen or a thick tangle of cables in front of
-a broken wall passes for the wall if it has ten times as many points, and can clear it.
+**The limits.**
+- Holes are told apart in a scan at 0.2 m or closer, if they're under 0.2 m across and clear of any
+  slough's edge. The ten are counted on the hole's own panel, so one under about 1 m2 may have too
+  few. Otherwise, holes that are over 1 m deep, or deeper than the gap, can stand for the rock
+  around them and flag a sound wall.
+- So can holes in rock that's more than the gap short, unless the far wall was scanned too.
+- The other way round, a screen or a thick tangle of cables in front of a broken wall passes for the
+  wall if it has ten times as many points, and can clear it.
 
-### Whose rock is it?
+### Is it the far wall's rock?
 
-Rock that stands more than halfway across a narrow vein is nearer the other wall's design. So a
-point that's short of its design is checked against the wall across from it. Call a third of the
-designed width there *the gap*, and look up to 2 m around the point, on whichever panels are there.
+**Scan both walls of a narrow vein, to their edges and at about the same spacing.** Rock that stands
+more than halfway across is nearer the other wall's design, so its points go to the wrong wall.
+There they would hide that wall's overbreak. To catch them, the program looks up to 2 m around each
+short point, on whichever panels are there.
 
-**The point is doubtful if its own wall shows more than the gap behind it, on every side, and at
-least as close as the far wall shows across from it.** It's trusted if the far wall is the closer
-and shows on every side. Where the scan shows too little to tell, it's doubtful if it stands more
-than the gap short. A doubtful point is used for neither wall, but the report still counts it.
+- The point is *doubtful* if its own wall shows more than the gap behind it, on every side, and at
+  least as close by as the far wall shows across from it.
+- It's trusted if the far wall is the closer, and shows on every side.
+- Where the scan shows too little to tell, it's doubtful if it stands more than the gap short.
 
-**The limit.** The far wall's rock takes nothing off a wall's overbreak as long as:
-- it's more than the gap in front of all of this wall's rock within 2 m, and stays short of this
-  wall's design;
-- this wall was scanned around it, with points at most 1.4 m apart and about as dense as the far
-  wall's. The rows may run any way, but there must be one on each side of it, both ways. Elsewhere,
-  as past a scan's last row, the rock may stand at most two thirds of the way across.
+A doubtful point is used for neither wall, but the report still counts it.
 
-Either wall may be divided into panels of any size. But one that steps from the next by more than
-the gap, or bends by over 30 degrees, is a wall by itself.
+**The far wall's rock takes nothing off a wall's overbreak if all of these hold:**
+- That rock stays short of this wall's design.
+- It's more than the gap in front of all of this wall's rock within 2 m.
+- This wall was scanned around it, with points at most 1.4 m apart and about as dense as the far
+  wall's. The rows may run any way, but there must be one on each side of it, both ways. Where that
+  isn't so, as past a scan's last row, the rock may stand at most two thirds of the way across.
 
-Past that, the rock can pass for this wall's own, even if the scan missed this wall. So can bumps or
-ledges on the far wall that are higher than the gap and under 3 m across, where this wall wasn't
-scanned, or was scanned more sparsely. Many of them can take a quarter or more off its ELOS.
-A wall that's short everywhere, by up to the gap, is cleared even if the far wall wasn't scanned,
-though it looks just like a missed wall with the far wall's rock standing close to its design.
+Either wall may be divided into panels of any size. But a panel that steps from the next by more
+than the gap, or bends from it by over 30 degrees, is a wall by itself.
 
-Doubt has a cost too. Where the far wall wasn't scanned, or was scanned more sparsely, a wall's own
-rock may be left out if it stands more than the gap short, or is a bump higher than the gap, and
-that can overstate its overbreak. So scan both walls of a narrow vein. If both stand more than the
-gap short, neither is trusted there.
+**A figure can be too low** in these cases:
+- If those conditions don't hold, the far wall's rock can pass for this wall's own, even if the scan
+  missed this wall.
+- So can bumps or ledges on the far wall that are higher than the gap and under 3 m across, where
+  this wall wasn't scanned, or was scanned more sparsely. Many of them can take a quarter or more
+  off its ELOS.
+- A wall that's short everywhere, by up to the gap, is cleared even if the far wall wasn't scanned.
+  Yet that scan looks just like a missed wall, with the far wall's rock standing close to its
+  design.
 
-**In a corner,** rock standing on one wall lands on the next, such as an end or the back, and may
-run on past that wall's design. So a point that's level, to within 0.1 m, with a wall around the
-corner keeps its depth, but doesn't count toward the scanned share. Nor does a point on a surface
-that slopes in from that wall. That holds however far short the rock stands, as long as:
-- it slopes by at most 1 in 3 as it runs into the corner, and by under 0.05 m from one point to
-  the next;
-- some of its points are nearer its own wall, or the one across from that, than any other. None is
-  if an end or the back stands further short than half of the vein's width, or in a sparse scan,
-  nearly that far;
-- where a drive or a shadow interrupts it, for any distance, it shows again straight on from the
-  corner, for over 0.25 m and level to within 0.1 m. The plan's walls must run on through that
-  stretch, in line with each other.
+**A figure can be too high** if a wall's own standing rock is doubted:
+- Where the far wall wasn't scanned, or was scanned more sparsely, a wall's own rock may be left out
+  if it stands more than the gap short, or is a bump that's higher than the gap.
+- Where both walls stand more than the gap short, neither is trusted.
 
-Past that, its points can pass for a scan of a wall that's only a few metres across, if they spread
-wider than a strip, as a line from each side does. The cost is that a scanned wall may be listed as
-"needs rescan": where all but a strip of its points are within 0.2 m of such rock, where that rock
-hides about half of the wall, or where the wall is narrow, has rock standing beside it, and is rough
-or was scanned at 0.5 m or more.
+### Is it rock from around a corner?
 
-Within the same limit, that rock only takes overbreak off the patches that it crosses or hides. On
+**Scan the ends and the back themselves, and scan the side walls right up to them.** Rock that
+stands on a side wall runs into the end, and on past the end's design if the end has broken. Its
+points land on the end, whether or not the end was scanned. The same goes for any two walls that
+meet in a corner, such as a side and the back.
+
+So a point on the end doesn't count toward the scanned share if it's level, to within 0.1 m, with a
+side wall's rock. Nor does a point on a surface that slopes in from that wall. Such a point still
+keeps its depth.
+
+**A side wall's rock is recognized, however far short it stands, if all of these hold:**
+- It slopes by at most 1 in 3 as it runs into the corner, and by under 0.05 m from one point to the
+  next.
+- Some of its points are nearer its own wall, or that wall's far wall, than any other. None is if an
+  end or the back stands further short than half of the vein's width, or in a sparse scan, nearly
+  that far.
+- If a drive or a shadow in the scan interrupts it, for any distance, it shows again straight on
+  from the corner. It must do so for over 0.25 m, and be level to within 0.1 m. The plan's walls
+  must run on through that stretch, in line with each other.
+
+**A missed wall can be cleared** if they don't hold, and the wall is only a few metres across. The
+rock's points then pass for a scan of it if they spread wider than the strip of 0.25 m, as a line
+from each side does.
+
+**A scanned wall may be listed as "needs rescan"** in these cases:
+- All but a strip of its points are within 0.2 m of a side wall's rock.
+- That rock hides about half of it.
+- It's narrow and has rock standing beside it, and it's rough or was scanned at 0.5 m or more.
+
+**A wall that's partly hidden by standing rock can be overstated,** by as much again if half of it
+is hidden. Rock that's recognized only takes overbreak off the patches that it crosses or hides. On
 the side of it where the wall shows, a patch with no point is at least as deep as the nearest of the
-wall's own. What it hides is a guess, which can be as deep as the rock beside it. So **a wall that's
-partly hidden by standing rock can be overstated,** by as much again if half of it is hidden, and
-one that broke behind a muck pile that the plan leaves out can be understated.
+wall's own. But what it hides is a guess, which can be as deep as the rock beside it. The other way
+round, a wall that broke behind a muck pile that the plan leaves out can be understated.
 
-**In a pillar** that's thick enough for both sides to be in the plan, a slough that goes more than
-halfway through is still counted for the other side, and the side that lost it can be cleared. The
-same goes for a thin pillar that's behind no more than half of either wall, and for the face of a
-step in the design, where that's nearer to a slough than its own wall is.
+### Pillars and steps
+
+A slough goes to the nearest designed wall, so the wall that really lost it can be cleared in these
+cases:
+- It goes more than halfway through a pillar that's thick enough for both sides to be in the plan.
+  It's then counted for the other side.
+- It does the same in a thin pillar that isn't refused, because that's behind no more than half of
+  either wall.
+- The face of a step in the design is nearer to it than its own wall is.
 
 ### Other limits
 
-[REVIEWS.md](REVIEWS.md) has an input for each of these.
-- **Far points aren't refused.** A scan that's cut off inside its last number can flag a wall.
+- **No point is refused or left out for being far beyond the design.** So a stray return can flag a
+  wall, and so can a scan that's cut off inside its last number.
 - **Overlapping panels aren't refused.** In one plane, only the first in the plan gets the slough.
 - **Clean the scan first.** One stray point in front of an unscanned part can clear a broken wall,
-  and mesh or an older scan just in front of one waters it down. Dust can clear a missed wall, and
-  makes a large stope about 20 times slower.
+  and mesh or an older scan just in front of one waters it down. Dust can clear a missed wall.
 - **A first line such as `# y,x,z` is a comment,** so the columns are read as x, y and z.
 - **A bend of under 30 degrees isn't a corner,** and walls that taper by over 30 degrees aren't
   across from each other. In both, another wall's rock can clear a missed wall.
 - **Half a scan can clear a wall,** whatever fell out of the rest.
 - **A misspelled boss leaves a wall unassigned,** so it's mailed to nobody, even if it's flagged.
-- **Time grows with the number of walls.** Fifty million points take about a minute on 50 of them.
+
+## Speed
+
+These were measured on one core of a Linux machine, on made-up scans. The rough walls vary by 0.8 m
+from point to point.
+
+| Stope | Points | Time | Memory |
+|-|-|-|-|
+| 6 walls of up to 20 by 30 m | 1 million | 0.2 s | 30 MB |
+| The same | 50 million | 7 s | 30 MB |
+| The same, divided into 50 panels | 50 million | 1 minute | 30 MB |
+| 2 smooth walls, 100 m square | 1 million | 0.4 s | 220 MB |
+| 2 rough walls, 100 m square | 1 million | 0.8 s | 250 MB |
+| The same | 50 million | 8 s | 250 MB |
+| 6 rough walls, 100 m square | 1 million | 1.3 s | 730 MB |
+
+Time grows with the number of points and the number of walls, and with the walls' area and
+roughness. Memory grows with their area, and not with the number of points. Dust is slow too. In a
+stope of 30 by 40 by 80 m, 200 points in the air made a run about 5 to 20 times slower. With
+the walls scanned at 0.1 m, it went from 0.5 s to 11 s.
 
 ## What's proved, and what's tested
 
-These are proved for all inputs, in any run that doesn't crash.
+The compiler proves the statements in these three lists for all inputs, in any run that doesn't
+crash. Everything else is only tested, which means that it's checked on chosen and generated inputs.
 
 **The measurement**
 - A point that's hidden, or would go to a hidden patch, is counted as hidden and changes no wall's
@@ -287,7 +403,7 @@ line. So "a missed wall is never cleared" isn't proved.
 
 The mail library's word is taken for what the relay accepted, and for how far a session got.
 
-**Only tested,** besides the above:
+**These are only tested too:**
 - reading the plan's JSON and the scans, and passing each point on;
 - refusing two bosses whose addresses differ only in case;
 - which plans are refused for a wall that's behind another, against a plain count on generated ones;
@@ -302,3 +418,20 @@ The mail library's word is taken for what the relay accepted, and for how far a 
   `openssl`. TLS on port 465, which starts differently, isn't tested.
 
 Nothing has been compared with a real scan or with mine survey software.
+
+## Finding your way in the code
+
+Check a change with `stet prove --thorough`, and then `stet test --thorough --scripts`.
+[NOTES.md](NOTES.md) has the rules that it must keep. Most modules in src/ have their tests beside
+them, in a .tests file of the same name.
+
+| To change | Look in src/ at |
+|-|-|
+| The command and its exit codes | main.stet |
+| Reading the plan and the scans | plan.stet, sides.stet and scan.stet |
+| Which wall a point goes to | survey.stet |
+| What muck and drives hide | cover.stet, and hidden.tests |
+| Which points are left out, or are in a corner | holes.stet, clutter.stet, doubt.stet and corners.stet |
+| A wall's figures and verdict | surface.stet, overbreak.stet and finding.stet |
+| Who is told, and in what words | routing.stet, report.stet, summary.stet and printouts/ |
+| Sending | delivery.stet, which test/relay.py and test/tls.py try on a real socket |
