@@ -1,5 +1,4 @@
 // Makes plans and scans of a vein, for the tests of other modules.
-import arrays
 import ./cover { Cover, Drive }
 import ./drafts { Draft, Place, WallDraft }
 import ./vector { Vec3 }
@@ -115,11 +114,14 @@ pub fn Vein.raise(self, from: F64, to: F64) -> Cover {
   Cover { drives: [Drive.new(start, end, @width, @height)] }
 }
 
-// A plan gives its corners to a millimetre.
 fn wall(name: Str, outward: Place, corners: [Vec3]) -> WallDraft {
-  drafts.wall(name, outward, corners.map(corner => {
-    arrays.map([corner.x, corner.y, corner.z], metres => (metres * 1000.0).round() / 1000.0)
-  }))
+  drafts.wall(name, outward, corners.map(place_of))
+}
+
+// A plan gives its corners to a millimetre.
+fn place_of(point: Vec3) -> Place {
+  mm = point * 1000.0
+  [mm.x.round() / 1000.0, mm.y.round() / 1000.0, mm.z.round() / 1000.0]
 }
 
 fn coordinates(point: Vec3) -> Text {
